@@ -1,0 +1,106 @@
+// Who is picked for a request, and why.
+import json { Json }
+import ./requests { Request }
+
+// What's known about a member of a mentioned team at the time of a choice.
+pub data Candidate {
+  person: Text,
+  teams: List<Text>,     // those of the mentioned teams that they belong to
+  other_requests: Size,  // how many they hold, apart from this one
+  open_limit: Size,
+  minutes_until_work: Size = 0,
+  is_in_thread: Bool = false,
+  knows_topic: Bool = false,
+  topic_answers: Size = 0,
+  recent_requests: Size = 0,
+  last_picked: Moment? = none,
+}
+
+pub data Points is Json { hours: Int, thread: Int, topic: Int, load: Int }
+
+pub fn Points.total(self) -> Int { @hours + @thread + @topic + @load }
+
+// Suitability is worth 100 points at most, while load has no limit. That's what keeps an expert
+// from getting every request.
+pub fn Candidate.points(self) -> Points {
+  Points {
+    hours: if @minutes_until_work == 0 { 50 } else { max(24 - @minutes_until_work / 60, 0) },
+    thread: if @is_in_thread { 25 } else { 0 },
+    topic: min(5 * @topic_answers + if @knows_topic { 15 } else { 0 }, 25),
+    load: -10 * @recent_requests,
+  }
+}
+
+pub type Obstacle = asker | declined | silent | at_limit
+
+// Returns why the candidate can't be picked, or none if they can.
+pub fn Candidate.obstacle(self, request: Request) -> Obstacle? {
+  if bar_on(@person, request) is some(bar) { return bar }
+  if @other_requests >= @open_limit { :at_limit } else { none }
+}
+
+// Returns what rules a person out of this request, however much room they have.
+pub fn bar_on(person: Str, request: Request) -> Obstacle? {
+  if person == request.asker { return :asker }
+  if request.declined.has(person) { return :declined }
+  if request.silent.has(person) { return :silent }
+  none
+}
+
+// How many of the request's unplaced mentions the candidate would take.
+pub fn Candidate.reach(self, request: Request) -> Size {
+  @teams.count(team => request.is_unplaced(team))
+}
+
+// The lowest rank wins. The first two parts keep down the number of people who are interrupted.
+fn Candidate.rank(self, request: Request) -> (Int, Bool, Int, Moment) {
+  (
+    -@reach(request),
+    not request.is_held_by(@person),
+    -@points().total(),
+    @last_picked else Moment.epoch(),
+  )
+}
+
+spec fn Candidate.could_take(self, request: Request) -> Bool {
+  @other_requests < @open_limit
+    and @person != request.asker
+    and not request.declined.has(@person)
+    and not request.silent.has(@person)
+    and any team in @teams { request.is_unplaced(team) }
+}
+
+spec fn Candidate.suits_as_well_as(self, other: Candidate) -> Bool {
+  @minutes_until_work <= other.minutes_until_work
+    and (@is_in_thread or not other.is_in_thread)
+    and (@knows_topic or not other.knows_topic)
+    and @topic_answers >= other.topic_answers
+}
+
+// Returns who should take the next of the request's unplaced mentions.
+pub fn choose(request: Request, candidates: [Candidate]) -> Candidate? {
+  claim (result is not none) == any candidate in candidates { candidate.could_take(request) }
+  claim if result is some(chosen) { candidates.has(chosen) and chosen.could_take(request) }
+
+  // Nobody else could have spoken for more of the teams.
+  claim if result is some(chosen) {
+    every other in candidates {
+      if other.could_take(request) { other.reach(request) <= chosen.reach(request) }
+    }
+  }
+
+  // Unless it saves an interruption, nobody is picked ahead of someone who has had over ten fewer
+  // requests, or who has had any fewer and suits it just as well.
+  claim if result is some(chosen) and not request.is_held_by(chosen.person) {
+    every other in candidates {
+      if other.could_take(request) and other.reach(request) == chosen.reach(request) {
+        chosen.recent_requests
+          <= other.recent_requests + if other.suits_as_well_as(chosen) { 0 } else { 10 }
+      }
+    }
+  }
+
+  candidates
+    .filter(candidate => candidate.obstacle(request) is none and candidate.reach(request) > 0)
+    .min_by(candidate => candidate.rank(request))
+}
