@@ -22,3 +22,23 @@ test "an account survives a crash" {
     expect anonymous().get("/me").status() == 401
   })
 }
+
+test "a profile keeps what a change leaves out, and refuses bad values" {
+  with_server(() => {
+    ann = sign_up("ann")
+    expect ann.patch("/me", `{"hours":{"zone":"Asia/Tokyo"},"topics":["wasm"]}`).status() == 200
+    for bad in [
+      `{"open_limit":-1}`,
+      `{"topics":["Two Words"]}`,
+      `{"hours":{"zone":"Mars/Olympus"}}`,
+      `{"hours":{"shifts":[]}}`,
+      `{"name":"bo"}`,
+    ] {
+      expect ann.patch("/me", bad).status() == 400
+    }
+
+    me = ann.get("/me")
+    expect me.text_at("hours.zone") == "Asia/Tokyo" and me.int_at("hours.shifts.0.days.size") == 5
+    expect me.int_at("open_limit") == 3 and me.text_at("topics.0") == "wasm"
+  })
+}

@@ -17,7 +17,7 @@ pub fn add_routes(edit router: http.Router<Text>) {
 // server/members limits the rate of these two itself.
 fn join(_: Anyone<NoLimit>, call: http.Request) -> Response {
   members.sign_up_and_log_in(call, members.login_in(call, "name"), database, (draft, member) => {
-    draft.state.people.insert(member.id, Person { name: member.name })
+    draft.state.people.insert(member.id, Person(member.name))
     http.json_of(201, member.to_member())
   })
 }

@@ -1,14 +1,28 @@
 // What each person says about themselves.
 import error
+import format
 import json { Json }
-import server/http { SignedIn }
+import server/http { Response, SignedIn }
 import server/verbs { Verbs }
-import /src/state { database }
+import /src/state { database, Profile }
 
-pub fn add_routes(edit router: http.Router<Text>) { router.read("GET /me", show) }
+pub fn add_routes(edit router: http.Router<Text>) {
+  router.read("GET /me", show)
+  router.write("PATCH /me", change)
+}
 
-data ProfileView is Json { name: Text }
+data ProfileView is Json { name: Text, profile: format.Flat<Profile> }
 
 fn show(caller: SignedIn<Text>) -> ProfileView {
-  ProfileView { name: error.found(database.state().people.get(caller.id)).name }
+  person = error.found(database.state().people.get(caller.id))
+  ProfileView { name: person.name, profile: format.Flat(person.profile) }
+}
+
+fn change(caller: SignedIn<Text>, call: http.Request, patch: http.Patch<Profile>) -> Response {
+  database.write(call, caller, (state, tx) => {
+    var person = error.found(state.people.get(tx.user_id))
+    person.profile = patch.applied_to(person.profile)
+    state.people.put(tx.user_id, person)
+    http.json_of(200, ProfileView { name: person.name, profile: format.Flat(person.profile) })
+  })
 }
