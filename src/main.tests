@@ -1,10 +1,13 @@
 // These tests run the real server on a simulated network, disk and clock. Each begins on Monday
 // 2027-03-01, just after 09:00 UTC.
+import json
 import server/scenarios { TestClient, anonymous, as_user, kill, start }
 
 with scenarios
 
-fn with_server(scene: fn()) { scenarios.run(main, scene) }
+fn with_server(scene: fn()) {
+  scenarios.run(main, settings: ["ADMIN_NAME=root", "ADMIN_PASSWORD=root password"], scene)
+}
 
 fn enter(path: Str, name: Str) -> TestClient {
   as_user(name).with_login(anonymous().post(path, "name={name}&password={name}+password", :form))
@@ -12,6 +15,16 @@ fn enter(path: Str, name: Str) -> TestClient {
 
 fn sign_up(name: Str) -> TestClient { enter("/join", name) }
 fn log_in(name: Str) -> TestClient { enter("/login", name) }
+
+// The first of the members leads it, and each holder has an hour.
+fn add_team(admin: TestClient, team: Str, people: [TestClient]) {
+  body = json.object().put("name", team).put("wait_minutes", 60).finish()
+  expect admin.post("/teams", body).status() == 201
+  for at, person in people {
+    seat = if at == 0 { `{"role":"lead"}` } else { `{"role":"member"}` }
+    expect admin.put("/teams/{team}/members/{person.name}", seat).status() == 200
+  }
+}
 
 test "an account survives a crash" {
   with_server(() => {
@@ -40,5 +53,27 @@ test "a profile keeps what a change leaves out, and refuses bad values" {
     me = ann.get("/me")
     expect me.text_at("hours.zone") == "Asia/Tokyo" and me.int_at("hours.shifts.0.days.size") == 5
     expect me.int_at("open_limit") == 3 and me.text_at("topics.0") == "wasm"
+  })
+}
+
+test "the admin creates teams, leads manage their own, and anyone may leave" {
+  with_server(() => {
+    (admin, bo, cy) = (log_in("root"), sign_up("bo"), sign_up("cy"))
+    add_team(admin, "compiler", [bo])
+    add_team(admin, "layout", [cy])
+    expect bo.post("/teams", `{"name":"net"}`).status() == 403
+    expect admin.post("/teams", `{"name":"layout"}`).status() == 409
+
+    expect bo.put("/teams/compiler/members/cy", `{"role":"member"}`).int_at("members.size") == 2
+    expect bo.put("/teams/compiler/members/nobody", `{"role":"member"}`).status() == 404
+    expect bo.patch("/teams/compiler", `{"wait_minutes":30}`).int_at("wait_minutes") == 30
+    expect cy.patch("/teams/compiler", `{"wait_minutes":5}`).status() == 403
+    expect cy.put("/teams/compiler/members/cy", `{"role":"lead"}`).status() == 403
+    expect cy.delete("/teams/compiler/members/bo").status() == 403
+
+    expect cy.delete("/teams/compiler/members/cy").status() == 204
+    expect cy.get("/teams/compiler").json_at("members") == `[{"name":"bo","role":"lead"}]`
+    next = cy.get("/teams?limit=1").text_at("next")
+    expect cy.get("/teams?from={next}").text_at("items.0.name") == "layout"
   })
 }

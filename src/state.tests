@@ -1,0 +1,41 @@
+// These tests break each rule in `State.rules` on purpose. The routes never do, so nothing else
+// would notice if a rule were weakened or removed.
+
+// Bo and Cy are the compiler team.
+fn starting_state() -> State {
+  var state = State {}
+  state.teams.put("compiler", Team { wait_minutes: 60 })
+  for name in ["bo", "cy"] { add_member(edit state, name) }
+  state
+}
+
+fn add_member(edit state: State, name: Str) {
+  state.people.put(name, Person(name))
+  state.seats.put(("compiler", name), :member)
+}
+
+// Returns the rule that stops Bo from making this edit, or "" if none does.
+fn broken_by(make_edit: fn(edit State)) -> Text { broken_from(starting_state(), make_edit) }
+
+fn broken_from(before: State, make_edit: fn(edit State)) -> Text {
+  var after = copy before, tx = saved_state.fake_tx("bo", Moment.epoch())
+  make_edit(edit after)
+  saved_state.run_rules(before, after, edit tx)
+  if tx.broken_rule is some(broken) { "{broken.text()}" } else { "" }
+}
+
+test "only its owner changes a profile" {
+  expect broken_by(state => state.people.put("bo", Person("b"))) == ""
+  expect broken_by(state => state.people.put("cy", Person("c"))).contains("only its owner")
+}
+
+test "a seat needs a team, a person and room" {
+  expect broken_by(state => state.seats.put(("net", "bo"), :lead)).contains("a seat has")
+  expect broken_by(state => state.seats.put(("compiler", "di"), :lead)).contains("a seat has")
+
+  var full = starting_state()
+  for number in 2..200 { add_member(edit full, "{number}") }
+  full.people.put("di", Person("di"))
+  expect broken_from(full, state => state.seats.put(("compiler", "bo"), :lead)) == ""
+  expect broken_from(full, state => state.seats.put(("compiler", "di"), :lead)).contains("full")
+}
