@@ -13,12 +13,14 @@ import ./access
 import ./routes/accounts
 import ./routes/profiles
 import ./routes/teams
+import ./routes/threads
 import ./state { database, Person }
 
 fn add_routes(edit router: http.Router<Text>) {
   accounts.add_routes(edit router)
   profiles.add_routes(edit router)
   teams.add_routes(edit router)
+  threads.add_routes(edit router)
   router.health("/healthz", () => true)
 }
 

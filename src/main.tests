@@ -1,7 +1,7 @@
 // These tests run the real server on a simulated network, disk and clock. Each begins on Monday
 // 2027-03-01, just after 09:00 UTC.
 import json
-import server/scenarios { TestClient, anonymous, as_user, kill, start }
+import server/scenarios { Reply, TestClient, anonymous, as_user, kill, start }
 
 with scenarios
 
@@ -24,6 +24,13 @@ fn add_team(admin: TestClient, team: Str, people: [TestClient]) {
     seat = if at == 0 { `{"role":"lead"}` } else { `{"role":"member"}` }
     expect admin.put("/teams/{team}/members/{person.name}", seat).status() == 200
   }
+}
+
+fn saying(text: Str) -> Text { json.object().put("text", text).finish() }
+
+fn start_thread(author: TestClient, text: Str, topics: [Str] = []) -> Reply {
+  body = json.object().put("title", "A question").put("topics", topics).put("text", text).finish()
+  author.post("/threads", body)
 }
 
 test "an account survives a crash" {
@@ -75,5 +82,22 @@ test "the admin creates teams, leads manage their own, and anyone may leave" {
     expect cy.get("/teams/compiler").json_at("members") == `[{"name":"bo","role":"lead"}]`
     next = cy.get("/teams?limit=1").text_at("next")
     expect cy.get("/teams?from={next}").text_at("items.0.name") == "layout"
+  })
+}
+
+test "threads are listed newest first, and their posts oldest first" {
+  with_server(() => {
+    (ann, bo) = (sign_up("ann"), sign_up("bo"))
+    thread = start_thread(ann, "Why?", ["wasm", "wasm"]).text_at("thread.id")
+    _ = start_thread(bo, "Something else")
+    expect bo.post("/threads/{thread}/posts", saying("Because.")).status() == 201
+    expect bo.post("/threads/{thread}/posts", saying(" ")).status() == 400
+    expect bo.post("/threads/none/posts", saying("Hello")).status() == 404
+
+    expect bo.get("/threads").text_at("items.1.id") == thread
+    expect bo.get("/threads/{thread}").json_at("topics") == `["wasm"]`
+    posts = ann.get("/threads/{thread}/posts")
+    expect posts.int_at("items.size") == 2
+    expect posts.text_at("items.0.text") == "Why?" and posts.text_at("items.1.author") == "bo"
   })
 }

@@ -33,6 +33,23 @@ pub SeatIndexes is store.Indexes<(Text, Text), Role> {
   fn add_keys(edit self, key: (Text, Text), _role: Role) { @person.add(key.1) }
 }
 
+pub type Title = Text where not it.is_blank() and it.size <= 500, "must be 1 to 500 bytes"
+pub data Thread { title: Title, topics: Topics }
+
+pub type PostText = Text where not it.is_blank() and it.size <= 40_000, "must be 1 to 40,000 bytes"
+pub data Post { author: Text, at: Moment, text: PostText }
+pub data PostIndexes { thread_and_author: store.Index<(Text, Text)>, author: store.Index<Text> }
+
+// Roughly what a post stores beside its text, so that the quota limits short posts too.
+const post_overhead_bytes = 2_000
+
+pub PostIndexes is store.Indexes<(Text, Text), Post> {
+  fn add_keys(edit self, key: (Text, Text), post: Post) {
+    @thread_and_author.add((key.0, post.author))
+    @author.add_amount(post.author, post.text.size + post_overhead_bytes)
+  }
+}
+
 pub type State {
   // By the id of their account.
   pub people: store.Table<Text, Person, store.InMemory, PersonIndexes> = store.Table(),
@@ -40,6 +57,10 @@ pub type State {
   pub teams: store.Table<Text, Team> = store.Table(),
   // By team and person.
   pub seats: store.Table<(Text, Text), Role, store.InMemory, SeatIndexes> = store.Table(),
+  // By id.
+  pub threads: store.Table<Text, Thread> = store.Table(),
+  // By thread and id.
+  pub posts: store.Table<(Text, Text), Post, store.InMemory, PostIndexes> = store.Table(),
 }
 
 pub State is store.Tables
@@ -47,6 +68,8 @@ pub State is store.Tables
 pub const database = saved_state.Database<State>.new()
 
 pub fn State.person_named(self, name: Str) -> Text? { (try @people.find(it => it.name, name)).0 }
+
+pub fn State.name_of(self, id: Str) -> Text? { @people.read(id, person => person.name) }
 
 pub fn State.member(self, id: Str) -> Person {
   @people.get(id) else panic("each member of a team is a person")
@@ -57,7 +80,7 @@ pub State is saved_state.Stored {
 
   fn rules(before: State, after: State, edit tx: Tx) {
     // A new table won't compile until it's listed here.
-    State { people, teams, seats } = after
+    State { people, teams, seats, threads, posts } = after
 
     only_own_profile = people.all_changes(before.people, (id, _, _) => id == tx.user_id)
     tx.guard_rule("only its owner changes a profile", only_own_profile)
@@ -71,5 +94,18 @@ pub State is saved_state.Stored {
     // Every member is weighed for each choice, while other writers wait.
     teams_fit = seats.all_changes(before.seats, ((team, _), _, _) => seats.count_under(team) <= 200)
     tx.guard_rule("a team has at most 200 members", teams_fit, message: "The team is full.")
+
+    posts_are_signed = posts.all_changes(before.posts, ((thread, _), was, post) => {
+      was is none and threads.has(thread) and post?.author == tx.user_id
+    })
+
+    tx.guard_rule("a post is added to a thread by its author, and never changes", posts_are_signed)
+
+    within_quota = posts.sum_by(it => it.author, tx.user_id) <= 100_000_000
+    tx.guard_rule(
+      "a person's posts take at most 100 MB",
+      within_quota,
+      message: "You've used up your space for posts.",
+    )
   }
 }

@@ -39,3 +39,17 @@ test "a seat needs a team, a person and room" {
   expect broken_from(full, state => state.seats.put(("compiler", "bo"), :lead)) == ""
   expect broken_from(full, state => state.seats.put(("compiler", "di"), :lead)).contains("full")
 }
+
+fn add_post(edit state: State, id: Int, author: Str, text: PostText = "Hello") {
+  state.threads.put("thread", Thread { title: "A question", topics: [] })
+  state.posts.put(("thread", "{id}"), Post { author, at: Moment.epoch(), text })
+}
+
+test "nobody posts as someone else, or past their quota" {
+  expect broken_by(state => add_post(edit state, 0, "cy")).contains("by its author")
+
+  long = "a".repeat(38_000)
+  expect broken_by(state => for id in 0..2_500 { add_post(edit state, id, "bo", long) }) == ""
+  expect broken_by(state => for id in 0..2_501 { add_post(edit state, id, "bo", long) })
+    .contains("space")
+}

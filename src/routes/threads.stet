@@ -1,0 +1,78 @@
+// Threads and their posts.
+import error
+import json { Json }
+import server/http { Response, SignedIn }
+import server/saved_state { Tx }
+import server/verbs { Verbs }
+import /src/state { database, Post, PostText, State, Thread, Title, Topics }
+import ./paging { Listing, Wanted }
+
+pub fn add_routes(edit router: http.Router<Text>) {
+  router.read("GET /threads", list)
+  router.write("POST /threads", create)
+  router.read("GET /threads/:id", show)
+  router.read("GET /threads/:id/posts", list_posts)
+  router.write("POST /threads/:id/posts", reply)
+}
+
+data ThreadView is Json { id: Text, title: Text, topics: List<Text> }
+
+fn thread_view(id: Str, thread: Thread) -> ThreadView {
+  ThreadView { id, title: thread.title, topics: thread.topics }
+}
+
+pub data PostView { id: Text, author: Text?, at: Moment, text: Text }
+pub PostView is Json { writes_null = true }
+
+fn post_view(state: State, id: Str, post: Post) -> PostView {
+  PostView { id, author: state.name_of(post.author), at: post.at, text: post.text }
+}
+
+fn list(_: SignedIn<Text>, call: http.Request, wanted: Wanted) -> Listing<ThreadView> {
+  database.read(call, state => {
+    newest_first = state.threads.all().reversed()
+    paging.listing(newest_first.page(wanted.from, wanted.limit, (id, row) => thread_view(id, row)))
+  })
+}
+
+fn show(_: SignedIn<Text>, id: Str) -> ThreadView {
+  thread_view(id, error.found(database.state().threads.get(id)))
+}
+
+fn list_posts(_: SignedIn<Text>, call: http.Request, id: Str, wanted: Wanted) -> Listing<PostView> {
+  database.read(call, state => {
+    if not state.threads.has(id) { fail error.not_found() }
+    posts = state.posts.all().under(id)
+    page = posts.page(wanted.from, wanted.limit, (key, post) => post_view(state, key.1, post))
+    paging.listing(page)
+  })
+}
+
+data NewThread is Json { title: Title, topics: Topics = [], text: PostText }
+data StartedThread is Json { thread: ThreadView, post: PostView }
+
+fn create(caller: SignedIn<Text>, call: http.Request, new: NewThread) -> Response {
+  database.write(call, caller, (state, tx) => {
+    id = tx.new_id()
+    thread = Thread { title: new.title, topics: Set.of(new.topics).keys() }
+    state.threads.insert(id, thread)
+    post = add_post(edit state, edit tx, id, new.text)
+    http.json_of(201, StartedThread { thread: thread_view(id, thread), post })
+  })
+}
+
+pub data NewPost is Json { text: PostText }
+
+fn reply(caller: SignedIn<Text>, call: http.Request, id: Str, new: NewPost) -> Response {
+  database.write(call, caller, (state, tx) => {
+    if not state.threads.has(id) { fail error.not_found() }
+    http.json_of(201, add_post(edit state, edit tx, id, new.text))
+  })
+}
+
+pub fn add_post(edit state: State, edit tx: Tx, thread: Str, text: PostText) -> PostView {
+  id = tx.new_id()
+  post = Post { author: tx.user_id, at: tx.now, text }
+  state.posts.insert((thread, id), post)
+  post_view(state, id, post)
+}
