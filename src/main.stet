@@ -11,6 +11,7 @@ import server/members
 import server/saved_state
 import ./access
 import ./routes/accounts
+import ./routes/inbox
 import ./routes/profiles
 import ./routes/teams
 import ./routes/threads
@@ -21,6 +22,7 @@ fn add_routes(edit router: http.Router<Text>) {
   profiles.add_routes(edit router)
   teams.add_routes(edit router)
   threads.add_routes(edit router)
+  inbox.add_routes(edit router)
   router.health("/healthz", () => true)
 }
 

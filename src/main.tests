@@ -33,6 +33,35 @@ fn start_thread(author: TestClient, text: Str, topics: [Str] = []) -> Reply {
   author.post("/threads", body)
 }
 
+// Starts a thread, and returns the path of the request that it makes.
+fn ask(asker: TestClient, text: Str, topics: [Str] = []) -> Text {
+  "/requests/" + start_thread(asker, text, topics).text_at("post.request.id")
+}
+
+// Returns each mention's holder, or its status if it has none.
+fn holders(viewer: TestClient, request: Str) -> Text {
+  shown = viewer.get(request)
+  words = List.filled_by(shown.int_at("mentions.size"), at => {
+    status = shown.text_at("mentions.{at}.status")
+    if status == "held" { shown.text_at("mentions.{at}.holder") } else { status }
+  })
+
+  words.join(" ")
+}
+
+data Project { admin: TestClient, ann: TestClient, bo: TestClient, cy: TestClient, di: TestClient }
+
+// Ann is in no team. Bo leads compiler, Di leads layout, and Cy is in both.
+fn with_project(scene: fn(Project)) {
+  with_server(() => {
+    (ann, bo, cy, di) = (sign_up("ann"), sign_up("bo"), sign_up("cy"), sign_up("di"))
+    admin = log_in("root")
+    add_team(admin, "compiler", [bo, cy])
+    add_team(admin, "layout", [di, cy])
+    scene(Project { admin, ann, bo, cy, di })
+  })
+}
+
 test "an account survives a crash" {
   with_server(() => {
     _ = sign_up("ann")
@@ -99,5 +128,52 @@ test "threads are listed newest first, and their posts oldest first" {
     posts = ann.get("/threads/{thread}/posts")
     expect posts.int_at("items.size") == 2
     expect posts.text_at("items.0.text") == "Why?" and posts.text_at("items.1.author") == "bo"
+  })
+}
+
+test "mentions take turns among a team until everyone is at their limit" {
+  with_project((Project { ann, bo, .. }) => {
+    asked = List.filled_by(7, _ => ask(ann, "@compiler, why?"))
+    expect asked.map(request => holders(ann, request)).join(" ") == "bo cy bo cy bo cy unplaced"
+    expect bo.get("/me/requests").int_at("items.size") == 3
+    expect ann.get("/me/asked").int_at("items.size") == 7
+    expect ann.get("/teams/compiler/requests").int_at("items.size") == 7
+    expect asked[6].ends_with(ann.get("/teams/compiler/unplaced").text_at("items.0.id"))
+  })
+}
+
+test "a member of both teams gets both mentions as one request, until they're full" {
+  with_project((Project { ann, cy, .. }) => {
+    for _ in 0..3 {
+      expect holders(ann, ask(ann, "@compiler @layout")) == "cy cy"
+    }
+
+    expect cy.get("/me/requests").int_at("items.size") == 3
+    expect holders(ann, ask(ann, "@compiler @layout")) == "bo di"
+  })
+}
+
+test "hours, a part in the thread and a topic each decide a choice" {
+  with_project((Project { ann, bo, cy, .. }) => {
+    thread = start_thread(ann, "It crashes.", ["wasm"]).text_at("thread.id")
+    _ = match each(0..3) {
+      0 => bo.patch("/me", `{"hours":{"zone":"America/New_York"}}`)
+      1 => cy.post("/threads/{thread}/posts", saying("For me too."))
+      else => cy.patch("/me", `{"topics":["wasm"]}`)
+    }
+
+    asked = ann.post("/threads/{thread}/posts", saying("@compiler?"))
+    expect asked.text_at("request.mentions.0.holder") == "cy"
+  })
+}
+
+test "a post asks only real teams, at most ten, and never its own author" {
+  with_project((Project { admin, bo, .. }) => {
+    expect start_thread(bo, "@cy @nobody `@compiler`").json_at("post.request") == "null"
+    expect holders(bo, ask(bo, "@compiler")) == "cy"
+
+    for number in 0..11 { add_team(admin, "t{number}", []) }
+    expect start_thread(bo, List.filled_by(11, number => "@t{number}").join(" ")).status() == 400
+    expect bo.get("/threads").int_at("items.size") == 2
   })
 }

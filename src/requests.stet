@@ -1,5 +1,6 @@
 // The life of a request. A post that mentions teams makes one request, with a mention for each
 // team. Someone who holds several of its mentions still holds only one request.
+import server/store
 
 // `due` is when the holder's silence moves the mention along.
 pub data Hold { person: Text, since: Moment, due: Moment }
@@ -27,6 +28,8 @@ pub type Request {
     if mention.status is :held(hold) { hold.person != @asker and not @declined.has(hold.person) }
   }
 
+pub Request is store.Row
+
 pub fn Request.new(thread: Str, asker: Str, teams: [Text]) -> Request {
   claim every team in teams { result.is_unplaced(team) }
 
@@ -43,6 +46,22 @@ pub fn Request.is_held_by(self, person: Str) -> Bool {
 
 pub fn Request.teams_where(self, is_wanted: fn(Mention) -> Bool) -> List<Text> {
   @mentions.filter(is_wanted).map(mention => mention.team)
+}
+
+pub fn Request.unplaced_teams(self) -> List<Text> {
+  @teams_where(mention => mention.status is :unplaced)
+}
+
+pub fn Request.open_teams(self) -> List<Text> { @teams_where(mention => mention.is_open()) }
+
+// Each is listed once.
+pub fn Request.holders(self) -> List<Text> {
+  var people = List<Text>()
+  for mention in @mentions {
+    if mention.status is :held(hold) { people.push_unique(hold.person) }
+  }
+
+  people
 }
 
 // Gives the holder each unplaced mention of these teams.

@@ -3,6 +3,7 @@ import json { Json }
 import server/saved_state { Tx }
 import server/store
 import ./mentions { Slug }
+import ./requests { Request }
 import ./schedule { Hours }
 
 pub type OpenLimit = Int where 0 <= it <= 50
@@ -50,6 +51,22 @@ pub PostIndexes is store.Indexes<(Text, Text), Post> {
   }
 }
 
+pub data RequestIndexes {
+  holder: store.Index<Text>,
+  waiting_asker: store.Index<Text>,
+  open_team: store.Index<Text>,
+  unplaced_team: store.Index<Text>,
+}
+
+pub RequestIndexes is store.Indexes<Text, Request> {
+  fn add_keys(edit self, _id: Text, request: Request) {
+    for person in request.holders() { @holder.add(person) }
+    for team in request.open_teams() { @open_team.add(team) }
+    for team in request.unplaced_teams() { @unplaced_team.add(team) }
+    if not request.open_teams().is_empty() { @waiting_asker.add(request.asker) }
+  }
+}
+
 pub type State {
   // By the id of their account.
   pub people: store.Table<Text, Person, store.InMemory, PersonIndexes> = store.Table(),
@@ -61,6 +78,10 @@ pub type State {
   pub threads: store.Table<Text, Thread> = store.Table(),
   // By thread and id.
   pub posts: store.Table<(Text, Text), Post, store.InMemory, PostIndexes> = store.Table(),
+  // By the id of the post that made it.
+  pub requests: store.Table<Text, Request, store.InMemory, RequestIndexes> = store.Table(),
+  // The request that someone was picked for, by person, time and an id that keeps the keys apart.
+  pub interruptions: store.Table<(Text, Moment, Text), Text> = store.Table(),
 }
 
 pub State is store.Tables
@@ -75,12 +96,19 @@ pub fn State.member(self, id: Str) -> Person {
   @people.get(id) else panic("each member of a team is a person")
 }
 
+pub fn State.thread_of(self, request: Request) -> Thread {
+  @threads.get(request.thread) else panic("threads are never removed")
+}
+
+pub fn State.held_count(self, person: Str) -> Int { @requests.count_by(it => it.holder, person) }
+
 pub State is saved_state.Stored {
   keeps_members = true
 
   fn rules(before: State, after: State, edit tx: Tx) {
     // A new table won't compile until it's listed here.
-    State { people, teams, seats, threads, posts } = after
+    State { people, teams, seats, threads, posts, requests: _, interruptions: _ } = after
+    guard_requests(before, after, edit tx)
 
     only_own_profile = people.all_changes(before.people, (id, _, _) => id == tx.user_id)
     tx.guard_rule("only its owner changes a profile", only_own_profile)
@@ -108,4 +136,32 @@ pub State is saved_state.Stored {
       message: "You've used up your space for posts.",
     )
   }
+}
+
+fn guard_requests(before: State, after: State, edit tx: Tx) {
+  none_is_lost = after.requests.all_changes(before.requests, (_, old_row, new_row) => {
+    was = old_row else return true
+    request = new_row else return false
+    request.teams_where(_ => true) == was.teams_where(_ => true)
+      and was.declined.all(person => request.declined.has(person))
+  })
+
+  tx.guard_rule("a request keeps its mentions and its declines", none_is_lost)
+
+  within_limits = after.requests.all_changes(before.requests, (_, old_row, new_row) => {
+    request = new_row else return true
+    request.holders().all(person => {
+      if old_row is some(was) and was.is_held_by(person) { return true }
+      after.people.get(person) is some(holder)
+        and after.held_count(person) <= holder.profile.open_limit
+    })
+  })
+
+  tx.guard_rule("nobody is picked beyond their limit", within_limits)
+
+  tx.guard_rule(
+    "an asker has at most 100 open requests",
+    after.requests.count_by(it => it.waiting_asker, tx.user_id) <= 100,
+    message: "You have too many unanswered requests.",
+  )
 }

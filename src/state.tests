@@ -1,5 +1,6 @@
 // These tests break each rule in `State.rules` on purpose. The routes never do, so nothing else
 // would notice if a rule were weakened or removed.
+import ./requests { Hold }
 
 // Bo and Cy are the compiler team.
 fn starting_state() -> State {
@@ -52,4 +53,30 @@ test "nobody posts as someone else, or past their quota" {
   expect broken_by(state => for id in 0..2_500 { add_post(edit state, id, "bo", long) }) == ""
   expect broken_by(state => for id in 0..2_501 { add_post(edit state, id, "bo", long) })
     .contains("space")
+}
+
+fn give(edit state: State, id: Int, person: Str) {
+  var request = Request("thread", "ann", ["compiler"])
+  request.assign(["compiler"], Hold { person, since: Moment.epoch(), due: Moment.epoch() })
+  state.requests.put("{id}", request)
+}
+
+test "nobody is picked beyond their limit" {
+  expect broken_by(state => for id in 0..3 { give(edit state, id, "cy") }) == ""
+  expect broken_by(state => for id in 0..4 { give(edit state, id, "cy") }).contains("limit")
+}
+
+test "a request can't be removed, or replaced by one that forgets a decline" {
+  var before = starting_state(), request = Request("thread", "ann", ["compiler"])
+  request.decline("cy")
+  before.requests.put("0", request)
+  expect broken_from(before, state => state.requests.remove("0")).contains("keeps")
+  expect broken_from(before, state => give(edit state, 0, "cy")).contains("keeps")
+}
+
+test "an asker has at most 100 open requests" {
+  request = Request("thread", "bo", ["compiler"])
+  expect broken_by(state => for id in 0..100 { state.requests.put("{id}", request) }) == ""
+  expect broken_by(state => for id in 0..101 { state.requests.put("{id}", request) })
+    .contains("too many")
 }

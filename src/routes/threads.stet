@@ -4,8 +4,13 @@ import json { Json }
 import server/http { Response, SignedIn }
 import server/saved_state { Tx }
 import server/verbs { Verbs }
+import /src/dispatch
+import /src/mentions
 import /src/state { database, Post, PostText, State, Thread, Title, Topics }
 import ./paging { Listing, Wanted }
+import ./request_view { RequestView }
+
+const max_teams_in_post = 10
 
 pub fn add_routes(edit router: http.Router<Text>) {
   router.read("GET /threads", list)
@@ -21,11 +26,12 @@ fn thread_view(id: Str, thread: Thread) -> ThreadView {
   ThreadView { id, title: thread.title, topics: thread.topics }
 }
 
-pub data PostView { id: Text, author: Text?, at: Moment, text: Text }
+pub data PostView { id: Text, author: Text?, at: Moment, text: Text, request: RequestView? }
 pub PostView is Json { writes_null = true }
 
 fn post_view(state: State, id: Str, post: Post) -> PostView {
-  PostView { id, author: state.name_of(post.author), at: post.at, text: post.text }
+  request = state.requests.read(id, row => RequestView(state, id, row))
+  PostView { id, author: state.name_of(post.author), at: post.at, text: post.text, request }
 }
 
 fn list(_: SignedIn<Text>, call: http.Request, wanted: Wanted) -> Listing<ThreadView> {
@@ -70,9 +76,18 @@ fn reply(caller: SignedIn<Text>, call: http.Request, id: Str, new: NewPost) -> R
   })
 }
 
+// Saves the caller's post, and makes a request if it mentions any teams.
 pub fn add_post(edit state: State, edit tx: Tx, thread: Str, text: PostText) -> PostView {
   id = tx.new_id()
   post = Post { author: tx.user_id, at: tx.now, text }
   state.posts.insert((thread, id), post)
+
+  teams = mentions.names_in(text).filter(name => state.teams.has(name))
+  error.check(
+    teams.size <= max_teams_in_post,
+    "A post may mention {max_teams_in_post} teams.",
+    code: "too_many_teams",
+  )
+  if not teams.is_empty() { dispatch.ask(edit state, edit tx, thread, id, teams) }
   post_view(state, id, post)
 }

@@ -1,0 +1,44 @@
+// Looks up the facts that a choice is based on.
+import ./choosing { Candidate }
+import ./requests { Request }
+import ./schedule { Schedule }
+import ./state { State }
+
+// How far back recent load goes.
+const recent_period = 24h * 14
+
+// Returns each member of the teams whose mentions are unplaced, once.
+pub fn candidates_for(state: State, request: Request, now: Moment) -> List<Candidate> {
+  var teams_by_person = Map<Text, List<Text>>()
+  for team in request.unplaced_teams() {
+    for (_, person) in state.seats.all().under(team).keys() {
+      teams_by_person.get_or_insert(person, []).push(team)
+    }
+  }
+
+  topics = state.thread_of(request).topics
+  teams_by_person.map((person, teams) => {
+    profile = state.member(person).profile
+    Candidate {
+      person,
+      teams,
+      other_requests: state.held_count(person) - if request.is_held_by(person) { 1 } else { 0 },
+      open_limit: profile.open_limit,
+      minutes_until_work: Schedule(profile.hours).time_until_work(now).round_up(1m) / 1m,
+      is_in_thread: state.posts.count_by(it => it.thread_and_author, (request.thread, person)) > 0,
+      knows_topic: topics.any(topic => profile.topics.has(topic)),
+      recent_requests: recent_requests(state, person, now),
+      last_picked: last_picked(state, person),
+    }
+  })
+}
+
+// This counts the requests from all of their teams, however those ended.
+pub fn recent_requests(state: State, person: Str, now: Moment) -> Size {
+  state.interruptions.all().under(person).from((person, now - recent_period)).count()
+}
+
+fn last_picked(state: State, person: Str) -> Moment? {
+  latest = state.interruptions.all().under(person).reversed().limit(1).keys()
+  (try latest.first()).1
+}

@@ -1,0 +1,63 @@
+// Finding requests, and acting on them.
+import error
+import server/http { SignedIn }
+import server/store
+import server/verbs { Verbs }
+import /src/mentions { Slug }
+import /src/state { database, RequestIndexes, State }
+import ./paging { Listing, Wanted }
+import ./request_view { RequestView }
+
+pub fn add_routes(edit router: http.Router<Text>) {
+  router.read("GET /me/requests", list_held)
+  router.read("GET /me/asked", list_asked)
+  router.read("GET /teams/:team/requests", list_open)
+  router.read("GET /teams/:team/unplaced", list_unplaced)
+  router.read("GET /requests/:id", show)
+}
+
+fn list_held(caller: SignedIn<Text>, call: http.Request, wanted: Wanted) -> Listing<RequestView> {
+  database.read(call, state => list_by(state, it => it.holder, caller.id, wanted))
+}
+
+fn list_asked(caller: SignedIn<Text>, call: http.Request, wanted: Wanted) -> Listing<RequestView> {
+  database.read(call, state => list_by(state, it => it.waiting_asker, caller.id, wanted))
+}
+
+fn list_open(
+  _: SignedIn<Text>,
+  call: http.Request,
+  team: Slug,
+  wanted: Wanted,
+) -> Listing<RequestView> {
+  database.read(call, state => {
+    if not state.teams.has(team) { fail error.not_found() }
+    list_by(state, it => it.open_team, team, wanted)
+  })
+}
+
+fn list_unplaced(
+  _: SignedIn<Text>,
+  call: http.Request,
+  team: Slug,
+  wanted: Wanted,
+) -> Listing<RequestView> {
+  database.read(call, state => {
+    if not state.teams.has(team) { fail error.not_found() }
+    list_by(state, it => it.unplaced_team, team, wanted)
+  })
+}
+
+fn list_by(
+  state: State,
+  index: pure fn(RequestIndexes) -> store.Index<Text>,
+  key: Str,
+  wanted: Wanted,
+) -> Listing<RequestView> {
+  found = state.requests.all_with_key(index, key)
+  paging.listing(found.page(wanted.from, wanted.limit, (id, row) => RequestView(state, id, row)))
+}
+
+fn show(_: SignedIn<Text>, call: http.Request, id: Str) -> RequestView {
+  database.read(call, state => RequestView(state, id, error.found(state.requests.get(id))))
+}

@@ -1,0 +1,57 @@
+// How a request is shown. Everyone may see who holds it, but not who declined it or why.
+import json { Json }
+import /src/requests { Mention, Request }
+import /src/state { State }
+
+pub type StatusName = unplaced | held | answered | withdrawn
+
+pub data MentionView {
+  team: Text,
+  status: StatusName,
+  holder: Text? = none,
+  since: Moment? = none,
+  due: Moment? = none,
+  answered_by: Text? = none,
+  answer: Text? = none,  // the id of its post
+}
+
+pub MentionView is Json
+
+pub data RequestView is Json {
+  id: Text,
+  thread: Text,
+  title: Text,
+  asker: Text?,
+  mentions: List<MentionView>,
+}
+
+pub fn RequestView.new(state: State, id: Str, request: Request) -> RequestView {
+  RequestView {
+    id,
+    thread: request.thread,
+    title: state.thread_of(request).title,
+    asker: state.name_of(request.asker),
+    mentions: request.mentions.map(mention => mention_view(state, mention)),
+  }
+}
+
+fn mention_view(state: State, mention: Mention) -> MentionView {
+  team = mention.team
+  match mention.status {
+    :unplaced => MentionView { team, status: :unplaced }
+    :held(hold) => MentionView {
+      team,
+      status: :held,
+      holder: state.member(hold.person).name,
+      since: hold.since,
+      due: hold.due,
+    }
+    :answered(given) => MentionView {
+      team,
+      status: :answered,
+      answered_by: state.name_of(given.person),
+      answer: given.post,
+    }
+    :withdrawn => MentionView { team, status: :withdrawn }
+  }
+}
