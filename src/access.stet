@@ -1,6 +1,7 @@
 // Who may do what. Everyone who is signed in may read and post, and the rest is decided here.
 import error
 import server/http { SignedIn }
+import ./requests { Request }
 import ./state { State }
 
 pub const admin_role = 1
@@ -24,4 +25,39 @@ pub fn lead_of(state: State, caller: SignedIn<Text>, team: Str) -> Lead {
 // Anyone may leave a team, but it takes a lead to remove someone else.
 pub fn permit_removal(state: State, caller: SignedIn<Text>, team: Str, person: Str) {
   if person != caller.id { _ = lead_of(state, caller, team) }
+}
+
+// Fails unless the request is still waiting for an answer.
+fn open_request(state: State, id: Str) -> Request {
+  request = error.found(state.requests.get(id))
+  if request.open_teams().is_empty() {
+    fail error.conflict("It has been answered or withdrawn.", code: "closed")
+  }
+
+  request
+}
+
+pub fn permit_decline(state: State, caller: SignedIn<Text>, id: Str) {
+  if not open_request(state, id).is_held_by(caller.id) {
+    fail error.conflict("You don't hold this request.", code: "not_holder")
+  }
+}
+
+pub fn permit_withdrawal(state: State, caller: SignedIn<Text>, id: Str) {
+  if open_request(state, id).asker != caller.id {
+    fail error.forbidden("Only its asker may withdraw a request.", code: "not_asker")
+  }
+}
+
+// Returns the teams that the caller's answer would speak for. A holder answers what they were
+// asked, and anyone else may volunteer for their own teams.
+pub fn teams_to_answer(state: State, caller: SignedIn<Text>, id: Str) -> List<Text> {
+  request = open_request(state, id)
+  if request.is_held_by(caller.id) { return request.teams_held_by(caller.id) }
+  teams = request.open_teams().filter(team => state.seats.has((team, caller.id)))
+  if teams.is_empty() or caller.id == request.asker {
+    fail error.forbidden("It isn't waiting for an answer from you.", code: "not_asked")
+  }
+
+  teams
 }

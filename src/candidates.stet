@@ -22,11 +22,12 @@ pub fn candidates_for(state: State, request: Request, now: Moment) -> List<Candi
     Candidate {
       person,
       teams,
-      other_requests: state.held_count(person) - if request.is_held_by(person) { 1 } else { 0 },
+      other_requests: state.held_besides(person, request),
       open_limit: profile.open_limit,
       minutes_until_work: Schedule(profile.hours).time_until_work(now).round_up(1m) / 1m,
       is_in_thread: state.posts.count_by(it => it.thread_and_author, (request.thread, person)) > 0,
       knows_topic: topics.any(topic => profile.topics.has(topic)),
+      topic_answers: topics.map(topic => state.answers_on(person, topic)).max() else 0,
       recent_requests: recent_requests(state, person, now),
       last_picked: last_picked(state, person),
     }

@@ -3,13 +3,66 @@
 import server/saved_state { Tx }
 import ./candidates { candidates_for }
 import ./choosing
-import ./requests { Hold, Request }
+import ./requests { Answer, Hold, Request }
 import ./schedule { Schedule }
 import ./state { State }
 
 // Makes the request for a new post, which shares its id.
 pub fn ask(edit state: State, edit tx: Tx, thread: Str, id: Str, teams: [Text]) {
   place(edit state, edit tx, id, Request(thread, tx.user_id, teams))
+}
+
+pub fn decline(edit state: State, edit tx: Tx, id: Str) {
+  var request = state.request(id)
+  request.decline(tx.user_id)
+  place(edit state, edit tx, id, request)
+  offer_unplaced(edit state, edit tx, [tx.user_id])
+}
+
+// Records the caller's post as the answer for these teams.
+pub fn answer(edit state: State, edit tx: Tx, id: Str, teams: [Text], post: Str) {
+  var request = state.request(id)
+  holders = request.holders()
+  for topic in state.thread_of(request).topics {
+    state.answer_counts.put((tx.user_id, topic), state.answers_on(tx.user_id, topic) + 1)
+  }
+
+  request.answer(teams, Answer { person: tx.user_id, post })
+  state.requests.put(id, request)
+  offer_unplaced(edit state, edit tx, holders)
+}
+
+pub fn withdraw(edit state: State, edit tx: Tx, ids: [Text]) {
+  var holders = Set<Text>()
+  for id in ids {
+    var request = state.request(id)
+    holders.extend(request.holders())
+    request.withdraw()
+    state.requests.put(id, request)
+  }
+
+  offer_unplaced(edit state, edit tx, holders.keys())
+}
+
+// Places the waiting requests that one of these people may now have room for, oldest first.
+fn offer_unplaced(edit state: State, edit tx: Tx, people: [Text]) {
+  var offers = List<(Text, Text)>()
+  for person in people {
+    for team in state.teams_of(person) {
+      waiting = state.requests.all_with_key(it => it.unplaced_team, team).keys()
+      offers.append(waiting.map(id => (id, person)))
+    }
+  }
+
+  offers.sort()
+  offers.dedup()
+  for (id, person) in offers {
+    request = state.request(id)
+    has_room = state.held_besides(person, request) < state.member(person).profile.open_limit
+    if has_room and choosing.bar_on(person, request) is none {
+      place(edit state, edit tx, id, request)
+    }
+  }
 }
 
 // Finds holders for as many of the request's unplaced mentions as it can, and saves it.

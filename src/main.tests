@@ -177,3 +177,57 @@ test "a post asks only real teams, at most ten, and never its own author" {
     expect bo.get("/threads").int_at("items.size") == 2
   })
 }
+
+test "a decline moves the request along, and it never comes back" {
+  with_project((Project { ann, bo, cy, di, .. }) => {
+    request = ask(ann, "@compiler @layout")
+    expect bo.post("{request}/decline", "").text_at("error") == "not_holder"
+    for (decliner, then) in [(cy, "bo di"), (bo, "unplaced di"), (di, "unplaced unplaced")] {
+      expect decliner.post("{request}/decline", "").status() == 200
+      expect holders(ann, request) == then
+    }
+
+    // They may still change their mind.
+    expect cy.post("{request}/answer", saying("Found it.")).status() == 200
+    expect holders(ann, request) == "answered answered"
+  })
+}
+
+test "an answer is a post, and speaks only for its author's teams" {
+  with_project((Project { admin, ann, bo, cy, .. }) => {
+    request = ask(ann, "@compiler @layout")
+    expect admin.post("{request}/answer", saying("No idea.")).status() == 403
+    expect bo.post("{request}/answer", saying("Not ours.")).status() == 200
+    expect holders(ann, request) == "answered cy"
+
+    answered = cy.post("{request}/answer", saying("Ours."))
+    posts = ann.get("/threads/{answered.text_at("thread")}/posts")
+    expect posts.text_at("items.2.id") == answered.text_at("mentions.1.answer")
+    expect posts.text_at("items.0.request.mentions.0.answered_by") == "bo"
+    expect cy.post("{request}/answer", saying("Again.")).status() == 409
+    expect bo.post("{ask(bo, "@compiler")}/answer", saying("Mine.")).status() == 403
+  })
+}
+
+test "a freed place goes to the oldest unplaced request" {
+  with_project((Project { ann, bo, .. }) => {
+    asked = List.filled_by(8, _ => ask(ann, "@compiler"))
+    expect bo.post("{asked[0]}/withdraw", "").status() == 403
+    freed = match each(0..3) {
+      0 => bo.post("{asked[0]}/answer", saying("Done."))
+      1 => bo.post("{asked[0]}/decline", "")
+      else => ann.post("{asked[0]}/withdraw", "")
+    }
+
+    expect freed.status() == 200
+    expect holders(ann, asked[6]) == "bo" and holders(ann, asked[7]) == "unplaced"
+  })
+}
+
+test "an answer counts as experience of its topic" {
+  with_project((Project { ann, bo, cy, .. }) => {
+    _ = bo.post("{ask(ann, "@compiler", ["jit"])}/answer", saying("Done."))
+    _ = cy.post("{ask(ann, "@compiler", ["wasm"])}/answer", saying("Done."))
+    expect holders(ann, ask(ann, "@compiler", ["wasm"])) == "cy"
+  })
+}

@@ -24,6 +24,7 @@ pub type Request {
   pub readonly silent: List<Text> = [],
 }
   // Neither the asker nor anyone who has declined it ever holds it.
+  // allow(slow-guard): a post mentions ten teams at most.
   claim every mention in @mentions {
     if mention.status is :held(hold) { hold.person != @asker and not @declined.has(hold.person) }
   }
@@ -53,6 +54,10 @@ pub fn Request.unplaced_teams(self) -> List<Text> {
 }
 
 pub fn Request.open_teams(self) -> List<Text> { @teams_where(mention => mention.is_open()) }
+
+pub fn Request.teams_held_by(self, person: Str) -> List<Text> {
+  @teams_where(mention => mention.is_held_by(person))
+}
 
 // Each is listed once.
 pub fn Request.holders(self) -> List<Text> {

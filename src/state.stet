@@ -82,6 +82,8 @@ pub type State {
   pub requests: store.Table<Text, Request, store.InMemory, RequestIndexes> = store.Table(),
   // The request that someone was picked for, by person, time and an id that keeps the keys apart.
   pub interruptions: store.Table<(Text, Moment, Text), Text> = store.Table(),
+  // How many answers someone has given, by person and topic.
+  pub answer_counts: store.Table<(Text, Text), Size> = store.Table(),
 }
 
 pub State is store.Tables
@@ -102,12 +104,38 @@ pub fn State.thread_of(self, request: Request) -> Thread {
 
 pub fn State.held_count(self, person: Str) -> Int { @requests.count_by(it => it.holder, person) }
 
+pub fn State.held_besides(self, person: Str, request: Request) -> Int {
+  @held_count(person) - if request.is_held_by(person) { 1 } else { 0 }
+}
+
+pub fn State.request(self, id: Str) -> Request {
+  @requests.get(id) else panic("requests are never removed")
+}
+
+pub fn State.teams_of(self, person: Str) -> List<Text> {
+  @seats.all_with_key(it => it.person, person).keys().map(((team, _)) => team)
+}
+
+pub fn State.answers_on(self, person: Str, topic: Str) -> Size {
+  @answer_counts.get((person, topic)) else 0
+}
+
 pub State is saved_state.Stored {
   keeps_members = true
 
   fn rules(before: State, after: State, edit tx: Tx) {
     // A new table won't compile until it's listed here.
-    State { people, teams, seats, threads, posts, requests: _, interruptions: _ } = after
+    State {
+      people,
+      teams,
+      seats,
+      threads,
+      posts,
+      requests: _,
+      interruptions: _,
+      answer_counts: _,
+    } = after
+
     guard_requests(before, after, edit tx)
 
     only_own_profile = people.all_changes(before.people, (id, _, _) => id == tx.user_id)

@@ -1,12 +1,15 @@
 // Finding requests, and acting on them.
 import error
-import server/http { SignedIn }
+import server/http { Response, SignedIn }
 import server/store
 import server/verbs { Verbs }
+import /src/access
+import /src/dispatch
 import /src/mentions { Slug }
 import /src/state { database, RequestIndexes, State }
 import ./paging { Listing, Wanted }
 import ./request_view { RequestView }
+import ./threads { NewPost }
 
 pub fn add_routes(edit router: http.Router<Text>) {
   router.read("GET /me/requests", list_held)
@@ -14,6 +17,9 @@ pub fn add_routes(edit router: http.Router<Text>) {
   router.read("GET /teams/:team/requests", list_open)
   router.read("GET /teams/:team/unplaced", list_unplaced)
   router.read("GET /requests/:id", show)
+  router.write("POST /requests/:id/answer", answer)
+  router.write("POST /requests/:id/decline", decline)
+  router.write("POST /requests/:id/withdraw", withdraw)
 }
 
 fn list_held(caller: SignedIn<Text>, call: http.Request, wanted: Wanted) -> Listing<RequestView> {
@@ -60,4 +66,33 @@ fn list_by(
 
 fn show(_: SignedIn<Text>, call: http.Request, id: Str) -> RequestView {
   database.read(call, state => RequestView(state, id, error.found(state.requests.get(id))))
+}
+
+fn answer(caller: SignedIn<Text>, call: http.Request, id: Str, new: NewPost) -> Response {
+  database.write(call, caller, (state, tx) => {
+    teams = access.teams_to_answer(state, caller, id)
+    post = threads.add_post(edit state, edit tx, state.request(id).thread, new.text)
+    dispatch.answer(edit state, edit tx, id, teams, post.id)
+    respond_with(state, id)
+  })
+}
+
+fn decline(caller: SignedIn<Text>, call: http.Request, id: Str) -> Response {
+  database.write(call, caller, (state, tx) => {
+    access.permit_decline(state, caller, id)
+    dispatch.decline(edit state, edit tx, id)
+    respond_with(state, id)
+  })
+}
+
+fn withdraw(caller: SignedIn<Text>, call: http.Request, id: Str) -> Response {
+  database.write(call, caller, (state, tx) => {
+    access.permit_withdrawal(state, caller, id)
+    dispatch.withdraw(edit state, edit tx, [id])
+    respond_with(state, id)
+  })
+}
+
+fn respond_with(state: State, id: Str) -> Response {
+  http.json_of(200, RequestView(state, id, state.request(id)))
 }
