@@ -49,6 +49,18 @@ pub fn permit_withdrawal(state: State, caller: SignedIn<Text>, id: Str) {
   }
 }
 
+pub fn permit_retry(state: State, caller: SignedIn<Text>, id: Str) {
+  request = open_request(state, id)
+  unplaced = request.unplaced_teams()
+  if unplaced.is_empty() {
+    fail error.conflict("None of its mentions is unplaced.", code: "placed")
+  }
+
+  if request.asker != caller.id and not unplaced.any(team => leads(state, caller, team)) {
+    fail error.forbidden("Only its asker or a lead may retry a request.", code: "not_lead")
+  }
+}
+
 // Returns the teams that the caller's answer would speak for. A holder answers what they were
 // asked, and anyone else may volunteer for their own teams.
 pub fn teams_to_answer(state: State, caller: SignedIn<Text>, id: Str) -> List<Text> {

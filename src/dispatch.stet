@@ -5,7 +5,7 @@ import ./candidates { candidates_for }
 import ./choosing
 import ./requests { Answer, Hold, Request }
 import ./schedule { Schedule }
-import ./state { State }
+import ./state { Profile, State }
 
 // Makes the request for a new post, which shares its id.
 pub fn ask(edit state: State, edit tx: Tx, thread: Str, id: Str, teams: [Text]) {
@@ -42,6 +42,37 @@ pub fn withdraw(edit state: State, edit tx: Tx, ids: [Text]) {
   }
 
   offer_unplaced(edit state, edit tx, holders.keys())
+}
+
+// Moves a request on from each holder whose time is up. If the server was down, the next holder
+// still gets their whole wait.
+pub fn expire(edit state: State, edit tx: Tx, id: Str) {
+  var request = state.request(id)
+  holders = request.holders()
+  request.expire(tx.now)
+  place(edit state, edit tx, id, request)
+  offer_unplaced(edit state, edit tx, holders)
+}
+
+pub fn retry(edit state: State, edit tx: Tx, id: Str) {
+  var request = state.request(id)
+  request.forget_silence()
+  place(edit state, edit tx, id, request)
+}
+
+// Saves the caller's profile. Each of their waits keeps the working time that it had left.
+pub fn change_profile(edit state: State, edit tx: Tx, profile: Profile) {
+  var person = state.member(tx.user_id)
+  (was, becomes) = (Schedule(person.profile.hours), Schedule(profile.hours))
+  for id in state.requests_held_by(tx.user_id) {
+    var request = state.request(id)
+    request.move_deadlines(tx.user_id, due => becomes.end_of_wait(tx.now, was.worked(tx.now, due)))
+    state.requests.put(id, request)
+  }
+
+  person.profile = profile
+  state.people.put(tx.user_id, person)
+  offer_unplaced(edit state, edit tx, [tx.user_id])
 }
 
 // Places the waiting requests that one of these people may now have room for, oldest first.

@@ -1,7 +1,7 @@
 // These tests run the real server on a simulated network, disk and clock. Each begins on Monday
 // 2027-03-01, just after 09:00 UTC.
 import json
-import server/scenarios { Reply, TestClient, anonymous, as_user, kill, start }
+import server/scenarios { Reply, TestClient, anonymous, as_user, kill, start, wait }
 
 with scenarios
 
@@ -229,5 +229,71 @@ test "an answer counts as experience of its topic" {
     _ = bo.post("{ask(ann, "@compiler", ["jit"])}/answer", saying("Done."))
     _ = cy.post("{ask(ann, "@compiler", ["wasm"])}/answer", saying("Done."))
     expect holders(ann, ask(ann, "@compiler", ["wasm"])) == "cy"
+  })
+}
+
+// Returns when the first mention is due, to the minute.
+fn due_of(viewer: TestClient, request: Str) -> Text {
+  viewer.get(request).text_at("mentions.0.due").first_bytes(16)
+}
+
+test "silence moves a request along after an hour of the holder's working time" {
+  with_project((Project { ann, .. }) => {
+    wait(7h + 30m)
+    request = ask(ann, "@compiler")
+    expect due_of(ann, request) == "2027-03-02T09:30"
+    wait(16h + 59m)
+    expect holders(ann, request) == "bo"
+    wait(2m)
+    expect holders(ann, request) == "cy"
+    wait(1h)
+    expect holders(ann, request) == "unplaced"
+  })
+}
+
+test "a deadline that passes while the server is down costs the next holder nothing" {
+  with_project((Project { ann, .. }) => {
+    request = ask(ann, "@compiler")
+    kill()
+    wait(5h)
+    start([])
+    wait(5s)
+    expect holders(ann, request) == "cy" and due_of(ann, request) == "2027-03-01T15:00"
+  })
+}
+
+test "a retry asks those who were silent, and not those who declined" {
+  with_project((Project { ann, bo, di, .. }) => {
+    request = ask(ann, "@compiler")
+    _ = bo.post("{request}/decline", "")
+    expect ann.post("{request}/retry", "").status() == 409
+    for retrier in [ann, bo] {
+      wait(61m)
+      expect di.post("{request}/retry", "").status() == 403
+      expect retrier.post("{request}/retry", "").text_at("mentions.0.holder") == "cy"
+    }
+  })
+}
+
+test "new hours keep the working time that a wait had left" {
+  with_project((Project { ann, bo, .. }) => {
+    request = ask(ann, "@compiler")
+    wait(19m + 30s)
+    _ = bo.patch("/me", `{"hours":{"zone":"America/New_York"}}`)
+    expect due_of(ann, request) == "2027-03-01T14:40"
+    wait(5h)
+    expect holders(ann, request) == "bo"
+  })
+}
+
+test "a higher limit takes on unplaced requests, and a lower one only stops new ones" {
+  with_project((Project { ann, bo, .. }) => {
+    asked = List.filled_by(8, _ => ask(ann, "@compiler"))
+    _ = bo.patch("/me", `{"open_limit":4}`)
+    expect holders(ann, asked[6]) == "bo"
+    expect bo.patch("/me", `{"open_limit":1}`).status() == 200
+    _ = bo.post("{asked[0]}/answer", saying("Done."))
+    expect bo.get("/me/requests").int_at("items.size") == 3
+    expect holders(ann, asked[7]) == "unplaced"
   })
 }

@@ -69,6 +69,10 @@ pub fn Request.holders(self) -> List<Text> {
   people
 }
 
+pub fn Request.next_due(self) -> Moment? {
+  @mentions.filter_map(mention => if mention.status is :held(hold) { hold.due } else { none }).min()
+}
+
 // Gives the holder each unplaced mention of these teams.
 pub fn Request.assign(edit self, teams: [Text], hold: Hold) {
   require hold.person != @asker and not @declined.has(hold.person)

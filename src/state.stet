@@ -56,6 +56,7 @@ pub data RequestIndexes {
   waiting_asker: store.Index<Text>,
   open_team: store.Index<Text>,
   unplaced_team: store.Index<Text>,
+  due: store.Due,
 }
 
 pub RequestIndexes is store.Indexes<Text, Request> {
@@ -64,6 +65,7 @@ pub RequestIndexes is store.Indexes<Text, Request> {
     for team in request.open_teams() { @open_team.add(team) }
     for team in request.unplaced_teams() { @unplaced_team.add(team) }
     if not request.open_teams().is_empty() { @waiting_asker.add(request.asker) }
+    @due.add(request.next_due())
   }
 }
 
@@ -100,6 +102,10 @@ pub fn State.member(self, id: Str) -> Person {
 
 pub fn State.thread_of(self, request: Request) -> Thread {
   @threads.get(request.thread) else panic("threads are never removed")
+}
+
+pub fn State.requests_held_by(self, person: Str) -> List<Text> {
+  @requests.all_with_key(it => it.holder, person).keys()
 }
 
 pub fn State.held_count(self, person: Str) -> Int { @requests.count_by(it => it.holder, person) }

@@ -1,6 +1,7 @@
 // Finding requests, and acting on them.
 import error
 import server/http { Response, SignedIn }
+import server/jobs
 import server/store
 import server/verbs { Verbs }
 import /src/access
@@ -20,6 +21,10 @@ pub fn add_routes(edit router: http.Router<Text>) {
   router.write("POST /requests/:id/answer", answer)
   router.write("POST /requests/:id/decline", decline)
   router.write("POST /requests/:id/withdraw", withdraw)
+  router.write("POST /requests/:id/retry", retry)
+  router.background(() => {
+    jobs.when_due(database, state => state.requests.times(it => it.due), dispatch.expire)
+  })
 }
 
 fn list_held(caller: SignedIn<Text>, call: http.Request, wanted: Wanted) -> Listing<RequestView> {
@@ -89,6 +94,14 @@ fn withdraw(caller: SignedIn<Text>, call: http.Request, id: Str) -> Response {
   database.write(call, caller, (state, tx) => {
     access.permit_withdrawal(state, caller, id)
     dispatch.withdraw(edit state, edit tx, [id])
+    respond_with(state, id)
+  })
+}
+
+fn retry(caller: SignedIn<Text>, call: http.Request, id: Str) -> Response {
+  database.write(call, caller, (state, tx) => {
+    access.permit_retry(state, caller, id)
+    dispatch.retry(edit state, edit tx, id)
     respond_with(state, id)
   })
 }

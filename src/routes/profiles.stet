@@ -4,6 +4,7 @@ import format
 import json { Json }
 import server/http { Response, SignedIn }
 import server/verbs { Verbs }
+import /src/dispatch
 import /src/state { database, Profile }
 
 pub fn add_routes(edit router: http.Router<Text>) {
@@ -20,9 +21,9 @@ fn show(caller: SignedIn<Text>) -> ProfileView {
 
 fn change(caller: SignedIn<Text>, call: http.Request, patch: http.Patch<Profile>) -> Response {
   database.write(call, caller, (state, tx) => {
-    var person = error.found(state.people.get(tx.user_id))
-    person.profile = patch.applied_to(person.profile)
-    state.people.put(tx.user_id, person)
-    http.json_of(200, ProfileView { name: person.name, profile: format.Flat(person.profile) })
+    person = error.found(state.people.get(tx.user_id))
+    profile = patch.applied_to(person.profile)
+    dispatch.change_profile(edit state, edit tx, profile)
+    http.json_of(200, ProfileView { name: person.name, profile: format.Flat(profile) })
   })
 }
