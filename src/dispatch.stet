@@ -5,7 +5,7 @@ import ./candidates { candidates_for }
 import ./choosing
 import ./requests { Answer, Hold, Request }
 import ./schedule { Schedule }
-import ./state { Profile, State }
+import ./state { Profile, Role, State }
 
 // Makes the request for a new post, which shares its id.
 pub fn ask(edit state: State, edit tx: Tx, thread: Str, id: Str, teams: [Text]) {
@@ -73,6 +73,33 @@ pub fn change_profile(edit state: State, edit tx: Tx, profile: Profile) {
   person.profile = profile
   state.people.put(tx.user_id, person)
   offer_unplaced(edit state, edit tx, [tx.user_id])
+}
+
+pub fn join_team(edit state: State, edit tx: Tx, team: Str, person: Str, role: Role) {
+  state.seats.put((team, person), role)
+  offer_unplaced(edit state, edit tx, [person])
+}
+
+pub fn leave_teams(edit state: State, edit tx: Tx, teams: [Text], person: Str) {
+  for team in teams { state.seats.remove((team, person)) }
+  for id in state.requests_held_by(person) {
+    var request = state.request(id)
+    left = request.teams_held_by(person).filter(team => teams.has(team))
+    if left.is_empty() { continue }
+    for team in left { request.release(team, person) }
+    place(edit state, edit tx, id, request)
+  }
+
+  offer_unplaced(edit state, edit tx, [person])
+}
+
+// Runs once an account has been removed. Their posts stay, with no name on them.
+pub fn remove_person(edit state: State, edit tx: Tx, person: Str) {
+  leave_teams(edit state, edit tx, state.teams_of(person), person)
+  withdraw(edit state, edit tx, state.requests.all_with_key(it => it.waiting_asker, person).keys())
+  _ = state.interruptions.remove_range(:under(person))
+  _ = state.answer_counts.remove_range(:under(person))
+  state.people.remove(person)
 }
 
 // Places the waiting requests that one of these people may now have room for, oldest first.

@@ -297,3 +297,27 @@ test "a higher limit takes on unplaced requests, and a lower one only stops new 
     expect holders(ann, asked[7]) == "unplaced"
   })
 }
+
+test "a leaver hands on that team's mentions, and a newcomer takes unplaced ones" {
+  with_project((Project { ann, bo, cy, .. }) => {
+    request = ask(ann, "@compiler @layout")
+    _ = cy.delete("/teams/compiler/members/cy")
+    expect holders(ann, request) == "bo cy"
+    _ = bo.post("{request}/decline", "")
+    _ = bo.put("/teams/compiler/members/di", `{"role":"member"}`)
+    expect holders(ann, request) == "di cy"
+  })
+}
+
+test "a closed account hands on what it held, and withdraws what it asked" {
+  with_project((Project { admin, ann, cy, .. }) => {
+    (held, asked) = (ask(ann, "@compiler @layout"), ask(cy, "@compiler"))
+    closed = if each(true, false) { cy.delete("/me") } else { admin.delete("/people/cy") }
+    expect closed.status() == 204
+    wait(5s)
+    expect holders(ann, held) == "bo di" and holders(ann, asked) == "withdrawn"
+    thread = ann.get(asked).text_at("thread")
+    expect ann.get("/threads/{thread}/posts").json_at("items.0.author") == "null"
+    expect sign_up("cy").get("/me/requests").int_at("items.size") == 0
+  })
+}

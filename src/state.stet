@@ -193,6 +193,22 @@ fn guard_requests(before: State, after: State, edit tx: Tx) {
 
   tx.guard_rule("nobody is picked beyond their limit", within_limits)
 
+  holders_are_members = after.requests.all_changes(before.requests, (_, _, new_row) => {
+    request = new_row else return true
+    request.mentions.all(mention => {
+      :held(hold) = mention.status else return true
+      after.seats.has((mention.team, hold.person))
+    })
+  })
+
+  leavers_hold_nothing = after.seats.all_changes(before.seats, ((team, person), _, role) => {
+    role is not none
+      or after.requests_held_by(person)
+        .all(id => not after.request(id).teams_held_by(person).has(team))
+  })
+
+  tx.guard_rule("a holder is in the mentioned team", holders_are_members and leavers_hold_nothing)
+
   tx.guard_rule(
     "an asker has at most 100 open requests",
     after.requests.count_by(it => it.waiting_asker, tx.user_id) <= 100,

@@ -80,3 +80,12 @@ test "an asker has at most 100 open requests" {
   expect broken_by(state => for id in 0..101 { state.requests.put("{id}", request) })
     .contains("too many")
 }
+
+test "a holder is in the mentioned team" {
+  var before = starting_state()
+  before.people.put("di", Person("di"))
+  give(edit before, 0, "cy")
+  expect broken_from(before, state => give(edit state, 1, "di")).contains("a holder is")
+  expect broken_from(before, state => state.seats.remove(("compiler", "cy"))).contains("a holder")
+  expect broken_from(before, state => state.seats.remove(("compiler", "bo"))) == ""
+}

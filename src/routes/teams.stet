@@ -4,6 +4,7 @@ import json { Json }
 import server/http { Response, SignedIn, Staff }
 import server/verbs { Verbs }
 import /src/access
+import /src/dispatch
 import /src/mentions { Slug }
 import /src/state { database, Role, State, Team, WaitMinutes }
 import ./paging { Listing, Wanted }
@@ -68,20 +69,20 @@ fn put_member(
   name: Str,
   seat: NewSeat,
 ) -> Response {
-  database.write(call, caller, (state, _) => {
+  database.write(call, caller, (state, tx) => {
     lead = access.lead_of(state, caller, team)
     person = error.found(state.person_named(name))
-    state.seats.put((lead.team, person), seat.role)
+    dispatch.join_team(edit state, edit tx, lead.team, person, seat.role)
     http.json_of(200, view_of(state, team))
   })
 }
 
 fn remove_member(caller: SignedIn<Text>, call: http.Request, team: Slug, name: Str) -> Response {
-  database.write(call, caller, (state, _) => {
+  database.write(call, caller, (state, tx) => {
     person = error.found(state.person_named(name))
     access.permit_removal(state, caller, team, person)
     if not state.seats.has((team, person)) { fail error.not_found() }
-    state.seats.remove((team, person))
+    dispatch.leave_teams(edit state, edit tx, [team], person)
     http.empty(204)
   })
 }
