@@ -1,25 +1,35 @@
 // Who may do what. Everyone who is signed in may read and post, and the rest is decided here.
 import error
 import server/http { SignedIn }
+import server/private_rows { Private, Reader }
 import ./requests { Request }
-import ./state { State }
+import ./state { Event, State }
 
 pub const admin_role = 1
 
-// The right to manage one team.
-pub check Lead { pub team: Text }
+// The right to manage one team, and to read its history.
+pub check Lead { pub team: Text, reader: Reader }
+
+pub fn Lead.read(self, stored: Private<Event>) -> Event {
+  stored.read(@reader) else panic("a lead is only given their own team's history")
+}
 
 fn leads(state: State, caller: SignedIn<Text>, team: Str) -> Bool {
   caller.role >= admin_role or state.seats.get((team, caller.id)) is some(:lead)
 }
 
 pub fn lead_of(state: State, caller: SignedIn<Text>, team: Str) -> Lead {
+  claim if succeeds {
+    result.reader.owner == team
+      and (caller.role >= admin_role or state.seats.row((team, caller.id)) is some(:lead))
+  }
+
   if not state.teams.has(team) { fail error.not_found() }
   if not leads(state, caller, team) {
     fail error.forbidden("Only the team's leads may do that.", code: "not_lead")
   }
 
-  Lead { team }
+  Lead { team, reader: private_rows.read_as(team) }
 }
 
 // Anyone may leave a team, but it takes a lead to remove someone else.

@@ -1,4 +1,4 @@
-// Who is picked for a request, and why.
+// Who is picked for a request.
 import json { Json }
 import ./requests { Request }
 
@@ -53,7 +53,7 @@ pub fn Candidate.reach(self, request: Request) -> Size {
 }
 
 // The lowest rank wins. The first two parts keep down the number of people who are interrupted.
-fn Candidate.rank(self, request: Request) -> (Int, Bool, Int, Moment) {
+pub fn Candidate.rank(self, request: Request) -> (Int, Bool, Int, Moment) {
   (
     -@reach(request),
     not request.is_held_by(@person),

@@ -1,11 +1,13 @@
 // Every change to who holds a request. Each public function here ends by placing whatever it has
 // made possible to place, so that no mention waits while someone could take it.
+import server/private_rows { Private }
 import server/saved_state { Tx }
 import ./candidates { candidates_for }
 import ./choosing
+import ./reasons { Reason }
 import ./requests { Answer, Hold, Request }
 import ./schedule { Schedule }
-import ./state { Profile, Role, State }
+import ./state { Event, EventKind, Profile, Role, State }
 
 // Makes the request for a new post, which shares its id.
 pub fn ask(edit state: State, edit tx: Tx, thread: Str, id: Str, teams: [Text]) {
@@ -14,6 +16,7 @@ pub fn ask(edit state: State, edit tx: Tx, thread: Str, id: Str, teams: [Text]) 
 
 pub fn decline(edit state: State, edit tx: Tx, id: Str) {
   var request = state.request(id)
+  record(edit state, edit tx, id, request.teams_held_by(tx.user_id), :declined, copy tx.user_id)
   request.decline(tx.user_id)
   place(edit state, edit tx, id, request)
   offer_unplaced(edit state, edit tx, [tx.user_id])
@@ -27,6 +30,7 @@ pub fn answer(edit state: State, edit tx: Tx, id: Str, teams: [Text], post: Str)
     state.answer_counts.put((tx.user_id, topic), state.answers_on(tx.user_id, topic) + 1)
   }
 
+  record(edit state, edit tx, id, teams, :answered, copy tx.user_id)
   request.answer(teams, Answer { person: tx.user_id, post })
   state.requests.put(id, request)
   offer_unplaced(edit state, edit tx, holders)
@@ -37,6 +41,7 @@ pub fn withdraw(edit state: State, edit tx: Tx, ids: [Text]) {
   for id in ids {
     var request = state.request(id)
     holders.extend(request.holders())
+    record(edit state, edit tx, id, request.open_teams(), :withdrawn, copy tx.user_id)
     request.withdraw()
     state.requests.put(id, request)
   }
@@ -49,6 +54,12 @@ pub fn withdraw(edit state: State, edit tx: Tx, ids: [Text]) {
 pub fn expire(edit state: State, edit tx: Tx, id: Str) {
   var request = state.request(id)
   holders = request.holders()
+  for person in holders {
+    teams =
+      request.teams_where(mention => mention.is_held_by(person) and mention.is_overdue(tx.now))
+    record(edit state, edit tx, id, teams, :silent, person)
+  }
+
   request.expire(tx.now)
   place(edit state, edit tx, id, request)
   offer_unplaced(edit state, edit tx, holders)
@@ -56,6 +67,7 @@ pub fn expire(edit state: State, edit tx: Tx, id: Str) {
 
 pub fn retry(edit state: State, edit tx: Tx, id: Str) {
   var request = state.request(id)
+  record(edit state, edit tx, id, request.unplaced_teams(), :retried, copy tx.user_id)
   request.forget_silence()
   place(edit state, edit tx, id, request)
 }
@@ -86,6 +98,7 @@ pub fn leave_teams(edit state: State, edit tx: Tx, teams: [Text], person: Str) {
     var request = state.request(id)
     left = request.teams_held_by(person).filter(team => teams.has(team))
     if left.is_empty() { continue }
+    record(edit state, edit tx, id, left, :left, person)
     for team in left { request.release(team, person) }
     place(edit state, edit tx, id, request)
   }
@@ -128,12 +141,23 @@ fn place(edit state: State, edit tx: Tx, id: Str, take request: Request) {
   members = candidates_for(state, request, tx.now)
   while choosing.choose(request, members) is some(chosen) {
     teams = chosen.teams.filter(team => request.is_unplaced(team))
+    for team in teams {
+      reason = Reason(request, members, team)
+      record(edit state, edit tx, id, [team], :picked, chosen.person, reason)
+    }
+
     if not request.is_held_by(chosen.person) {
       state.interruptions.insert((chosen.person, tx.now, tx.new_id()), id)
     }
 
     due = deadline(state, chosen.person, teams, tx.now)
     request.assign(teams, Hold { person: chosen.person, since: tx.now, due })
+  }
+
+  already_unplaced = state.requests.read(id, saved => saved.unplaced_teams()) else []
+  for team in request.unplaced_teams() {
+    if already_unplaced.has(team) { continue }
+    record(edit state, edit tx, id, [team], :unplaced, none, Reason(request, members, team))
   }
 
   state.requests.put(id, request)
@@ -144,4 +168,20 @@ fn deadline(state: State, person: Str, teams: [Text], now: Moment) -> Moment {
   waits = state.teams.get_all(teams).map(((_, team)) => team.wait_minutes)
   minutes = waits.min() else panic("a person is picked for at least one team")
   Schedule(state.member(person).profile.hours).end_of_wait(now, 1m * minutes)
+}
+
+// Adds an event to the history of each of these teams.
+fn record(
+  edit state: State,
+  edit tx: Tx,
+  request: Str,
+  teams: [Text],
+  kind: EventKind,
+  person: Str?,
+  reason: Reason? = none,
+) {
+  event = Event { at: tx.now, request, kind, person, reason }
+  for team in teams {
+    state.history.insert((team, tx.new_id()), Private(team, event))
+  }
 }

@@ -8,14 +8,19 @@ import server/auth
 import server/config
 import server/http
 import server/members
+import server/private_rows
 import server/saved_state
 import ./access
 import ./routes/accounts
 import ./routes/inbox
 import ./routes/profiles
+import ./routes/reports
 import ./routes/teams
 import ./routes/threads
 import ./state { database, Person }
+
+// Only a team's leads and the admin can look inside its history.
+claim never uses private_rows.read_as except [access.lead_of]
 
 fn add_routes(edit router: http.Router<Text>) {
   accounts.add_routes(edit router)
@@ -23,6 +28,7 @@ fn add_routes(edit router: http.Router<Text>) {
   teams.add_routes(edit router)
   threads.add_routes(edit router)
   inbox.add_routes(edit router)
+  reports.add_routes(edit router)
   router.health("/healthz", () => true)
 }
 

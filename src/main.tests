@@ -321,3 +321,28 @@ test "a closed account hands on what it held, and withdraws what it asked" {
     expect sign_up("cy").get("/me/requests").int_at("items.size") == 0
   })
 }
+
+test "a team's leads see what happened and why, and others don't" {
+  with_project((Project { admin, ann, bo, cy, di }) => {
+    request = ask(ann, "@compiler @layout")
+    _ = cy.post("{request}/decline", "")
+    wait(61m)
+
+    path = request.replace("/requests", "/teams/compiler/history")
+    events = bo.get(path)
+    kinds = List.filled_by(events.int_at("items.size"), at => events.text_at("items.{at}.kind"))
+    expect kinds.join(" ") == "picked declined picked silent unplaced"
+    expect events.text_at("items.0.person") == "cy"
+    expect events.text_at("items.0.reason") == "Belongs to 2 of the teams that needed someone."
+    expect events.text_at("items.2.considered.1.ruled_out") == "declined"
+    expect events.json_at("items.2.considered.1.points")
+      == `{"hours":50,"thread":0,"topic":0,"load":-10}`
+    expect admin.get("/teams/layout/history").text_at("items.0.reason")
+      == "Nobody could take it: 1 declined, 1 stayed silent."
+
+    for outsider in [ann, cy, di] {
+      expect outsider.get(path).status() == 403
+      expect outsider.get("/teams/compiler/history").status() == 403
+    }
+  })
+}

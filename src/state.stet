@@ -1,8 +1,10 @@
 // The stored data, and the rules that every change to it has to pass.
 import json { Json }
+import server/private_rows { Private }
 import server/saved_state { Tx }
 import server/store
 import ./mentions { Slug }
+import ./reasons { Reason }
 import ./requests { Request }
 import ./schedule { Hours }
 
@@ -69,6 +71,17 @@ pub RequestIndexes is store.Indexes<Text, Request> {
   }
 }
 
+// Something that happened to one team's mention. The first two kinds have a reason.
+pub type EventKind = picked | unplaced | answered | declined | silent | left | withdrawn | retried
+pub data Event { at: Moment, request: Text, kind: EventKind, person: Text?, reason: Reason? }
+pub data EventIndexes { team_and_request: store.Index<(Text, Text)> }
+
+pub EventIndexes is store.Indexes<(Text, Text), Private<Event>> {
+  fn add_keys(edit self, key: (Text, Text), stored: Private<Event>) {
+    @team_and_request.add((key.0, stored.read_for_index(@team_and_request).request))
+  }
+}
+
 pub type State {
   // By the id of their account.
   pub people: store.Table<Text, Person, store.InMemory, PersonIndexes> = store.Table(),
@@ -86,6 +99,9 @@ pub type State {
   pub interruptions: store.Table<(Text, Moment, Text), Text> = store.Table(),
   // How many answers someone has given, by person and topic.
   pub answer_counts: store.Table<(Text, Text), Size> = store.Table(),
+  // By team and id. Each row belongs to its team.
+  pub history: store.Table<(Text, Text), Private<Event>, store.InMemory, EventIndexes> =
+    store.Table(),
 }
 
 pub State is store.Tables
@@ -140,6 +156,7 @@ pub State is saved_state.Stored {
       requests: _,
       interruptions: _,
       answer_counts: _,
+      history,
     } = after
 
     guard_requests(before, after, edit tx)
@@ -162,6 +179,9 @@ pub State is saved_state.Stored {
     })
 
     tx.guard_rule("a post is added to a thread by its author, and never changes", posts_are_signed)
+
+    history_is_fixed = history.all_old_rows(before.history, _ => false)
+    tx.guard_rule("history never changes", history_is_fixed)
 
     within_quota = posts.sum_by(it => it.author, tx.user_id) <= 100_000_000
     tx.guard_rule(

@@ -1,0 +1,74 @@
+// The reason for a choice, as it's saved for one team's leads.
+import ./choosing { Candidate, Obstacle, Points }
+import ./requests { Request }
+
+const max_standings = 20
+
+// The points are saved, so that old choices still make sense if the weights change.
+pub data Standing {
+  candidate: Candidate,
+  reach: Size,
+  was_holder: Bool,
+  points: Points,
+  obstacle: Obstacle?,
+}
+
+pub data Reason {
+  standings: List<Standing>,         // best first, and then those who were ruled out
+  ruled_out: List<(Obstacle, Int)>,  // counts the whole team, even past `max_standings`
+}
+
+// Call this before the request is given to the chosen person.
+pub fn Reason.new(request: Request, candidates: [Candidate], team: Str) -> Reason {
+  var members = candidates.filter(candidate => candidate.teams.has(team))
+  members.sort_by(member => (member.obstacle(request) is not none, member.rank(request)))
+  standings = members.first_items(max_standings).map(member => Standing {
+    candidate: member,
+    reach: member.reach(request),
+    was_holder: request.is_held_by(member.person),
+    points: member.points(),
+    obstacle: member.obstacle(request),
+  })
+
+  obstacles = members.filter_map(member => member.obstacle(request))
+  counts = Obstacle.all.map(kind => (kind, obstacles.count(obstacle => obstacle == kind)))
+  Reason { standings, ruled_out: counts.filter(((_, count)) => count > 0) }
+}
+
+// Says what set the chosen person apart from the runner-up, or why nobody was chosen.
+pub fn Reason.summary(self) -> Text {
+  match @standings.filter(standing => standing.obstacle is none) {
+    [] if @ruled_out.is_empty() => "The team has no members."
+    [] => {
+      counts = @ruled_out.map(((obstacle, count)) => "{count} {phrase_for(obstacle)}")
+      "Nobody could take it: {counts.join(", ")}."
+    }
+    [_] => "The only member who could take it."
+    [chosen, next, ..] => advantage_of(chosen, next)
+  }
+}
+
+fn advantage_of(chosen: Standing, next: Standing) -> Text {
+  (points, next_points) = (chosen.points.total(), next.points.total())
+  if chosen.reach > next.reach {
+    return "Belongs to {chosen.reach} of the teams that needed someone."
+  }
+
+  if chosen.was_holder and not next.was_holder { return "Already held it for another team." }
+  if points > next_points {
+    return "Had the most points: {points}, against {next_points}."
+  }
+
+  if chosen.candidate.last_picked == next.candidate.last_picked {
+    return "Tied on {points} points, and came first in a fixed order."
+  }
+
+  "Tied on {points} points, and had gone longest without a request."
+}
+
+table phrase_for(obstacle: Obstacle) -> Str {
+  :asker    => "asked it"
+  :declined => "declined"
+  :silent   => "stayed silent"
+  :at_limit => "at their limit"
+}

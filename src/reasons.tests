@@ -1,0 +1,33 @@
+import ./requests { Hold }
+
+fn member(person: Str) -> Candidate {
+  Candidate { person, teams: ["compiler"], other_requests: 0, open_limit: 3 }
+}
+
+// Ann asks three teams, and Di holds the last mention.
+fn reason_among(candidates: [Candidate]) -> Reason {
+  var request = Request("thread", "ann", ["compiler", "layout", "net"])
+  request.assign(["net"], Hold { person: "di", since: Moment.epoch(), due: Moment.epoch() })
+  Reason(request, candidates, "compiler")
+}
+
+fn against_bo(rival: Candidate) -> Text { reason_among([member("bo"), rival]).summary() }
+
+test "a summary names what decided the choice" {
+  cy = member("cy")
+  expect against_bo(member("ann")) == "The only member who could take it."
+  expect against_bo(Candidate { ..cy, teams: ["compiler", "layout"] }).starts_with("Belongs to 2")
+  expect against_bo(member("di")) == "Already held it for another team."
+  expect against_bo(Candidate { ..cy, is_in_thread: true }).ends_with("75, against 50.")
+  expect against_bo(Candidate { ..cy, last_picked: Moment.epoch() + 1s }).contains("longest")
+  expect against_bo(cy).contains("fixed order")
+  expect reason_among([]).summary() == "The team has no members."
+}
+
+test "a large team is counted in full, though only some are listed" {
+  full = List.filled_by(30, number => Candidate { ..member("{number}"), other_requests: 3 })
+  reason = reason_among(full + [member("ann")])
+  expect reason.summary() == "Nobody could take it: 1 asked it, 30 at their limit."
+  expect reason.standings.size == 20
+  expect reason_among(full + [member("bo")]).standings[0].candidate.person == "bo"
+}

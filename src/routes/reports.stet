@@ -1,0 +1,96 @@
+// What a team's leads see.
+import error
+import json { Json }
+import server/http { SignedIn }
+import server/verbs { Verbs }
+import /src/access
+import /src/choosing { Obstacle, Points }
+import /src/mentions { Slug }
+import /src/reasons { Standing }
+import /src/state { database, Event, EventKind, State }
+import ./paging { Listing, Wanted }
+
+pub fn add_routes(edit router: http.Router<Text>) {
+  router.read("GET /teams/:team/history", team_history)
+  router.read("GET /teams/:team/history/:id", request_history)
+}
+
+data EventView is Json {
+  at: Moment,
+  request: Text,
+  kind: EventKind,
+  person: Text?,
+  reason: Text?,
+  considered: List<StandingView>?,
+}
+
+data StandingView {
+  name: Text?,
+  ruled_out: Obstacle?,
+  teams_covered: Int,
+  was_holder: Bool,
+  total: Int,
+  points: Points,
+  minutes_until_work: Int,
+  recent_requests: Int,
+  other_requests: Int,
+  open_limit: Int,
+}
+
+fn event_view(state: State, event: Event) -> EventView {
+  EventView {
+    at: event.at,
+    request: event.request,
+    kind: event.kind,
+    person: if event.person is some(person) { state.name_of(person) } else { none },
+    reason: event.reason?.summary(),
+    considered: event.reason?.standings.map(standing => standing_view(state, standing)),
+  }
+}
+
+fn standing_view(state: State, standing: Standing) -> StandingView {
+  Standing { candidate, reach, was_holder, points, obstacle } = standing
+  StandingView {
+    name: state.name_of(candidate.person),
+    ruled_out: obstacle,
+    teams_covered: reach,
+    was_holder,
+    total: points.total(),
+    points,
+    minutes_until_work: candidate.minutes_until_work,
+    recent_requests: candidate.recent_requests,
+    other_requests: candidate.other_requests,
+    open_limit: candidate.open_limit,
+  }
+}
+
+fn team_history(
+  caller: SignedIn<Text>,
+  call: http.Request,
+  team: Slug,
+  wanted: Wanted,
+) -> Listing<EventView> {
+  database.read(call, state => {
+    lead = access.lead_of(state, caller, team)
+    newest_first = state.history.all().under(team).reversed()
+    page =
+      newest_first.page(wanted.from, wanted.limit, (_, row) => event_view(state, lead.read(row)))
+    paging.listing(page)
+  })
+}
+
+fn request_history(
+  caller: SignedIn<Text>,
+  call: http.Request,
+  team: Slug,
+  id: Str,
+  wanted: Wanted,
+) -> Listing<EventView> {
+  database.read(call, state => {
+    lead = access.lead_of(state, caller, team)
+    if not state.requests.has(id) { fail error.not_found() }
+    events = state.history.all_with_key(it => it.team_and_request, (team, id))
+    page = events.page(wanted.from, wanted.limit, (_, row) => event_view(state, lead.read(row)))
+    paging.listing(page)
+  })
+}
