@@ -3,7 +3,7 @@ import error
 import server/http { SignedIn }
 import server/private_rows { Private, Reader }
 import ./requests { Request }
-import ./state { Event, State }
+import ./state { Event, EventKind, State }
 
 pub const admin_role = 1
 
@@ -12,6 +12,11 @@ pub check Lead { pub team: Text, reader: Reader }
 
 pub fn Lead.read(self, stored: Private<Event>) -> Event {
   stored.read(@reader) else panic("a lead is only given their own team's history")
+}
+
+pub fn Lead.count_events(self, state: State, person: Str, kind: EventKind, since: Moment) -> Size {
+  events = state.history.all_by(it => it.tally).under((@team, person, kind.name))
+  events.from((@team, person, kind.name, since)).count()
 }
 
 fn leads(state: State, caller: SignedIn<Text>, team: Str) -> Bool {

@@ -11,9 +11,7 @@ const recent_period = 24h * 14
 pub fn candidates_for(state: State, request: Request, now: Moment) -> List<Candidate> {
   var teams_by_person = Map<Text, List<Text>>()
   for team in request.unplaced_teams() {
-    for (_, person) in state.seats.all().under(team).keys() {
-      teams_by_person.get_or_insert(person, []).push(team)
-    }
+    for person in state.members_of(team) { teams_by_person.get_or_insert(person, []).push(team) }
   }
 
   topics = state.thread_of(request).topics

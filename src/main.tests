@@ -346,3 +346,28 @@ test "a team's leads see what happened and why, and others don't" {
     }
   })
 }
+
+test "leads see each person's share of a period" {
+  with_project((Project { ann, bo, cy, .. }) => {
+    _ = bo.post("{ask(ann, "@compiler")}/answer", saying("Done."))
+    _ = cy.post("{ask(ann, "@compiler")}/decline", "")
+    wait(48h)
+
+    shares = bo.get("/teams/compiler/shares")
+    expect shares.int_at("picked") == 3 and shares.int_at("unplaced") == 1
+    expect shares.contains(`"bo","picked":2,"percent":66.7,"answered":1,"declined":0,"silent":1`)
+    expect shares.contains(`"cy","picked":1,"percent":33.3,"answered":0,"declined":1,"silent":0`)
+    expect bo.get("/teams/compiler/shares?days=1").int_at("picked") == 0
+    expect cy.get("/teams/compiler/shares").status() == 403
+  })
+}
+
+test "load counts across teams, and is forgotten after two weeks" {
+  with_project((Project { ann, bo, cy, di, .. }) => {
+    _ = cy.post("{ask(di, "@layout", ["css"])}/answer", saying("Done."))
+    (days, load, picked) = each((13, 1, "bo"), (15, 0, "cy"))
+    wait(24h * days)
+    expect bo.get("/teams/compiler/shares").int_at("members.1.recent_requests") == load
+    expect holders(ann, ask(ann, "@compiler", ["css"])) == picked
+  })
+}

@@ -74,11 +74,17 @@ pub RequestIndexes is store.Indexes<Text, Request> {
 // Something that happened to one team's mention. The first two kinds have a reason.
 pub type EventKind = picked | unplaced | answered | declined | silent | left | withdrawn | retried
 pub data Event { at: Moment, request: Text, kind: EventKind, person: Text?, reason: Reason? }
-pub data EventIndexes { team_and_request: store.Index<(Text, Text)> }
+
+pub data EventIndexes {
+  team_and_request: store.Index<(Text, Text)>,
+  tally: store.Index<(Text, Text, Text, Moment)>,  // team, person, kind and time
+}
 
 pub EventIndexes is store.Indexes<(Text, Text), Private<Event>> {
   fn add_keys(edit self, key: (Text, Text), stored: Private<Event>) {
-    @team_and_request.add((key.0, stored.read_for_index(@team_and_request).request))
+    event = stored.read_for_index(@tally)
+    @team_and_request.add((key.0, event.request))
+    if event.person is some(person) { @tally.add((key.0, person, event.kind.name, event.at)) }
   }
 }
 
@@ -132,6 +138,10 @@ pub fn State.held_besides(self, person: Str, request: Request) -> Int {
 
 pub fn State.request(self, id: Str) -> Request {
   @requests.get(id) else panic("requests are never removed")
+}
+
+pub fn State.members_of(self, team: Str) -> List<Text> {
+  @seats.all().under(team).keys().map(((_, person)) => person)
 }
 
 pub fn State.teams_of(self, person: Str) -> List<Text> {

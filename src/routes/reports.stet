@@ -3,7 +3,8 @@ import error
 import json { Json }
 import server/http { SignedIn }
 import server/verbs { Verbs }
-import /src/access
+import /src/access { Lead }
+import /src/candidates
 import /src/choosing { Obstacle, Points }
 import /src/mentions { Slug }
 import /src/reasons { Standing }
@@ -11,8 +12,60 @@ import /src/state { database, Event, EventKind, State }
 import ./paging { Listing, Wanted }
 
 pub fn add_routes(edit router: http.Router<Text>) {
+  router.read("GET /teams/:team/shares", shares)
   router.read("GET /teams/:team/history", team_history)
   router.read("GET /teams/:team/history/:id", request_history)
+}
+
+type Days = Int where 1 <= it <= 3_650
+data Period is http.Query { days: Days = 30 }
+
+data Shares is Json { since: Moment, picked: Int, unplaced: Int, members: List<Share> }
+
+// The last three count all of the person's teams, which explains a small share of this one.
+data Share {
+  name: Text,
+  picked: Int,
+  percent: F64,
+  answered: Int,
+  declined: Int,
+  silent: Int,
+  recent_requests: Int,
+  open_requests: Int,
+  open_limit: Int,
+}
+
+fn shares(caller: SignedIn<Text>, call: http.Request, team: Slug, period: Period) -> Shares {
+  now = Clock.now()
+  since = now - 24h * period.days
+  database.read(call, state => shares_for(state, access.lead_of(state, caller, team), since, now))
+}
+
+fn shares_for(state: State, lead: Lead, since: Moment, now: Moment) -> Shares {
+  people = state.members_of(lead.team)
+  total = people.sum(person => lead.count_events(state, person, :picked, since))
+  members = people.map(id => {
+    person = state.member(id)
+    picked = lead.count_events(state, id, :picked, since)
+    Share {
+      name: person.name,
+      picked,
+      percent: if total == 0 { 0.0 } else { (F64(picked) * 1000.0 / F64(total)).round() / 10.0 },
+      answered: lead.count_events(state, id, :answered, since),
+      declined: lead.count_events(state, id, :declined, since),
+      silent: lead.count_events(state, id, :silent, since),
+      recent_requests: candidates.recent_requests(state, id, now),
+      open_requests: state.held_count(id),
+      open_limit: person.profile.open_limit,
+    }
+  })
+
+  Shares {
+    since,
+    picked: total,
+    unplaced: state.requests.count_by(it => it.unplaced_team, lead.team),
+    members: members.sorted_by(share => (-share.picked, share.name[..])),
+  }
 }
 
 data EventView is Json {
