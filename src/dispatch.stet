@@ -7,41 +7,40 @@ import ./choosing
 import ./reasons { Reason }
 import ./requests { Answer, Hold, Request }
 import ./schedule { Schedule }
-import ./state { Event, EventKind, Profile, Role, State }
+import ./state { Event, EventKind, Person, Profile, Role, State }
 
 // Makes the request for a new post, which shares its id.
-pub fn ask(edit state: State, edit tx: Tx, thread: Str, id: Str, teams: [Text]) {
-  place(edit state, edit tx, id, Request(thread, tx.user_id, teams))
+pub fn ask(edit state: State, edit tx: Tx, thread: Str, id: Str, asker: Str, teams: [Text]) {
+  place(edit state, edit tx, id, Request(thread, asker, teams))
 }
 
-pub fn decline(edit state: State, edit tx: Tx, id: Str) {
+pub fn decline(edit state: State, edit tx: Tx, id: Str, person: Str) {
   var request = state.request(id)
-  record(edit state, edit tx, id, request.teams_held_by(tx.user_id), :declined, copy tx.user_id)
-  request.decline(tx.user_id)
+  record(edit state, edit tx, id, request.teams_held_by(person), :declined, person)
+  request.decline(person)
   place(edit state, edit tx, id, request)
-  offer_unplaced(edit state, edit tx, [tx.user_id])
+  offer_unplaced(edit state, edit tx, [person])
 }
 
-// Records the caller's post as the answer for these teams.
-pub fn answer(edit state: State, edit tx: Tx, id: Str, teams: [Text], post: Str) {
+pub fn answer(edit state: State, edit tx: Tx, id: Str, teams: [Text], person: Str, post: Str) {
   var request = state.request(id)
   holders = request.holders()
   for topic in state.thread_of(request).topics {
-    state.answer_counts.put((tx.user_id, topic), state.answers_on(tx.user_id, topic) + 1)
+    state.answer_counts.put((person, topic), state.answers_on(person, topic) + 1)
   }
 
-  record(edit state, edit tx, id, teams, :answered, copy tx.user_id)
-  request.answer(teams, Answer { person: tx.user_id, post })
+  record(edit state, edit tx, id, teams, :answered, person)
+  request.answer(teams, Answer { person, post })
   state.requests.put(id, request)
   offer_unplaced(edit state, edit tx, holders)
 }
 
-pub fn withdraw(edit state: State, edit tx: Tx, ids: [Text]) {
+pub fn withdraw(edit state: State, edit tx: Tx, ids: [Text], asker: Str) {
   var holders = Set<Text>()
   for id in ids {
     var request = state.request(id)
     holders.extend(request.holders())
-    record(edit state, edit tx, id, request.open_teams(), :withdrawn, copy tx.user_id)
+    record(edit state, edit tx, id, request.open_teams(), :withdrawn, asker)
     request.withdraw()
     state.requests.put(id, request)
   }
@@ -65,26 +64,25 @@ pub fn expire(edit state: State, edit tx: Tx, id: Str) {
   offer_unplaced(edit state, edit tx, holders)
 }
 
-pub fn retry(edit state: State, edit tx: Tx, id: Str) {
+pub fn retry(edit state: State, edit tx: Tx, id: Str, person: Str) {
   var request = state.request(id)
-  record(edit state, edit tx, id, request.unplaced_teams(), :retried, copy tx.user_id)
+  record(edit state, edit tx, id, request.unplaced_teams(), :retried, person)
   request.forget_silence()
   place(edit state, edit tx, id, request)
 }
 
-// Saves the caller's profile. Each of their waits keeps the working time that it had left.
-pub fn change_profile(edit state: State, edit tx: Tx, profile: Profile) {
-  var person = state.member(tx.user_id)
-  (was, becomes) = (Schedule(person.profile.hours), Schedule(profile.hours))
-  for id in state.requests_held_by(tx.user_id) {
+// Each of the person's waits keeps the working time that it had left.
+pub fn change_profile(edit state: State, edit tx: Tx, person: Str, profile: Profile) {
+  saved = state.member(person)
+  (was, becomes) = (Schedule(saved.profile.hours), Schedule(profile.hours))
+  for id in state.requests_held_by(person) {
     var request = state.request(id)
-    request.move_deadlines(tx.user_id, due => becomes.end_of_wait(tx.now, was.worked(tx.now, due)))
+    request.move_deadlines(person, due => becomes.end_of_wait(tx.now, was.worked(tx.now, due)))
     state.requests.put(id, request)
   }
 
-  person.profile = profile
-  state.people.put(tx.user_id, person)
-  offer_unplaced(edit state, edit tx, [tx.user_id])
+  state.people.put(person, Person { ..saved, profile })
+  offer_unplaced(edit state, edit tx, [person])
 }
 
 pub fn join_team(edit state: State, edit tx: Tx, team: Str, person: Str, role: Role) {
@@ -109,7 +107,8 @@ pub fn leave_teams(edit state: State, edit tx: Tx, teams: [Text], person: Str) {
 // Runs once an account has been removed. Their posts stay, with no name on them.
 pub fn remove_person(edit state: State, edit tx: Tx, person: Str) {
   leave_teams(edit state, edit tx, state.teams_of(person), person)
-  withdraw(edit state, edit tx, state.requests.all_with_key(it => it.waiting_asker, person).keys())
+  asked = state.requests.all_with_key(it => it.waiting_asker, person).keys()
+  withdraw(edit state, edit tx, asked, person)
   _ = state.interruptions.remove_range(:under(person))
   _ = state.answer_counts.remove_range(:under(person))
   state.people.remove(person)

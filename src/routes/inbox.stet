@@ -77,7 +77,7 @@ fn answer(caller: SignedIn<Text>, call: http.Request, id: Str, new: NewPost) -> 
   database.write(call, caller, (state, tx) => {
     teams = access.teams_to_answer(state, caller, id)
     post = threads.add_post(edit state, edit tx, state.request(id).thread, new.text)
-    dispatch.answer(edit state, edit tx, id, teams, post.id)
+    dispatch.answer(edit state, edit tx, id, teams, caller.id, post.id)
     respond_with(state, id)
   })
 }
@@ -85,7 +85,7 @@ fn answer(caller: SignedIn<Text>, call: http.Request, id: Str, new: NewPost) -> 
 fn decline(caller: SignedIn<Text>, call: http.Request, id: Str) -> Response {
   database.write(call, caller, (state, tx) => {
     access.permit_decline(state, caller, id)
-    dispatch.decline(edit state, edit tx, id)
+    dispatch.decline(edit state, edit tx, id, caller.id)
     respond_with(state, id)
   })
 }
@@ -93,7 +93,7 @@ fn decline(caller: SignedIn<Text>, call: http.Request, id: Str) -> Response {
 fn withdraw(caller: SignedIn<Text>, call: http.Request, id: Str) -> Response {
   database.write(call, caller, (state, tx) => {
     access.permit_withdrawal(state, caller, id)
-    dispatch.withdraw(edit state, edit tx, [id])
+    dispatch.withdraw(edit state, edit tx, [id], caller.id)
     respond_with(state, id)
   })
 }
@@ -101,7 +101,7 @@ fn withdraw(caller: SignedIn<Text>, call: http.Request, id: Str) -> Response {
 fn retry(caller: SignedIn<Text>, call: http.Request, id: Str) -> Response {
   database.write(call, caller, (state, tx) => {
     access.permit_retry(state, caller, id)
-    dispatch.retry(edit state, edit tx, id)
+    dispatch.retry(edit state, edit tx, id, caller.id)
     respond_with(state, id)
   })
 }

@@ -23,7 +23,7 @@ fn change(caller: SignedIn<Text>, call: http.Request, patch: http.Patch<Profile>
   database.write(call, caller, (state, tx) => {
     person = error.found(state.people.get(tx.user_id))
     profile = patch.applied_to(person.profile)
-    dispatch.change_profile(edit state, edit tx, profile)
+    dispatch.change_profile(edit state, edit tx, caller.id, profile)
     http.json_of(200, ProfileView { name: person.name, profile: format.Flat(profile) })
   })
 }

@@ -88,6 +88,9 @@ pub fn add_post(edit state: State, edit tx: Tx, thread: Str, text: PostText) -> 
     "A post may mention {max_teams_in_post} teams.",
     code: "too_many_teams",
   )
-  if not teams.is_empty() { dispatch.ask(edit state, edit tx, thread, id, teams) }
+  if not teams.is_empty() {
+    dispatch.ask(edit state, edit tx, thread, id, post.author, teams)
+  }
+
   post_view(state, id, post)
 }
