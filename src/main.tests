@@ -1,6 +1,9 @@
 // These tests run the real server on a simulated network, disk and clock. Each begins on Monday
 // 2027-03-01, just after 09:00 UTC.
 import json
+import tasks
+import server/access_test { Customer }
+import server/request_search
 import server/scenarios { Reply, TestClient, anonymous, as_user, kill, start, wait }
 
 with scenarios
@@ -370,4 +373,87 @@ test "load counts across teams, and is forgotten after two weeks" {
     expect bo.get("/teams/compiler/shares").int_at("members.1.recent_requests") == load
     expect holders(ann, ask(ann, "@compiler", ["css"])) == picked
   })
+}
+
+test "people who ask at the same time don't push anyone past their limit" {
+  with_project((Project { ann, bo, cy, di, .. }) => {
+    _ = simulate(
+      only: [],
+      () => tasks.map([ann, di, ann, di, ann, di, ann], asker => ask(asker, "@compiler")),
+    )
+    for holder in [bo, cy] { expect holder.get("/me/requests").int_at("items.size") == 3 }
+    expect ann.get("/teams/compiler/unplaced").int_at("items.size") == 1
+  })
+}
+
+test "when an answer, a decline and a withdrawal race, the request is closed once" {
+  with_project((Project { ann, bo, cy, .. }) => {
+    request = ask(ann, "@compiler")
+    calls = [(cy, "answer", `{"text":"Done."}`), (ann, "withdraw", ""), (bo, "decline", "")]
+    statuses = simulate(only: [], () => {
+      tasks.map(calls, ((client, action, body)) => client.post("{request}/{action}", body).status())
+    })
+
+    expect statuses[..2].sorted() == [200, 409]
+    expect holders(ann, request) == if statuses[0] == 200 { "answered" } else { "withdrawn" }
+    for holder in [bo, cy] { expect holder.get("/me/requests").int_at("items.size") == 0 }
+  })
+}
+
+test "whatever fails, an acknowledged decline is kept, and a repeated post asks only once" {
+  with_project((Project { ann, bo, di, .. }) => {
+    request = ask(ann, "@compiler")
+    (asker, decliner) =
+      (ann.with_header("idempotency-key", "a"), bo.with_header("idempotency-key", "b"))
+    declined = simulate(() => {
+      reply = decliner.post("{request}/decline", "")
+      _ = start_thread(asker, "@layout")
+      reply
+    })
+
+    if declined.end is :status(200) { expect holders(ann, request) == "cy" }
+    expect decliner.post("{request}/decline", "").status() == 200
+    expect start_thread(asker, "@layout").status() == 201
+    expect holders(ann, request) == "cy"
+    expect bo.get("/teams/compiler/history").int_at("items.size") == 3
+    expect di.get("/teams/layout/history").int_at("items.size") == 1
+  })
+}
+
+// Makes a team with a lead and two members, and takes some requests through each of their states.
+fn set_up_team(name: Str) -> Customer {
+  (lead, member, spare) = (sign_up(name), sign_up("{name}-member"), sign_up("{name}-spare"))
+  (admin, asker) = (log_in("root"), sign_up("{name}-asker"))
+  add_team(admin, name, [lead])
+  _ = lead.post("{ask(asker, "@{name}")}/answer", saying("Done."))
+  _ = asker.post("{ask(asker, "@{name}")}/withdraw", "")
+  declined = ask(asker, "@{name}")
+  _ = lead.post("{declined}/decline", "")
+  _ = lead.post("{declined}/retry", "")
+  _ = lead.patch("/me", `{"open_limit":1}`)
+  for person in [member, spare] {
+    _ = lead.put("/teams/{name}/members/{person.name}", `{"role":"member"}`)
+  }
+
+  _ = ask(asker, "@{name}")
+  Customer {
+    people: [lead, member, asker],
+    staff: [admin],
+    staff_only: ["POST /teams", "DELETE /people/:name"],
+    refused: [
+      (member, "GET /teams/:team/history/*"),
+      (member, "GET /teams/:team/shares"),
+      (asker, "PUT PATCH DELETE /teams/:team/*"),
+    ],
+  }
+}
+
+test "each route refuses those whose role doesn't allow it" {
+  set_time_limit(5m)
+  access_test.run(with_server, set_up_team, [:shared("/*")])
+}
+
+test "no sequence of calls breaks a rule or gets a 500" (seed: request_search.Seed) {
+  set_time_limit(5m)
+  request_search.run(with_server, seed, set_up_team)
 }
