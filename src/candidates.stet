@@ -7,22 +7,38 @@ import ./state { State }
 // How far back recent load goes.
 const recent_period = 24h * 14
 
+// One change may place many requests, so this works through each profile only once. Don't keep it
+// past that change, or past an edit to a profile.
+pub type Survey { now: Moment, profiles: Map<Text, ProfileFacts> = Map() }
+data ProfileFacts { open_limit: Size, minutes_until_work: Size, topics: Set<Text> }
+
+pub fn Survey.new(now: Moment) -> Survey { Survey { now } }
+
+fn profile_facts(state: State, person: Str, now: Moment) -> ProfileFacts {
+  profile = state.member(person).profile
+  ProfileFacts {
+    open_limit: profile.open_limit,
+    minutes_until_work: Schedule(profile.hours).time_until_work(now).round_up(1m) / 1m,
+    topics: Set<Text>.of(profile.topics),
+  }
+}
+
 // Returns each member of the teams whose mentions are unplaced, once.
-pub fn candidates_for(state: State, request: Request, now: Moment) -> List<Candidate> {
+pub fn Survey.candidates_for(edit self, state: State, request: Request) -> List<Candidate> {
   var teams_by_person = Map<Text, List<Text>>()
   for team in request.unplaced_teams() {
     for person in state.members_of(team) { teams_by_person.get_or_insert(person, []).push(team) }
   }
 
-  topics = state.thread_of(request).topics
+  (topics, now) = (state.thread_of(request).topics, @now)
   teams_by_person.map((person, teams) => {
-    profile = state.member(person).profile
+    profile = @profiles.get_or_insert_by(person, () => profile_facts(state, person, now))
     Candidate {
       person,
       teams,
       other_requests: state.held_besides(person, request),
       open_limit: profile.open_limit,
-      minutes_until_work: Schedule(profile.hours).time_until_work(now).round_up(1m) / 1m,
+      minutes_until_work: profile.minutes_until_work,
       is_in_thread: state.posts.count_by(it => it.thread_and_author, (request.thread, person)) > 0,
       knows_topic: topics.any(topic => profile.topics.has(topic)),
       topic_answers: topics.map(topic => state.answers_on(person, topic)).max() else 0,

@@ -2,7 +2,7 @@
 // made possible to place, so that no mention waits while someone could take it.
 import server/private_rows { Private }
 import server/saved_state { Tx }
-import ./candidates { candidates_for }
+import ./candidates { Survey }
 import ./choosing
 import ./reasons { Reason }
 import ./requests { Answer, Hold, Request }
@@ -92,13 +92,15 @@ pub fn join_team(edit state: State, edit tx: Tx, team: Str, person: Str, role: R
 
 pub fn leave_teams(edit state: State, edit tx: Tx, teams: [Text], person: Str) {
   for team in teams { state.seats.remove((team, person)) }
+
+  var survey = Survey(tx.now)
   for id in state.requests_held_by(person) {
     var request = state.request(id)
     left = request.teams_held_by(person).filter(team => teams.has(team))
     if left.is_empty() { continue }
     record(edit state, edit tx, id, left, :left, person)
     for team in left { request.release(team, person) }
-    place(edit state, edit tx, id, request)
+    place_using(edit state, edit tx, edit survey, id, request)
   }
 
   offer_unplaced(edit state, edit tx, [person])
@@ -116,28 +118,52 @@ pub fn remove_person(edit state: State, edit tx: Tx, person: Str) {
 
 // Places the waiting requests that one of these people may now have room for, oldest first.
 fn offer_unplaced(edit state: State, edit tx: Tx, people: [Text]) {
-  var offers = List<(Text, Text)>()
-  for person in people {
-    for team in state.teams_of(person) {
-      waiting = state.requests.all_with_key(it => it.unplaced_team, team).keys()
-      offers.append(waiting.map(id => (id, person)))
-    }
+  var survey = Survey(tx.now), last = ""
+  loop {
+    last = people.filter_map(person => oldest_offer(state, person, last)).min() else return
+    place_using(edit state, edit tx, edit survey, last, state.request(last))
   }
+}
 
-  offers.sort()
-  offers.dedup()
-  for (id, person) in offers {
-    request = state.request(id)
-    has_room = state.held_besides(person, request) < state.member(person).profile.open_limit
-    if has_room and choosing.bar_on(person, request) is none {
-      place(edit state, edit tx, id, request)
+// Returns the first request past the id `after` that has an unplaced mention the person could take.
+fn oldest_offer(state: State, person: Str, after: Str) -> Text? {
+  room = state.member(person).profile.open_limit - state.held_count(person)
+  if room < 0 { return none }
+  firsts = state.teams_of(person).filter_map(team => {
+    // Someone who is full can still take another mention of a request that they hold.
+    walk = if room == 0 {
+      state.requests.all_with_key(it => it.holder, person)
+    } else {
+      state.requests.all_with_key(it => it.unplaced_team, team)
     }
-  }
+
+    for row in walk.after(after) {
+      request = row.value()
+      if request.is_unplaced(team) and choosing.bar_on(person, request) is none {
+        return some(copy row.key())
+      }
+    }
+
+    none
+  })
+
+  firsts.min()
 }
 
 // Finds holders for as many of the request's unplaced mentions as it can, and saves it.
 fn place(edit state: State, edit tx: Tx, id: Str, take request: Request) {
-  members = candidates_for(state, request, tx.now)
+  var survey = Survey(tx.now)
+  place_using(edit state, edit tx, edit survey, id, request)
+}
+
+fn place_using(
+  edit state: State,
+  edit tx: Tx,
+  edit survey: Survey,
+  id: Str,
+  take request: Request,
+) {
+  members = survey.candidates_for(state, request)
   while choosing.choose(request, members) is some(chosen) {
     teams = chosen.teams.filter(team => request.is_unplaced(team))
     for team in teams {

@@ -8,7 +8,8 @@ import ./reasons { Reason }
 import ./requests { Request }
 import ./schedule { Hours }
 
-pub type OpenLimit = Int where 0 <= it <= 50
+// This also bounds how many requests one change hands on when a person leaves.
+pub type OpenLimit = Int where 0 <= it <= 20
 pub type Topics = List<Slug> where it.size <= 20
 
 pub data Profile is Json { hours: Hours, open_limit: OpenLimit, topics: Topics }
