@@ -1,34 +1,104 @@
-// Checks the built server, on real sockets and files.
+// Runs the built server at its limits: ten full teams, and the largest posts, profiles and inbox.
 import exec
 import json { Json }
 import settings
 import unix
 import web
 
-data Login is Json { name: Text, password: Text }
 data Joined is Json { token: Text }
-data Me is Json { name: Text }
+data Shift is Json { days: List<Text>, from: Text, to: Text }
+data Mention { holder: Text? }
+data Request { mentions: List<Mention> }
+data Requests is Json { items: List<Request> }
+
+const password = "a long password"
+const teams: List<Text> = List.filled_by(10, number => "team-{number}")
+const topics: List<Text> = List.filled_by(20, number => "topic-{number}".pad_end(40, 'x'))
+const team_size = 200
+const open_limit = 20
 
 // Starts the server, and waits until it says that it's ready.
 fn start() -> exec.Child {
   program = settings.program("PROGRAM") else panic("PROGRAM isn't set")
-  options = exec.Start { output: :pipe, error: :inherit, overrides: exec.any_environment() }
+  options = exec.Start {
+    output: :pipe,
+    error: :inherit,
+    overrides: exec.any_environment(),
+    settings: [
+      exec.EnvVar { name: "ADMIN_NAME", value: "root" },
+      exec.EnvVar { name: "ADMIN_PASSWORD", value: "a long password" },
+    ],
+  }
+
   :started(server) = exec.start(program, options) else panic("the server didn't start")
   if Exec.stream(server, :output)?.next() is none { panic("the server didn't start") }
   server
 }
 
-fn main() {
+fn enter(path: Url, name: Str) -> web.Client {
   url = settings.url("URL") else panic("URL isn't set")
-  var api = web.Client { site: web.site(url) }, server = start()
-  login = Login { name: "ann", password: "a long password" }
-  token = api.post_json<Joined>("/join", json.encode(login)).token
-  api.auth = web.bearer_from_secret(copy token, url)
+  var client = web.Client { site: web.site(url) }
+  login = json.object().put("name", name).put("password", password).finish()
+  client.auth = web.bearer_from_secret(client.post_json<Joined>(path, login).token, url)
+  client
+}
 
-  // The account is really on the disk.
+fn send(client: web.Client, method: Str, path: Url, body: json.Whole) {
+  _ = client.request(path, web.Request { method, body: :json(body) })
+}
+
+fn largest_profile() -> Text {
+  days: List<Text> = ["mon", "tue", "wed", "thu", "fri", "sat", "sun"]
+  shifts = List.filled_by(28, number => {
+    (from, to) = ("09:{(2 * number).zero_pad(2)}", "09:{(2 * number + 1).zero_pad(2)}")
+    Shift { days, from, to }
+  })
+
+  hours = json.object().put("zone", "Europe/London").put("shifts", shifts)
+  json.object().object("hours", hours).put("topics", topics).put("open_limit", 0).finish()
+}
+
+fn main() {
+  var server = start()
+  admin = enter("/login", "root")
+  people = List.filled_by(team_size, number => enter("/join", "person-{number}"))
+  for person in people { send(person, "PATCH", "/me", largest_profile()) }
+  for team in teams {
+    send(
+      admin,
+      "POST",
+      "/teams",
+      json.object().put("name", team).put("wait_minutes", 10_080).finish(),
+    )
+    for number in 0..team_size {
+      send(admin, "PUT", "/teams/{team}/members/person-{number}", `{"role":"member"}`)
+    }
+  }
+
+  text = teams.map(team => "@{team} ").join("").pad_end(40_000, '.')
+  thread =
+    json.object().put("title", "t".repeat(500)).put("topics", topics).put("text", text).finish()
+  for _ in 0..open_limit { send(admin, "POST", "/threads", thread) }
+
+  // One person takes every request in a single change, and then hands them all on.
+  for person in people {
+    send(person, "PATCH", "/me", json.object().put("open_limit", open_limit).finish())
+  }
+
+  if people[0].get_json<Requests>("/me/requests").items.size != open_limit {
+    panic("the unplaced requests weren't placed")
+  }
+
+  _ = admin.request("/teams/team-0/members/person-0", web.Request { method: "DELETE" })
+  handed_on = admin.get_json<Requests>("/me/asked")
+  holders = Set.of(handed_on.items.filter_map(request => request.mentions[0].holder))
+  if holders.size != open_limit { panic("the requests weren't spread over the team") }
+
   _ = exec.stop(server, :kill, 0s)
   server = start()
-  if api.get_json<Me>("/me").name != "ann" { panic("the account is lost") }
+  if admin.get_json<Requests>("/me/asked") != handed_on { panic("the holders weren't saved") }
+  _ = admin.get("/teams/team-0/shares")
+  _ = admin.get("/teams/team-0/history?limit=200")
 
   // On Windows, :term is a kill.
   stopped = exec.stop(server, :term, 10s)
