@@ -35,17 +35,13 @@ pub fn answer(edit state: State, edit tx: Tx, id: Str, teams: [Text], person: St
   offer_unplaced(edit state, edit tx, holders)
 }
 
-pub fn withdraw(edit state: State, edit tx: Tx, ids: [Text], asker: Str) {
-  var holders = Set<Text>()
-  for id in ids {
-    var request = state.request(id)
-    holders.extend(request.holders())
-    record(edit state, edit tx, id, request.open_teams(), :withdrawn, asker)
-    request.withdraw()
-    state.requests.put(id, request)
-  }
-
-  offer_unplaced(edit state, edit tx, holders.keys())
+pub fn withdraw(edit state: State, edit tx: Tx, id: Str) {
+  var request = state.request(id)
+  holders = request.holders()
+  record(edit state, edit tx, id, request.open_teams(), :withdrawn, request.asker)
+  request.withdraw()
+  state.requests.put(id, request)
+  offer_unplaced(edit state, edit tx, holders)
 }
 
 // Moves a request on from each holder whose time is up. If the server was down, the next holder
@@ -106,14 +102,21 @@ pub fn leave_teams(edit state: State, edit tx: Tx, teams: [Text], person: Str) {
   offer_unplaced(edit state, edit tx, [person])
 }
 
-// Runs once an account has been removed. Their posts stay, with no name on them.
-pub fn remove_person(edit state: State, edit tx: Tx, person: Str) {
+// Takes one step in clearing up after a closed account, and returns true if there's more to do.
+// Each withdrawal may refill ten places, so it gets a change of its own. The newest goes first, so
+// that those places don't go to requests that are about to be withdrawn too.
+pub fn remove_person(edit state: State, edit tx: Tx, person: Str) -> Bool {
   leave_teams(edit state, edit tx, state.teams_of(person), person)
   asked = state.requests.all_with_key(it => it.waiting_asker, person).keys()
-  withdraw(edit state, edit tx, asked, person)
+  if asked.last() is some(newest) {
+    withdraw(edit state, edit tx, newest)
+    return true
+  }
+
   _ = state.interruptions.remove_range(:under(person))
   _ = state.answer_counts.remove_range(:under(person))
   state.people.remove(person)
+  false
 }
 
 // Places the waiting requests that one of these people may now have room for, oldest first.

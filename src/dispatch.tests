@@ -162,7 +162,9 @@ fn World.apply(edit self, step: Step) {
     :answers(who) => @answer_as(who.name, @state.requests_held_by(who.name).last() else return)
     :withdraws(who) => {
       ids = @state.requests.all_with_key(it => it.waiting_asker, who.name).keys()
-      @change(who.name, (state, tx) => withdraw(edit state, edit tx, ids, who.name))
+      for id in ids {
+        @change(who.name, (state, tx) => withdraw(edit state, edit tx, id))
+      }
     }
     :retries(team) => {
       id = @state.requests.all_with_key(it => it.unplaced_team, team.name).keys().first()

@@ -89,3 +89,10 @@ test "a holder is in the mentioned team" {
   expect broken_from(before, state => state.seats.remove(("compiler", "cy"))).contains("a holder")
   expect broken_from(before, state => state.seats.remove(("compiler", "bo"))) == ""
 }
+
+test "history never changes" {
+  var before = starting_state()
+  event = Event { at: Moment.epoch(), request: "0", kind: :declined, person: "bo", reason: none }
+  before.history.put(("compiler", "0"), Private("compiler", event))
+  expect broken_from(before, state => state.history.remove(("compiler", "0"))).contains("history")
+}

@@ -18,7 +18,9 @@ pub fn add_routes(edit router: http.Router<Text>) {
     group.write("DELETE /me", leave)
   })
 
-  members.on_removed(edit router, database, dispatch.remove_person)
+  database.background(edit router, operator => {
+    members.clean_up_removed(operator, database, dispatch.remove_person)
+  })
 }
 
 // server/members limits the rate of these two itself.

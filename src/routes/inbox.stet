@@ -93,7 +93,7 @@ fn decline(caller: SignedIn<Text>, call: http.Request, id: Str) -> Response {
 fn withdraw(caller: SignedIn<Text>, call: http.Request, id: Str) -> Response {
   database.write(call, caller, (state, tx) => {
     access.permit_withdrawal(state, caller, id)
-    dispatch.withdraw(edit state, edit tx, [id], caller.id)
+    dispatch.withdraw(edit state, edit tx, id)
     respond_with(state, id)
   })
 }
