@@ -16,5 +16,32 @@
 3. Nobody is picked beyond their open-request limit.
 4. Nobody is picked again for a request that they declined.
 5. No mention stays unplaced while a member of its team could take it.
-6. Nobody keeps being picked while a teammate who could take the request is spared.
+6. Nobody keeps being picked while a teammate who could speak for as many teams is spared.
 7. Every choice has a recorded reason, which only the team's leads and the admin can read.
+
+## Other rules
+- Only an answer closes a mention. An ordinary post by its holder doesn't, and doesn't stop the wait.
+- A holder's answer closes the mentions that they hold. Anyone else's closes those of all their
+  teams, even if they'd declined. An asker can't answer their own request.
+- A decline is for the whole post, whichever of its mentions the person held. A later post is a new
+  request, even in the same thread.
+- Several mentions of one post count once toward a person's limit and load, and once in each team's
+  shares. Someone who is picked for several at once gets the shortest of those teams' waits.
+- A pick counts as load however it ends. Leads are picked like other members.
+- An `open_limit` of 0 is how to be away.
+- Changing your hours keeps the working time that each wait had left. Changing a team's wait
+  applies only to later picks.
+- Waits go on while the server is down, but the next holder's starts only when they're picked.
+- Shifts follow the local clock and can't overlap. One ends on the next day unless `to` is after `from`.
+- A mention ignores case. It doesn't count in a `>` quote, in backticks or straight after a letter,
+  a digit, `-`, `_` or `/`, and a name that isn't a team's is plain text.
+- Team and topic names are up to 40 lower-case letters, digits and hyphens. A person's name in a path
+  has to match exactly.
+- Posts can't be edited or deleted, and nor can threads. Teams can't be renamed or deleted.
+- Closing an account hands on what it held and withdraws what it asked, moments later. Its posts and
+  history stay, without a name.
+- Shares are among a team's current members. A reason lists the best 20, and counts all who were
+  ruled out.
+- Sizes: 200 members in a team, 10 teams and 40,000 bytes in a post, 500 bytes in a title, 20 topics,
+  28 shifts, an `open_limit` of 20 and a wait of 10,080 minutes. Each person may be waiting on 100
+  requests, and may store 100 MB of posts.
