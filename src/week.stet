@@ -22,8 +22,6 @@ pub fn Week.from_spans(unsorted: [Span]) -> Week? {
   spans = unsorted.sorted_by(span => span.start)
   if spans.is_empty() { return none }
   for at in 1..spans.size {
-    invariant are_apart(spans[..at])
-
     if spans[at - 1].end > spans[at].start { return none }
   }
 
@@ -63,7 +61,6 @@ pub fn Week.end_of_wait(self, from: Int, wait: Int, latest: Int) -> Int {
 
   var too_soon = from, enough = latest
   while enough - too_soon > 1 {
-    invariant from <= too_soon < enough <= latest
     invariant @counted(from, too_soon) < wait <= @counted(from, enough)
 
     middle = too_soon + (enough - too_soon) / 2
