@@ -386,6 +386,15 @@ test "people who ask at the same time don't push anyone past their limit" {
   })
 }
 
+test "when two people race for a team's last place, one gets it" {
+  with_project((Project { ann, bo, cy, di, .. }) => {
+    _ = bo.patch("/me", `{"open_limit":1}`)
+    _ = cy.patch("/me", `{"open_limit":0}`)
+    asked = simulate(only: [], () => tasks.map([ann, di], asker => ask(asker, "@compiler")))
+    expect asked.map(request => holders(ann, request)).sorted() == ["bo", "unplaced"]
+  })
+}
+
 test "when an answer, a decline and a withdrawal race, the request is closed once" {
   with_project((Project { ann, bo, cy, .. }) => {
     request = ask(ann, "@compiler")
