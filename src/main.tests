@@ -254,6 +254,13 @@ test "silence moves a request along after an hour of the holder's working time" 
   })
 }
 
+test "someone who is picked for two teams gets the shorter wait" {
+  with_project((Project { admin, ann, .. }) => {
+    _ = admin.patch("/teams/{each("compiler", "layout")}", `{"wait_minutes":180}`)
+    expect due_of(ann, ask(ann, "@compiler @layout")) == "2027-03-01T10:00"
+  })
+}
+
 test "a deadline that passes while the server is down costs the next holder nothing" {
   with_project((Project { ann, .. }) => {
     request = ask(ann, "@compiler")
@@ -372,6 +379,22 @@ test "load counts across teams, and is forgotten after two weeks" {
     wait(24h * days)
     expect bo.get("/teams/compiler/shares").int_at("members.1.recent_requests") == load
     expect holders(ann, ask(ann, "@compiler", ["css"])) == picked
+  })
+}
+
+test "taking a second mention of the same post adds no load" {
+  with_project((Project { ann, bo, cy, .. }) => {
+    _ = cy.delete("/teams/compiler/members/cy")
+    request = ask(ann, "@compiler @layout")
+    _ = bo.put("/teams/compiler/members/cy", `{"role":"member"}`)
+    _ = bo.put("/teams/compiler/members/di", `{"role":"member"}`)
+    holder = bo.post("{request}/decline", "").text_at("mentions.1.holder")
+    expect holders(ann, request) == "{holder} {holder}"
+
+    shares = bo.get("/teams/compiler/shares")
+    expect shares.text_at("members.1.name") == holder
+    expect shares.int_at("members.1.picked") == 1
+      and shares.int_at("members.1.recent_requests") == 1
   })
 }
 
