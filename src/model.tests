@@ -1,0 +1,225 @@
+// A slow, plain version of the service, written from README.md and NOTES.md. It shares no code with
+// the real one, and has no indexes, caches or deadlines: it counts each hour as it passes, and
+// after every step it looks at every request. dispatch.tests compares the two.
+
+// None of these changes its clocks.
+pub table City | zone_name: Str | offset: Int {
+  accra        | "UTC"          | 0
+  tokyo        | "Asia/Tokyo"   | 9
+  lima         | "America/Lima" | -5
+}
+
+// `hour` counts from the start of Monday 2027-03-01 in UTC.
+pub fn City.is_at_work(self, hour: Int) -> Bool {
+  local = (hour + @offset).floor_mod(7 * 24)
+  local < 5 * 24 and 9 <= local % 24 < 17
+}
+
+pub data Member {
+  open_limit: Int,
+  teams: List<Text>,
+  city: City = :accra,
+  topics: List<Text> = [],
+  picks: List<Int> = [],             // the hour of each interruption
+  answered_topics: List<Text> = [],  // each is listed once for each answer
+}
+
+pub data Discussion { topics: List<Text>, authors: List<Text> = [] }
+
+pub type Status = unplaced | held(Text) | answered(Text) | withdrawn
+
+pub data Mention {
+  team: Text,
+  status: Status = :unplaced,
+  hours_left: Int = 0,
+  events: List<Text> = [],
+}
+
+fn Mention.is_open(self) -> Bool { @status is :unplaced | :held(_) }
+
+fn Mention.become(edit self, take status: Status, event: Str) {
+  @status = status
+  @events.push(event)
+}
+
+pub data Ask {
+  thread: Text,
+  asker: Text,
+  mentions: List<Mention>,
+  declined: List<Text> = [],
+  silent: List<Text> = [],
+}
+
+pub fn Ask.is_held_by(self, person: Str) -> Bool {
+  @mentions.any(mention => mention.status == :held(person))
+}
+
+pub fn Ask.is_open(self) -> Bool { @mentions.any(mention => mention.is_open()) }
+
+pub fn Ask.is_due(self) -> Bool {
+  @mentions.any(mention => mention.status is :held(_) and mention.hours_left == 0)
+}
+
+pub data Model {
+  hour: Int,
+  people: Map<Text, Member> = Map(),
+  wait_hours: Map<Text, Int> = Map(),  // by team
+  threads: Map<Text, Discussion> = Map(),
+  asks: Map<Text, Ask> = Map(),  // by id, oldest first
+}
+
+pub fn Model.ask(edit self, id: Str, thread: Str, asker: Str, teams: [Text]) {
+  @asks[id] = Ask { thread, asker, mentions: teams.map(team => Mention { team }) }
+}
+
+pub fn Model.decline(edit self, id: Str, person: Str) {
+  @asks[id].declined.push(person)
+  for edit mention in @asks[id].mentions {
+    if mention.status == :held(person) { mention.become(:unplaced, "declined {person}") }
+  }
+}
+
+// Returns the teams that the person's answer would speak for, which is none if they may not answer.
+pub fn Model.speaks_for(self, id: Str, person: Str) -> List<Text> {
+  ask = @asks[id]
+  closed = ask.mentions.filter(mention => {
+    if ask.is_held_by(person) { return mention.status == :held(person) }
+    person != ask.asker and mention.is_open() and @people[person].teams.has(mention.team)
+  })
+
+  closed.map(mention => mention.team)
+}
+
+pub fn Model.answer(edit self, id: Str, person: Str) {
+  teams = @speaks_for(id, person)
+  @people[person].answered_topics.extend(@threads[@asks[id].thread].topics)
+  for edit mention in @asks[id].mentions {
+    if teams.has(mention.team) { mention.become(:answered(person), "answered {person}") }
+  }
+}
+
+pub fn Model.withdraw(edit self, id: Str) {
+  asker = copy @asks[id].asker
+  for edit mention in @asks[id].mentions {
+    if mention.is_open() { mention.become(:withdrawn, "withdrawn {asker}") }
+  }
+}
+
+pub fn Model.retry(edit self, id: Str, person: Str) {
+  @asks[id].silent.clear()
+  for edit mention in @asks[id].mentions {
+    if mention.status is :unplaced { mention.events.push("retried {person}") }
+  }
+}
+
+pub fn Model.leave(edit self, team: Str, person: Str) {
+  @people[person].teams.retain(other => other != team)
+  for _, edit ask in @asks {
+    for edit mention in ask.mentions {
+      if mention.team == team and mention.status == :held(person) {
+        mention.become(:unplaced, "left {person}")
+      }
+    }
+  }
+}
+
+pub fn Model.pass_hour(edit self) {
+  for _, edit ask in @asks {
+    for edit mention in ask.mentions {
+      if mention.status is :held(person) and @people[person].city.is_at_work(@hour) {
+        mention.hours_left -= 1
+      }
+    }
+  }
+
+  @hour += 1
+}
+
+pub fn Model.expire(edit self, id: Str) {
+  edit ask = @asks[id]
+  for edit mention in ask.mentions {
+    if mention.hours_left == 0 and copy mention.status is :held(person) {
+      ask.silent.push(person)
+      mention.become(:unplaced, "silent {person}")
+    }
+  }
+}
+
+// Places all that can be placed, oldest first. Call it after each change.
+pub fn Model.settle(edit self) {
+  for id in @asks.keys() {
+    in_tie_order = @asks[id].mentions
+      .filter(mention => mention.status is :unplaced)
+      .flat_map(mention => @members_of(mention.team))
+    loop {
+      able = in_tie_order.filter(person => @could_take(id, person))
+      @pick(id, able.min_by(person => @rank(id, person)) else break)
+    }
+
+    for edit mention in @asks[id].mentions {
+      latest = mention.events.last() else ""
+      is_news = latest != "unplaced" and not latest.starts_with("retried")
+      if mention.status is :unplaced and is_news { mention.events.push("unplaced") }
+    }
+  }
+}
+
+fn Model.members_of(self, team: Str) -> List<Text> {
+  @people.keys().filter(person => @people[person].teams.has(team)).sorted()
+}
+
+fn Model.needs(self, id: Str, person: Str) -> List<Text> {
+  unplaced = @asks[id].mentions.filter(mention => mention.status is :unplaced)
+  unplaced.map(mention => mention.team).filter(team => @people[person].teams.has(team))
+}
+
+fn Model.could_take(self, id: Str, person: Str) -> Bool {
+  ask = @asks[id]
+  others = @asks.count((other, row) => other != id and row.is_held_by(person))
+  not @needs(id, person).is_empty()
+    and person != ask.asker
+    and not ask.declined.has(person)
+    and not ask.silent.has(person)
+    and others < @people[person].open_limit
+}
+
+// README.md's four steps. The lowest wins.
+fn Model.rank(self, id: Str, person: Str) -> (Int, Int, Int, Int) {
+  (
+    -@needs(id, person).size,
+    if @asks[id].is_held_by(person) { 0 } else { 1 },
+    -@points(id, person).sum(),
+    @people[person].picks.max() else -1,
+  )
+}
+
+// README.md's table, a row at a time.
+fn Model.points(self, id: Str, person: Str) -> List<Int> {
+  (member, thread) = (@people[person], @threads[@asks[id].thread])
+  var hours_away = 0, topic_points = 0
+  while not member.city.is_at_work(@hour + hours_away) { hours_away += 1 }
+  for topic in thread.topics {
+    topic_points = max(topic_points, 5 * member.answered_topics.count(other => other == topic))
+  }
+
+  if member.topics.any(topic => thread.topics.has(topic)) { topic_points += 15 }
+  [
+    if hours_away == 0 { 50 } else { max(24 - hours_away, 0) },
+    if thread.authors.has(person) { 25 } else { 0 },
+    min(topic_points, 25),
+    -10 * member.picks.count(hour => @hour - hour <= 14 * 24),
+  ]
+}
+
+fn Model.pick(edit self, id: Str, person: Str) {
+  teams = @needs(id, person)
+  event = "picked {person} {@points(id, person)}"
+  wait = teams.map(team => @wait_hours[team]).sorted()[0]
+  if not @asks[id].is_held_by(person) { @people[person].picks.push(@hour) }
+  for edit mention in @asks[id].mentions {
+    if teams.has(mention.team) {
+      mention.become(:held(person), event)
+      mention.hours_left = wait
+    }
+  }
+}
