@@ -1,52 +1,86 @@
 // Generated histories of a small project. After every step, the tables have to agree with the plain
 // version in model.tests, and to keep the rules in NOTES.md.
+import arrays
+import time { TimeOfDay }
+import ./mentions
 import ./model { City, Discussion, Member, Model }
-import ./state { Person, Team, Thread }
+import ./schedule { Day, Shift }
+import ./state { Person, Post, Team, Thread }
 
 const monday = Moment.from_seconds(1_803_859_200)  // 2027-03-01
 
 type Who = ann | bo | cy | di
 type Which = compiler | layout | net
-type SmallLimit = Int where 0 <= it <= 2
+type SmallLimit = Int where 0 <= it <= 3
+type WaitHours = Int where 1 <= it <= 12
+
+// Each is a thread, and also what a profile may list.
+table Subject | topics: [mentions.Slug] {
+  wasm        | ["wasm"]
+  wasm_jit    | ["wasm", "jit"]
+  jit_css     | ["jit", "css"]
+  no_topic    | []
+}
+
+// The first Monday, or a Friday before one of the cities changes its clocks.
+table Start | day: Int {
+  calm      | 0
+  new_york  | 11
+  berlin    | 25
+  sydney    | 32
+}
+
+data Settings { city: City, open_limit: SmallLimit, knows: Subject }
 
 type Step =
-  | asks(Who, Which, Which)
+  | asks(Who, Subject, Which, Which)
+  | asks_all(Who, Subject)
   | declines(Who)
   | answers(Who)
+  | volunteers(Who)
   | withdraws(Who)
   | retries(Which)
   | joins(Who, Which)
   | leaves(Who, Which)
-  | moves(Who, City, SmallLimit)
+  | changes_profile(Who, Settings)
+  | changes_wait(Which, WaitHours)
+  | closes_account(Who)
   | hours_pass(u8)
+  | week_passes
 
 type World {
   state: State = State {},
   model: Model,
   // Fake transactions at the same time make the same ids, so one is shared until the time moves.
   tx: Tx,
+  accounts: Map<Who, Text> = Map(),  // each person's current id
 }
 
-// Everyone starts in two of the teams. Each wait is three hours.
-fn World.new(open_limit: SmallLimit) -> World {
-  var world = World { model: Model { hour: 9 }, tx: saved_state.fake_tx("", monday + 9h) }
-  world.state.threads.put("thread", Thread { title: "A question", topics: ["wasm"] })
-  world.model.threads["thread"] = Discussion { topics: ["wasm"] }
-  for team in Which.all {
-    world.state.teams.put(team.name, Team { wait_minutes: 180 })
-    world.model.wait_hours[team.name] = 3
+// The teams begin with waits of three, four and five hours.
+fn World.new(start: Start, settings: [Settings; 4]) -> World {
+  hour = 24 * start.day + 9
+  var world = World { model: Model { hour }, tx: saved_state.fake_tx("", monday + 1h * hour) }
+  for thread in Subject.all {
+    world.state.threads.put(thread.name, Thread { title: "A question", topics: thread.topics })
+    world.model.threads[thread.name] = Discussion { topics: thread.topics }
   }
 
+  for team in Which.all { world.apply(:changes_wait(team, 3 + Int(team))) }
   for who in Who.all {
-    var person = Person(who.name)
-    person.profile.open_limit = open_limit
-    world.state.people.put(who.name, person)
-    teams = List.filled_by(2, next => "{Which.all[(Int(who) + next) % 3]}")
-    for team in teams { world.state.seats.put((team, who.name), :member) }
-    world.model.people[who.name] = Member { open_limit, teams }
+    world.sign_up(who)
+    world.apply(:changes_profile(who, settings[Int(who)]))
   }
 
   world
+}
+
+// Everyone starts in two of the teams.
+fn World.sign_up(edit self, who: Who) {
+  id = "{who}-{@model.people.size}"
+  @accounts[who] = id
+  @model.people[id] = Member { open_limit: 3, teams: [] }
+  @change(id, (state, _) => state.people.insert(id, Person(who.name)))
+  for next in 0..2 { @apply(:joins(who, Which.all[(Int(who) + next) % 3])) }
 }
 
 // Makes a change that has already been made in the model.
@@ -99,11 +133,9 @@ fn World.check_rules(self, before: State, id: Str, request: Request) {
     }
 
     if mention.status is not :unplaced { continue }
-    for who in Who.all {
-      is_barred = who.name == request.asker or declined.has(who.name) or silent.has(who.name)
-      expect is_barred
-        or not @state.seats.has((mention.team, who.name))
-        or not @has_room(who.name, id)
+    for person in @state.members_of(mention.team) {
+      is_barred = person == request.asker or declined.has(person) or silent.has(person)
+      expect is_barred or not @has_room(person, id)
     }
   }
 }
@@ -138,6 +170,7 @@ fn describe(event: Event) -> Text {
 
 // A hold has to be due exactly when the model has counted its last working hour.
 fn World.pass_hour(edit self) {
+  if @model.hour == model.last_hour { return }
   @model.pass_hour()
   @tx = saved_state.fake_tx("", monday + 1h * @model.hour)
   due = @model.asks.keys().filter(id => @model.asks[id].is_due())
@@ -148,37 +181,81 @@ fn World.pass_hour(edit self) {
   }
 }
 
-fn World.add_request(edit self, asker: Str, teams: [Text]) -> Text {
-  id = @model.asks.size.zero_pad(6)
-  @model.ask(id, "thread", asker, teams)
-  @change(asker, (state, tx) => ask(edit state, edit tx, "thread", id, asker, teams))
+fn World.add_post(edit self, author: Str, thread: Str) -> Text {
+  id = @state.posts.size().zero_pad(6)
+  @state.posts.insert((thread, id), Post { author, at: @tx.now, text: "Hello" })
+  @model.threads[thread].authors.push(author)
+  id
+}
+
+fn World.add_request(edit self, who: Who, thread: Subject, teams: [Which]) -> Text {
+  asker = copy @accounts[who]
+  (id, names) = (@add_post(asker, thread.name), teams.map(team => "{team}"))
+  @model.ask(id, thread.name, asker, names)
+  @change(asker, (state, tx) => ask(edit state, edit tx, thread.name, id, asker, names))
   id
 }
 
 fn World.answer_as(edit self, person: Str, id: Str) {
   teams = @model.speaks_for(id, person)
+  post = @add_post(person, @model.asks[id].thread)
   @model.answer(id, person)
-  @change(person, (state, tx) => answer(edit state, edit tx, id, teams, person, "post"))
+  @change(person, (state, tx) => answer(edit state, edit tx, id, teams, person, post))
+}
+
+fn World.open_asks_by(self, person: Str) -> List<Text> {
+  @model.asks.keys().filter(id => @model.asks[id].asker == person and @model.asks[id].is_open())
+}
+
+// It takes a change for each open request, newest first, and then one more.
+fn World.close_account(edit self, person: Str) {
+  @model.leave(Which.all.map(team => "{team}"), person)
+  @model.settle()
+  for id in reverse @open_asks_by(person) {
+    @model.withdraw(id)
+    @change(person, (state, tx) => { expect remove_person(edit state, edit tx, person) })
+  }
+
+  @change(person, (state, tx) => { expect not remove_person(edit state, edit tx, person) })
+  expect not @state.people.has(person)
+  expect @state.interruptions.count_under(person) + @state.answer_counts.count_under(person) == 0
+}
+
+const night_shift = Shift {
+  days: Day.all,
+  from: TimeOfDay { hour: 22, minute: 0, second: 0, ms: 0 },
+  to: TimeOfDay { hour: 6, minute: 0, second: 0, ms: 0 },
+}
+
+fn World.change_settings(edit self, person: Str, settings: Settings) {
+  Settings { city, open_limit, knows } = settings
+  var hours = schedule.office_hours(city.zone_name)
+  if city.has_nights { hours.shifts = [night_shift] }
+  profile = Profile { hours, open_limit, topics: knows.topics }
+  @model.people[person] = Member { ..@model.people[person], city, open_limit, topics: knows.topics }
+  @change(person, (state, tx) => change_profile(edit state, edit tx, person, profile))
 }
 
 fn World.apply(edit self, step: Step) {
+  ids = copy @accounts
   match step {
-    :asks(who, first, second) => {
-      teams = Which.all.filter(team => team == first or team == second).map(team => "{team}")
-      _ = @add_request(who.name, teams)
-    }
+    :asks(who, thread, first, second) =>
+      _ = @add_request(who, thread, Set.of([first, second]).keys())
+    :asks_all(who, thread) => _ = @add_request(who, thread, Which.all)
     :declines(who) => {
-      id = @state.requests_held_by(who.name).first() else return
-      @model.decline(id, who.name)
-      @change(who.name, (state, tx) => decline(edit state, edit tx, id, who.name))
+      id = @state.requests_held_by(ids[who]).first() else return
+      @model.decline(id, ids[who])
+      @change(ids[who], (state, tx) => decline(edit state, edit tx, id, ids[who]))
     }
-    :answers(who) => @answer_as(who.name, @state.requests_held_by(who.name).last() else return)
-    :withdraws(who) => {
-      ids = @state.requests.all_with_key(it => it.waiting_asker, who.name).keys()
-      for id in ids {
-        @model.withdraw(id)
-        @change(who.name, (state, tx) => withdraw(edit state, edit tx, id))
-      }
+    :answers(who) => @answer_as(ids[who], @state.requests_held_by(ids[who]).last() else return)
+    :volunteers(who) => {
+      others = @model.asks.keys().filter(id => not @model.asks[id].is_held_by(ids[who]))
+      id = others.last_where(id => not @model.speaks_for(id, ids[who]).is_empty()) else return
+      @answer_as(ids[who], id)
+    }
+    :withdraws(who) => for id in @open_asks_by(ids[who]) {
+      @model.withdraw(id)
+      @change(ids[who], (state, tx) => withdraw(edit state, edit tx, id))
     }
     :retries(team) => {
       id = @state.requests.all_with_key(it => it.unplaced_team, team.name).keys().first()
@@ -187,34 +264,52 @@ fn World.apply(edit self, step: Step) {
       @change("lead", (state, tx) => retry(edit state, edit tx, id, "lead"))
     }
     :joins(who, team) => {
-      @model.people[who.name].teams.push_unique(team.name)
-      @change("lead", (state, tx) => join_team(edit state, edit tx, team.name, who.name, :member))
+      @model.people[ids[who]].teams.push_unique(team.name)
+      @change("lead", (state, tx) => join_team(edit state, edit tx, team.name, ids[who], :member))
     }
     :leaves(who, team) => {
-      @model.leave(team.name, who.name)
-      @change("lead", (state, tx) => leave_teams(edit state, edit tx, [team.name], who.name))
+      @model.leave([team.name], ids[who])
+      @change("lead", (state, tx) => leave_teams(edit state, edit tx, [team.name], ids[who]))
     }
-    :moves(who, city, open_limit) => {
-      profile = Profile { hours: schedule.office_hours(city.zone_name), open_limit, topics: [] }
-      @model.people[who.name] = Member { ..@model.people[who.name], city, open_limit }
-      @change(who.name, (state, tx) => change_profile(edit state, edit tx, who.name, profile))
+    :changes_profile(who, settings) => @change_settings(ids[who], settings)
+    :changes_wait(team, hours) => {
+      @model.wait_hours[team.name] = hours
+      @change("lead", (state, _) => state.teams.put(team.name, Team { wait_minutes: 60 * hours }))
+    }
+    :closes_account(who) => {
+      @close_account(ids[who])
+      @sign_up(who)
     }
     :hours_pass(hours) => for _ in 0..hours % 64 { @pass_hour() }
+    :week_passes => for _ in 0..7 * 24 { @pass_hour() }
   }
 }
 
-test "the rules hold after every step" (steps: [Step; 60]) {
-  var world = World(1)
-  for step in steps { world.apply(step) }
-  world.check_history()
+fn World.play(edit self, steps: [Step]) {
+  for step in steps { @apply(step) }
+  @check_history()
+}
+
+fn in_accra(open_limit: SmallLimit) -> Settings {
+  Settings { city: :accra, open_limit, knows: :no_topic }
+}
+
+test "the rules hold after every step" (start: Start, settings: [Settings; 4], steps: [Step; 80]) {
+  var world = World(start, settings)
+  world.play(steps)
+}
+
+test "the rules hold when places are scarce" (steps: [Step; 80]) {
+  var world = World(:calm, [in_accra(1); 4])
+  world.play(steps)
 }
 
 test "over a month, a teammate in another time zone still takes a fair share" {
-  var world = World(2), counts = Map<Text, Int>()
-  world.apply(:moves(:di, :tokyo, 2))
+  var world = World(:calm, [in_accra(2); 4]), counts = Map<Text, Int>()
+  world.apply(:changes_profile(:di, Settings { ..in_accra(2), city: :tokyo }))
   for _ in 0..28 * 24 {
     if City.accra.is_at_work(world.model.hour) {
-      id = world.add_request("bo", ["compiler"])
+      id = world.add_request(:bo, :wasm, [:compiler])
       holder = copy world.state.request(id).holders()[0]
       counts.increment(holder)
       world.answer_as(holder, id)
@@ -225,4 +320,28 @@ test "over a month, a teammate in another time zone still takes a fair share" {
 
   expect counts.values().sum() == 160
   expect counts.size == 3 and counts.all((_, count) => 45 <= count <= 60)
+}
+
+// This is rule 6 of NOTES.md from the side of those who are picked, so it doesn't look at points.
+test "however people differ, nobody is picked while over ten requests ahead of a teammate" (
+  start: Start,
+  settings: [Settings; 4],
+  asked: [(Subject, u8); 100],
+) {
+  set_time_limit(120s)
+  var world = World(start, arrays.map(settings, chosen => Settings { ..chosen, open_limit: 1 }))
+  var picks = List<(Text, Int)>()
+  for (thread, gap) in asked {
+    id = world.add_request(:bo, thread, [:compiler])
+    (holder, now) = (copy world.state.request(id).holders()[0], world.model.hour)
+    recent = picks.filter(((_, hour)) => now - hour <= 14 * 24).map(((person, _)) => person)
+    for teammate in world.state.members_of("compiler") {
+      expect recent.count(person => person == holder)
+        <= recent.count(person => person == teammate) + 10
+    }
+
+    picks.push((holder, now))
+    world.answer_as(holder, id)
+    world.apply(:hours_pass(gap % 12))
+  }
 }

@@ -2,16 +2,24 @@
 // the real one, and has no indexes, caches or deadlines: it counts each hour as it passes, and
 // after every step it looks at every request. dispatch.tests compares the two.
 
-// None of these changes its clocks.
-pub table City | zone_name: Str | offset: Int {
-  accra        | "UTC"          | 0
-  tokyo        | "Asia/Tokyo"   | 9
-  lima         | "America/Lima" | -5
+// Offsets are in hours, before and after the clocks change. An `hour` here, as in the rest of this
+// file, counts from the start of Monday 2027-03-01 in UTC.
+pub table City | zone_name: Str     | offset: Int | changes: Int | new_offset: Int | has_nights: Bool {
+  accra        | "UTC"              | 0           | 0            | 0               | false
+  tokyo        | "Asia/Tokyo"       | 9           | 0            | 9               | false
+  lima         | "America/Lima"     | -5          | 0            | -5              | false
+  berlin       | "Europe/Berlin"    | 1           | 27 * 24 + 1  | 2               | false
+  new_york     | "America/New_York" | -5          | 13 * 24 + 7  | -4              | true
+  sydney       | "Australia/Sydney" | 11          | 33 * 24 + 16 | 10              | true
 }
 
-// `hour` counts from the start of Monday 2027-03-01 in UTC.
+// The table is right until Sydney's clocks change again, in October.
+pub const last_hour = 200 * 24
+
+// People work from 09:00 to 17:00 on weekdays, or else from 22:00 to 06:00 every night.
 pub fn City.is_at_work(self, hour: Int) -> Bool {
-  local = (hour + @offset).floor_mod(7 * 24)
+  local = (hour + if hour < @changes { @offset } else { @new_offset }).floor_mod(7 * 24)
+  if @has_nights { return local % 24 >= 22 or local % 24 < 6 }
   local < 5 * 24 and 9 <= local % 24 < 17
 }
 
@@ -112,11 +120,11 @@ pub fn Model.retry(edit self, id: Str, person: Str) {
   }
 }
 
-pub fn Model.leave(edit self, team: Str, person: Str) {
-  @people[person].teams.retain(other => other != team)
+pub fn Model.leave(edit self, teams: [Text], person: Str) {
+  @people[person].teams.retain(team => not teams.has(team))
   for _, edit ask in @asks {
     for edit mention in ask.mentions {
-      if mention.team == team and mention.status == :held(person) {
+      if teams.has(mention.team) and mention.status == :held(person) {
         mention.become(:unplaced, "left {person}")
       }
     }
