@@ -24,19 +24,26 @@ fn profile_facts(state: State, person: Str, now: Moment) -> ProfileFacts {
 }
 
 // Returns each member of the teams whose mentions are unplaced, once.
-pub fn Survey.candidates_for(edit self, state: State, request: Request) -> List<Candidate> {
+pub fn Survey.candidates_for(
+  edit self,
+  state: State,
+  id: Str,
+  request: Request,
+) -> List<Candidate> {
   var teams_by_person = Map<Text, List<Text>>()
   for team in request.unplaced_teams() {
     for person in state.members_of(team) { teams_by_person.get_or_insert(person, []).push(team) }
   }
 
+  // `held_count` counts saved rows, and this change may have taken the request from someone since.
+  saved_holders = state.requests.read(id, saved => saved.holders()) else []
   (topics, now) = (state.thread_of(request).topics, @now)
   teams_by_person.map((person, teams) => {
     profile = @profiles.get_or_insert_by(person, () => profile_facts(state, person, now))
     Candidate {
       person,
       teams,
-      other_requests: state.held_besides(person, request),
+      other_requests: state.held_count(person) - Int(saved_holders.has(person)),
       open_limit: profile.open_limit,
       minutes_until_work: profile.minutes_until_work,
       is_in_thread: state.posts.count_by(it => it.thread_and_author, (request.thread, person)) > 0,

@@ -14,7 +14,7 @@ fn state_with_bo() -> State {
 
 fn facts_about_bo(state: State) -> Candidate {
   var survey = Survey(now)
-  survey.candidates_for(state, Request("thread", "ann", ["compiler"]))[0]
+  survey.candidates_for(state, "request", Request("thread", "ann", ["compiler"]))[0]
 }
 
 test "listing any one of a thread's topics is enough" {

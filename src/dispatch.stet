@@ -166,7 +166,7 @@ fn place_using(
   id: Str,
   take request: Request,
 ) {
-  members = survey.candidates_for(state, request)
+  members = survey.candidates_for(state, id, request)
   while choosing.choose(request, members) is some(chosen) {
     teams = chosen.teams.filter(team => request.is_unplaced(team))
     for team in teams {

@@ -345,6 +345,7 @@ test "a team's leads see what happened and why, and others don't" {
     expect events.text_at("items.0.person") == "cy"
     expect events.text_at("items.0.reason") == "Belongs to 2 of the teams that needed someone."
     expect events.text_at("items.2.considered.1.ruled_out") == "declined"
+    expect events.int_at("items.2.considered.1.other_requests") == 0
     expect events.json_at("items.2.considered.1.points")
       == `{"hours":50,"thread":0,"topic":0,"load":-10}`
     expect admin.get("/teams/layout/history").text_at("items.0.reason")

@@ -133,10 +133,6 @@ pub fn State.requests_held_by(self, person: Str) -> List<Text> {
 
 pub fn State.held_count(self, person: Str) -> Int { @requests.count_by(it => it.holder, person) }
 
-pub fn State.held_besides(self, person: Str, request: Request) -> Int {
-  @held_count(person) - if request.is_held_by(person) { 1 } else { 0 }
-}
-
 pub fn State.request(self, id: Str) -> Request {
   @requests.get(id) else panic("requests are never removed")
 }
