@@ -3,7 +3,7 @@
 import server/private_rows { Private }
 import server/saved_state { Tx }
 import ./candidates { Survey }
-import ./choosing
+import ./choosing { Candidate }
 import ./reasons { Reason }
 import ./requests { Answer, Hold, Request }
 import ./schedule { Schedule }
@@ -96,7 +96,10 @@ pub fn leave_teams(edit state: State, edit tx: Tx, teams: [Text], person: Str) {
     if left.is_empty() { continue }
     record(edit state, edit tx, id, left, :left, person)
     for team in left { request.release(team, person) }
-    place_using(edit state, edit tx, edit survey, id, request)
+
+    // Any room that the leaver now has goes to the oldest requests, which this may not be.
+    members = survey.candidates_for(state, id, request).filter(member => member.person != person)
+    place_among(edit state, edit tx, members, id, request)
   }
 
   offer_unplaced(edit state, edit tx, [person])
@@ -124,7 +127,8 @@ fn offer_unplaced(edit state: State, edit tx: Tx, people: [Text]) {
   var survey = Survey(tx.now), last = ""
   loop {
     last = people.filter_map(person => oldest_offer(state, person, last)).min() else return
-    place_using(edit state, edit tx, edit survey, last, state.request(last))
+    request = state.request(last)
+    place_among(edit state, edit tx, survey.candidates_for(state, last, request), last, request)
   }
 }
 
@@ -156,17 +160,16 @@ fn oldest_offer(state: State, person: Str, after: Str) -> Text? {
 // Finds holders for as many of the request's unplaced mentions as it can, and saves it.
 fn place(edit state: State, edit tx: Tx, id: Str, take request: Request) {
   var survey = Survey(tx.now)
-  place_using(edit state, edit tx, edit survey, id, request)
+  place_among(edit state, edit tx, survey.candidates_for(state, id, request), id, request)
 }
 
-fn place_using(
+fn place_among(
   edit state: State,
   edit tx: Tx,
-  edit survey: Survey,
+  members: [Candidate],
   id: Str,
   take request: Request,
 ) {
-  members = survey.candidates_for(state, id, request)
   while choosing.choose(request, members) is some(chosen) {
     teams = chosen.teams.filter(team => request.is_unplaced(team))
     for team in teams {

@@ -304,6 +304,25 @@ test "the rules hold when places are scarce" (steps: [Step; 80]) {
   world.play(steps)
 }
 
+// Ann ends up over her limit, so that she can't take the layout mention of a request that she
+// holds.
+test "the places that a leaver frees go to the oldest requests" {
+  var world = World(:calm, [in_accra(3), in_accra(0), in_accra(0), in_accra(0)])
+  world.play([
+    :leaves(:ann, :layout),
+    :asks(:di, :wasm, :layout, :layout),
+    :asks(:di, :wasm, :layout, :layout),
+    :asks(:di, :wasm, :compiler, :compiler),
+    :asks(:di, :wasm, :compiler, :compiler),
+    :asks(:di, :wasm, :compiler, :layout),
+    :changes_profile(:ann, in_accra(2)),
+    :joins(:ann, :layout),
+    :leaves(:ann, :compiler),
+  ])
+
+  expect world.state.requests_held_by(world.accounts[:ann]) == ["000000", "000001"]
+}
+
 test "over a month, a teammate in another time zone still takes a fair share" {
   var world = World(:calm, [in_accra(2); 4]), counts = Map<Text, Int>()
   world.apply(:changes_profile(:di, Settings { ..in_accra(2), city: :tokyo }))
