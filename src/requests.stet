@@ -28,11 +28,14 @@ pub type Request {
   claim every mention in @mentions {
     if mention.status is :held(hold) { hold.person != @asker and not @declined.has(hold.person) }
   }
+  claim every method { @continues(old self) }
 
 pub Request is store.Row
 
 pub fn Request.new(thread: Str, asker: Str, teams: [Text]) -> Request {
   claim every team in teams { result.is_unplaced(team) }
+  claim every mention in result.mentions { mention.status is :unplaced and teams.has(mention.team) }
+  claim result.asker == asker and result.declined.is_empty() and result.silent.is_empty()
 
   Request { thread, asker, mentions: teams.map(team => Mention { team }) }
 }
@@ -61,6 +64,8 @@ pub fn Request.teams_held_by(self, person: Str) -> List<Text> {
 
 // Each is listed once.
 pub fn Request.holders(self) -> List<Text> {
+  claim every person: Text { result.has(person) == @is_held_by(person) }
+
   var people = List<Text>()
   for mention in @mentions {
     if mention.status is :held(hold) { people.push_unique(hold.person) }
@@ -70,6 +75,11 @@ pub fn Request.holders(self) -> List<Text> {
 }
 
 pub fn Request.next_due(self) -> Moment? {
+  // The timer is set for no later than any hold is due.
+  claim every mention in @mentions {
+    if mention.status is :held(hold) { result is some(due) and due <= hold.due }
+  }
+
   @mentions.filter_map(mention => if mention.status is :held(hold) { hold.due } else { none }).min()
 }
 
@@ -77,7 +87,8 @@ pub fn Request.next_due(self) -> Moment? {
 pub fn Request.assign(edit self, teams: [Text], hold: Hold) {
   require hold.person != @asker and not @declined.has(hold.person)
   claim every team in teams { not @is_unplaced(team) }
-  claim @keeps_all_but(old self, mention => mention.status is :unplaced)
+  claim @changes_just(old self, it => it.status is :unplaced and teams.has(it.team), :held(hold))
+  claim @bars_the_same(old self)
 
   for edit mention in @mentions {
     if mention.status is :unplaced and teams.has(mention.team) { mention.status = :held(hold) }
@@ -86,8 +97,12 @@ pub fn Request.assign(edit self, teams: [Text], hold: Hold) {
 
 // A decline is for the whole request, including the mentions that the person didn't hold.
 pub fn Request.decline(edit self, person: Str) {
-  claim @declined.has(person)
-  claim @keeps_all_but(old self, mention => mention.is_held_by(person))
+  claim every other: Text {
+    @declined.has(other) == (other == person or (old @declined).has(other))
+  }
+
+  claim @changes_just(old self, it => it.status is :held(hold) and hold.person == person, :unplaced)
+  claim @silent == old @silent
 
   for edit mention in @mentions {
     if mention.is_held_by(person) { mention.status = :unplaced }
@@ -99,7 +114,13 @@ pub fn Request.decline(edit self, person: Str) {
 // Takes each mention whose time is up from its holder.
 pub fn Request.expire(edit self, now: Moment) {
   claim every mention in @mentions { not mention.is_overdue(now) }
-  claim @keeps_all_but(old self, mention => mention.status is :held(hold) and hold.due <= now)
+  claim @changes_just(old self, it => it.status is :held(hold) and hold.due <= now, :unplaced)
+  claim @declined == old @declined
+
+  // Those holders are recorded as silent, and nobody else is.
+  claim every person: Text {
+    @silent.has(person) == ((old @silent).has(person) or is_late(old @mentions, person, now))
+  }
 
   for edit mention in @mentions {
     if mention.is_overdue(now) and mention.status is :held(hold) {
@@ -112,17 +133,33 @@ pub fn Request.expire(edit self, now: Moment) {
 pub fn Mention.is_overdue(self, now: Moment) -> Bool { @status is :held(hold) and hold.due <= now }
 
 // Lets those who stayed silent be picked again.
-pub fn Request.forget_silence(edit self) { @silent.clear() }
+pub fn Request.forget_silence(edit self) {
+  claim @silent.is_empty() and @declined == old @declined and @mentions == old @mentions
+
+  @silent.clear()
+}
 
 // Takes a mention from a holder who has left its team.
 pub fn Request.release(edit self, team: Str, person: Str) {
+  claim @changes_just(
+    old self,
+    it => it.team == team and it.status is :held(hold) and hold.person == person,
+    :unplaced,
+  )
+  claim @bars_the_same(old self)
+
   for edit mention in @mentions {
     if mention.team == team and mention.is_held_by(person) { mention.status = :unplaced }
   }
 }
 
 pub fn Request.answer(edit self, teams: [Text], given: Answer) {
-  claim @keeps_all_but(old self, mention => mention.is_open() and teams.has(mention.team))
+  claim @changes_just(
+    old self,
+    it => it.status is :unplaced | :held(_) and teams.has(it.team),
+    :answered(given),
+  )
+  claim @bars_the_same(old self)
 
   for edit mention in @mentions {
     if mention.is_open() and teams.has(mention.team) { mention.status = :answered(given) }
@@ -130,12 +167,25 @@ pub fn Request.answer(edit self, teams: [Text], given: Answer) {
 }
 
 pub fn Request.withdraw(edit self) {
+  claim @changes_just(old self, it => it.status is :unplaced | :held(_), :withdrawn)
+  claim @bars_the_same(old self)
+
   for edit mention in @mentions {
     if mention.is_open() { mention.status = :withdrawn }
   }
 }
 
-pub fn Request.move_deadlines(edit self, person: Str, new_due: fn(Moment) -> Moment) {
+pub fn Request.move_deadlines(edit self, person: Str, new_due: pure fn(Moment) -> Moment) {
+  claim every at, mention in old @mentions {
+    if mention.status is :held(hold) and hold.person == person {
+      @mentions[at].status == :held(Hold { ..hold, due: new_due(hold.due) })
+    } else {
+      @mentions[at].status == mention.status
+    }
+  }
+
+  claim @bars_the_same(old self)
+
   for edit mention in @mentions {
     if mention.status is :held(hold) and hold.person == person {
       mention.status = :held(Hold { ..hold, due: new_due(hold.due) })
@@ -143,7 +193,33 @@ pub fn Request.move_deadlines(edit self, person: Str, new_due: fn(Moment) -> Mom
   }
 }
 
-spec fn Request.keeps_all_but(self, before: Request, may_change: fn(Mention) -> Bool) -> Bool {
-  @mentions.size == before.mentions.size
-    and every at, mention in before.mentions { may_change(mention) or @mentions[at] == mention }
+// Whether this is the same question to the same teams, with no decline forgotten.
+pub spec fn Request.continues(self, before: Request) -> Bool {
+  @thread == before.thread
+    and @asker == before.asker
+    and @mentions.size == before.mentions.size
+    and (every at, mention in before.mentions { @mentions[at].team == mention.team })
+    and every person in before.declined { @declined.has(person) }
+}
+
+// Whether the mentions that pass the test now have this status, and the others have kept theirs.
+spec fn Request.changes_just(
+  self,
+  before: Request,
+  applies: fn(Mention) -> Bool,
+  to: Status,
+) -> Bool {
+  @mentions.size == before.mentions.size and every at, mention in before.mentions {
+    @mentions[at].status == if applies(mention) { to } else { mention.status }
+  }
+}
+
+spec fn Request.bars_the_same(self, before: Request) -> Bool {
+  @declined == before.declined and @silent == before.silent
+}
+
+spec fn is_late(mentions: [Mention], person: Str, now: Moment) -> Bool {
+  any mention in mentions {
+    mention.status is :held(hold) and hold.person == person and hold.due <= now
+  }
 }
