@@ -1,5 +1,6 @@
 // Looks up the facts that a choice is based on.
 import ./choosing { Candidate }
+import ./promises { limit, may_hold }
 import ./requests { Request }
 import ./schedule { Schedule }
 import ./state { State }
@@ -14,7 +15,14 @@ data ProfileFacts { open_limit: Size, minutes_until_work: Size, topics: Set<Text
 
 pub fn Survey.new(now: Moment) -> Survey { Survey { now } }
 
+// Whether the limits that it has looked up are still right.
+pub spec fn Survey.is_current(self, state: State) -> Bool {
+  every person, facts in @profiles { facts.open_limit == limit(state, person) }
+}
+
 fn profile_facts(state: State, person: Str, now: Moment) -> ProfileFacts {
+  claim result.open_limit == limit(state, person)
+
   profile = state.member(person).profile
   ProfileFacts {
     open_limit: profile.open_limit,
@@ -30,6 +38,12 @@ pub fn Survey.candidates_for(
   id: Str,
   request: Request,
 ) -> List<Candidate> {
+  proved require @is_current(state)
+  claim @is_current(state)
+  claim every member in result {
+    if member.other_requests < member.open_limit { may_hold(state, id, member.person) }
+  }
+
   var teams_by_person = Map<Text, List<Text>>()
   for team in request.unplaced_teams() {
     for person in state.members_of(team) { teams_by_person.get_or_insert(person, []).push(team) }

@@ -4,6 +4,7 @@ import server/private_rows { Private }
 import server/saved_state { Tx }
 import ./candidates { Survey }
 import ./choosing { Candidate }
+import ./promises { follows, held, holds, keeps_history, may_hold, may_save }
 import ./reasons { Reason }
 import ./requests { Answer, Hold, Request }
 import ./schedule { Schedule }
@@ -11,10 +12,15 @@ import ./state { Event, EventKind, Person, Profile, Role, State }
 
 // Makes the request for a new post, which shares its id.
 pub fn ask(edit state: State, edit tx: Tx, thread: Str, id: Str, asker: Str, teams: [Text]) {
+  require not state.requests.has(id)
+  claim follows(state, old state)
+
   place(edit state, edit tx, id, Request(thread, asker, teams))
 }
 
 pub fn decline(edit state: State, edit tx: Tx, id: Str, person: Str) {
+  claim follows(state, old state)
+
   var request = state.request(id)
   record(edit state, edit tx, id, request.teams_held_by(person), :declined, person)
   request.decline(person)
@@ -23,6 +29,8 @@ pub fn decline(edit state: State, edit tx: Tx, id: Str, person: Str) {
 }
 
 pub fn answer(edit state: State, edit tx: Tx, id: Str, teams: [Text], person: Str, post: Str) {
+  claim follows(state, old state)
+
   var request = state.request(id)
   holders = request.holders()
   for topic in state.thread_of(request).topics {
@@ -31,22 +39,26 @@ pub fn answer(edit state: State, edit tx: Tx, id: Str, teams: [Text], person: St
 
   record(edit state, edit tx, id, teams, :answered, person)
   request.answer(teams, Answer { person, post })
-  state.requests.put(id, request)
+  save(edit state, id, request)
   offer_unplaced(edit state, edit tx, holders)
 }
 
 pub fn withdraw(edit state: State, edit tx: Tx, id: Str) {
+  claim follows(state, old state)
+
   var request = state.request(id)
   holders = request.holders()
   record(edit state, edit tx, id, request.open_teams(), :withdrawn, request.asker)
   request.withdraw()
-  state.requests.put(id, request)
+  save(edit state, id, request)
   offer_unplaced(edit state, edit tx, holders)
 }
 
 // Moves a request on from each holder whose time is up. If the server was down, the next holder
 // still gets their whole wait.
 pub fn expire(edit state: State, edit tx: Tx, id: Str) {
+  claim follows(state, old state)
+
   var request = state.request(id)
   holders = request.holders()
   for person in holders {
@@ -61,6 +73,8 @@ pub fn expire(edit state: State, edit tx: Tx, id: Str) {
 }
 
 pub fn retry(edit state: State, edit tx: Tx, id: Str, person: Str) {
+  claim follows(state, old state)
+
   var request = state.request(id)
   record(edit state, edit tx, id, request.unplaced_teams(), :retried, person)
   request.forget_silence()
@@ -69,24 +83,30 @@ pub fn retry(edit state: State, edit tx: Tx, id: Str, person: Str) {
 
 // Each of the person's waits keeps the working time that it had left.
 pub fn change_profile(edit state: State, edit tx: Tx, person: Str, profile: Profile) {
+  claim follows(state, old state)
+
   saved = state.member(person)
   (was, becomes) = (Schedule(saved.profile.hours), Schedule(profile.hours))
+  state.people.put(person, Person { ..saved, profile })
   for id in state.requests_held_by(person) {
     var request = state.request(id)
     request.move_deadlines(person, due => becomes.end_of_wait(tx.now, was.worked(tx.now, due)))
-    state.requests.put(id, request)
+    save(edit state, id, request)
   }
 
-  state.people.put(person, Person { ..saved, profile })
   offer_unplaced(edit state, edit tx, [person])
 }
 
 pub fn join_team(edit state: State, edit tx: Tx, team: Str, person: Str, role: Role) {
+  claim follows(state, old state)
+
   state.seats.put((team, person), role)
   offer_unplaced(edit state, edit tx, [person])
 }
 
 pub fn leave_teams(edit state: State, edit tx: Tx, teams: [Text], person: Str) {
+  claim follows(state, old state)
+
   for team in teams { state.seats.remove((team, person)) }
 
   var survey = Survey(tx.now)
@@ -106,10 +126,18 @@ pub fn leave_teams(edit state: State, edit tx: Tx, teams: [Text], person: Str) {
 }
 
 // Takes one step in clearing up after a closed account, and returns true if there's more to do.
-// Each withdrawal may refill ten places, so it gets a change of its own. The newest goes first, so
-// that those places don't go to requests that are about to be withdrawn too.
+// Leaving may hand on twenty requests and each withdrawal may refill ten places, so each gets a
+// change of its own. The newest is withdrawn first, so that those places don't go to requests that
+// are about to be withdrawn too.
 pub fn remove_person(edit state: State, edit tx: Tx, person: Str) -> Bool {
-  leave_teams(edit state, edit tx, state.teams_of(person), person)
+  claim follows(state, old state)
+
+  teams = state.teams_of(person)
+  if not teams.is_empty() {
+    leave_teams(edit state, edit tx, teams, person)
+    return true
+  }
+
   asked = state.requests.all_with_key(it => it.waiting_asker, person).keys()
   if asked.last() is some(newest) {
     withdraw(edit state, edit tx, newest)
@@ -124,6 +152,8 @@ pub fn remove_person(edit state: State, edit tx: Tx, person: Str) -> Bool {
 
 // Places the waiting requests that one of these people may now have room for, oldest first.
 fn offer_unplaced(edit state: State, edit tx: Tx, people: [Text]) {
+  claim follows(state, old state)
+
   var survey = Survey(tx.now), last = ""
   loop {
     last = people.filter_map(person => oldest_offer(state, person, last)).min() else return
@@ -159,6 +189,9 @@ fn oldest_offer(state: State, person: Str, after: Str) -> Text? {
 
 // Finds holders for as many of the request's unplaced mentions as it can, and saves it.
 fn place(edit state: State, edit tx: Tx, id: Str, take request: Request) {
+  proved require may_save(state, id, request)
+  claim follows(state, old state)
+
   var survey = Survey(tx.now)
   place_among(edit state, edit tx, survey.candidates_for(state, id, request), id, request)
 }
@@ -170,6 +203,13 @@ fn place_among(
   id: Str,
   take request: Request,
 ) {
+  proved require may_save(state, id, request)
+  proved require every member in members {
+    if member.other_requests < member.open_limit { may_hold(state, id, member.person) }
+  }
+
+  claim follows(state, old state)
+
   while choosing.choose(request, members) is some(chosen) {
     teams = chosen.teams.filter(team => request.is_unplaced(team))
     for team in teams {
@@ -191,7 +231,25 @@ fn place_among(
     record(edit state, edit tx, id, [team], :unplaced, none, Reason(request, members, team))
   }
 
+  save(edit state, id, request)
+}
+
+// Every edit of the requests table goes through here.
+fn save(edit state: State, id: Str, take request: Request) {
+  proved require may_save(state, id, request)
+  claim follows(state, old state)
+
+  // A proof only knows that the saved rows are all in the index once the code has read it.
+  _ = state.requests.count_by(it => it.holder, request.asker)
   state.requests.put(id, request)
+  prove every person: Text { held(state, person) <= held(old state, person) + 1 }
+  prove every person: Text {
+    if holds(old state, id, person) { held(state, person) <= held(old state, person) }
+  }
+
+  prove every person: Text {
+    if not holds(state, id, person) { held(state, person) <= held(old state, person) }
+  }
 }
 
 // Someone who is picked for several teams at once gets the shortest of their waits.
@@ -211,6 +269,8 @@ fn record(
   person: Str?,
   reason: Reason? = none,
 ) {
+  claim keeps_history(state, old state)
+
   event = Event { at: tx.now, request, kind, person, reason }
   for team in teams {
     state.history.insert((team, tx.new_id()), Private(team, event))

@@ -109,13 +109,13 @@ fn in_model_terms(status: requests.Status) -> model.Status {
   }
 }
 
-fn holds(request: Request, person: Str) -> Bool {
+fn is_holder(request: Request, person: Str) -> Bool {
   request.mentions.any(mention => mention.status is :held(hold) and hold.person == person)
 }
 
 fn World.has_room(self, person: Str, id: Str) -> Bool {
   others =
-    @state.requests.all().to_list().count(((other, row)) => other != id and holds(row, person))
+    @state.requests.all().to_list().count(((other, row)) => other != id and is_holder(row, person))
   others < @state.member(person).profile.open_limit
 }
 
@@ -125,7 +125,7 @@ fn World.check_rules(self, before: State, id: Str, request: Request) {
     if mention.status is :held(hold) {
       expect not declined.has(hold.person)
       expect @has_room(hold.person, id)
-        or (before.requests.get(id) is some(was) and holds(was, hold.person))
+        or (before.requests.get(id) is some(was) and is_holder(was, hold.person))
 
       event = @latest_event(mention.team, id)
       expect event.kind is :picked and event.person == hold.person
@@ -207,10 +207,13 @@ fn World.open_asks_by(self, person: Str) -> List<Text> {
   @model.asks.keys().filter(id => @model.asks[id].asker == person and @model.asks[id].is_open())
 }
 
-// It takes a change for each open request, newest first, and then one more.
+// It takes a change to leave the teams, one for each open request, newest first, and a last one.
 fn World.close_account(edit self, person: Str) {
-  @model.leave(Which.all.map(team => "{team}"), person)
-  @model.settle()
+  if not @model.people[person].teams.is_empty() {
+    @model.leave(Which.all.map(team => "{team}"), person)
+    @change(person, (state, tx) => { expect remove_person(edit state, edit tx, person) })
+  }
+
   for id in reverse @open_asks_by(person) {
     @model.withdraw(id)
     @change(person, (state, tx) => { expect remove_person(edit state, edit tx, person) })

@@ -4,6 +4,7 @@ import server/private_rows { Private }
 import server/saved_state { Tx }
 import server/store
 import ./mentions { Slug }
+import ./promises { keeps_limits, keeps_requests }
 import ./reasons { Reason }
 import ./requests { Request }
 import ./schedule { Hours }
@@ -64,6 +65,10 @@ pub data RequestIndexes {
 
 pub RequestIndexes is store.Indexes<Text, Request> {
   fn add_keys(edit self, _id: Text, request: Request) {
+    claim every person: Text {
+      @holder.has(person) == ((old @holder).has(person) or request.is_held_by(person))
+    }
+
     for person in request.holders() { @holder.add(person) }
     for team in request.open_teams() { @open_team.add(team) }
     for team in request.unplaced_teams() { @unplaced_team.add(team) }
@@ -166,6 +171,13 @@ pub State is saved_state.Stored {
       history,
     } = after
 
+    kept_declines =
+      tx.keeps_rule("a request keeps its mentions and its declines", none_is_lost(before, after))
+    proved require kept_declines
+
+    kept_limits = tx.keeps_rule("nobody is picked beyond their limit", within_limits(before, after))
+    proved require kept_limits
+
     guard_requests(before, after, edit tx)
 
     only_own_profile = people.all_changes(before.people, (id, _, _) => id == tx.user_id)
@@ -188,7 +200,8 @@ pub State is saved_state.Stored {
     tx.guard_rule("a post is added to a thread by its author, and never changes", posts_are_signed)
 
     history_is_fixed = history.all_old_rows(before.history, _ => false)
-    tx.guard_rule("history never changes", history_is_fixed)
+    kept_history = tx.keeps_rule("history never changes", history_is_fixed)
+    proved require kept_history
 
     within_quota = posts.sum_by(it => it.author, tx.user_id) <= 100_000_000
     tx.guard_rule(
@@ -199,17 +212,22 @@ pub State is saved_state.Stored {
   }
 }
 
-fn guard_requests(before: State, after: State, edit tx: Tx) {
-  none_is_lost = after.requests.all_changes(before.requests, (_, old_row, new_row) => {
+fn none_is_lost(before: State, after: State) -> Bool {
+  claim if identical(after.requests, before.requests) or keeps_requests(after, before) { result }
+
+  after.requests.all_changes(before.requests, (_, old_row, new_row) => {
     was = old_row else return true
     request = new_row else return false
-    request.teams_where(_ => true) == was.teams_where(_ => true)
+    request.mentions.size == was.mentions.size
+      and (every at, mention in was.mentions { request.mentions[at].team == mention.team })
       and was.declined.all(person => request.declined.has(person))
   })
+}
 
-  tx.guard_rule("a request keeps its mentions and its declines", none_is_lost)
+fn within_limits(before: State, after: State) -> Bool {
+  claim if identical(after.requests, before.requests) or keeps_limits(after, before) { result }
 
-  within_limits = after.requests.all_changes(before.requests, (_, old_row, new_row) => {
+  after.requests.all_changes(before.requests, (_, old_row, new_row) => {
     request = new_row else return true
     request.holders().all(person => {
       if old_row is some(was) and was.is_held_by(person) { return true }
@@ -217,9 +235,9 @@ fn guard_requests(before: State, after: State, edit tx: Tx) {
         and after.held_count(person) <= holder.profile.open_limit
     })
   })
+}
 
-  tx.guard_rule("nobody is picked beyond their limit", within_limits)
-
+fn guard_requests(before: State, after: State, edit tx: Tx) {
   holders_are_members = after.requests.all_changes(before.requests, (_, _, new_row) => {
     request = new_row else return true
     request.mentions.all(mention => {
