@@ -62,7 +62,7 @@ pub fn Candidate.rank(self, request: Request) -> (Int, Bool, Int, Moment) {
   )
 }
 
-spec fn Candidate.could_take(self, request: Request) -> Bool {
+pub spec fn Candidate.could_take(self, request: Request) -> Bool {
   @other_requests < @open_limit
     and @person != request.asker
     and not request.declined.has(@person)
@@ -77,6 +77,22 @@ spec fn Candidate.suits_as_well_as(self, other: Candidate) -> Bool {
     and @topic_answers >= other.topic_answers
 }
 
+spec fn Candidate.comes_before(self, other: Candidate, request: Request) -> Bool {
+  if request.is_held_by(@person) != request.is_held_by(other.person) {
+    return request.is_held_by(@person)
+  }
+
+  if @score() != other.score() { return @score() > other.score() }
+  other.last_picked is some(theirs) and (@last_picked else Moment.epoch()) < theirs
+}
+
+// README.md's table of points.
+spec fn Candidate.score(self) -> Int {
+  hours = if @minutes_until_work > 0 { 24 - min(@minutes_until_work / 60, 24) } else { 50 }
+  topic = min(15 * Int(@knows_topic) + 5 * @topic_answers, 25)
+  hours + 25 * Int(@is_in_thread) + topic - 10 * @recent_requests
+}
+
 // Returns who should take the next of the request's unplaced mentions.
 pub fn choose(request: Request, candidates: [Candidate]) -> Candidate? {
   claim (result is not none) == any candidate in candidates { candidate.could_take(request) }
@@ -86,6 +102,15 @@ pub fn choose(request: Request, candidates: [Candidate]) -> Candidate? {
   claim if result is some(chosen) {
     every other in candidates {
       if other.could_take(request) { other.reach(request) <= chosen.reach(request) }
+    }
+  }
+
+  // Among those who reach as many teams, the other three steps in README.md decide.
+  claim if result is some(chosen) {
+    every other in candidates {
+      if other.could_take(request) and other.reach(request) == chosen.reach(request) {
+        not other.comes_before(chosen, request)
+      }
     }
   }
 

@@ -2,9 +2,9 @@
 // made possible to place, so that no mention waits while someone could take it.
 import server/private_rows { Private }
 import server/saved_state { Tx }
-import ./candidates { Survey }
+import ./candidates { has_true_room, Survey }
 import ./choosing { Candidate }
-import ./promises { follows, held, holds, keeps_history, may_hold, may_save }
+import ./promises { follows, held, holds, is_settled, keeps_history, may_save }
 import ./reasons { Reason }
 import ./requests { Answer, Hold, Request }
 import ./schedule { Schedule }
@@ -14,6 +14,7 @@ import ./state { Event, EventKind, Person, Profile, Role, State }
 pub fn ask(edit state: State, edit tx: Tx, thread: Str, id: Str, asker: Str, teams: [Text]) {
   require not state.requests.has(id)
   claim follows(state, old state)
+  claim state.requests.row(id) is some(saved) and is_settled(old state, id, saved)
 
   place(edit state, edit tx, id, Request(thread, asker, teams))
 }
@@ -191,6 +192,7 @@ fn oldest_offer(state: State, person: Str, after: Str) -> Text? {
 fn place(edit state: State, edit tx: Tx, id: Str, take request: Request) {
   proved require may_save(state, id, request)
   claim follows(state, old state)
+  claim state.requests.row(id) is some(saved) and is_settled(old state, id, saved)
 
   var survey = Survey(tx.now)
   place_among(edit state, edit tx, survey.candidates_for(state, id, request), id, request)
@@ -204,13 +206,28 @@ fn place_among(
   take request: Request,
 ) {
   proved require may_save(state, id, request)
-  proved require every member in members {
-    if member.other_requests < member.open_limit { may_hold(state, id, member.person) }
-  }
-
+  proved require every member in members { has_true_room(member, state, id) }
   claim follows(state, old state)
 
+  // It only stops when nobody is left to pick.
+  claim state.requests.row(id) is some(saved)
+    and (every member in members { not member.could_take(saved) })
+    and every team: Text {
+      if saved.is_unplaced(team) { (old request).is_unplaced(team) }
+    }
+
+  // Another mention of a request that someone holds adds nothing to their load.
+  claim every key: (Text, Moment, Text) {
+    if (old request).is_held_by(key.0) {
+      state.interruptions.row(key) == (old state).interruptions.row(key)
+    }
+  }
+
   while choosing.choose(request, members) is some(chosen) {
+    invariant every person: Text {
+      if (old request).is_held_by(person) { request.is_held_by(person) }
+    }
+
     teams = chosen.teams.filter(team => request.is_unplaced(team))
     for team in teams {
       reason = Reason(request, members, team)
@@ -238,6 +255,7 @@ fn place_among(
 fn save(edit state: State, id: Str, take request: Request) {
   proved require may_save(state, id, request)
   claim follows(state, old state)
+  claim state.requests.row(id) == old request
 
   // A proof only knows that the saved rows are all in the index once the code has read it.
   _ = state.requests.count_by(it => it.holder, request.asker)
@@ -254,9 +272,21 @@ fn save(edit state: State, id: Str, take request: Request) {
 
 // Someone who is picked for several teams at once gets the shortest of their waits.
 fn deadline(state: State, person: Str, teams: [Text], now: Moment) -> Moment {
-  waits = state.teams.get_all(teams).map(((_, team)) => team.wait_minutes)
-  minutes = waits.min() else panic("a person is picked for at least one team")
-  Schedule(state.member(person).profile.hours).end_of_wait(now, 1m * minutes)
+  Schedule(state.member(person).profile.hours).end_of_wait(now, 1m * shortest_wait(state, teams))
+}
+
+fn shortest_wait(state: State, teams: [Text]) -> Int {
+  claim every name in teams {
+    state.teams.row(name) is some(team) and result <= team.wait_minutes
+  }
+
+  claim any name in teams {
+    state.teams.row(name) is some(team) and result == team.wait_minutes
+  }
+
+  waits =
+    teams.map(name => (state.teams.get(name) else panic("teams are never removed")).wait_minutes)
+  waits.min() else panic("a person is picked for at least one team")
 }
 
 // Adds an event to the history of each of these teams.

@@ -48,9 +48,26 @@ pub spec fn limit(state: State, person: Str) -> Int {
   if state.people.row(person) is some(found) { found.profile.open_limit } else { 0 }
 }
 
+// Whether the person is under their limit, not counting this request.
+pub spec fn has_room(state: State, id: Str, person: Str) -> Bool {
+  held(state, person) - Int(holds(state, id, person)) < limit(state, person)
+}
+
 // Whether saving this person as a holder of the request would keep their limit.
 pub spec fn may_hold(state: State, id: Str, person: Str) -> Bool {
   holds(state, id, person) or held(state, person) < limit(state, person)
+}
+
+// Whether each of the request's unplaced mentions has nobody in its team who could take it.
+pub spec fn is_settled(state: State, id: Str, request: Request) -> Bool {
+  every seat: (Text, Text) {
+    if request.is_unplaced(seat.0) and state.seats.row(seat) is not none {
+      seat.1 == request.asker
+        or request.declined.has(seat.1)
+        or request.silent.has(seat.1)
+        or not has_room(state, id, seat.1)
+    }
+  }
 }
 
 pub spec fn may_save(state: State, id: Str, request: Request) -> Bool {

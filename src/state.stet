@@ -143,6 +143,10 @@ pub fn State.request(self, id: Str) -> Request {
 }
 
 pub fn State.members_of(self, team: Str) -> List<Text> {
+  claim every person: Text {
+    result.has(person) == (@seats.row((team, person)) is not none)
+  }
+
   @seats.all().under(team).keys().map(((_, person)) => person)
 }
 
