@@ -5,6 +5,7 @@ import tasks
 import server/access_test { Customer }
 import server/request_search
 import server/scenarios { Reply, TestClient, anonymous, as_user, kill, start, wait }
+import server/two_worlds
 
 with scenarios
 
@@ -55,15 +56,15 @@ fn holders(viewer: TestClient, request: Str) -> Text {
 data Project { admin: TestClient, ann: TestClient, bo: TestClient, cy: TestClient, di: TestClient }
 
 // Ann is in no team. Bo leads compiler, Di leads layout, and Cy is in both.
-fn with_project(scene: fn(Project)) {
-  with_server(() => {
-    (ann, bo, cy, di) = (sign_up("ann"), sign_up("bo"), sign_up("cy"), sign_up("di"))
-    admin = log_in("root")
-    add_team(admin, "compiler", [bo, cy])
-    add_team(admin, "layout", [di, cy])
-    scene(Project { admin, ann, bo, cy, di })
-  })
+fn set_up_project() -> Project {
+  (ann, bo, cy, di) = (sign_up("ann"), sign_up("bo"), sign_up("cy"), sign_up("di"))
+  admin = log_in("root")
+  add_team(admin, "compiler", [bo, cy])
+  add_team(admin, "layout", [di, cy])
+  Project { admin, ann, bo, cy, di }
 }
+
+fn with_project(scene: fn(Project)) { with_server(() => scene(set_up_project())) }
 
 test "an account survives a crash" {
   with_server(() => {
@@ -450,6 +451,45 @@ test "whatever fails, an acknowledged decline is kept, and a repeated post asks 
     expect holders(ann, request) == "cy"
     expect bo.get("/teams/compiler/history").int_at("items.size") == 3
     expect di.get("/teams/layout/history").int_at("items.size") == 1
+  })
+}
+
+// Di leads another team, and Cy is in both, so these go beyond the proof in privacy.stet. They also
+// compare the replies to writes.
+test "only a team's leads can tell what its reasons say" {
+  set_time_limit(5m)
+  two_worlds.run(with_server, worlds => {
+    Project { ann, bo, cy, di, .. } = set_up_project()
+    _ = worlds.secretly_either(
+      owner: bo,
+      outsiders: [ann, cy, di, anonymous()],
+      first: () => bo.patch("/me", `{"topics":["wasm"]}`),
+      second: () => bo.patch("/me", `{"topics":["css"]}`),
+    )
+
+    // He's picked either way, with different points. After this, only the reason shows that.
+    expect holders(ann, ask(ann, "@compiler", ["wasm"])) == "bo"
+    _ = bo.patch("/me", `{"topics":[]}`)
+
+    unplaced = ask(di, "@layout")
+    _ = cy.post("{unplaced}/decline", "")
+    for outsider in [ann, cy, di] { _ = outsider.post("{unplaced}/retry", "") }
+  })
+}
+
+test "only a team's leads can tell how long its history is" {
+  set_time_limit(5m)
+  two_worlds.run(with_server, worlds => {
+    Project { ann, bo, cy, di, .. } = set_up_project()
+    request = ask(ann, "@compiler")
+    for decliner in [bo, cy] { _ = decliner.post("{request}/decline", "") }
+    _ = worlds.secretly(
+      owner: bo,
+      outsiders: [ann, cy, di, anonymous()],
+      () => bo.post("{request}/retry", ""),
+    )
+
+    _ = ask(ann, "@compiler @layout")
   })
 }
 

@@ -28,11 +28,19 @@ pub fn add_routes(edit router: http.Router<Text>) {
 }
 
 fn list_held(caller: SignedIn<Text>, call: http.Request, wanted: Wanted) -> Listing<RequestView> {
-  database.read(call, state => list_by(state, it => it.holder, caller.id, wanted))
+  database.read(call, state => held_page(state, caller.id, wanted))
+}
+
+pub fn held_page(state: State, person: Str, wanted: Wanted) -> Listing<RequestView> {
+  list_by(state, it => it.holder, person, wanted)
 }
 
 fn list_asked(caller: SignedIn<Text>, call: http.Request, wanted: Wanted) -> Listing<RequestView> {
-  database.read(call, state => list_by(state, it => it.waiting_asker, caller.id, wanted))
+  database.read(call, state => asked_page(state, caller.id, wanted))
+}
+
+pub fn asked_page(state: State, person: Str, wanted: Wanted) -> Listing<RequestView> {
+  list_by(state, it => it.waiting_asker, person, wanted)
 }
 
 fn list_open(
@@ -41,10 +49,12 @@ fn list_open(
   team: Slug,
   wanted: Wanted,
 ) -> Listing<RequestView> {
-  database.read(call, state => {
-    if not state.teams.has(team) { fail error.not_found() }
-    list_by(state, it => it.open_team, team, wanted)
-  })
+  database.read(call, state => open_page(state, team, wanted))
+}
+
+pub fn open_page(state: State, team: Str, wanted: Wanted) -> Listing<RequestView> {
+  if not state.teams.has(team) { fail error.not_found() }
+  list_by(state, it => it.open_team, team, wanted)
 }
 
 fn list_unplaced(
@@ -53,10 +63,12 @@ fn list_unplaced(
   team: Slug,
   wanted: Wanted,
 ) -> Listing<RequestView> {
-  database.read(call, state => {
-    if not state.teams.has(team) { fail error.not_found() }
-    list_by(state, it => it.unplaced_team, team, wanted)
-  })
+  database.read(call, state => unplaced_page(state, team, wanted))
+}
+
+pub fn unplaced_page(state: State, team: Str, wanted: Wanted) -> Listing<RequestView> {
+  if not state.teams.has(team) { fail error.not_found() }
+  list_by(state, it => it.unplaced_team, team, wanted)
 }
 
 fn list_by(
@@ -70,7 +82,11 @@ fn list_by(
 }
 
 fn show(_: SignedIn<Text>, call: http.Request, id: Str) -> RequestView {
-  database.read(call, state => RequestView(state, id, error.found(state.requests.get(id))))
+  database.read(call, state => view_of(state, id))
+}
+
+pub fn view_of(state: State, id: Str) -> RequestView {
+  RequestView(state, id, error.found(state.requests.get(id)))
 }
 
 fn answer(caller: SignedIn<Text>, call: http.Request, id: Str, new: NewPost) -> Response {

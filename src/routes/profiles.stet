@@ -5,17 +5,19 @@ import json { Json }
 import server/http { Response, SignedIn }
 import server/verbs { Verbs }
 import /src/dispatch
-import /src/state { database, Profile }
+import /src/state { database, Profile, State }
 
 pub fn add_routes(edit router: http.Router<Text>) {
   router.read("GET /me", show)
   router.write("PATCH /me", change)
 }
 
-data ProfileView is Json { name: Text, profile: format.Flat<Profile> }
+pub data ProfileView is Json { name: Text, profile: format.Flat<Profile> }
 
-fn show(caller: SignedIn<Text>) -> ProfileView {
-  person = error.found(database.state().people.get(caller.id))
+fn show(caller: SignedIn<Text>) -> ProfileView { view_of(database.state(), caller.id) }
+
+pub fn view_of(state: State, id: Str) -> ProfileView {
+  person = error.found(state.people.get(id))
   ProfileView { name: person.name, profile: format.Flat(person.profile) }
 }
 

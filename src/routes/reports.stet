@@ -3,7 +3,7 @@ import error
 import json { Json }
 import server/http { SignedIn }
 import server/verbs { Verbs }
-import /src/access { Lead }
+import /src/access
 import /src/candidates
 import /src/choosing { Obstacle, Points }
 import /src/mentions { Slug }
@@ -20,10 +20,10 @@ pub fn add_routes(edit router: http.Router<Text>) {
 type Days = Int where 1 <= it <= 3_650
 data Period is http.Query { days: Days = 30 }
 
-data Shares is Json { since: Moment, picked: Int, unplaced: Int, members: List<Share> }
+pub data Shares is Json { since: Moment, picked: Int, unplaced: Int, members: List<Share> }
 
 // The last three count all of the person's teams, which explains a small share of this one.
-data Share {
+pub data Share {
   name: Text,
   picked: Int,
   percent: F64,
@@ -38,10 +38,17 @@ data Share {
 fn shares(caller: SignedIn<Text>, call: http.Request, team: Slug, period: Period) -> Shares {
   now = Clock.now()
   since = now - 24h * period.days
-  database.read(call, state => shares_for(state, access.lead_of(state, caller, team), since, now))
+  database.read(call, state => shares_for(state, caller, team, since, now))
 }
 
-fn shares_for(state: State, lead: Lead, since: Moment, now: Moment) -> Shares {
+pub fn shares_for(
+  state: State,
+  caller: SignedIn<Text>,
+  team: Str,
+  since: Moment,
+  now: Moment,
+) -> Shares {
+  lead = access.lead_of(state, caller, team)
   people = state.members_of(lead.team)
   total = people.sum(person => lead.count_events(state, person, :picked, since))
   members = people.map(id => {
@@ -68,7 +75,7 @@ fn shares_for(state: State, lead: Lead, since: Moment, now: Moment) -> Shares {
   }
 }
 
-data EventView is Json {
+pub data EventView is Json {
   at: Moment,
   request: Text,
   kind: EventKind,
@@ -77,7 +84,7 @@ data EventView is Json {
   considered: List<StandingView>?,
 }
 
-data StandingView {
+pub data StandingView {
   name: Text?,
   ruled_out: Obstacle?,
   teams_covered: Int,
@@ -123,13 +130,19 @@ fn team_history(
   team: Slug,
   wanted: Wanted,
 ) -> Listing<EventView> {
-  database.read(call, state => {
-    lead = access.lead_of(state, caller, team)
-    newest_first = state.history.all().under(team).reversed()
-    page =
-      newest_first.page(wanted.from, wanted.limit, (_, row) => event_view(state, lead.read(row)))
-    paging.listing(page)
-  })
+  database.read(call, state => team_events(state, caller, team, wanted))
+}
+
+pub fn team_events(
+  state: State,
+  caller: SignedIn<Text>,
+  team: Str,
+  wanted: Wanted,
+) -> Listing<EventView> {
+  lead = access.lead_of(state, caller, team)
+  newest_first = state.history.all().under(team).reversed()
+  page = newest_first.page(wanted.from, wanted.limit, (_, row) => event_view(state, lead.read(row)))
+  paging.listing(page)
 }
 
 fn request_history(
@@ -139,11 +152,19 @@ fn request_history(
   id: Str,
   wanted: Wanted,
 ) -> Listing<EventView> {
-  database.read(call, state => {
-    lead = access.lead_of(state, caller, team)
-    if not state.requests.has(id) { fail error.not_found() }
-    events = state.history.all_with_key(it => it.team_and_request, (team, id))
-    page = events.page(wanted.from, wanted.limit, (_, row) => event_view(state, lead.read(row)))
-    paging.listing(page)
-  })
+  database.read(call, state => request_events(state, caller, team, id, wanted))
+}
+
+pub fn request_events(
+  state: State,
+  caller: SignedIn<Text>,
+  team: Str,
+  id: Str,
+  wanted: Wanted,
+) -> Listing<EventView> {
+  lead = access.lead_of(state, caller, team)
+  if not state.requests.has(id) { fail error.not_found() }
+  events = state.history.all_with_key(it => it.team_and_request, (team, id))
+  page = events.page(wanted.from, wanted.limit, (_, row) => event_view(state, lead.read(row)))
+  paging.listing(page)
 }

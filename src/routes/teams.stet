@@ -18,10 +18,10 @@ pub fn add_routes(edit router: http.Router<Text>) {
   router.write("DELETE /teams/:team/members/:name", remove_member)
 }
 
-data MemberView { name: Text, role: Role }
-data TeamView is Json { name: Text, wait_minutes: Int, members: List<MemberView> }
+pub data MemberView { name: Text, role: Role }
+pub data TeamView is Json { name: Text, wait_minutes: Int, members: List<MemberView> }
 
-fn view_of(state: State, team: Str) -> TeamView {
+pub fn view_of(state: State, team: Str) -> TeamView {
   wait_minutes = error.found(state.teams.get(team)).wait_minutes
   members = state.seats.all()
     .under(team)
@@ -30,10 +30,12 @@ fn view_of(state: State, team: Str) -> TeamView {
 }
 
 fn list(_: SignedIn<Text>, call: http.Request, wanted: Wanted) -> Listing<TeamView> {
-  database.read(call, state => {
-    page = state.teams.all().page(wanted.from, wanted.limit, (team, _) => view_of(state, team))
-    paging.listing(page)
-  })
+  database.read(call, state => teams_page(state, wanted))
+}
+
+pub fn teams_page(state: State, wanted: Wanted) -> Listing<TeamView> {
+  page = state.teams.all().page(wanted.from, wanted.limit, (team, _) => view_of(state, team))
+  paging.listing(page)
 }
 
 fn show(_: SignedIn<Text>, call: http.Request, team: Slug) -> TeamView {

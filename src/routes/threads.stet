@@ -20,7 +20,7 @@ pub fn add_routes(edit router: http.Router<Text>) {
   router.write("POST /threads/:id/posts", reply)
 }
 
-data ThreadView is Json { id: Text, title: Text, topics: List<Text> }
+pub data ThreadView is Json { id: Text, title: Text, topics: List<Text> }
 
 fn thread_view(id: Str, thread: Thread) -> ThreadView {
   ThreadView { id, title: thread.title, topics: thread.topics }
@@ -35,23 +35,29 @@ fn post_view(state: State, id: Str, post: Post) -> PostView {
 }
 
 fn list(_: SignedIn<Text>, call: http.Request, wanted: Wanted) -> Listing<ThreadView> {
-  database.read(call, state => {
-    newest_first = state.threads.all().reversed()
-    paging.listing(newest_first.page(wanted.from, wanted.limit, (id, row) => thread_view(id, row)))
-  })
+  database.read(call, state => threads_page(state, wanted))
 }
 
-fn show(_: SignedIn<Text>, id: Str) -> ThreadView {
-  thread_view(id, error.found(database.state().threads.get(id)))
+pub fn threads_page(state: State, wanted: Wanted) -> Listing<ThreadView> {
+  newest_first = state.threads.all().reversed()
+  paging.listing(newest_first.page(wanted.from, wanted.limit, (id, row) => thread_view(id, row)))
+}
+
+fn show(_: SignedIn<Text>, id: Str) -> ThreadView { view_of(database.state(), id) }
+
+pub fn view_of(state: State, id: Str) -> ThreadView {
+  thread_view(id, error.found(state.threads.get(id)))
 }
 
 fn list_posts(_: SignedIn<Text>, call: http.Request, id: Str, wanted: Wanted) -> Listing<PostView> {
-  database.read(call, state => {
-    if not state.threads.has(id) { fail error.not_found() }
-    posts = state.posts.all().under(id)
-    page = posts.page(wanted.from, wanted.limit, (key, post) => post_view(state, key.1, post))
-    paging.listing(page)
-  })
+  database.read(call, state => posts_page(state, id, wanted))
+}
+
+pub fn posts_page(state: State, id: Str, wanted: Wanted) -> Listing<PostView> {
+  if not state.threads.has(id) { fail error.not_found() }
+  posts = state.posts.all().under(id)
+  page = posts.page(wanted.from, wanted.limit, (key, post) => post_view(state, key.1, post))
+  paging.listing(page)
 }
 
 data NewThread is Json { title: Title, topics: Topics = [], text: PostText }
