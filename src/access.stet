@@ -29,6 +29,8 @@ pub fn lead_of(state: State, caller: SignedIn<Text>, team: Str) -> Lead {
       and (caller.role >= admin_role or state.seats.row((team, caller.id)) is some(:lead))
   }
 
+  claim if state.teams.has(team) and state.seats.row((team, caller.id)) is some(:lead) { succeeds }
+
   if not state.teams.has(team) { fail error.not_found() }
   if not leads(state, caller, team) {
     fail error.forbidden("Only the team's leads may do that.", code: "not_lead")
@@ -53,12 +55,18 @@ fn open_request(state: State, id: Str) -> Request {
 }
 
 pub fn permit_decline(state: State, caller: SignedIn<Text>, id: Str) {
+  claim succeeds == (state.requests.row(id) is some(request) and request.is_held_by(caller.id))
+
   if not open_request(state, id).is_held_by(caller.id) {
     fail error.conflict("You don't hold this request.", code: "not_holder")
   }
 }
 
 pub fn permit_withdrawal(state: State, caller: SignedIn<Text>, id: Str) {
+  claim if succeeds {
+    state.requests.row(id) is some(request) and request.asker == caller.id
+  }
+
   if open_request(state, id).asker != caller.id {
     fail error.forbidden("Only its asker may withdraw a request.", code: "not_asker")
   }
@@ -79,6 +87,17 @@ pub fn permit_retry(state: State, caller: SignedIn<Text>, id: Str) {
 // Returns the teams that the caller's answer would speak for. A holder answers what they were
 // asked, and anyone else may volunteer for their own teams.
 pub fn teams_to_answer(state: State, caller: SignedIn<Text>, id: Str) -> List<Text> {
+  // Nobody closes a mention unless they hold it or are in its team, and an asker closes none.
+  claim if succeeds {
+    state.requests.row(id) is some(request)
+      and caller.id != request.asker
+      and every team in result {
+        state.seats.has((team, caller.id)) or any mention in request.mentions {
+          mention.team == team and mention.is_held_by(caller.id)
+        }
+      }
+  }
+
   request = open_request(state, id)
   if request.is_held_by(caller.id) { return request.teams_held_by(caller.id) }
   teams = request.open_teams().filter(team => state.seats.has((team, caller.id)))

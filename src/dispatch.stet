@@ -21,6 +21,7 @@ pub fn ask(edit state: State, edit tx: Tx, thread: Str, id: Str, asker: Str, tea
 
 pub fn decline(edit state: State, edit tx: Tx, id: Str, person: Str) {
   claim follows(state, old state)
+  claim state.requests.row(id) is some(saved) and saved.declined.has(person)
 
   var request = state.request(id)
   record(edit state, edit tx, id, request.teams_held_by(person), :declined, person)
@@ -193,6 +194,7 @@ fn place(edit state: State, edit tx: Tx, id: Str, take request: Request) {
   proved require may_save(state, id, request)
   claim follows(state, old state)
   claim state.requests.row(id) is some(saved) and is_settled(old state, id, saved)
+  claim state.requests.row(id) is some(saved) and saved.continues(old request)
 
   var survey = Survey(tx.now)
   place_among(edit state, edit tx, survey.candidates_for(state, id, request), id, request)
@@ -208,6 +210,7 @@ fn place_among(
   proved require may_save(state, id, request)
   proved require every member in members { has_true_room(member, state, id) }
   claim follows(state, old state)
+  claim state.requests.row(id) is some(saved) and saved.continues(old request)
 
   // It only stops when nobody is left to pick.
   claim state.requests.row(id) is some(saved)

@@ -74,6 +74,14 @@ test "a request can't be removed, or replaced by one that forgets a decline" {
   expect broken_from(before, state => give(edit state, 0, "cy")).contains("keeps")
 }
 
+test "a request can't gain, lose or swap a mention" {
+  var before = starting_state()
+  before.requests.put("0", Request("thread", "ann", ["compiler", "layout"]))
+  teams = each("compiler", "compiler net", "compiler layout net").words().map(team => "{team}")
+  replacement = Request("thread", "ann", teams)
+  expect broken_from(before, state => state.requests.put("0", replacement)).contains("keeps")
+}
+
 test "an asker has at most 100 open requests" {
   request = Request("thread", "bo", ["compiler"])
   expect broken_by(state => for id in 0..100 { state.requests.put("{id}", request) }) == ""
@@ -95,4 +103,8 @@ test "history never changes" {
   event = Event { at: Moment.epoch(), request: "0", kind: :declined, person: "bo", reason: none }
   before.history.put(("compiler", "0"), Private("compiler", event))
   expect broken_from(before, state => state.history.remove(("compiler", "0"))).contains("history")
+
+  rewritten = Private("compiler", Event { ..event, person: "cy" })
+  expect broken_from(before, state => state.history.put(("compiler", "0"), rewritten))
+    .contains("history")
 }

@@ -36,6 +36,13 @@ pub fn RequestView.new(state: State, id: Str, request: Request) -> RequestView {
 }
 
 fn mention_view(state: State, mention: Mention) -> MentionView {
+  claim (result.status is :unplaced) == (mention.status is :unplaced)
+  claim if mention.status is :held(hold) {
+    result.status is :held and result.holder == state.member(hold.person).name
+  } else {
+    result.holder is none
+  }
+
   team = mention.team
   match mention.status {
     :unplaced => MentionView { team, status: :unplaced }
