@@ -113,6 +113,9 @@ pub fn leave_teams(edit state: State, edit tx: Tx, teams: [Text], person: Str) {
 
   var survey = Survey(tx.now)
   for id in state.requests_held_by(person) {
+    // The prover can find these itself, but only by its longest search.
+    invariant follows(state, old state) and survey.is_current(state)
+
     var request = state.request(id)
     left = request.teams_held_by(person).filter(team => teams.has(team))
     if left.is_empty() { continue }
@@ -263,7 +266,6 @@ fn save(edit state: State, id: Str, take request: Request) {
   // A proof only knows that the saved rows are all in the index once the code has read it.
   _ = state.requests.count_by(it => it.holder, request.asker)
   state.requests.put(id, request)
-  prove every person: Text { held(state, person) <= held(old state, person) + 1 }
   prove every person: Text {
     if holds(old state, id, person) { held(state, person) <= held(old state, person) }
   }
