@@ -9,6 +9,8 @@
   and isn't picked until they're under the new limit.
 - **Who may join?** Today one server is one project's open forum: anyone who can reach it may sign
   up, read every thread and mention any team.
+- **Should everyone see who holds a request?** Today they do, so someone who keeps watching can count
+  a team's picks and guess who declined, though only its leads are shown shares and reasons.
 
 ## Rules that must always hold
 1. Each unanswered team mention has exactly one current holder, or is shown as unplaced.
@@ -28,6 +30,8 @@
 - Several mentions of one post count once toward a person's limit and load, and once in each team's
   shares. Someone who is picked for several at once gets the shortest of those teams' waits.
 - A pick counts as load however it ends. Leads are picked like other members.
+- A complete tie goes to a member of the team that's mentioned first, and then by account id.
+- The time until someone starts work is rounded up to a minute before its whole hours are counted.
 - An `open_limit` of 0 is how to be away.
 - Changing your hours keeps the working time that each wait had left. Changing a team's wait
   applies only to later picks.
