@@ -1,6 +1,5 @@
 // Generated histories of a small project. After every step, the tables have to agree with the plain
 // version in model.tests, and to keep the rules in NOTES.md.
-import arrays
 import time { TimeOfDay }
 import ./mentions
 import ./model { City, Discussion, Member, Model }
@@ -351,7 +350,9 @@ test "however people differ, nobody is picked while over ten requests ahead of a
   asked: [(Subject, u8); 100],
 ) {
   set_time_limit(120s)
-  var world = World(start, arrays.map(settings, chosen => Settings { ..chosen, open_limit: 1 }))
+  var with_room = settings
+  for edit chosen in with_room { chosen.open_limit = 1 }
+  var world = World(start, with_room)
   var picks = List<(Text, Int)>()
   for (thread, gap) in asked {
     id = world.add_request(:bo, thread, [:compiler])
