@@ -34,3 +34,90 @@ test "a mention after code is found, and one inside it isn't" {
 
   expect found_in(text) == "layout"
 }
+
+type SpanTicks = Int where 1 <= it <= 2
+type FenceTicks = Int where 3 <= it <= 5
+
+// What a line may begin with, and what the next lines of the same list item then do.
+table Margin | first: Str | rest: Str {
+  plain      | ""         | ""
+  indented   | "  "       | "  "
+  bullet     | "- "       | "  "
+  numbered   | "12. "     | "    "
+  nested     | "* 1) "    | "     "
+}
+
+type BlockLine = blank | quoted | listed | one_tick | shorter_fence | fence_with_text
+type Words = asks | span(SpanTicks, Bool) | line_break
+
+type Part =
+  | paragraph(Margin, List<Words>)
+  | stray_tick(Margin)
+  | block(Margin, FenceTicks, List<BlockLine>)
+  | quote(Margin)
+
+// A post that's written along with its answer. No mention of @media in it should count.
+type Draft { text: Text = "", asked: List<Text> = [] }
+
+fn Draft.ask(edit self) {
+  name = "team-{@asked.size}"
+  @text.add("@{name} ")
+  @asked.push(name)
+}
+
+fn Draft.add_words(edit self, margin: Margin, words: Words) {
+  match words {
+    :asks => @ask()
+    :line_break => @text.add("\n{margin.rest}and ")
+    :span(size, wraps) => {
+      (ticks, other_ticks) = ("`".repeat(size), "`".repeat(3 - size))
+      gap = if wraps { "\n{margin.rest}" } else { " " }
+      @text.add("{ticks}a {other_ticks} @media{gap}@media{ticks} ")
+    }
+  }
+}
+
+fn BlockLine.within(self, fence: Str) -> Text {
+  match self {
+    :blank => ""
+    :quoted => "> a"
+    :listed => "- a"
+    :one_tick => "a ` b"
+    :shorter_fence => fence[1..]
+    :fence_with_text => "/// {fence}"
+  }
+}
+
+fn Draft.add(edit self, part: Part) {
+  match part {
+    :paragraph(margin, all_words) => {
+      @text.add("{margin.first}So ")
+      for words in all_words { @add_words(margin, words) }
+      @text.add("\n\n")
+    }
+    :stray_tick(margin) => {
+      @text.add("{margin.first}It`s for ")
+      @ask()
+      @text.add("\n- It`s for ")
+      @ask()
+      @text.add("\n\n")
+    }
+    :block(margin, size, lines) => {
+      fence = "`".repeat(size)
+      @text.add("{margin.first}{fence}css\n")
+      for line in lines {
+        @text.add("{margin.rest}{line.within(fence)}\n{margin.rest}@media\n")
+      }
+
+      @text.add("{margin.rest}{fence}\n")
+    }
+    :quote(margin) => @text.add("{margin.first}> ` @media\n")
+  }
+}
+
+test "a post asks exactly the names outside its code and quotes" (parts: List<Part>) {
+  var draft = Draft {}
+  for part in parts { draft.add(part) }
+  draft.ask()
+  expect names_in(draft.text.replace("\n", each("\n", "\r\n"))) == draft.asked
+}
