@@ -39,6 +39,8 @@
 - Shifts follow the local clock and can't overlap. One ends on the next day unless `to` is after `from`.
 - A mention ignores case. It doesn't count in a `>` quote, in backticks or straight after a letter,
   a digit, `-`, `_` or `/`, and a name that isn't a team's is plain text.
+- Backticks pair up as in Markdown, but ones that are never closed hide nothing, even if they'd open
+  a block. Code that's only indented, or is between `~~~` lines, is read as ordinary text.
 - Team and topic names are up to 40 lower-case letters, digits and hyphens. A person's name in a path
   has to match exactly.
 - Posts can't be edited or deleted, and nor can threads. Teams can't be renamed or deleted.

@@ -3,6 +3,9 @@
 
 const name_chars = ascii_set_where(c => c is 'a'..='z' | 'A'..='Z' | '0'..='9' | '-' | '_')
 const joiners = ascii_set("-_")
+const digits = ascii_set("0123456789")
+const bullets = ascii_set("-*+")
+const number_ends = ascii_set(".)")
 
 // The name of a team or a topic.
 pub type Slug = Text
@@ -18,9 +21,11 @@ fn is_slug(text: Str) -> Bool {
 // Returns each name once, in lower case and in the order of the text.
 pub fn names_in(text: Str) -> List<Text> {
   var names = Set<Text>()
-  for prose in prose_of(text) {
-    for at, c in prose.bytes {
-      if c == '@' and name_at(prose, at) is some(name) { names.add(name) }
+  for paragraph in paragraphs_of(text) {
+    for prose in outside_code_spans(paragraph) {
+      for at, c in prose.bytes {
+        if c == '@' and name_at(prose, at) is some(name) { names.add(name) }
+      }
     }
   }
 
@@ -34,35 +39,90 @@ fn name_at(prose: Str, at: Size) -> Text? {
   if is_slug(name) { name } else { none }
 }
 
-// Returns the pieces of the text that are outside Markdown's quotes, code blocks and code spans.
-fn prose_of(text: Str) -> List<Str> {
-  var pieces = List<Str>(), is_in_block = false
-  for line in text.lines() {
-    if is_fence(line) {
-      is_in_block = not is_in_block
-    } else if not is_in_block and not line.trim_start().starts_with(">") {
-      pieces.append(outside_code_spans(line))
-    }
+// Returns the text that's outside Markdown's quotes and code blocks. A code span may go on over
+// several lines, but not past the end of its paragraph.
+fn paragraphs_of(text: Str) -> List<Text> {
+  lines = text.lines()
+  block_ends = ends_of_blocks(lines)
+  var paragraphs = List<Text>(), current = "", resume = 0
+  for at, line in lines {
+    if at < resume { continue }
+    content = without_list_markers(line)
+    if block_ends.get(at) is some(end) { resume = end + 1 }
+
+    is_prose = at >= resume and not content.is_empty() and not content.starts_with(">")
+    starts_item = content.size < line.trim_start().size
+    if starts_item or not is_prose { paragraphs.push(replace(edit current, "")) }
+    if is_prose { current.add("{content}\n") }
   }
 
-  pieces
+  paragraphs.push(current)
+  paragraphs
 }
 
-fn is_fence(line: Str) -> Bool {
-  trimmed = line.trim_start()
-  ticks = trimmed.skip(0, "`")
-  ticks >= 3 and not trimmed[ticks..].has('`')
+// For each line that could open a block, finds the line that would close it, if there is one.
+fn ends_of_blocks(lines: [Str]) -> Map<Int, Int> {
+  var ends = Map<Int, Int>()
+  var nearest = List<Int>()  // Item n is the next line that could close n + 1 backticks.
+  for at, line in reverse lines {
+    ticks = opening_ticks(without_list_markers(line))
+    if ticks >= 3 and nearest.get(ticks - 1) is some(end) { ends[at] = end }
+
+    closing = closing_ticks(line)
+    nearest.grow_to(closing, at)
+    for size in 0..closing { nearest[size] = at }
+  }
+
+  ends
 }
 
-// A span runs from some backticks to as many again. Backticks that are never closed hide nothing.
-fn outside_code_spans(line: Str) -> List<Str> {
-  var pieces = List<Str>(), rest = line
+// Drops the line's indentation, and any `- ` or `1. ` at its start.
+fn without_list_markers(line: Str) -> Str {
+  var rest = line.trim_start()
+  loop {
+    at = rest.skip(0, digits)
+    markers = if at == 0 { bullets } else { number_ends }
+    if not (rest.get(at) is some(c) and markers.has(c) and rest.get(at + 1) is some(' ')) {
+      return rest
+    }
+
+    rest = rest[at + 1..].trim_start()
+  }
+}
+
+// A block opens with backticks that may have a label after them, and closes with a line of at least
+// as many. These two return 0 for a line that can't do so.
+fn opening_ticks(line: Str) -> Size {
+  ticks = line.skip(0, "`")
+  if line[ticks..].has('`') { 0 } else { ticks }
+}
+
+fn closing_ticks(line: Str) -> Size {
+  trimmed = line.trim()
+  if trimmed.skip(0, "`") == trimmed.size { trimmed.size } else { 0 }
+}
+
+// A span runs from some backticks to exactly as many again. Backticks that are never closed hide
+// nothing.
+fn outside_code_spans(paragraph: Str) -> List<Str> {
+  var pieces = List<Str>(), rest = paragraph
   while rest.find('`') is some(start) {
     end = rest.skip(start, "`")
     pieces.push(rest[..start])
-    rest = rest[end..].cut_text(rest[start..end]).1 else rest[end..]
+    rest = after_ticks(rest[end..], end - start) else rest[end..]
   }
 
   pieces.push(rest)
   pieces
+}
+
+// Returns what follows the first run of exactly this many backticks.
+fn after_ticks(text: Str, ticks: Int) -> Str? {
+  var rest = text
+  loop {
+    start = try rest.find('`')
+    end = rest.skip(start, "`")
+    rest = rest[end..]
+    if end - start == ticks { return rest }
+  }
 }

@@ -10,6 +10,7 @@ test found_in {
   "`@media` and ``a ` @page`` break @layout" => "layout"
   "```css\n@media print\n```\n@layout"       => "layout"
   "```@media``` @css\n@layout"               => "css layout"
+  "```\n@layout"                             => "layout"
   "it`s slow, @compiler"                     => "compiler"
 }
 
