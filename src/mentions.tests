@@ -122,3 +122,13 @@ test "a post asks exactly the names outside its code and quotes" (parts: List<Pa
   draft.ask()
   expect names_in(draft.text.replace("\n", each("\n", "\r\n"))) == draft.asked
 }
+
+test "a letter outside ASCII is part of its word" {
+  expect found_in(each("josé", "jose\u{301}", "JOSÉ", "иван") + "@compiler.example") == ""
+  expect found_in(each("@café", "@cafe\u{301}", "@web-équipe")) == ""
+}
+
+test "a mention needs no spaces among emoji, Chinese or Japanese" {
+  expect found_in(each("⚠️@compiler🙏", "请问@compiler看看", "@compilerさん", "«@compiler»"))
+    == "compiler"
+}
