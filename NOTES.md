@@ -38,7 +38,8 @@
 - Waits go on while the server is down, but the next holder's starts only when they're picked.
 - Shifts follow the local clock and can't overlap. One ends on the next day unless `to` is after `from`.
 - A mention ignores case. It doesn't count in a `>` quote, in backticks or straight after a letter,
-  a digit, `-`, `_` or `/`, and a name that isn't a team's is plain text.
+  a digit, `-`, `_` or `/`, and a name that isn't a team's is plain text. Letters are those of any
+  alphabet that has capitals, so a mention needs no spaces in Chinese or Japanese.
 - Backticks pair up as in Markdown, but ones that are never closed hide nothing, even if they'd open
   a block. Code that's only indented, or is between `~~~` lines, is read as ordinary text.
 - Team and topic names are up to 40 lower-case letters, digits and hyphens. A person's name in a path

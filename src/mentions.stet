@@ -1,5 +1,6 @@
 // Finds the @names in a post. Quotes and code don't count, so that quoting a question or pasting
 // `@media print` interrupts nobody.
+import unicode
 
 const name_chars = ascii_set_where(c => c is 'a'..='z' | 'A'..='Z' | '0'..='9' | '-' | '_')
 const joiners = ascii_set("-_")
@@ -34,9 +35,19 @@ pub fn names_in(text: Str) -> List<Text> {
 
 // Returns none if the @ is part of an email address or a link, or no name follows it.
 fn name_at(prose: Str, at: Size) -> Text? {
-  if at > 0 and (name_chars.has(prose[at - 1]) or prose[at - 1] == '/') { return none }
-  name = prose[at + 1..prose.skip(at + 1, name_chars)].trim_chars(joiners).lower_ascii()
+  end = prose.skip(at + 1, name_chars)
+  var before = prose[..at], after = prose[end..]
+  if before.next_back() is some(c) and (c == '/' or is_in_word(c)) { return none }
+  if after.next_char() is some(c) and is_in_word(c) { return none }
+  name = prose[at + 1..end].trim_chars(joiners).lower_ascii()
   if is_slug(name) { name } else { none }
+}
+
+// Letters that have no case are left out, since Chinese and Japanese put no spaces around a
+// mention.
+fn is_in_word(c: Char) -> Bool {
+  is_accent = c is '\u{300}'..='\u{36f}'
+  unicode.is_lower(c) or unicode.is_upper(c) or is_accent or c is '0'..='9' | '-' | '_'
 }
 
 // Returns the text that's outside Markdown's quotes and code blocks. A code span may go on over
