@@ -286,6 +286,20 @@ test "a retry asks those who were silent, and not those who declined" {
   })
 }
 
+test "repeating a retry stores nothing more" {
+  with_project((Project { ann, bo, cy, .. }) => {
+    request = ask(ann, "@compiler")
+    wait(121m)
+    for member in [bo, cy] { _ = member.patch("/me", `{"open_limit":0}`) }
+    for _ in 0..5 { expect ann.post("{request}/retry", "").status() == 200 }
+
+    // Two picks and two silences, and then it's unplaced and retried.
+    expect bo.get("/teams/compiler/history").int_at("items.size") == 6
+    _ = cy.patch("/me", `{"open_limit":1}`)
+    expect holders(ann, request) == "cy"
+  })
+}
+
 test "new hours keep the working time that a wait had left" {
   with_project((Project { ann, bo, .. }) => {
     request = ask(ann, "@compiler")
