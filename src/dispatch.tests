@@ -90,6 +90,11 @@ fn World.change(edit self, person: Str, act: fn(edit State, edit Tx)) {
   saved_state.run_rules(before, @state, edit tx)
   expect tx.broken_rule is none
 
+  // History is kept for good and has no quota, so a call that anyone can repeat mustn't add to it.
+  if @state.requests.all().to_list() == before.requests.all().to_list() {
+    expect @state.history.size() == before.history.size()
+  }
+
   @model.settle()
   expect @state.requests.size() == @model.asks.size
   for (id, request) in @state.requests.all().to_list() {
