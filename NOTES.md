@@ -20,6 +20,7 @@
 5. No mention stays unplaced while a member of its team could take it.
 6. Nobody keeps being picked while a teammate who could speak for as many teams is spared.
 7. Every choice has a recorded reason, which only the team's leads and the admin can read.
+8. A team's history grows only when a request changes.
 
 ## Other rules
 - Only an answer closes a mention. An ordinary post by its holder doesn't, and doesn't stop the wait.
@@ -27,6 +28,8 @@
   teams, even if they'd declined. An asker can't answer their own request.
 - A decline is for the whole post, whichever of its mentions the person held. A later post is a new
   request, even in the same thread.
+- A retry forgets who was silent for the whole post, even in teams that the caller doesn't lead. If
+  nobody has been silent since the last one, it succeeds and records nothing.
 - Several mentions of one post count once toward a person's limit and load, and once in each team's
   shares. Someone who is picked for several at once gets the shortest of those teams' waits.
 - A pick counts as load however it ends. Leads are picked like other members.

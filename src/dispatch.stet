@@ -74,10 +74,13 @@ pub fn expire(edit state: State, edit tx: Tx, id: Str) {
   offer_unplaced(edit state, edit tx, holders)
 }
 
+// If nobody has been silent, this saves nothing. It doesn't fail, since that would tell the asker
+// that people had declined.
 pub fn retry(edit state: State, edit tx: Tx, id: Str, person: Str) {
   claim follows(state, old state)
 
   var request = state.request(id)
+  if request.silent.is_empty() { return }
   record(edit state, edit tx, id, request.unplaced_teams(), :retried, person)
   request.forget_silence()
   place(edit state, edit tx, id, request)

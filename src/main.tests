@@ -496,7 +496,11 @@ test "only a team's leads can tell how long its history is" {
   two_worlds.run(with_server, worlds => {
     Project { ann, bo, cy, di, .. } = set_up_project()
     request = ask(ann, "@compiler")
-    for decliner in [bo, cy] { _ = decliner.post("{request}/decline", "") }
+
+    // Bo is silent and then away, so a retry is recorded, but nobody is picked.
+    wait(61m)
+    _ = cy.post("{request}/decline", "")
+    _ = bo.patch("/me", `{"open_limit":0}`)
     _ = worlds.secretly(
       owner: bo,
       outsiders: [ann, cy, di, anonymous()],

@@ -114,6 +114,7 @@ pub fn Model.withdraw(edit self, id: Str) {
 }
 
 pub fn Model.retry(edit self, id: Str, person: Str) {
+  if @asks[id].silent.is_empty() { return }
   @asks[id].silent.clear()
   for edit mention in @asks[id].mentions {
     if mention.status is :unplaced { mention.events.push("retried {person}") }
