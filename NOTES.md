@@ -1,16 +1,25 @@
 # Notes
 
 ## Open questions
+- **Should a quiet team share its requests too?** Today it may not, since load is forgotten after 14
+  days and experience never is. Of twelve members with the same profile, asked once a week on one
+  topic, two take every request for a year. Asked daily, they share evenly. A longer period for load,
+  or points for a long rest, would spread them, and would pick experts and people at work less often.
 - **Should belonging to several of the mentioned teams outweigh everything else?** Today it does, so
-  one person who starts work tomorrow is picked before two who are at work now.
+  one person who starts work in six days is picked before two who are at work now.
+- **Should a lead be able to move a request that's held?** Today they can only remove its holder from
+  the team, or have someone else answer. A holder who works a minute a week can keep one for years.
 - **What should happen once a whole team has declined or stayed silent?** Today the mention is shown
   as unplaced, and doesn't go round again until the asker or a lead retries it.
 - **Should lowering a limit take requests away?** Today it doesn't. The person keeps what they hold,
   and isn't picked until they're under the new limit.
 - **Who may join?** Today one server is one project's open forum: anyone who can reach it may sign
-  up, read every thread and mention any team.
+  up, read every thread and mention any team. They may also ask and withdraw as fast as they like,
+  which skews a team's load for 14 days. The quota leaves out history, so one account that does this
+  to ten teams of twelve can store about 750 MB. Invitations or a daily limit would stop that.
 - **Should everyone see who holds a request?** Today they do, so someone who keeps watching can count
   a team's picks and guess who declined, though only its leads are shown shares and reasons.
+  Counting the answers in old threads gives nearly the same picture.
 
 ## Rules that must always hold
 1. Each unanswered team mention has exactly one current holder, or is shown as unplaced.
@@ -18,7 +27,8 @@
 3. Nobody is picked beyond their open-request limit.
 4. Nobody is picked again for a request that they declined.
 5. No mention stays unplaced while a member of its team could take it.
-6. Nobody keeps being picked while a teammate who could speak for as many teams is spared.
+6. Nobody is interrupted ahead of a teammate who could take it for as many teams, and has had over ten
+   fewer requests in the last 14 days. The first open question asks whether that's enough.
 7. Every choice has a recorded reason, which only the team's leads and the admin can read.
 8. A team's history grows only when a request changes.
 
@@ -30,8 +40,9 @@
   request, even in the same thread.
 - A retry forgets who was silent for the whole post, even in teams that the caller doesn't lead. If
   nobody has been silent since the last one, it succeeds and records nothing.
-- Several mentions of one post count once toward a person's limit and load, and once in each team's
-  shares. Someone who is picked for several at once gets the shortest of those teams' waits.
+- Mentions of one post that someone holds together count once toward their limit and load, and once
+  in each team's shares. Being picked for it again after it has left their inbox counts again.
+  Someone who is picked for several at once gets the shortest of those teams' waits.
 - A pick counts as load however it ends. Leads are picked like other members.
 - A complete tie goes to a member of the team that's mentioned first, and then by account id.
 - The time until someone starts work is rounded up to a minute before its whole hours are counted.
@@ -49,7 +60,8 @@
   has to match exactly.
 - Posts can't be edited or deleted, and nor can threads. Teams can't be renamed or deleted.
 - Closing an account hands on what it held and withdraws what it asked, moments later. Its posts and
-  history stay, without a name.
+  history stay, without a name, and anyone may then take the name. The admin may close theirs too,
+  and it then takes a restart with a new `ADMIN_NAME` to get another.
 - Shares are among a team's current members. A reason lists the best 20, and counts all who were
   ruled out.
 - Sizes: 200 members in a team, 10 teams and 40,000 bytes in a post, 500 bytes in a title, 20 topics,
