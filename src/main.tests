@@ -398,6 +398,91 @@ test "load counts across teams, and is forgotten after two weeks" {
   })
 }
 
+const every_day = `["mon","tue","wed","thu","fri","sat","sun"]`
+
+// A shift from midnight to midnight takes the whole day.
+fn set_shift(person: TestClient, days: Str = every_day, from: Str = "00:00", to: Str = "00:00") {
+  shift = "\{\"days\":{days},\"from\":\"{from}\",\"to\":\"{to}\"}"
+  expect person.patch("/me", "\{\"hours\":\{\"shifts\":[{shift}]}}").status() == 200
+}
+
+// Ann asks about wasm, and the holder answers at once. Returns the compiler team's record of the
+// choice. Everyone logs in afresh, since a session lasts only 30 days.
+fn ask_about_wasm_after(days: Int) -> Reply {
+  wait(24h * days, jumps: 1)
+  request = ask(log_in("ann"), "@compiler", ["wasm"])
+  choice = log_in("root").get(request.replace("/requests", "/teams/compiler/history"))
+  holder = log_in(choice.text_at("items.0.person"))
+  expect holder.post("{request}/answer", saying("Done.")).status() == 200
+  choice
+}
+
+// Bo and Cy work at all hours, and only Bo lists wasm.
+fn with_one_expert(scene: fn(Project)) {
+  with_project(project => {
+    for member in [project.bo, project.cy] { set_shift(member) }
+    _ = project.bo.patch("/me", `{"topics":["wasm"]}`)
+    scene(project)
+  })
+}
+
+test "in a quiet team, an expert's topics stop counting after three picks" {
+  with_one_expert(_ => {
+    choices = List.filled_by(8, number => {
+      if number == 2 {
+        kill()
+        start([])
+      }
+
+      ask_about_wasm_after(15)
+    })
+
+    expect choices.map(choice => choice.text_at("items.0.person")).join(" ")
+      == "bo bo bo cy bo bo bo cy"
+    expect not choices[2].contains("held_back")
+
+    fourth = choices[3]
+    expect fourth.text_at("items.0.reason")
+      == "Tied on 50 points, and had gone longest without a request."
+    expect fourth.text_at("items.0.considered.1.name") == "bo"
+    expect fourth.int_at("items.0.considered.1.points.topic") == 0
+    expect fourth.text_at("items.0.considered.1.held_back").starts_with("No points for topics")
+  })
+}
+
+test "an expert's topics still count while their teammate is away or off work" {
+  with_one_expert((Project { cy, .. }) => {
+    is_away = each(true, false)
+    if is_away { _ = cy.patch("/me", `{"open_limit":0}`) } else { set_shift(cy, from: "20:00") }
+    for points in [15, 20, 25, 25, 25] {
+      choice = ask_about_wasm_after(15)
+      expect choice.text_at("items.0.person") == "bo" and not choice.contains("held_back")
+      expect choice.int_at("items.0.considered.0.points.topic") == points
+    }
+
+    back = log_in("cy")
+    if is_away { _ = back.patch("/me", `{"open_limit":3}`) } else { set_shift(back) }
+    expect ask_about_wasm_after(15).text_at("items.0.person") == "cy"
+  })
+}
+
+test "twelve like members all get a share of a quiet year" {
+  set_time_limit(120s)
+  with_server(() => {
+    _ = sign_up("ann")
+    members = List.filled_by(12, number => sign_up("member-{number}"))
+    for member in members { set_shift(member) }
+    add_team(log_in("root"), "compiler", members)
+
+    var counts = Map<Text, Int>()
+    for _ in 0..48 {
+      counts.increment(ask_about_wasm_after(8).text_at("items.0.person"))
+    }
+
+    expect counts.values().sorted().reversed() == [6, 6, 6, 6, 5, 5, 3, 3, 3, 3, 1, 1]
+  })
+}
+
 test "taking a second mention of the same post adds no load" {
   with_project((Project { ann, bo, cy, .. }) => {
     _ = cy.delete("/teams/compiler/members/cy")
