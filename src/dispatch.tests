@@ -271,7 +271,7 @@ fn World.apply(edit self, step: Step) {
       @change("lead", (state, tx) => retry(edit state, edit tx, id, "lead"))
     }
     :joins(who, team) => {
-      @model.people[ids[who]].teams.push_unique(team.name)
+      @model.join(team.name, ids[who])
       @change("lead", (state, tx) => join_team(edit state, edit tx, team.name, ids[who], :member))
     }
     :leaves(who, team) => {
@@ -371,5 +371,40 @@ test "however people differ, nobody is picked while over ten requests ahead of a
     picks.push((holder, now))
     world.answer_as(holder, id)
     world.apply(:hours_pass(gap % 12))
+  }
+}
+
+// Returns who would be picked if Bo asked the compiler team in this thread, and it had no topics.
+fn World.pick_without_topics(edit self, thread: Subject) -> Text {
+  var state = copy @state
+  state.threads.put(thread.name, Thread { title: "A question", topics: [] })
+  ask(edit state, edit @tx, thread.name, "trial", @accounts[:bo], ["compiler"])
+  state.request("trial").holders()[0]
+}
+
+// This doesn't look at points either. It asks whether the same person would have been picked
+// anyway.
+test "however quiet a team is, topics never win a fourth request while a teammate has had none" (
+  start: Start,
+  settings: [Settings; 4],
+  asked: [(Subject, u8, Bool); 16],
+) {
+  var with_room = settings
+  for edit chosen in with_room { chosen.open_limit = 1 }
+  var world = World(start, with_room)
+  var picks = List<Text>()
+  for (thread, gap, is_answered) in asked {
+    anyway = world.pick_without_topics(thread)
+    id = world.add_request(:bo, thread, [:compiler])
+    holder = copy world.state.request(id).holders()[0]
+    for teammate in world.state.members_of("compiler") {
+      since = picks.reversed().split_where(person => person == teammate).first() else []
+      is_as_soon = world.model.hours_away(teammate) <= world.model.hours_away(holder)
+      if is_as_soon and since.count(person => person == holder) >= 3 { expect holder == anyway }
+    }
+
+    picks.push(holder)
+    if is_answered { world.answer_as(holder, id) } else { world.apply(:withdraws(:bo)) }
+    for _ in 0..gap { world.pass_hour() }
   }
 }

@@ -68,12 +68,16 @@ pub fn Ask.is_due(self) -> Bool {
   @mentions.any(mention => mention.status is :held(_) and mention.hours_left == 0)
 }
 
+// Someone joined a team, or was picked for it.
+pub data Turn { team: Text, person: Text, is_pick: Bool }
+
 pub data Model {
   hour: Int,
   people: Map<Text, Member> = Map(),
   wait_hours: Map<Text, Int> = Map(),  // by team
   threads: Map<Text, Discussion> = Map(),
   asks: Map<Text, Ask> = Map(),  // by id, oldest first
+  turns: List<Turn> = [],        // oldest first
 }
 
 pub fn Model.ask(edit self, id: Str, thread: Str, asker: Str, teams: [Text]) {
@@ -119,6 +123,12 @@ pub fn Model.retry(edit self, id: Str, person: Str) {
   for edit mention in @asks[id].mentions {
     if mention.status is :unplaced { mention.events.push("retried {person}") }
   }
+}
+
+pub fn Model.join(edit self, team: Str, person: Str) {
+  if @people[person].teams.has(team) { return }
+  @people[person].teams.push(team)
+  @turns.push(Turn { team, person, is_pick: false })
 }
 
 pub fn Model.leave(edit self, teams: [Text], person: Str) {
@@ -202,11 +212,36 @@ fn Model.rank(self, id: Str, person: Str) -> (Int, Int, Int, Int) {
   )
 }
 
+pub fn Model.hours_away(self, person: Str) -> Int {
+  var hours = 0
+  while not @people[person].city.is_at_work(@hour + hours) { hours += 1 }
+  hours
+}
+
+// How often the person has been picked for the team since the teammate was, or joined it.
+fn Model.picks_since(self, team: Str, person: Str, teammate: Str) -> Int {
+  var picks = 0
+  for turn in @turns.filter(turn => turn.team == team) {
+    if turn.person == person and turn.is_pick { picks += 1 }
+    if turn.person == teammate { picks = 0 }
+  }
+
+  picks
+}
+
+fn Model.has_had_turns(self, id: Str, person: Str) -> Bool {
+  @needs(id, person).any(team => @members_of(team).any(teammate => {
+    @picks_since(team, person, teammate) >= 3
+      and @could_take(id, teammate)
+      and @hours_away(teammate) <= @hours_away(person)
+  }))
+}
+
 // README.md's table, a row at a time.
 fn Model.points(self, id: Str, person: Str) -> List<Int> {
   (member, thread) = (@people[person], @threads[@asks[id].thread])
-  var hours_away = 0, topic_points = 0
-  while not member.city.is_at_work(@hour + hours_away) { hours_away += 1 }
+  hours_away = @hours_away(person)
+  var topic_points = 0
   for topic in thread.topics {
     topic_points = max(topic_points, 5 * member.answered_topics.count(other => other == topic))
   }
@@ -215,7 +250,7 @@ fn Model.points(self, id: Str, person: Str) -> List<Int> {
   [
     if hours_away == 0 { 50 } else { max(24 - hours_away, 0) },
     if thread.authors.has(person) { 25 } else { 0 },
-    min(topic_points, 25),
+    if @has_had_turns(id, person) { 0 } else { min(topic_points, 25) },
     -10 * member.picks.count(hour => @hour - hour <= 14 * 24),
   ]
 }
@@ -225,6 +260,7 @@ fn Model.pick(edit self, id: Str, person: Str) {
   event = "picked {person} {@points(id, person)}"
   wait = teams.map(team => @wait_hours[team]).sorted()[0]
   if not @asks[id].is_held_by(person) { @people[person].picks.push(@hour) }
+  for team in teams { @turns.push(Turn { team, person, is_pick: true }) }
   for edit mention in @asks[id].mentions {
     if teams.has(mention.team) {
       mention.become(:held(person), event)
