@@ -1,10 +1,6 @@
 # Notes
 
 ## Open questions
-- **Should a quiet team share its requests too?** Today it may not, since load is forgotten after 14
-  days and experience never is. Of twelve members with the same profile, asked once a week on one
-  topic, two take every request for a year. Asked daily, they share evenly. A longer period for load,
-  or points for a long rest, would spread them, and would pick experts and people at work less often.
 - **Should belonging to several of the mentioned teams outweigh everything else?** Today it does, so
   one person who starts work in six days is picked before two who are at work now.
 - **Should a lead be able to move a request that's held?** Today they can only remove its holder from
@@ -28,9 +24,11 @@
 4. Nobody is picked again for a request that they declined.
 5. No mention stays unplaced while a member of its team could take it.
 6. Nobody is interrupted ahead of a teammate who could take it for as many teams, and has had over ten
-   fewer requests in the last 14 days. The first open question asks whether that's enough.
+   fewer requests in the last 14 days.
 7. Every choice has a recorded reason, which only the team's leads and the admin can read.
 8. A team's history grows only when a request changes.
+9. However quiet a team is, topic experience never wins someone a fourth request while a teammate
+   who could take it as soon has had none.
 
 ## Other rules
 - Only an answer closes a mention. An ordinary post by its holder doesn't, and doesn't stop the wait.
@@ -44,6 +42,9 @@
   in each team's shares. Being picked for it again after it has left their inbox counts again.
   Someone who is picked for several at once gets the shortest of those teams' waits.
 - A pick counts as load however it ends. Leads are picked like other members.
+- Toward the three picks that cost someone their topic points, every pick for the team counts,
+  however old it is and however it ended, even if they already held the post or have since left and
+  rejoined. A change of role isn't joining. Picks from before this rule's release don't count.
 - A complete tie goes to a member of the team that's mentioned first, and then by account id.
 - The time until someone starts work is rounded up to a minute before its whole hours are counted.
 - An `open_limit` of 0 is how to be away.

@@ -4,6 +4,7 @@ import ./promises { has_room, held, limit }
 import ./requests { Request }
 import ./schedule { Schedule }
 import ./state { State }
+import ./turns { Teammate }
 
 // How far back recent load goes.
 const recent_period = 24h * 14
@@ -67,6 +68,24 @@ pub fn Survey.candidates_for(
 
   prove every person, teams in teams_by_person {
     any member in members { member.person == person and member.teams == teams }
+  }
+
+  with_turns(state, request, members)
+}
+
+// Fills in each member's `ahead_in`, which depends on which of the others could take the request.
+fn with_turns(state: State, request: Request, take members: List<Candidate>) -> List<Candidate> {
+  for team in request.unplaced_teams() {
+    able = members.filter(member => member.teams.has(team) and member.obstacle(request) is none)
+    ahead = Set.of(turns.those_ahead(able.map(member => Teammate {
+      person: member.person,
+      minutes_until_work: member.minutes_until_work,
+      turns: state.turns_in(team, member.person),
+    })))
+
+    for edit member in members {
+      if ahead.has(member.person) { member.ahead_in.push(team) }
+    }
   }
 
   members

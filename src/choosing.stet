@@ -14,6 +14,7 @@ pub data Candidate {
   topic_answers: Size = 0,
   recent_requests: Size = 0,
   last_picked: Moment? = none,
+  ahead_in: List<Text> = [],  // the teams in which a teammate is waiting for a turn
 }
 
 pub data Points is Json { hours: Int, thread: Int, topic: Int, load: Int }
@@ -22,13 +23,22 @@ pub fn Points.total(self) -> Int { @hours + @thread + @topic + @load }
 
 // Suitability is worth 100 points at most, while load has no limit. That's what keeps an expert
 // from getting every request.
-pub fn Candidate.points(self) -> Points {
+pub fn Candidate.points(self, request: Request) -> Points {
   Points {
     hours: if @minutes_until_work == 0 { 50 } else { max(24 - @minutes_until_work / 60, 0) },
     thread: if @is_in_thread { 25 } else { 0 },
-    topic: min(5 * @topic_answers + if @knows_topic { 15 } else { 0 }, 25),
+    topic: if @loses_topics(request) { 0 } else { @topic_points() },
     load: -10 * @recent_requests,
   }
+}
+
+fn Candidate.topic_points(self) -> Int {
+  min(5 * @topic_answers + if @knows_topic { 15 } else { 0 }, 25)
+}
+
+// Whether they have points for topics that don't count, as it's a teammate's turn.
+pub fn Candidate.loses_topics(self, request: Request) -> Bool {
+  @topic_points() > 0 and @ahead_in.any(team => request.is_unplaced(team))
 }
 
 pub type Obstacle = asker | declined | silent | at_limit
@@ -57,7 +67,7 @@ pub fn Candidate.rank(self, request: Request) -> (Int, Bool, Int, Moment) {
   (
     -@reach(request),
     not request.is_held_by(@person),
-    -@points().total(),
+    -@points(request).total(),
     @last_picked else Moment.epoch(),
   )
 }
@@ -70,11 +80,10 @@ pub spec fn Candidate.could_take(self, request: Request) -> Bool {
     and any team in @teams { request.is_unplaced(team) }
 }
 
-spec fn Candidate.suits_as_well_as(self, other: Candidate) -> Bool {
+spec fn Candidate.suits_as_well_as(self, other: Candidate, request: Request) -> Bool {
   @minutes_until_work <= other.minutes_until_work
     and (@is_in_thread or not other.is_in_thread)
-    and (@knows_topic or not other.knows_topic)
-    and @topic_answers >= other.topic_answers
+    and @topic_score(request) >= other.topic_score(request)
 }
 
 spec fn Candidate.comes_before(self, other: Candidate, request: Request) -> Bool {
@@ -82,15 +91,19 @@ spec fn Candidate.comes_before(self, other: Candidate, request: Request) -> Bool
     return request.is_held_by(@person)
   }
 
-  if @score() != other.score() { return @score() > other.score() }
+  if @score(request) != other.score(request) { return @score(request) > other.score(request) }
   other.last_picked is some(theirs) and (@last_picked else Moment.epoch()) < theirs
 }
 
 // README.md's table of points.
-spec fn Candidate.score(self) -> Int {
+spec fn Candidate.score(self, request: Request) -> Int {
   hours = if @minutes_until_work > 0 { 24 - min(@minutes_until_work / 60, 24) } else { 50 }
-  topic = min(15 * Int(@knows_topic) + 5 * @topic_answers, 25)
-  hours + 25 * Int(@is_in_thread) + topic - 10 * @recent_requests
+  hours + 25 * Int(@is_in_thread) + @topic_score(request) - 10 * @recent_requests
+}
+
+spec fn Candidate.topic_score(self, request: Request) -> Int {
+  if (any team in @ahead_in { request.is_unplaced(team) }) { return 0 }
+  min(15 * Int(@knows_topic) + 5 * @topic_answers, 25)
 }
 
 // Returns who should take the next of the request's unplaced mentions.
@@ -120,7 +133,7 @@ pub fn choose(request: Request, candidates: [Candidate]) -> Candidate? {
     every other in candidates {
       if other.could_take(request) and other.reach(request) == chosen.reach(request) {
         chosen.recent_requests
-          <= other.recent_requests + if other.suits_as_well_as(chosen) { 0 } else { 10 }
+          <= other.recent_requests + if other.suits_as_well_as(chosen, request) { 0 } else { 10 }
       }
     }
   }

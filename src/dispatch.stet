@@ -9,6 +9,7 @@ import ./reasons { Reason }
 import ./requests { Answer, Hold, Request }
 import ./schedule { Schedule }
 import ./state { Event, EventKind, Person, Profile, Role, State }
+import ./turns { Turns }
 
 // Makes the request for a new post, which shares its id.
 pub fn ask(edit state: State, edit tx: Tx, thread: Str, id: Str, asker: Str, teams: [Text]) {
@@ -105,6 +106,7 @@ pub fn change_profile(edit state: State, edit tx: Tx, person: Str, profile: Prof
 pub fn join_team(edit state: State, edit tx: Tx, team: Str, person: Str, role: Role) {
   claim follows(state, old state)
 
+  if not state.seats.has((team, person)) { count_turn(edit state, team, person, Turns.join) }
   state.seats.put((team, person), role)
   offer_unplaced(edit state, edit tx, [person])
 }
@@ -154,6 +156,7 @@ pub fn remove_person(edit state: State, edit tx: Tx, person: Str) -> Bool {
 
   _ = state.interruptions.remove_range(:under(person))
   _ = state.answer_counts.remove_range(:under(person))
+  _ = state.turns.remove_range(:under(person))
   state.people.remove(person)
   false
 }
@@ -241,6 +244,7 @@ fn place_among(
     for team in teams {
       reason = Reason(request, members, team)
       record(edit state, edit tx, id, [team], :picked, chosen.person, reason)
+      count_turn(edit state, team, chosen.person, Turns.pick)
     }
 
     if not request.is_held_by(chosen.person) {
@@ -276,6 +280,13 @@ fn save(edit state: State, id: Str, take request: Request) {
   prove every person: Text {
     if not holds(state, id, person) { held(state, person) <= held(old state, person) }
   }
+}
+
+fn count_turn(edit state: State, team: Str, person: Str, count: fn(edit Turns, Int)) {
+  var turns = state.turns_in(team, person)
+  state.last_turn += 1
+  count(edit turns, state.last_turn)
+  state.turns.put((person, team), turns)
 }
 
 // Someone who is picked for several teams at once gets the shortest of their waits.

@@ -226,6 +226,7 @@ fn World.close_account(edit self, person: Str) {
   @change(person, (state, tx) => { expect not remove_person(edit state, edit tx, person) })
   expect not @state.people.has(person)
   expect @state.interruptions.count_under(person) + @state.answer_counts.count_under(person) == 0
+  expect @state.turns.count_under(person) == 0
 }
 
 const night_shift = Shift {
@@ -328,6 +329,28 @@ test "the places that a leaver frees go to the oldest requests" {
   ])
 
   expect world.state.requests_held_by(world.accounts[:ann]) == ["000000", "000001"]
+}
+
+// Ann lists wasm, and has been picked for compiler three times while Cy and Di were away.
+fn world_with_ann_ahead() -> World {
+  var world = World(:calm, [in_accra(0); 4])
+  world.apply(:changes_profile(:ann, Settings { ..in_accra(3), knows: :wasm }))
+  for _ in 0..3 {
+    world.play([:asks(:bo, :wasm, :compiler, :compiler), :withdraws(:bo)])
+  }
+
+  world.play([:week_passes, :week_passes, :week_passes, :changes_profile(:cy, in_accra(3))])
+  world
+}
+
+test "a wait for a turn starts again on joining, and nothing else wipes it out" {
+  var world = world_with_ann_ahead()
+  (who, leaves_first, next) =
+    each((Who.cy, true, Who.ann), (Who.cy, false, Who.cy), (Who.ann, true, Who.cy))
+  if leaves_first { world.apply(:leaves(who, :compiler)) }
+  world.apply(:joins(who, :compiler))
+  id = world.add_request(:bo, :wasm, [:compiler])
+  expect world.state.request(id).holders() == [world.accounts[next]]
 }
 
 test "over a month, a teammate in another time zone still takes a fair share" {

@@ -58,8 +58,8 @@ fn outcome_of(state: State, caller: SignedIn<Text>, get: Get, inputs: Inputs) ->
   :replied(reply_to(state, caller, get, inputs) catch refusal { return :refused(refusal) })
 }
 
-// Swapping in any other history, load and experience changes no reply and no refusal, unless the
-// caller asks for a report on a team that they lead.
+// Swapping in any other history, load, turns and experience changes no reply and no refusal, unless
+// the caller asks for a report on a team that they lead.
 pub fn secrets_change_no_reply(
   edit state: State,
   other: State,
@@ -78,6 +78,8 @@ pub fn secrets_change_no_reply(
   state.history = copy other.history
   state.interruptions = copy other.interruptions
   state.answer_counts = copy other.answer_counts
+  state.turns = copy other.turns
+  state.last_turn = other.last_turn
   after = outcome_of(state, caller, get, inputs)
   proof_only(identical(before, after))
 }

@@ -11,6 +11,7 @@ pub data Standing {
   was_holder: Bool,
   points: Points,
   obstacle: Obstacle?,
+  lost_topics: Bool = false,
 }
 
 pub data Reason {
@@ -26,13 +27,21 @@ pub fn Reason.new(request: Request, candidates: [Candidate], team: Str) -> Reaso
     candidate: member,
     reach: member.reach(request),
     was_holder: request.is_held_by(member.person),
-    points: member.points(),
+    points: member.points(request),
     obstacle: member.obstacle(request),
+    lost_topics: member.loses_topics(request),
   })
 
   obstacles = members.filter_map(member => member.obstacle(request))
   counts = Obstacle.all.map(kind => (kind, obstacles.count(obstacle => obstacle == kind)))
   Reason { standings, ruled_out: counts.filter(((_, count)) => count > 0) }
+}
+
+// Says which rules about sharing held this person back, if any did. It names nobody, since the
+// teammate may be in a team that the reader doesn't lead.
+pub fn Standing.held_back(self) -> Text? {
+  if not @lost_topics { return none }
+  "No points for topics: picked three times while a teammate who could take it as soon had none."
 }
 
 // Says what set the chosen person apart from the runner-up, or why nobody was chosen.

@@ -8,6 +8,7 @@ import ./promises { keeps_limits, keeps_requests }
 import ./reasons { Reason }
 import ./requests { Request }
 import ./schedule { Hours }
+import ./turns { Turns }
 
 // This also bounds how many requests one change hands on when a person leaves.
 pub type OpenLimit = Int where 0 <= it <= 20
@@ -111,6 +112,10 @@ pub type State {
   pub interruptions: store.Table<(Text, Moment, Text), Text> = store.Table(),
   // How many answers someone has given, by person and topic.
   pub answer_counts: store.Table<(Text, Text), Size> = store.Table(),
+  // By person and team. A row outlasts its seat, so that leaving and rejoining forgets no pick.
+  pub turns: store.Table<(Text, Text), Turns> = store.Table(),
+  // The number of the latest pick or join, in any team.
+  pub last_turn: Int = 0,
   // By team and id. Each row belongs to its team.
   pub history: store.Table<(Text, Text), Private<Event>, store.InMemory, EventIndexes> =
     store.Table(),
@@ -158,6 +163,11 @@ pub fn State.answers_on(self, person: Str, topic: Str) -> Size {
   @answer_counts.get((person, topic)) else 0
 }
 
+// Someone who has no row joined before turns were counted, and hasn't been picked since.
+pub fn State.turns_in(self, team: Str, person: Str) -> Turns {
+  @turns.get((person, team)) else Turns {}
+}
+
 pub State is saved_state.Stored {
   keeps_members = true
 
@@ -172,6 +182,8 @@ pub State is saved_state.Stored {
       requests: _,
       interruptions: _,
       answer_counts: _,
+      turns: _,
+      last_turn: _,
       history,
     } = after
 

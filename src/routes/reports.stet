@@ -87,6 +87,7 @@ pub data EventView is Json {
 pub data StandingView {
   name: Text?,
   ruled_out: Obstacle?,
+  held_back: Text?,
   teams_covered: Int,
   was_holder: Bool,
   total: Int,
@@ -109,10 +110,11 @@ fn event_view(state: State, event: Event) -> EventView {
 }
 
 fn standing_view(state: State, standing: Standing) -> StandingView {
-  Standing { candidate, reach, was_holder, points, obstacle } = standing
+  Standing { candidate, reach, was_holder, points, obstacle, .. } = standing
   StandingView {
     name: state.name_of(candidate.person),
     ruled_out: obstacle,
+    held_back: standing.held_back(),
     teams_covered: reach,
     was_holder,
     total: points.total(),
