@@ -483,6 +483,52 @@ test "twelve like members all get a share of a quiet year" {
   })
 }
 
+// Returns what a team's first reason says held this person back, or "" if nothing did.
+fn held_back(admin: TestClient, team: Str, request: Str, person: Str) -> Text {
+  events = admin.get(request.replace("/requests", "/teams/{team}/history"))
+  lines = List.filled_by(events.int_at("items.0.considered.size"), at => "items.0.considered.{at}")
+  line = lines.first_where(path => events.text_at("{path}.name") == person) else panic("no line")
+  if events.json_at(line).contains("held_back") { events.text_at("{line}.held_back") } else { "" }
+}
+
+test "a member of both teams doesn't come before people who start work sooner" {
+  with_project((Project { admin, ann, bo, cy, di }) => {
+    for member in [bo, di] { set_shift(member) }
+    set_shift(cy, days: `["sun"]`, from: "09:00")
+    request = ask(ann, "@compiler @layout")
+    expect holders(ann, request) == "bo di"
+    for team in ["compiler", "layout"] {
+      expect held_back(admin, team, request, "cy").starts_with("Their other teams didn't count")
+      expect admin.get("/teams/{team}/history").text_at("items.0.reason")
+        == "Had the most points: 50, against 0."
+    }
+  })
+}
+
+test "a member of both teams comes first if nobody starts work sooner" {
+  with_project((Project { admin, ann, bo, cy, di }) => {
+    days = each(every_day, `["tue"]`)
+    for member in [bo, cy, di] { set_shift(member, days) }
+    request = ask(ann, "@compiler @layout")
+    expect holders(ann, request) == "cy cy" and held_back(admin, "layout", request, "cy") == ""
+  })
+}
+
+test "a member of both teams comes first until they're over ten requests ahead" {
+  with_project((Project { admin, ann, cy, .. }) => {
+    for _ in 0..11 {
+      request = ask(ann, "@compiler @layout")
+      expect holders(ann, request) == "cy cy"
+      _ = cy.post("{request}/answer", saying("Done."))
+      wait(5m)
+    }
+
+    twelfth = ask(ann, "@compiler @layout")
+    expect holders(ann, twelfth) == "bo di"
+    for team in ["compiler", "layout"] { expect held_back(admin, team, twelfth, "cy") != "" }
+  })
+}
+
 test "taking a second mention of the same post adds no load" {
   with_project((Project { ann, bo, cy, .. }) => {
     _ = cy.delete("/teams/compiler/members/cy")
