@@ -127,6 +127,18 @@ pub fn choose(request: Request, candidates: [Candidate]) -> Candidate? {
     }
   }
 
+  // However many teams are mentioned, nobody is newly interrupted ahead of someone who has had over
+  // ten fewer requests, or who starts sooner and has more points.
+  claim if result is some(chosen) and not request.is_held_by(chosen.person) {
+    every other in candidates {
+      if other.could_take(request) {
+        chosen.recent_requests <= other.recent_requests + 10
+          and (chosen.minutes_until_work <= other.minutes_until_work
+            or chosen.score(request) >= other.score(request))
+      }
+    }
+  }
+
   // Unless it saves an interruption, nobody is picked ahead of someone who has had over ten fewer
   // requests, or who has had any fewer and suits it just as well.
   claim if result is some(chosen) and not request.is_held_by(chosen.person) {

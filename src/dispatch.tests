@@ -376,23 +376,29 @@ test "however people differ, nobody is picked while over ten requests ahead of a
   start: Start,
   settings: [Settings; 4],
   asked: [(Subject, u8); 100],
+  asks_all: Bool,
 ) {
   set_time_limit(120s)
   var with_room = settings
   for edit chosen in with_room { chosen.open_limit = 1 }
   var world = World(start, with_room)
   var picks = List<(Text, Int)>()
+  teams: List<Which> = if asks_all { copy Which.all } else { [:compiler] }
   for (thread, gap) in asked {
-    id = world.add_request(:bo, thread, [:compiler])
-    (holder, now) = (copy world.state.request(id).holders()[0], world.model.hour)
+    id = world.add_request(:bo, thread, teams)
+    (request, now) = (world.state.request(id), world.model.hour)
     recent = picks.filter(((_, hour)) => now - hour <= 14 * 24).map(((person, _)) => person)
-    for teammate in world.state.members_of("compiler") {
-      expect recent.count(person => person == holder)
-        <= recent.count(person => person == teammate) + 10
+    for holder in request.holders() {
+      teammates = request.teams_held_by(holder).flat_map(team => world.state.members_of(team))
+      for teammate in teammates.filter(person => person != request.asker) {
+        expect recent.count(person => person == holder)
+          <= recent.count(person => person == teammate) + 10
+      }
+
+      picks.push((holder, now))
+      world.answer_as(holder, id)
     }
 
-    picks.push((holder, now))
-    world.answer_as(holder, id)
     world.apply(:hours_pass(gap % 12))
   }
 }

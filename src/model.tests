@@ -202,10 +202,20 @@ fn Model.could_take(self, id: Str, person: Str) -> Bool {
     and others < @people[person].open_limit
 }
 
+fn Model.load(self, person: Str) -> Int {
+  @people[person].picks.count(hour => @hour - hour <= 14 * 24)
+}
+
+fn Model.counts_as_one_team(self, id: Str, person: Str) -> Bool {
+  @people.keys().filter(other => @could_take(id, other)).any(other => {
+    @hours_away(other) < @hours_away(person) or @load(person) - @load(other) > 10
+  })
+}
+
 // README.md's four steps. The lowest wins.
 fn Model.rank(self, id: Str, person: Str) -> (Int, Int, Int, Int) {
   (
-    -@needs(id, person).size,
+    if @counts_as_one_team(id, person) { -1 } else { -@needs(id, person).size },
     if @asks[id].is_held_by(person) { 0 } else { 1 },
     -@points(id, person).sum(),
     @people[person].picks.max() else -1,
@@ -251,7 +261,7 @@ fn Model.points(self, id: Str, person: Str) -> List<Int> {
     if hours_away == 0 { 50 } else { max(24 - hours_away, 0) },
     if thread.authors.has(person) { 25 } else { 0 },
     if @has_had_turns(id, person) { 0 } else { min(topic_points, 25) },
-    -10 * member.picks.count(hour => @hour - hour <= 14 * 24),
+    -10 * @load(person),
   ]
 }
 
