@@ -1,8 +1,6 @@
 # Notes
 
 ## Open questions
-- **Should belonging to several of the mentioned teams outweigh everything else?** Today it does, so
-  one person who starts work in six days is picked before two who are at work now.
 - **Should a lead be able to move a request that's held?** Today they can only remove its holder from
   the team, or have someone else answer. A holder who works a minute a week can keep one for years.
 - **What should happen once a whole team has declined or stayed silent?** Today the mention is shown
@@ -23,8 +21,8 @@
 3. Nobody is picked beyond their open-request limit.
 4. Nobody is picked again for a request that they declined.
 5. No mention stays unplaced while a member of its team could take it.
-6. Nobody is interrupted ahead of a teammate who could take it for as many teams, and has had over ten
-   fewer requests in the last 14 days.
+6. Nobody is newly interrupted ahead of someone who could take the same mention and has had over ten
+   fewer requests in 14 days, however many teams are mentioned.
 7. Every choice has a recorded reason, which only the team's leads and the admin can read.
 8. A team's history grows only when a request changes.
 9. However quiet a team is, topic experience never wins someone a fourth request while a teammate
@@ -64,7 +62,9 @@
   history stay, without a name, and anyone may then take the name. The admin may close theirs too,
   and it then takes a restart with a new `ADMIN_NAME` to get another.
 - Shares are among a team's current members. A reason lists the best 20, and counts all who were
-  ruled out.
+  ruled out. So in a larger team, someone who was held back may have no line.
+- A line says that someone was held back only if they lost topic points or a second team. If that
+  split a post's mentions, each of their teams' reasons says so, even the one that was placed last.
 - Sizes: 200 members in a team, 10 teams and 40,000 bytes in a post, 500 bytes in a title, 20 topics,
   28 shifts, an `open_limit` of 20 and a wait of 10,080 minutes. Each person may be waiting on 100
   requests, and may store 100 MB of posts.

@@ -62,10 +62,50 @@ pub fn Candidate.reach(self, request: Request) -> Size {
   @teams.count(team => request.is_unplaced(team))
 }
 
+fn Candidate.is_able(self, request: Request) -> Bool {
+  @obstacle(request) is none and @reach(request) > 0
+}
+
+// The best that's found among those who could take any of a request's unplaced mentions.
+pub data Rivals { soonest_start: Size, lightest_load: Size }
+
+pub fn Rivals.new(request: Request, candidates: [Candidate]) -> Rivals {
+  claim every other in candidates {
+    if other.could_take(request) {
+      result.soonest_start <= other.minutes_until_work
+        and result.lightest_load <= other.recent_requests
+    }
+  }
+
+  claim result.soonest_start == Size.largest() or any other in candidates {
+    other.could_take(request) and other.minutes_until_work == result.soonest_start
+  }
+
+  claim result.lightest_load == Size.largest() or any other in candidates {
+    other.could_take(request) and other.recent_requests == result.lightest_load
+  }
+
+  var rivals = Rivals { soonest_start: Size.largest(), lightest_load: Size.largest() }
+  for candidate in candidates {
+    if not candidate.is_able(request) { continue }
+    rivals.soonest_start = min(rivals.soonest_start, candidate.minutes_until_work)
+    rivals.lightest_load = min(rivals.lightest_load, candidate.recent_requests)
+  }
+
+  rivals
+}
+
+// Whether they could take it for several teams, but are compared as if they were in one.
+pub fn Candidate.loses_teams(self, request: Request, rivals: Rivals) -> Bool {
+  (@minutes_until_work > rivals.soonest_start or @recent_requests - 10 > rivals.lightest_load)
+    and @reach(request) > 1
+    and @obstacle(request) is none
+}
+
 // The lowest rank wins. The first two parts keep down the number of people who are interrupted.
-pub fn Candidate.rank(self, request: Request) -> (Int, Bool, Int, Moment) {
+pub fn Candidate.rank(self, request: Request, rivals: Rivals) -> (Int, Bool, Int, Moment) {
   (
-    -@reach(request),
+    if @loses_teams(request, rivals) { -1 } else { -@reach(request) },
     not request.is_held_by(@person),
     -@points(request).total(),
     @last_picked else Moment.epoch(),
@@ -78,6 +118,17 @@ pub spec fn Candidate.could_take(self, request: Request) -> Bool {
     and not request.declined.has(@person)
     and not request.silent.has(@person)
     and any team in @teams { request.is_unplaced(team) }
+}
+
+// How many teams count for someone in the first of README.md's steps.
+spec fn Candidate.teams_counted(self, request: Request, candidates: [Candidate]) -> Int {
+  is_held_back = any other in candidates {
+    other.could_take(request)
+      and (other.minutes_until_work < @minutes_until_work
+        or other.recent_requests + 10 < @recent_requests)
+  }
+
+  if is_held_back { 1 } else { @reach(request) }
 }
 
 spec fn Candidate.suits_as_well_as(self, other: Candidate, request: Request) -> Bool {
@@ -111,18 +162,14 @@ pub fn choose(request: Request, candidates: [Candidate]) -> Candidate? {
   claim (result is not none) == any candidate in candidates { candidate.could_take(request) }
   claim if result is some(chosen) { candidates.has(chosen) and chosen.could_take(request) }
 
-  // Nobody else could have spoken for more of the teams.
+  // Nobody has more teams that count. Among those with as many, README.md's other three steps
+  // decide.
   claim if result is some(chosen) {
     every other in candidates {
-      if other.could_take(request) { other.reach(request) <= chosen.reach(request) }
-    }
-  }
-
-  // Among those who reach as many teams, the other three steps in README.md decide.
-  claim if result is some(chosen) {
-    every other in candidates {
-      if other.could_take(request) and other.reach(request) == chosen.reach(request) {
-        not other.comes_before(chosen, request)
+      if other.could_take(request) {
+        other.teams_counted(request, candidates) < chosen.teams_counted(request, candidates)
+          or (other.teams_counted(request, candidates) == chosen.teams_counted(request, candidates)
+            and not other.comes_before(chosen, request))
       }
     }
   }
@@ -139,18 +186,27 @@ pub fn choose(request: Request, candidates: [Candidate]) -> Candidate? {
     }
   }
 
-  // Unless it saves an interruption, nobody is picked ahead of someone who has had over ten fewer
-  // requests, or who has had any fewer and suits it just as well.
+  // Unless it saves an interruption, nobody is picked ahead of someone who has had any fewer
+  // requests and suits it just as well.
   claim if result is some(chosen) and not request.is_held_by(chosen.person) {
     every other in candidates {
-      if other.could_take(request) and other.reach(request) == chosen.reach(request) {
-        chosen.recent_requests
-          <= other.recent_requests + if other.suits_as_well_as(chosen, request) { 0 } else { 10 }
+      if other.could_take(request)
+          and other.reach(request) >= chosen.reach(request)
+          and other.suits_as_well_as(chosen, request) {
+        chosen.recent_requests <= other.recent_requests
       }
     }
   }
 
+  rivals = Rivals(request, candidates)
   candidates
-    .filter(candidate => candidate.obstacle(request) is none and candidate.reach(request) > 0)
-    .min_by(candidate => candidate.rank(request))
+    .filter(candidate => candidate.is_able(request))
+    .min_by(candidate => candidate.rank(request, rivals))
+}
+
+// Returns the people whose other teams wouldn't count in the next choice.
+pub fn those_losing_teams(request: Request, candidates: [Candidate]) -> Set<Text> {
+  rivals = Rivals(request, candidates)
+  losers = candidates.filter(candidate => candidate.loses_teams(request, rivals))
+  Set.of(losers.map(candidate => candidate.person))
 }

@@ -27,9 +27,12 @@ test "when nobody is at work, whoever starts first is picked" {
   expect winner(bo, Candidate { ..member("cy"), minutes_until_work: 90 }) == "cy"
 }
 
-test "a member of both teams comes first, unless they're full" {
-  cy = Candidate { ..member("cy"), teams: ["compiler", "layout"], recent_requests: 50 }
+test "a member of both teams comes first, unless they're full, later or far busier" {
+  cy = Candidate { ..member("cy"), teams: ["compiler", "layout"], recent_requests: 10 }
   expect winner(member("bo"), cy) == "cy"
+  expect winner(member("bo"), Candidate { ..cy, recent_requests: 11 }) == "bo"
+  expect winner(member("bo"), Candidate { ..cy, minutes_until_work: 1 }) == "bo"
+  expect winner(member("ann"), Candidate { ..cy, minutes_until_work: 1 }) == "cy"
   expect winner(member("bo"), Candidate { ..cy, other_requests: 3 }) == "bo"
 }
 

@@ -235,6 +235,7 @@ fn place_among(
     }
   }
 
+  lost_teams = choosing.those_losing_teams(request, members)
   while choosing.choose(request, members) is some(chosen) {
     invariant every person: Text {
       if (old request).is_held_by(person) { request.is_held_by(person) }
@@ -242,7 +243,7 @@ fn place_among(
 
     teams = chosen.teams.filter(team => request.is_unplaced(team))
     for team in teams {
-      reason = Reason(request, members, team)
+      reason = Reason(request, members, team, lost_teams)
       record(edit state, edit tx, id, [team], :picked, chosen.person, reason)
       count_turn(edit state, team, chosen.person, Turns.pick)
     }

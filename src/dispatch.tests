@@ -169,7 +169,10 @@ fn describe(event: Event) -> Text {
   person = event.person else return event.kind.name
   reason = event.reason else return "{event.kind} {person}"
   choosing.Points { hours, thread, topic, load } = reason.standings[0].points
-  "{event.kind} {person} {[hours, thread, topic, load]}"
+  held_back = reason.standings
+    .filter(line => line.held_back() is not none)
+    .map(line => (line.candidate.person, line.lost_topics, line.lost_teams))
+  "{event.kind} {person} {[hours, thread, topic, load]} {held_back.sorted()}"
 }
 
 // A hold has to be due exactly when the model has counted its last working hour.

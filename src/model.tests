@@ -170,9 +170,17 @@ pub fn Model.settle(edit self) {
     in_tie_order = @asks[id].mentions
       .filter(mention => mention.status is :unplaced)
       .flat_map(mention => @members_of(mention.team))
+    var lost_teams = Set<Text>()
     loop {
       able = in_tie_order.filter(person => @could_take(id, person))
-      @pick(id, able.min_by(person => @rank(id, person)) else break)
+
+      // Someone who has only one team left keeps what was last said of them.
+      for person in able.filter(person => @needs(id, person).size > 1) {
+        _ = lost_teams.swap_remove(person)
+        if @counts_as_one_team(id, person) { lost_teams.add(person) }
+      }
+
+      @pick(id, able.min_by(person => @rank(id, person)) else break, lost_teams)
     }
 
     for edit mention in @asks[id].mentions {
@@ -247,33 +255,49 @@ fn Model.has_had_turns(self, id: Str, person: Str) -> Bool {
   }))
 }
 
-// README.md's table, a row at a time.
-fn Model.points(self, id: Str, person: Str) -> List<Int> {
+fn Model.topic_points(self, id: Str, person: Str) -> Int {
   (member, thread) = (@people[person], @threads[@asks[id].thread])
-  hours_away = @hours_away(person)
-  var topic_points = 0
+  var points = 0
   for topic in thread.topics {
-    topic_points = max(topic_points, 5 * member.answered_topics.count(other => other == topic))
+    points = max(points, 5 * member.answered_topics.count(other => other == topic))
   }
 
-  if member.topics.any(topic => thread.topics.has(topic)) { topic_points += 15 }
+  if member.topics.any(topic => thread.topics.has(topic)) { points += 15 }
+  min(points, 25)
+}
+
+// README.md's table, a row at a time.
+fn Model.points(self, id: Str, person: Str) -> List<Int> {
+  hours_away = @hours_away(person)
   [
     if hours_away == 0 { 50 } else { max(24 - hours_away, 0) },
-    if thread.authors.has(person) { 25 } else { 0 },
-    if @has_had_turns(id, person) { 0 } else { min(topic_points, 25) },
+    if @threads[@asks[id].thread].authors.has(person) { 25 } else { 0 },
+    if @has_had_turns(id, person) { 0 } else { @topic_points(id, person) },
     -10 * @load(person),
   ]
 }
 
-fn Model.pick(edit self, id: Str, person: Str) {
+// Lists the team's members who were held back, and whether that was for topics and for teams.
+fn Model.held_back(self, id: Str, team: Str, lost_teams: Set<Text>) -> List<(Text, Bool, Bool)> {
+  lines = @members_of(team).filter(person => @could_take(id, person)).map(person => {
+    (person, @has_had_turns(id, person) and @topic_points(id, person) > 0, lost_teams.has(person))
+  })
+
+  lines.filter(line => line.1 or line.2)
+}
+
+fn Model.pick(edit self, id: Str, person: Str, lost_teams: Set<Text>) {
   teams = @needs(id, person)
-  event = "picked {person} {@points(id, person)}"
+  events = Map.of(teams, team => {
+    (team, "picked {person} {@points(id, person)} {@held_back(id, team, lost_teams)}")
+  })
+
   wait = teams.map(team => @wait_hours[team]).sorted()[0]
   if not @asks[id].is_held_by(person) { @people[person].picks.push(@hour) }
   for team in teams { @turns.push(Turn { team, person, is_pick: true }) }
   for edit mention in @asks[id].mentions {
     if teams.has(mention.team) {
-      mention.become(:held(person), event)
+      mention.become(:held(person), events[mention.team])
       mention.hours_left = wait
     }
   }

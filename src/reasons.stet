@@ -1,5 +1,5 @@
 // The reason for a choice, as it's saved for one team's leads.
-import ./choosing { Candidate, Obstacle, Points }
+import ./choosing { Candidate, Obstacle, Points, Rivals }
 import ./requests { Request }
 
 const max_standings = 20
@@ -12,6 +12,7 @@ pub data Standing {
   points: Points,
   obstacle: Obstacle?,
   lost_topics: Bool = false,
+  lost_teams: Bool = false,
 }
 
 pub data Reason {
@@ -19,10 +20,18 @@ pub data Reason {
   ruled_out: List<(Obstacle, Int)>,  // counts the whole team, even past `max_standings`
 }
 
-// Call this before the request is given to the chosen person.
-pub fn Reason.new(request: Request, candidates: [Candidate], team: Str) -> Reason {
+// Call this before the request is given to the chosen person. `lost_earlier` is those whose teams
+// didn't count when its other mentions were placed just now. They may have only this team left, but
+// its leads should still see why they didn't take them all.
+pub fn Reason.new(
+  request: Request,
+  candidates: [Candidate],
+  team: Str,
+  lost_earlier: Set<Text> = Set(),
+) -> Reason {
+  rivals = Rivals(request, candidates)
   var members = candidates.filter(candidate => candidate.teams.has(team))
-  members.sort_by(member => (member.obstacle(request) is not none, member.rank(request)))
+  members.sort_by(member => (member.obstacle(request) is not none, member.rank(request, rivals)))
   standings = members.first_items(max_standings).map(member => Standing {
     candidate: member,
     reach: member.reach(request),
@@ -30,6 +39,8 @@ pub fn Reason.new(request: Request, candidates: [Candidate], team: Str) -> Reaso
     points: member.points(request),
     obstacle: member.obstacle(request),
     lost_topics: member.loses_topics(request),
+    lost_teams: member.loses_teams(request, rivals)
+      or (member.reach(request) == 1 and lost_earlier.has(member.person)),
   })
 
   obstacles = members.filter_map(member => member.obstacle(request))
@@ -40,8 +51,26 @@ pub fn Reason.new(request: Request, candidates: [Candidate], team: Str) -> Reaso
 // Says which rules about sharing held this person back, if any did. It names nobody, since the
 // teammate may be in a team that the reader doesn't lead.
 pub fn Standing.held_back(self) -> Text? {
-  if not @lost_topics { return none }
-  "No points for topics: picked three times while a teammate who could take it as soon had none."
+  var notes = List<Text>()
+  if @lost_topics {
+    notes.push(
+      "No points for topics: picked three times while a teammate who could take it as "
+        + "soon had none."
+    )
+  }
+
+  if @lost_teams {
+    notes.push(
+      "Their other teams didn't count: someone who could take one of its mentions starts "
+        + "work sooner, or has had over ten fewer requests."
+    )
+  }
+
+  if notes.is_empty() { none } else { notes.join(" ") }
+}
+
+fn Standing.teams_counted(self) -> Size {
+  if @lost_teams { 1 } else { @reach }
 }
 
 // Says what set the chosen person apart from the runner-up, or why nobody was chosen.
@@ -59,7 +88,7 @@ pub fn Reason.summary(self) -> Text {
 
 fn advantage_of(chosen: Standing, next: Standing) -> Text {
   (points, next_points) = (chosen.points.total(), next.points.total())
-  if chosen.reach > next.reach {
+  if chosen.teams_counted() > next.teams_counted() {
     return "Belongs to {chosen.reach} of the teams that needed someone."
   }
 

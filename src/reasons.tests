@@ -24,6 +24,25 @@ test "a summary names what decided the choice" {
   expect reason_among([]).summary() == "The team has no members."
 }
 
+test "a summary doesn't credit teams that didn't count" {
+  bo = Candidate { ..member("bo"), minutes_until_work: 60 }
+  cy = Candidate {
+    ..member("cy"),
+    teams: ["compiler", "layout"],
+    minutes_until_work: 120,
+    is_in_thread: true,
+    knows_topic: true,
+    ahead_in: ["layout"],
+  }
+
+  reason = reason_among([bo, cy])
+  expect reason.summary() == "Had the most points: 47, against 23."
+  expect reason.standings[0].held_back() is some(note)
+    and note.contains("for topics")
+    and note.contains("other teams")
+  expect reason.standings[1].held_back() is none
+}
+
 test "a large team is counted in full, though only some are listed" {
   full = List.filled_by(30, number => Candidate { ..member("{number}"), other_requests: 3 })
   reason = reason_among(full + [member("ann")])
