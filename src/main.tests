@@ -545,6 +545,61 @@ test "taking a second mention of the same post adds no load" {
   })
 }
 
+fn ask_and_withdraw(asker: TestClient, times: Int) {
+  for _ in 0..times {
+    expect asker.post("{ask(asker, "@compiler")}/withdraw", "").status() == 200
+  }
+}
+
+fn is_over_daily_limit(reply: Reply) -> Bool {
+  reply.status() == 429 and reply.text_at("error") == "daily_limit"
+}
+
+test "a person may make 200 requests in 24 hours, however they ended" {
+  set_time_limit(120s)
+  with_project((Project { admin, ann, bo, .. }) => {
+    wait(3h)
+    ask_and_withdraw(ann, 200)
+    thread = ann.get("/threads").text_at("items.0.id")
+    pages = ["/threads", "/threads/{thread}/posts", "/teams/compiler/history"]
+    shown = pages.map(page => admin.get(page).body)
+
+    expect is_over_daily_limit(start_thread(ann, "@compiler"))
+    kill()
+    start([])
+    expect is_over_daily_limit(start_thread(ann, "@compiler"))
+    expect is_over_daily_limit(ann.post("/threads/{thread}/posts", saying("@layout")))
+    expect pages.map(page => admin.get(page).body) == shown
+
+    expect ann.post("/threads/{thread}/posts", saying("thanks")).status() == 201
+    expect start_thread(bo, "@compiler").status() == 201
+    wait(23h + 59m)
+    expect is_over_daily_limit(start_thread(ann, "@compiler"))
+    wait(2m)
+    expect start_thread(ann, "@compiler").status() == 201
+  })
+}
+
+test "an answer that would go over the daily limit is refused, and closes nothing" {
+  set_time_limit(120s)
+  with_project((Project { ann, di, .. }) => {
+    ask_and_withdraw(di, 200)
+    request = ask(ann, "@layout")
+    expect is_over_daily_limit(di.post("{request}/answer", saying("One for @compiler.")))
+    expect holders(ann, request) == "di"
+    expect di.post("{request}/answer", saying("Not ours.")).status() == 200
+  })
+}
+
+test "when two posts race for the day's last request, one gets it" {
+  set_time_limit(120s)
+  with_project((Project { ann, .. }) => {
+    ask_and_withdraw(ann, 199)
+    statuses = tasks.map(["@compiler", "@layout"], text => start_thread(ann, text).status())
+    expect statuses.sorted() == [201, 429]
+  })
+}
+
 test "people who ask at the same time don't push anyone past their limit" {
   with_project((Project { ann, bo, cy, di, .. }) => {
     _ = simulate(
