@@ -56,8 +56,12 @@ pub PostIndexes is store.Indexes<(Text, Text), Post> {
   }
 }
 
+// How many requests a person may make in any 24 hours.
+pub const daily_limit = 200
+
 pub data RequestIndexes {
   holder: store.Index<Text>,
+  asker: store.Index<Text>,
   waiting_asker: store.Index<Text>,
   open_team: store.Index<Text>,
   unplaced_team: store.Index<Text>,
@@ -73,6 +77,7 @@ pub RequestIndexes is store.Indexes<Text, Request> {
     for person in request.holders() { @holder.add(person) }
     for team in request.open_teams() { @open_team.add(team) }
     for team in request.unplaced_teams() { @unplaced_team.add(team) }
+    @asker.add(request.asker)
     if not request.open_teams().is_empty() { @waiting_asker.add(request.asker) }
     @due.add(request.next_due())
   }
@@ -145,6 +150,15 @@ pub fn State.held_count(self, person: Str) -> Int { @requests.count_by(it => it.
 
 pub fn State.request(self, id: Str) -> Request {
   @requests.get(id) else panic("requests are never removed")
+}
+
+// Whether the person has made this many requests in the last 24 hours, however they ended.
+pub fn State.has_asked(self, person: Str, times: Size, now: Moment) -> Bool {
+  newest_first = @requests.all_with_key(it => it.asker, person).reversed().limit(times).keys()
+  id = newest_first.get(times - 1) else return false
+  asked_at = @posts.read((@request(id).thread, id), post => post.at)
+    else panic("a request shares its post's id")
+  now - asked_at < 24h
 }
 
 pub fn State.members_of(self, team: Str) -> List<Text> {
@@ -269,6 +283,13 @@ fn guard_requests(before: State, after: State, edit tx: Tx) {
   })
 
   tx.guard_rule("a holder is in the mentioned team", holders_are_members and leavers_hold_nothing)
+
+  nobody_floods = after.requests.all_changes(before.requests, (_, old_row, new_row) => {
+    request = new_row else return true
+    old_row is not none or not after.has_asked(request.asker, daily_limit + 1, tx.now)
+  })
+
+  tx.guard_rule("a person makes at most 200 requests in 24 hours", nobody_floods)
 
   tx.guard_rule(
     "an asker has at most 100 open requests",

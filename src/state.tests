@@ -19,7 +19,11 @@ fn add_member(edit state: State, name: Str) {
 fn broken_by(make_edit: fn(edit State)) -> Text { broken_from(starting_state(), make_edit) }
 
 fn broken_from(before: State, make_edit: fn(edit State)) -> Text {
-  var after = copy before, tx = saved_state.fake_tx("bo", Moment.epoch())
+  broken_at(Moment.epoch(), before, make_edit)
+}
+
+fn broken_at(now: Moment, before: State, make_edit: fn(edit State)) -> Text {
+  var after = copy before, tx = saved_state.fake_tx("bo", now)
   make_edit(edit after)
   saved_state.run_rules(before, after, edit tx)
   if tx.broken_rule is some(broken) { "{broken.text()}" } else { "" }
@@ -87,6 +91,38 @@ test "an asker has at most 100 open requests" {
   expect broken_by(state => for id in 0..100 { state.requests.put("{id}", request) }) == ""
   expect broken_by(state => for id in 0..101 { state.requests.put("{id}", request) })
     .contains("too many")
+}
+
+fn ask_and_withdraw(edit state: State, now: Moment) {
+  id = state.requests.size().zero_pad(6)
+  var request = Request("thread", "bo", ["compiler"])
+  request.withdraw()
+  state.posts.insert(("thread", id), Post { author: "bo", at: now, text: "@compiler" })
+  state.requests.insert(id, request)
+}
+
+type Burst = Int where 50 <= it <= 210
+type Pause = Int where 0 <= it <= 5
+
+test "a request is refused exactly when 200 were made in the 24 hours before it" (
+  bursts: [(Pause, Burst); 4],
+) {
+  var state = starting_state(), now = Moment.epoch(), made = List<Moment>()
+  state.threads.put("thread", Thread { title: "A question", topics: [] })
+  for (pause, burst) in bursts {
+    now += 6h * pause
+    for _ in 0..burst {
+      broken = broken_at(now, state, after => ask_and_withdraw(edit after, now))
+      if made.count(at => at + 24h > now) == 200 {
+        expect broken.contains("24 hours")
+        break
+      }
+
+      expect broken == ""
+      ask_and_withdraw(edit state, now)
+      made.push(now)
+    }
+  }
 }
 
 test "a holder is in the mentioned team" {
