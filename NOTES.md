@@ -8,9 +8,7 @@
 - **Should lowering a limit take requests away?** Today it doesn't. The person keeps what they hold,
   and isn't picked until they're under the new limit.
 - **Who may join?** Today one server is one project's open forum: anyone who can reach it may sign
-  up, read every thread and mention any team. They may also ask and withdraw as fast as they like,
-  which skews a team's load for 14 days. The quota leaves out history, so one account that does this
-  to ten teams of twelve can store about 750 MB. Invitations or a daily limit would stop that.
+  up, read every thread and mention any team.
 - **Should everyone see who holds a request?** Today they do, so someone who keeps watching can count
   a team's picks and guess who declined, though only its leads are shown shares and reasons.
   Counting the answers in old threads gives nearly the same picture.
@@ -27,6 +25,7 @@
 8. A team's history grows only when a request changes.
 9. However quiet a team is, topic experience never wins someone a fourth request while a teammate
    who could take it as soon has had none.
+10. Nobody makes more than 200 requests in any 24 hours.
 
 ## Other rules
 - Only an answer closes a mention. An ordinary post by its holder doesn't, and doesn't stop the wait.
@@ -65,6 +64,8 @@
   ruled out. So in a larger team, someone who was held back may have no line.
 - A line says that someone was held back only if they lost topic points or a second team. If that
   split a post's mentions, each of their teams' reasons says so, even the one that was placed last.
+- The daily limit counts a post once, however many teams it mentions, and stops counting it when it's
+  exactly 24 hours old. It applies to the admin too, and is for each account.
 - Sizes: 200 members in a team, 10 teams and 40,000 bytes in a post, 500 bytes in a title, 20 topics,
   28 shifts, an `open_limit` of 20 and a wait of 10,080 minutes. Each person may be waiting on 100
   requests, and may store 100 MB of posts.

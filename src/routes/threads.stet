@@ -6,7 +6,7 @@ import server/saved_state { Tx }
 import server/verbs { Verbs }
 import /src/dispatch
 import /src/mentions
-import /src/state { database, Post, PostText, State, Thread, Title, Topics }
+import /src/state { daily_limit, database, Post, PostText, State, Thread, Title, Topics }
 import ./paging { Listing, Wanted }
 import ./request_view { RequestView }
 
@@ -95,6 +95,10 @@ pub fn add_post(edit state: State, edit tx: Tx, thread: Str, text: PostText) -> 
     code: "too_many_teams",
   )
   if not teams.is_empty() {
+    if state.has_asked(post.author, daily_limit, tx.now) {
+      fail error.new(429, "You may make {daily_limit} requests in 24 hours.", code: "daily_limit")
+    }
+
     dispatch.ask(edit state, edit tx, thread, id, post.author, teams)
   }
 
