@@ -182,6 +182,21 @@ test "a post asks only real teams, at most ten, and never its own author" {
   })
 }
 
+test "pasted code interrupts nobody" {
+  with_server(() => {
+    (admin, ann) = (log_in("root"), sign_up("ann"))
+    for team in ["types", "media", "layout"] { add_team(admin, team, []) }
+    expect start_thread(ann, "npm i @types/node").json_at("post.request") == "null"
+    for (text, team) in [
+      ("cc @types/ thanks", "types"),
+      ("~~~css\n@media print \{}\n~~~\n@layout why?", "layout"),
+    ] {
+      asked = ann.get(ask(ann, text))
+      expect asked.int_at("mentions.size") == 1 and asked.text_at("mentions.0.team") == team
+    }
+  })
+}
+
 test "a decline moves the request along, and it never comes back" {
   with_project((Project { ann, bo, cy, di, .. }) => {
     request = ask(ann, "@compiler @layout")

@@ -36,6 +36,25 @@ test "a mention after code is found, and one inside it isn't" {
   expect found_in(text) == "layout"
 }
 
+test "a name that starts a path is plain text" {
+  expect found_in(each("npm i @types/node", "@types/3d", "@Types/Élan")) == ""
+  expect found_in(each("cc @types/ thanks", "@types/", "@types/@media", "@types/请看")) == "types"
+}
+
+test "a block between tildes is code, and each kind of fence is only text inside the other" {
+  text = each(
+    "~~~css\n@media print \{}\n~~~\n@layout why?",
+    "~~~css\n```\n@media print \{}\n~~~\n@layout why?\n```",
+    "```css\n~~~\n@media print \{}\n```\n@layout why?\n~~~",
+    "~~~ `css`\n@media print\n~~~~\n@layout",
+    "~~~\n@layout\n```",
+    "~~\n@layout\n~~",
+    "~~~ Help ~~~ @layout\n~~~\n@media print\n~~~",
+  )
+
+  expect found_in(text) == "layout"
+}
+
 type SpanTicks = Int where 1 <= it <= 2
 type FenceTicks = Int where 3 <= it <= 5
 
