@@ -56,7 +56,25 @@ test "a block between tildes is code, and each kind of fence is only text inside
 }
 
 type SpanTicks = Int where 1 <= it <= 2
-type FenceTicks = Int where 3 <= it <= 5
+type FenceSize = Int where 3 <= it <= 5
+
+table Fence | mark: Str | other: Str {
+  backticks | "`"       | "~"
+  tildes    | "~"       | "`"
+}
+
+// What may come straight after a name, and whether it's still a mention.
+table Ending   | text: Str | counts: Bool {
+  nothing      | ""        | true
+  comma        | ",a"      | true
+  slash        | "/"       | true
+  two_slashes  | "//a"     | true
+  slash_hyphen | "/-a"     | true
+  package      | "/node"   | false
+  capital      | "/Node"   | false
+  number       | "/3d"     | false
+  accented     | "/élan"   | false
+}
 
 // What a line may begin with, and what the next lines of the same list item then do.
 table Margin | first: Str | rest: Str {
@@ -67,27 +85,31 @@ table Margin | first: Str | rest: Str {
   nested     | "* 1) "    | "     "
 }
 
-type BlockLine = blank | quoted | listed | one_tick | shorter_fence | fence_with_text
-type Words = asks | span(SpanTicks, Bool) | line_break
+type BlockLine = blank | quoted | listed | one_tick | shorter_fence | fence_with_text | other_fence
+type Words = name(Ending) | span(SpanTicks, Bool) | line_break
 
 type Part =
   | paragraph(Margin, List<Words>)
   | stray_tick(Margin)
-  | block(Margin, FenceTicks, List<BlockLine>)
+  | block(Margin, Fence, FenceSize, List<BlockLine>)
   | quote(Margin)
 
 // A post that's written along with its answer. No mention of @media in it should count.
 type Draft { text: Text = "", asked: List<Text> = [] }
 
-fn Draft.ask(edit self) {
+fn Draft.ask(edit self, ending: Str = "") {
   name = "team-{@asked.size}"
-  @text.add("@{name} ")
+  @text.add("@{name}{ending} ")
   @asked.push(name)
 }
 
 fn Draft.add_words(edit self, margin: Margin, words: Words) {
   match words {
-    :asks => @ask()
+    :name(ending) => if ending.counts {
+      @ask(ending.text)
+    } else {
+      @text.add("@media{ending.text} ")
+    }
     :line_break => @text.add("\n{margin.rest}and ")
     :span(size, wraps) => {
       (ticks, other_ticks) = ("`".repeat(size), "`".repeat(3 - size))
@@ -97,7 +119,7 @@ fn Draft.add_words(edit self, margin: Margin, words: Words) {
   }
 }
 
-fn BlockLine.within(self, fence: Str) -> Text {
+fn BlockLine.within(self, fence: Str, other_fence: Str) -> Text {
   match self {
     :blank => ""
     :quoted => "> a"
@@ -105,6 +127,7 @@ fn BlockLine.within(self, fence: Str) -> Text {
     :one_tick => "a ` b"
     :shorter_fence => fence[1..]
     :fence_with_text => "/// {fence}"
+    :other_fence => other_fence
   }
 }
 
@@ -122,11 +145,11 @@ fn Draft.add(edit self, part: Part) {
       @ask()
       @text.add("\n\n")
     }
-    :block(margin, size, lines) => {
-      fence = "`".repeat(size)
+    :block(margin, kind, size, lines) => {
+      (fence, other_fence) = (kind.mark.repeat(size), kind.other.repeat(size))
       @text.add("{margin.first}{fence}css\n")
       for line in lines {
-        @text.add("{margin.rest}{line.within(fence)}\n{margin.rest}@media\n")
+        @text.add("{margin.rest}{line.within(fence, other_fence)}\n{margin.rest}@media\n")
       }
 
       @text.add("{margin.rest}{fence}\n")
