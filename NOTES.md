@@ -49,11 +49,13 @@
   applies only to later picks.
 - Waits go on while the server is down, but the next holder's starts only when they're picked.
 - Shifts follow the local clock and can't overlap. One ends on the next day unless `to` is after `from`.
-- A mention ignores case. It doesn't count in a `>` quote, in backticks or straight after a letter,
-  a digit, `-`, `_` or `/`, and a name that isn't a team's is plain text. Letters are those of any
-  alphabet that has capitals, so a mention needs no spaces in Chinese or Japanese.
+- A mention ignores case. It doesn't count in a `>` quote, in code or straight after a letter, a
+  digit, `-`, `_` or `/`. A name is plain text if it isn't a team's, or if `/` and a letter or digit
+  follow it at once, as in `@types/node`. Letters are those of any alphabet that has capitals, so a
+  mention needs no spaces in Chinese or Japanese.
 - Backticks pair up as in Markdown, but ones that are never closed hide nothing, even if they'd open
-  a block. Code that's only indented, or is between `~~~` lines, is read as ordinary text.
+  a block. Blocks between `~~~` lines follow the same rules, so `~~~ Help ~~~` opens none, and each
+  kind of fence is only text inside the other. Code that's only indented is read as ordinary text.
 - Team and topic names are up to 40 lower-case letters, digits and hyphens. A person's name in a path
   has to match exactly.
 - Posts can't be edited or deleted, and nor can threads. Teams can't be renamed or deleted.

@@ -7,6 +7,7 @@ const joiners = ascii_set("-_")
 const digits = ascii_set("0123456789")
 const bullets = ascii_set("-*+")
 const number_ends = ascii_set(".)")
+const fence_marks = [ascii_set("`"), ascii_set("~")]
 
 // The name of a team or a topic.
 pub type Slug = Text
@@ -33,21 +34,32 @@ pub fn names_in(text: Str) -> List<Text> {
   names.keys()
 }
 
-// Returns none if the @ is part of an email address or a link, or no name follows it.
+// Returns none if the @ is part of an email address, a link or a package such as @types/node, or
+// no name follows it.
 fn name_at(prose: Str, at: Size) -> Text? {
   end = prose.skip(at + 1, name_chars)
   var before = prose[..at], after = prose[end..]
+  if after.strip_prefix("/") is some(path) and starts_with_letter_or_digit(path) { return none }
   if before.next_back() is some(c) and (c == '/' or is_in_word(c)) { return none }
   if after.next_char() is some(c) and is_in_word(c) { return none }
   name = prose[at + 1..end].trim_chars(joiners).lower_ascii()
   if is_slug(name) { name } else { none }
 }
 
+fn starts_with_letter_or_digit(text: Str) -> Bool {
+  var rest = text
+  rest.next_char() is some(c) and is_letter_or_digit(c)
+}
+
 // Letters that have no case are left out, since Chinese and Japanese put no spaces around a
 // mention.
+fn is_letter_or_digit(c: Char) -> Bool {
+  unicode.is_lower(c) or unicode.is_upper(c) or c is '0'..='9'
+}
+
 fn is_in_word(c: Char) -> Bool {
   is_accent = c is '\u{300}'..='\u{36f}'
-  unicode.is_lower(c) or unicode.is_upper(c) or is_accent or c is '0'..='9' | '-' | '_'
+  is_letter_or_digit(c) or is_accent or c is '-' | '_'
 }
 
 // Returns the text that's outside Markdown's quotes and code blocks. A code span may go on over
@@ -74,14 +86,16 @@ fn paragraphs_of(text: Str) -> List<Text> {
 // For each line that could open a block, finds the line that would close it, if there is one.
 fn ends_of_blocks(lines: [Str]) -> Map<Int, Int> {
   var ends = Map<Int, Int>()
-  var nearest = List<Int>()  // Item n is the next line that could close n + 1 backticks.
-  for at, line in reverse lines {
-    ticks = opening_ticks(without_list_markers(line))
-    if ticks >= 3 and nearest.get(ticks - 1) is some(end) { ends[at] = end }
+  for mark in fence_marks {
+    var nearest = List<Int>()  // Item n is the next line that could close n + 1 of this mark.
+    for at, line in reverse lines {
+      opening = opening_marks(without_list_markers(line), mark)
+      if opening >= 3 and nearest.get(opening - 1) is some(end) { ends[at] = end }
 
-    closing = closing_ticks(line)
-    nearest.grow_to(closing, at)
-    for size in 0..closing { nearest[size] = at }
+      closing = closing_marks(line, mark)
+      nearest.grow_to(closing, at)
+      for size in 0..closing { nearest[size] = at }
+    }
   }
 
   ends
@@ -101,16 +115,16 @@ fn without_list_markers(line: Str) -> Str {
   }
 }
 
-// A block opens with backticks that may have a label after them, and closes with a line of at least
-// as many. These two return 0 for a line that can't do so.
-fn opening_ticks(line: Str) -> Size {
-  ticks = line.skip(0, "`")
-  if line[ticks..].has('`') { 0 } else { ticks }
+// A block opens with backticks or tildes that may have a label after them, and closes with a line
+// of at least as many of the same. These two return 0 for a line that can't do so.
+fn opening_marks(line: Str, mark: AsciiSet) -> Size {
+  marks = line.skip(0, mark)
+  if line[marks..].find_in(mark) is none { marks } else { 0 }
 }
 
-fn closing_ticks(line: Str) -> Size {
+fn closing_marks(line: Str, mark: AsciiSet) -> Size {
   trimmed = line.trim()
-  if trimmed.skip(0, "`") == trimmed.size { trimmed.size } else { 0 }
+  if trimmed.skip(0, mark) == trimmed.size { trimmed.size } else { 0 }
 }
 
 // A span runs from some backticks to exactly as many again. Backticks that are never closed hide
