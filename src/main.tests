@@ -712,6 +712,87 @@ test "only a team's leads can tell how long its history is" {
   })
 }
 
+// Ann is in no team. The other three are compiler's members, and it has no lead.
+fn set_up_leaderless_team() -> Project {
+  (ann, bo, cy, di) = (sign_up("ann"), sign_up("bo"), sign_up("cy"), sign_up("di"))
+  admin = log_in("root")
+  add_team(admin, "compiler", [bo, cy, di])
+  expect admin.put("/teams/compiler/members/bo", `{"role":"member"}`).status() == 200
+  Project { admin, ann, bo, cy, di }
+}
+
+// Returns every page that shows the request, as each of these people sees it.
+fn pages_showing(request: Str, viewers: [TestClient]) -> List<Reply> {
+  thread = viewers[0].get(request).text_at("thread")
+  paths: List<Text> = [
+    request,
+    "/threads/{thread}/posts",
+    "/me/requests",
+    "/me/asked",
+    "/teams/compiler/requests",
+    "/teams/compiler/unplaced",
+  ]
+
+  viewers.flat_map(viewer => paths.map(path => viewer.get(path)))
+}
+
+test "only the history names those who declined or stayed silent" {
+  with_server(() => {
+    Project { admin, ann, bo, cy, di } = set_up_leaderless_team()
+    request = ask(ann, "@compiler")
+    declined = bo.post("{request}/decline", "")
+    expect declined.text_at("mentions.0.holder") == "cy" and not declined.contains(`"bo"`)
+    wait(61m)
+    expect holders(ann, request) == "di"
+
+    var replies = pages_showing(request, [ann, bo, cy, di])
+    replies.push(di.post("{request}/decline", ""))
+    replies.append(pages_showing(request, [ann, bo, cy, di]))
+    _ = cy.patch("/me", `{"open_limit":0}`)
+    replies.push(match each(0..3) {
+      0 => ann.post("{request}/retry", "")
+      1 => ann.post("{request}/withdraw", "")
+      else => di.post("{request}/answer", saying("Found it."))
+    })
+
+    replies.append(pages_showing(request, [ann, bo, cy, di]))
+    for reply in replies {
+      expect reply.status() == 200 and not reply.contains(`"bo"`) and not reply.contains(`"cy"`)
+    }
+
+    history = admin.get("/teams/compiler/history")
+    expect history.contains(`"kind":"declined","person":"bo"`)
+    expect history.contains(`"kind":"silent","person":"cy"`)
+  })
+}
+
+// This calls every route, and would also notice an id or a count where the last test wants a name.
+test "only a team's leads can tell that anyone declined or stayed silent" {
+  set_time_limit(5m)
+  two_worlds.run(with_server, worlds => {
+    Project { admin, ann, bo, cy, di } = set_up_leaderless_team()
+    for member in [bo, cy, di] { _ = member.patch("/me", `{"open_limit":0}`) }
+    asked = List.filled_by(3, _ => ask(ann, "@compiler"))
+    _ = worlds.secretly(owner: admin, outsiders: [ann, di, anonymous()], () => {
+      _ = bo.patch("/me", `{"open_limit":3}`)
+      for request in asked { expect bo.post("{request}/decline", "").status() == 200 }
+      _ = bo.patch("/me", `{"open_limit":0}`)
+      _ = cy.patch("/me", `{"open_limit":3}`)
+      expect cy.post("{asked[1]}/decline", "").status() == 200
+      wait(61m)
+      cy.patch("/me", `{"open_limit":0}`)
+    })
+
+    _ = di.patch("/me", `{"open_limit":1}`)
+    expect asked.map(request => holders(ann, request)) == ["di", "unplaced", "unplaced"]
+
+    // Nobody was silent on this one. A retry that saves something takes longer, which would put the
+    // two worlds' clocks apart.
+    expect di.post("{asked[1]}/retry", "").status() == 403
+    expect ann.post("{asked[1]}/retry", "").status() == 200
+  })
+}
+
 // Makes a team with a lead and two members, and takes some requests through each of their states.
 fn set_up_team(name: Str) -> Customer {
   (lead, member, spare) = (sign_up(name), sign_up("{name}-member"), sign_up("{name}-spare"))
