@@ -26,13 +26,15 @@
 9. However quiet a team is, topic experience never wins someone a fourth request while a teammate
    who could take it as soon has had none.
 10. Nobody makes more than 200 requests in any 24 hours.
+11. No reply lists who declined or stayed silent, except to that team's leads and the admin.
 
 ## Other rules
 - Only an answer closes a mention. An ordinary post by its holder doesn't, and doesn't stop the wait.
 - A holder's answer closes the mentions that they hold. Anyone else's closes those of all their
   teams, even if they'd declined. An asker can't answer their own request.
 - A decline is for the whole post, whichever of its mentions the person held. A later post is a new
-  request, even in the same thread.
+  request, even in the same thread. So a team's reasons show its leads that a member declined or
+  stayed silent, even if that member held the post for another team.
 - A retry forgets who was silent for the whole post, even in teams that the caller doesn't lead. If
   nobody has been silent since the last one, it succeeds and records nothing.
 - Mentions of one post that someone holds together count once toward their limit and load, and once

@@ -8,3 +8,10 @@ limits src/main.stet
   may edit ($DATA or data) including $MORE_DATA
   // The proved rules in src/state.stet cover every change.
   nobody may use saved_state.Tx.skip_proof
+
+  // Who declined a request or stayed silent is for choosing its holder, and reaches a reply only
+  // through a team's history.
+  only src/choosing, src/dispatch, src/promises may use src/requests.Request.was_declined_by, src/requests.Request.was_ignored_by, src/requests.Request.was_ignored
+  only src/state may use src/requests.Request.keeps_declines_of
+  only src/candidates, src/dispatch, src/reasons may use src/choosing.stet except src/choosing.Points.total
+  only src/dispatch may use src/reasons.Reason.new

@@ -52,8 +52,8 @@ pub fn Candidate.obstacle(self, request: Request) -> Obstacle? {
 // Returns what rules a person out of this request, however much room they have.
 pub fn bar_on(person: Str, request: Request) -> Obstacle? {
   if person == request.asker { return :asker }
-  if request.declined.has(person) { return :declined }
-  if request.silent.has(person) { return :silent }
+  if request.was_declined_by(person) { return :declined }
+  if request.was_ignored_by(person) { return :silent }
   none
 }
 
@@ -115,8 +115,8 @@ pub fn Candidate.rank(self, request: Request, rivals: Rivals) -> (Int, Bool, Int
 pub spec fn Candidate.could_take(self, request: Request) -> Bool {
   @other_requests < @open_limit
     and @person != request.asker
-    and not request.declined.has(@person)
-    and not request.silent.has(@person)
+    and not request.was_declined_by(@person)
+    and not request.was_ignored_by(@person)
     and any team in @teams { request.is_unplaced(team) }
 }
 

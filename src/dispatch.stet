@@ -22,7 +22,7 @@ pub fn ask(edit state: State, edit tx: Tx, thread: Str, id: Str, asker: Str, tea
 
 pub fn decline(edit state: State, edit tx: Tx, id: Str, person: Str) {
   claim follows(state, old state)
-  claim state.requests.row(id) is some(saved) and saved.declined.has(person)
+  claim state.requests.row(id) is some(saved) and saved.was_declined_by(person)
 
   var request = state.request(id)
   record(edit state, edit tx, id, request.teams_held_by(person), :declined, person)
@@ -81,7 +81,7 @@ pub fn retry(edit state: State, edit tx: Tx, id: Str, person: Str) {
   claim follows(state, old state)
 
   var request = state.request(id)
-  if request.silent.is_empty() { return }
+  if not request.was_ignored() { return }
   record(edit state, edit tx, id, request.unplaced_teams(), :retried, person)
   request.forget_silence()
   place(edit state, edit tx, id, request)

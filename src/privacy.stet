@@ -1,13 +1,15 @@
-// Proves that no GET tells anyone about the reasons or shares of a team that they don't lead.
-// Nothing calls this code.
+// Proves that no GET tells anyone about the reasons or shares of a team that they don't lead, and
+// that a request is shown without its declines and silences. Nothing calls this code.
 import error
 import json
 import server/http { SignedIn }
 import ./access
+import ./requests { Request }
 import ./routes/inbox
 import ./routes/paging { Wanted }
 import ./routes/profiles
 import ./routes/reports
+import ./routes/request_view { RequestView }
 import ./routes/teams
 import ./routes/threads
 import ./state { State }
@@ -82,4 +84,11 @@ pub fn secrets_change_no_reply(
   state.last_turn = other.last_turn
   after = outcome_of(state, caller, get, inputs)
   proof_only(identical(before, after))
+}
+
+// Two requests that differ only in who declined or stayed silent are shown alike.
+pub proof fn declines_and_silence_are_hidden(state: State, id: Str, one: Request, other: Request) {
+  require one.thread == other.thread and one.asker == other.asker and one.mentions == other.mentions
+
+  claim identical(RequestView(state, id, one), RequestView(state, id, other))
 }

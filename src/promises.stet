@@ -63,8 +63,8 @@ pub spec fn is_settled(state: State, id: Str, request: Request) -> Bool {
   every seat: (Text, Text) {
     if request.is_unplaced(seat.0) and state.seats.row(seat) is not none {
       seat.1 == request.asker
-        or request.declined.has(seat.1)
-        or request.silent.has(seat.1)
+        or request.was_declined_by(seat.1)
+        or request.was_ignored_by(seat.1)
         or not has_room(state, id, seat.1)
     }
   }

@@ -20,8 +20,9 @@ pub type Request {
   pub readonly thread: Text,
   pub readonly asker: Text,
   pub readonly mentions: List<Mention>,
-  pub readonly declined: List<Text> = [],
-  pub readonly silent: List<Text> = [],
+  // No reply may show these two, so they're private, and package.stet says who may ask about them.
+  declined: List<Text> = [],
+  silent: List<Text> = [],
 }
   // Neither the asker nor anyone who has declined it ever holds it.
   // allow(slow-guard): a post mentions ten teams at most.
@@ -46,6 +47,16 @@ pub fn Request.is_unplaced(self, team: Str) -> Bool {
 
 pub fn Request.is_held_by(self, person: Str) -> Bool {
   @mentions.any(mention => mention.is_held_by(person))
+}
+
+pub fn Request.was_declined_by(self, person: Str) -> Bool { @declined.has(person) }
+
+pub fn Request.was_ignored_by(self, person: Str) -> Bool { @silent.has(person) }
+
+pub fn Request.was_ignored(self) -> Bool { not @silent.is_empty() }
+
+pub fn Request.keeps_declines_of(self, before: Request) -> Bool {
+  before.declined.all(person => @declined.has(person))
 }
 
 pub fn Request.teams_where(self, is_wanted: fn(Mention) -> Bool) -> List<Text> {

@@ -250,7 +250,7 @@ fn none_is_lost(before: State, after: State) -> Bool {
     request = new_row else return false
     request.mentions.size == was.mentions.size
       and (every at, mention in was.mentions { request.mentions[at].team == mention.team })
-      and was.declined.all(person => request.declined.has(person))
+      and request.keeps_declines_of(was)
   })
 }
 
