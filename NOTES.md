@@ -1,17 +1,7 @@
 # Notes
 
 ## Open questions
-- **Should a lead be able to move a request that's held?** Today they can only remove its holder from
-  the team, or have someone else answer. A holder who works a minute a week can keep one for years.
-- **What should happen once a whole team has declined or stayed silent?** Today the mention is shown
-  as unplaced, and doesn't go round again until the asker or a lead retries it.
-- **Should lowering a limit take requests away?** Today it doesn't. The person keeps what they hold,
-  and isn't picked until they're under the new limit.
-- **Who may join?** Today one server is one project's open forum: anyone who can reach it may sign
-  up, read every thread and mention any team.
-- **Should everyone see who holds a request?** Today they do, so someone who keeps watching can count
-  a team's picks and guess who declined, though only its leads are shown shares and reasons.
-  Counting the answers in old threads gives nearly the same picture.
+None.
 
 ## Rules that must always hold
 1. Each unanswered team mention has exactly one current holder, or is shown as unplaced.
@@ -29,6 +19,16 @@
 11. No reply lists who declined or stayed silent, except to that team's leads and the admin.
 
 ## Other rules
+- One server is one project's open forum: anyone who can reach it may sign up, read every thread and
+  mention any team.
+- Everyone sees who holds a request, so someone who keeps watching can count a team's picks and
+  guess who declined.
+- Lowering a limit takes nothing away. The person keeps what they hold, and isn't picked until
+  they're under the new limit.
+- For now, a lead can't move a request that's held. They can remove its holder from the team, or have
+  someone else answer.
+- For now, once a whole team has declined or stayed silent, the mention is shown as unplaced. Those
+  who were silent aren't asked again until the asker or a lead retries it.
 - Only an answer closes a mention. An ordinary post by its holder doesn't, and doesn't stop the wait.
 - A holder's answer closes the mentions that they hold. Anyone else's closes those of all their
   teams, even if they'd declined. An asker can't answer their own request.
