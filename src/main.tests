@@ -589,7 +589,9 @@ test "a person may make 200 requests in 24 hours, however they ended" {
     expect ann.post("/threads/{thread}/posts", saying("thanks")).status() == 201
     expect start_thread(bo, "@compiler").status() == 201
     wait(23h + 59m)
-    expect is_over_daily_limit(start_thread(ann, "@compiler"))
+    refused = start_thread(ann, "@compiler")
+    expect is_over_daily_limit(refused)
+    expect refused.header("retry-after").to_int() is some(seconds) and 45 <= seconds <= 60
     wait(2m)
     expect start_thread(ann, "@compiler").status() == 201
   })

@@ -152,13 +152,14 @@ pub fn State.request(self, id: Str) -> Request {
   @requests.get(id) else panic("requests are never removed")
 }
 
-// Whether the person has made this many requests in the last 24 hours, however they ended.
-pub fn State.has_asked(self, person: Str, times: Size, now: Moment) -> Bool {
+// If the person has made this many requests in the last 24 hours, however they ended, returns how
+// long it will be until they've made fewer.
+pub fn State.time_until_under(self, person: Str, times: Size, now: Moment) -> Duration? {
   newest_first = @requests.all_with_key(it => it.asker, person).reversed().limit(times).keys()
-  id = newest_first.get(times - 1) else return false
+  id = try newest_first.get(times - 1)
   asked_at = @posts.read((@request(id).thread, id), post => post.at)
     else panic("a request shares its post's id")
-  now - asked_at < 24h
+  if now - asked_at < 24h { asked_at + 24h - now } else { none }
 }
 
 pub fn State.members_of(self, team: Str) -> List<Text> {
@@ -286,7 +287,7 @@ fn guard_requests(before: State, after: State, edit tx: Tx) {
 
   nobody_floods = after.requests.all_changes(before.requests, (_, old_row, new_row) => {
     request = new_row else return true
-    old_row is not none or not after.has_asked(request.asker, daily_limit + 1, tx.now)
+    old_row is not none or after.time_until_under(request.asker, daily_limit + 1, tx.now) is none
   })
 
   tx.guard_rule("a person makes at most 200 requests in 24 hours", nobody_floods)

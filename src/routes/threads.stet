@@ -95,8 +95,10 @@ pub fn add_post(edit state: State, edit tx: Tx, thread: Str, text: PostText) -> 
     code: "too_many_teams",
   )
   if not teams.is_empty() {
-    if state.has_asked(post.author, daily_limit, tx.now) {
-      fail error.new(429, "You may make {daily_limit} requests in 24 hours.", code: "daily_limit")
+    if state.time_until_under(post.author, daily_limit, tx.now) is some(wait) {
+      refusal =
+        error.new(429, "You may make {daily_limit} requests in 24 hours.", code: "daily_limit")
+      fail error.with_retry_after(refusal, wait)
     }
 
     dispatch.ask(edit state, edit tx, thread, id, post.author, teams)
