@@ -76,13 +76,13 @@ pub fn Survey.candidates_for(
 // Fills in each member's `ahead_in`, which depends on which of the others could take the request.
 fn with_turns(state: State, request: Request, take members: List<Candidate>) -> List<Candidate> {
   for team in request.unplaced_teams() {
-    able = members.filter(member => member.teams.has(team) and member.obstacle(request) is none)
-    ahead = Set.of(turns.those_ahead(able.map(member => Teammate {
-      person: member.person,
-      minutes_until_work: member.minutes_until_work,
-      turns: state.turns_in(team, member.person),
-    })))
+    able = members.filter_map(member => {
+      if not member.teams.has(team) or member.obstacle(request) is not none { return none }
+      Candidate { person, minutes_until_work, .. } = member
+      some(Teammate { person, minutes_until_work, turns: state.turns_in(team, person) })
+    })
 
+    ahead = Set.of(turns.those_ahead(able))
     for edit member in members {
       if ahead.has(member.person) { member.ahead_in.push(team) }
     }
