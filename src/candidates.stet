@@ -76,19 +76,36 @@ pub fn Survey.candidates_for(
 // Fills in each member's `ahead_in`, which depends on which of the others could take the request.
 fn with_turns(state: State, request: Request, take members: List<Candidate>) -> List<Candidate> {
   for team in request.unplaced_teams() {
-    able = members.filter_map(member => {
-      if not member.teams.has(team) or member.obstacle(request) is not none { return none }
-      Candidate { person, minutes_until_work, .. } = member
-      some(Teammate { person, minutes_until_work, turns: state.turns_in(team, person) })
-    })
-
-    ahead = Set.of(turns.those_ahead(able))
+    ahead = Set.of(ahead_in_team(state, request, members, team))
     for edit member in members {
       if ahead.has(member.person) { member.ahead_in.push(team) }
     }
   }
 
   members
+}
+
+fn ahead_in_team(state: State, request: Request, members: [Candidate], team: Str) -> List<Text> {
+  claim every person: Text {
+    result.has(person) == any member in members {
+      member.person == person and is_able_in(member, request, team) and any other in members {
+        is_able_in(other, request, team)
+          and other.minutes_until_work <= member.minutes_until_work
+          and state.turns_in(team, member.person)
+            .has_three_since(state.turns_in(team, other.person))
+      }
+    }
+  }
+
+  turns.those_ahead(members.filter_map(member => {
+    if not member.teams.has(team) or member.obstacle(request) is not none { return none }
+    Candidate { person, minutes_until_work, .. } = member
+    some(Teammate { person, minutes_until_work, turns: state.turns_in(team, person) })
+  }))
+}
+
+spec fn is_able_in(member: Candidate, request: Request, team: Str) -> Bool {
+  member.teams.has(team) and member.obstacle(request) is none
 }
 
 fn Survey.candidate(

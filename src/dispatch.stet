@@ -284,6 +284,8 @@ fn save(edit state: State, id: Str, take request: Request) {
 }
 
 fn count_turn(edit state: State, team: Str, person: Str, count: fn(edit Turns, Int)) {
+  claim identical(state, State { ..old state, turns: state.turns, last_turn: state.last_turn })
+
   var turns = state.turns_in(team, person)
   state.last_turn += 1
   count(edit turns, state.last_turn)

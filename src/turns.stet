@@ -18,11 +18,25 @@ pub fn Turns.pick(edit self, number: Int) {
   @latest_picks = @latest_picks.last_items(turns_each - 1) + [number]
 }
 
+// Whether their third-latest pick came after the teammate's latest pick or join.
+pub spec fn Turns.has_three_since(self, teammate: Turns) -> Bool {
+  @latest_picks.size >= 3 and @latest_picks[@latest_picks.size - 3] > teammate.waiting_since
+}
+
 // A member who could take a team's mention.
 pub data Teammate { person: Text, minutes_until_work: Size, turns: Turns }
 
 // Returns those who have had all their turns while a teammate who starts as soon has been waiting.
 pub fn those_ahead(teammates: [Teammate]) -> List<Text> {
+  claim every person: Text {
+    result.has(person) == any member in teammates {
+      member.person == person and any other in teammates {
+        member.turns.has_three_since(other.turns)
+          and other.minutes_until_work <= member.minutes_until_work
+      }
+    }
+  }
+
   ahead = teammates.filter(member => {
     picks = member.turns.latest_picks
     if picks.size < turns_each { return false }
