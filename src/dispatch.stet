@@ -237,6 +237,10 @@ fn place_among(
 
   lost_teams = choosing.those_losing_teams(request, members)
   while choosing.choose(request, members) is some(chosen) {
+    // The prover can find this itself, but only by its longest search.
+    invariant identical(state.requests, (old state).requests)
+      and identical(state.people, (old state).people)
+      and keeps_history(state, old state)
     invariant every person: Text {
       if (old request).is_held_by(person) { request.is_held_by(person) }
     }

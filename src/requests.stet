@@ -49,9 +49,18 @@ pub fn Request.is_held_by(self, person: Str) -> Bool {
   @mentions.any(mention => mention.is_held_by(person))
 }
 
-pub fn Request.was_declined_by(self, person: Str) -> Bool { @declined.has(person) }
+// Other modules' claims are written in terms of these two, so each has a claim of its own.
+pub fn Request.was_declined_by(self, person: Str) -> Bool {
+  claim result == any other in @declined { other == person }
 
-pub fn Request.was_ignored_by(self, person: Str) -> Bool { @silent.has(person) }
+  @declined.has(person)
+}
+
+pub fn Request.was_ignored_by(self, person: Str) -> Bool {
+  claim result == any other in @silent { other == person }
+
+  @silent.has(person)
+}
 
 pub fn Request.was_ignored(self) -> Bool { not @silent.is_empty() }
 
