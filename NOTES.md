@@ -44,6 +44,8 @@ None.
 - Toward the three picks that cost someone their topic points, every pick for the team counts,
   however old it is and however it ended, even if they already held the post or have since left and
   rejoined. A change of role isn't joining. Picks from before this rule's release don't count.
+- After a decline or silence, the request moves on first, and then its last holder's place is
+  refilled. Those picks count as turns in that order, which is the one that the history shows.
 - A complete tie goes to a member of the team that's mentioned first, and then by account id.
 - The time until someone starts work is rounded up to a minute before its whole hours are counted.
 - An `open_limit` of 0 is how to be away.

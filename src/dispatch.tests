@@ -334,6 +334,27 @@ test "the places that a leaver frees go to the oldest requests" {
   expect world.state.requests_held_by(world.accounts[:ann]) == ["000000", "000001"]
 }
 
+// A request that Ann lets run out goes to Bo, and in the same change she takes an older one. Which
+// of those picks came first decides whether his topics count later.
+test "a request moves on before its last holder's place is refilled" {
+  var world = World(:calm, [in_accra(1); 4])
+  world.play([
+    :leaves(:bo, :net),
+    :changes_profile(:bo, Settings { ..in_accra(1), knows: :jit_css }),
+    :asks_all(:di, :wasm),
+    :leaves(:ann, :layout),
+    :asks_all(:di, :wasm),
+    :asks_all(:di, :jit_css),
+    :asks_all(:di, :wasm),
+    :asks(:cy, :jit_css, :net, :compiler),
+    :closes_account(:ann),
+    :week_passes,
+    :week_passes,
+    :asks_all(:di, :jit_css),
+    :week_passes,
+  ])
+}
+
 // Ann lists wasm, and has been picked for compiler three times while Cy and Di were away.
 fn world_with_ann_ahead() -> World {
   var world = World(:calm, [in_accra(0); 4])

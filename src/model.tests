@@ -89,6 +89,8 @@ pub fn Model.decline(edit self, id: Str, person: Str) {
   for edit mention in @asks[id].mentions {
     if mention.status == :held(person) { mention.become(:unplaced, "declined {person}") }
   }
+
+  @place(id)
 }
 
 // Returns the teams that the person's answer would speak for, which is none if they may not answer.
@@ -162,32 +164,36 @@ pub fn Model.expire(edit self, id: Str) {
       mention.become(:unplaced, "silent {person}")
     }
   }
+
+  @place(id)
 }
 
 // Places all that can be placed, oldest first. Call it after each change.
 pub fn Model.settle(edit self) {
-  for id in @asks.keys() {
-    in_tie_order = @asks[id].mentions
-      .filter(mention => mention.status is :unplaced)
-      .flat_map(mention => @members_of(mention.team))
-    var lost_teams = Set<Text>()
-    loop {
-      able = in_tie_order.filter(person => @could_take(id, person))
+  for id in @asks.keys() { @place(id) }
+}
 
-      // Someone who has only one team left keeps what was last said of them.
-      for person in able.filter(person => @needs(id, person).size > 1) {
-        _ = lost_teams.swap_remove(person)
-        if @counts_as_one_team(id, person) { lost_teams.add(person) }
-      }
+fn Model.place(edit self, id: Str) {
+  in_tie_order = @asks[id].mentions
+    .filter(mention => mention.status is :unplaced)
+    .flat_map(mention => @members_of(mention.team))
+  var lost_teams = Set<Text>()
+  loop {
+    able = in_tie_order.filter(person => @could_take(id, person))
 
-      @pick(id, able.min_by(person => @rank(id, person)) else break, lost_teams)
+    // Someone who has only one team left keeps what was last said of them.
+    for person in able.filter(person => @needs(id, person).size > 1) {
+      _ = lost_teams.swap_remove(person)
+      if @counts_as_one_team(id, person) { lost_teams.add(person) }
     }
 
-    for edit mention in @asks[id].mentions {
-      latest = mention.events.last() else ""
-      is_news = latest != "unplaced" and not latest.starts_with("retried")
-      if mention.status is :unplaced and is_news { mention.events.push("unplaced") }
-    }
+    @pick(id, able.min_by(person => @rank(id, person)) else break, lost_teams)
+  }
+
+  for edit mention in @asks[id].mentions {
+    latest = mention.events.last() else ""
+    is_news = latest != "unplaced" and not latest.starts_with("retried")
+    if mention.status is :unplaced and is_news { mention.events.push("unplaced") }
   }
 }
 
