@@ -5,7 +5,7 @@ None.
 
 ## Rules that must always hold
 1. Each unanswered team mention has exactly one current holder, or is shown as unplaced.
-2. Waiting time counts only the holder's working hours.
+2. A holder's waiting time counts only their working hours.
 3. Nobody is picked beyond their open-request limit.
 4. Nobody is picked again for a request that they declined.
 5. No mention stays unplaced while a member of its team could take it.
@@ -15,8 +15,11 @@ None.
 8. A team's history grows only when a request changes.
 9. However quiet a team is, topic experience never wins someone a fourth request while a teammate
    who could take it as soon has had none.
-10. Nobody makes more than 200 requests in any 24 hours.
+10. Nobody makes more than 200 requests in any 24 hours, counting each reopening as one.
 11. No reply lists who declined or stayed silent, except to that team's leads and the admin.
+12. Nobody is recorded as silent for time that a mention spent waiting for its asker.
+13. Unless its asker posts again, nobody keeps a mention beyond three waits and then 168 hours.
+14. Reopening obeys every rule about limits, declines and fair shares.
 
 ## Other rules
 - One server is one project's open forum: anyone who can reach it may sign up, read every thread and
@@ -29,7 +32,7 @@ None.
   someone else answer.
 - For now, once a whole team has declined or stayed silent, the mention is shown as unplaced. Those
   who were silent aren't asked again until the asker or a lead retries it.
-- Only an answer closes a mention. An ordinary post by its holder doesn't, and doesn't stop the wait.
+- An ordinary post by a holder closes nothing, and doesn't stop the wait.
 - A holder's answer closes the mentions that they hold. Anyone else's closes those of all their
   teams, even if they'd declined. An asker can't answer their own request.
 - A decline is for the whole post, whichever of its mentions the person held. A later post is a new
@@ -50,8 +53,24 @@ None.
 - The time until someone starts work is rounded up to a minute before its whole hours are counted.
 - An `open_limit` of 0 is how to be away.
 - Changing your hours keeps the working time that each wait had left. Changing a team's wait
-  applies only to later picks.
-- Waits go on while the server is down, but the next holder's starts only when they're picked.
+  applies only to later picks, acceptances and replies.
+- Waits go on while the server is down, but the next holder's starts only when they're picked. So do
+  a question's 168 hours, and the 14 days for reopening count from when those ended.
+- Once a mention's time is up, it's too late to accept it, ask back or reply, even in the moment
+  before it's shown as moved on or lapsed.
+- Accepting, asking back and replying each affect only the mentions that they can. One that's already
+  accepted gains no more time, and one that already waits keeps its question and its `lapses`. The
+  wait is the shortest among those of the holder's mentions in that request that are affected.
+- A held mention shows `accepted: false` until it's accepted, and stays accepted while it waits for
+  the asker. A reply doesn't change its `since`.
+- Accepting or asking back on a closed request gets `not_holder`, and not `closed`.
+- A holder's question asks any teams that it mentions, as an answer does.
+- In history, `replied` and `reopened` name the asker, and `lapsed` names the holder.
+- Reopening with an empty `teams` list reopens nothing, so it gets `not_reopenable`.
+- Whether a mention goes back is decided for each by itself, from the loads before the reopening.
+  Someone who gets one back then holds the request, which counts as usual when the rest are placed.
+  Those are placed before any new request that the same post makes.
+- A mention that can't go back at once is like any other from then on, and has an ordinary reason.
 - Shifts follow the local clock and can't overlap. One ends on the next day unless `to` is after `from`.
 - A mention ignores case. It doesn't count in a `>` quote, in code or straight after a letter, a
   digit, `-`, `_` or `/`. A name is plain text if it isn't a team's, or if `/` and a letter or digit
@@ -71,7 +90,9 @@ None.
 - A line says that someone was held back only if they lost topic points or a second team. If that
   split a post's mentions, each of their teams' reasons says so, even the one that was placed last.
 - The daily limit counts a post once, however many teams it mentions, and stops counting it when it's
-  exactly 24 hours old. It applies to the admin too, and is for each account.
+  exactly 24 hours old. It applies to the admin too, and is for each account. A reopening that asks
+  other teams too counts twice, and is refused whole unless there's room for both.
 - Sizes: 200 members in a team, 10 teams and 40,000 bytes in a post, 500 bytes in a title, 20 topics,
   28 shifts, an `open_limit` of 20 and a wait of 10,080 minutes. Each person may be waiting on 100
-  requests, and may store 100 MB of posts.
+  requests, and may store 100 MB of posts. A post's 10 teams include those that it resumes or reopens
+  by name.
