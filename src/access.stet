@@ -57,8 +57,23 @@ fn open_request(state: State, id: Str) -> Request {
 pub fn permit_decline(state: State, caller: SignedIn<Text>, id: Str) {
   claim succeeds == (state.requests.row(id) is some(request) and request.is_held_by(caller.id))
 
-  if not open_request(state, id).is_held_by(caller.id) {
-    fail error.conflict("You don't hold this request.", code: "not_holder")
+  if not open_request(state, id).is_held_by(caller.id) { fail not_holder() }
+}
+
+fn not_holder() -> error.Error {
+  error.conflict("You don't hold this request.", code: "not_holder")
+}
+
+// Someone whose time is up can't get more, even if the timer hasn't moved the request on yet.
+pub fn permit_more_time(state: State, caller: SignedIn<Text>, id: Str, now: Moment) {
+  claim succeeds
+    == (state.requests.row(id) is some(request) and any mention in request.mentions {
+      mention.status is :held(hold) and hold.person == caller.id and now < hold.due
+    })
+
+  mentions = error.found(state.requests.get(id)).mentions
+  if not mentions.any(mention => mention.is_held_by(caller.id) and not mention.is_overdue(now)) {
+    fail not_holder()
   }
 }
 

@@ -31,6 +31,19 @@ pub fn decline(edit state: State, edit tx: Tx, id: Str, person: Str) {
   offer_unplaced(edit state, edit tx, [person])
 }
 
+// Adds two waits to the holder's time. If there's nothing left to accept, this saves nothing.
+pub fn accept(edit state: State, edit tx: Tx, id: Str, person: Str) {
+  claim follows(state, old state)
+
+  var request = state.request(id)
+  teams = request.teams_where(mention => mention.can_be_accepted(person, tx.now))
+  if teams.is_empty() { return }
+  record(edit state, edit tx, id, teams, :accepted, person)
+  (hours, extra) = (Schedule(state.member(person).profile.hours), 2m * shortest_wait(state, teams))
+  request.accept(person, tx.now, due => hours.end_of_wait(due, extra))
+  save(edit state, id, request)
+}
+
 pub fn answer(edit state: State, edit tx: Tx, id: Str, teams: [Text], person: Str, post: Str) {
   claim follows(state, old state)
 

@@ -35,6 +35,7 @@ type Step =
   | asks(Who, Subject, Which, Which)
   | asks_all(Who, Subject)
   | declines(Who)
+  | accepts(Who)
   | answers(Who)
   | volunteers(Who)
   | withdraws(Who)
@@ -131,7 +132,7 @@ fn World.check_rules(self, before: State, id: Str, request: Request) {
       expect @has_room(hold.person, id)
         or (before.requests.get(id) is some(was) and is_holder(was, hold.person))
 
-      event = @latest_event(mention.team, id)
+      event = @latest_move(mention.team, id)
       expect event.kind is :picked and event.person == hold.person
       expect event.reason is some(reason) and reason.standings[0].candidate.person == hold.person
     }
@@ -144,11 +145,11 @@ fn World.check_rules(self, before: State, id: Str, request: Request) {
   }
 }
 
-fn World.latest_event(self, team: Str, id: Str) -> Event {
+// Returns a mention's latest event, apart from those that leave it with its holder.
+fn World.latest_move(self, team: Str, id: Str) -> Event {
   for row in @state.history.all().under(team).reversed() {
-    if row.value().read(private_rows.read_as(team)) is some(event) and event.request == id {
-      return event
-    }
+    event = row.value().read(private_rows.read_as(team)) else continue
+    if event.request == id and event.kind is not :accepted { return event }
   }
 
   panic("a mention has no history")
@@ -257,6 +258,10 @@ fn World.apply(edit self, step: Step) {
       id = @state.requests_held_by(ids[who]).first() else return
       @model.decline(id, ids[who])
       @change(ids[who], (state, tx) => decline(edit state, edit tx, id, ids[who]))
+    }
+    :accepts(who) => for id in @state.requests_held_by(ids[who]) {
+      @model.accept(id, ids[who])
+      @change(ids[who], (state, tx) => accept(edit state, edit tx, id, ids[who]))
     }
     :answers(who) => @answer_as(ids[who], @state.requests_held_by(ids[who]).last() else return)
     :volunteers(who) => {

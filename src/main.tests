@@ -671,6 +671,122 @@ test "whatever fails, an acknowledged decline is kept, and a repeated post asks 
   })
 }
 
+const weekdays: List<Text> = ["Mon", "Tue", "Wed", "Thu", "Fri", "Sat", "Sun"]
+
+// Writes a time in March to the minute, as in "Tue 2 13:00".
+fn in_march(time: Str) -> Text {
+  expect time.starts_with("2027-03-")
+  day = time[8..10].to_int() else panic("it isn't a time")
+  "{weekdays[(day - 1) % 7]} {day} {time[11..16]}"
+}
+
+// Each wait ends a second further into its minute, so that whatever is due then has happened.
+fn wait_until(time: Str) {
+  now = Clock.now()
+  var ahead = 1s
+  while in_march("{now + ahead}") != time { ahead += 1m }
+  wait(ahead)
+}
+
+data Conversation {
+  admin: TestClient,
+  ann: TestClient,
+  bo: TestClient,
+  cy: TestClient,
+  di: TestClient,
+  request: Text,  // its path
+  posts: Text,    // the path of its thread's posts
+}
+
+// Bo and Cy are in compiler, Di is in layout, and a wait is four hours. Only Bo lists wasm, which
+// Ann asks about at 09:00.
+fn with_conversation(text: Str, scene: fn(Conversation)) {
+  with_server(() => {
+    (ann, bo, cy, di) = (sign_up("ann"), sign_up("bo"), sign_up("cy"), sign_up("di"))
+    admin = log_in("root")
+    add_team(admin, "compiler", [bo, cy])
+    add_team(admin, "layout", [di])
+    for team in ["compiler", "layout"] { _ = admin.patch("/teams/{team}", `{"wait_minutes":240}`) }
+    _ = bo.patch("/me", `{"topics":["wasm"]}`)
+    request = ask(ann, text, ["wasm"])
+    posts = "/threads/{ann.get(request).text_at("thread")}/posts"
+    scene(Conversation { admin, ann, bo, cy, di, request, posts })
+  })
+}
+
+// Describes each mention of the request that's at this path in a reply.
+fn mentions_in(reply: Reply, path: Str = "") -> Text {
+  expect reply.status() == 200
+  words = List.filled_by(reply.int_at("{path}mentions.size"), at => {
+    mention = json.parse(reply.json_at("{path}mentions.{at}"))
+    if mention.at("status").text() != "held" { return "{mention.at("status").text()}" }
+    var text = "{mention.at("holder").text()}"
+    if mention.at("accepted").bool() { text.add(" accepted") }
+    if mention.at("due").opt_text() is some(due) { text.add(" due {in_march(due)}") }
+    text
+  })
+
+  words.join(", ")
+}
+
+fn Conversation.mentions(self) -> Text { mentions_in(@ann.get(@request)) }
+
+fn Conversation.events(self, team: Str = "compiler") -> Reply {
+  @admin.get(@request.replace("/requests", "/teams/{team}/history"))
+}
+
+fn Conversation.history(self, team: Str = "compiler") -> Text {
+  events = @events(team)
+  List.filled_by(events.int_at("items.size"), at => events.text_at("items.{at}.kind")).join(" ")
+}
+
+// Returns one number from a member's line in the compiler team's shares.
+fn Conversation.share(self, name: Str, field: Str) -> Int {
+  shares = @admin.get("/teams/compiler/shares")
+  lines = List.filled_by(shares.int_at("members.size"), at => "members.{at}")
+  line = lines.first_where(path => shares.text_at("{path}.name") == name) else panic("no line")
+  shares.int_at("{line}.{field}")
+}
+
+fn refusal(reply: Reply) -> Text { "{reply.status()} {reply.text_at("error")}" }
+
+test "accepting adds two waits, once" {
+  with_conversation("@compiler", talk => {
+    Conversation { bo, cy, request, .. } = talk
+    expect talk.mentions() == "bo due Mon 1 13:00"
+    wait_until("Mon 1 10:00")
+    for _ in 0..2 {
+      expect mentions_in(bo.post("{request}/accept", "")) == "bo accepted due Tue 2 13:00"
+      expect talk.history() == "picked accepted" and talk.share("bo", "accepted") == 1
+    }
+
+    expect refusal(cy.post("{request}/accept", "")) == "409 not_holder"
+    wait_until("Tue 2 12:59")
+    expect holders(cy, request) == "bo"
+    wait_until("Tue 2 13:00")
+    expect holders(cy, request) == "cy" and talk.history() == "picked accepted silent picked"
+    _ = cy.post("{request}/answer", saying("Done."))
+    expect refusal(cy.post("{request}/accept", "")) == "409 not_holder"
+  })
+}
+
+test "accepting a second mention adds nothing to the first" {
+  with_conversation("@compiler @layout", talk => {
+    Conversation { admin, bo, di, request, .. } = talk
+    _ = bo.post("{request}/accept", "")
+    _ = admin.put("/teams/layout/members/bo", `{"role":"member"}`)
+    _ = di.post("{request}/decline", "")
+    _ = admin.patch("/teams/layout", `{"wait_minutes":60}`)
+    expect mentions_in(bo.post("{request}/accept", ""))
+      == "bo accepted due Tue 2 13:00, bo accepted due Mon 1 15:00"
+  })
+}
+
+// Uses the routes that two_worlds can't find arguments for by itself. The holder ends up with it.
+fn talk_over(request: Str, holder: TestClient) {
+  expect holder.post("{request}/accept", "").status() == 200
+}
+
 // Di leads another team, and Cy is in both, so these go beyond the proof in privacy.stet. They also
 // compare the replies to writes.
 test "only a team's leads can tell what its reasons say" {
@@ -689,6 +805,7 @@ test "only a team's leads can tell what its reasons say" {
     _ = bo.patch("/me", `{"topics":[]}`)
 
     unplaced = ask(di, "@layout")
+    talk_over(unplaced, cy)
     _ = cy.post("{unplaced}/decline", "")
     for outsider in [ann, cy, di] { _ = outsider.post("{unplaced}/retry", "") }
   })
@@ -710,7 +827,7 @@ test "only a team's leads can tell how long its history is" {
       () => bo.post("{request}/retry", ""),
     )
 
-    _ = ask(ann, "@compiler @layout")
+    talk_over(ask(ann, "@compiler @layout"), cy)
   })
 }
 
@@ -787,6 +904,7 @@ test "only a team's leads can tell that anyone declined or stayed silent" {
 
     _ = di.patch("/me", `{"open_limit":1}`)
     expect asked.map(request => holders(ann, request)) == ["di", "unplaced", "unplaced"]
+    talk_over(asked[0], di)
 
     // Nobody was silent on this one. A retry that saves something takes longer, which would put the
     // two worlds' clocks apart.
@@ -800,7 +918,9 @@ fn set_up_team(name: Str) -> Customer {
   (lead, member, spare) = (sign_up(name), sign_up("{name}-member"), sign_up("{name}-spare"))
   (admin, asker) = (log_in("root"), sign_up("{name}-asker"))
   add_team(admin, name, [lead])
-  _ = lead.post("{ask(asker, "@{name}")}/answer", saying("Done."))
+  answered = ask(asker, "@{name}")
+  _ = lead.post("{answered}/accept", "")
+  _ = lead.post("{answered}/answer", saying("Done."))
   _ = asker.post("{ask(asker, "@{name}")}/withdraw", "")
   declined = ask(asker, "@{name}")
   _ = lead.post("{declined}/decline", "")

@@ -40,6 +40,7 @@ pub data Mention {
   team: Text,
   status: Status = :unplaced,
   hours_left: Int = 0,
+  is_accepted: Bool = false,
   events: List<Text> = [],
 }
 
@@ -91,6 +92,23 @@ pub fn Model.decline(edit self, id: Str, person: Str) {
   }
 
   @place(id)
+}
+
+fn Model.wait_for(self, teams: [Text]) -> Int { teams.map(team => @wait_hours[team]).sorted()[0] }
+
+pub fn Model.accept(edit self, id: Str, person: Str) {
+  fresh = @asks[id].mentions.filter(
+    mention => mention.status == :held(person) and not mention.is_accepted
+  )
+  teams = fresh.map(mention => mention.team)
+  if teams.is_empty() { return }
+  wait = @wait_for(teams)
+  for edit mention in @asks[id].mentions {
+    if not teams.has(mention.team) { continue }
+    mention.is_accepted = true
+    mention.hours_left += wait + wait
+    mention.events.push("accepted {person}")
+  }
 }
 
 // Returns the teams that the person's answer would speak for, which is none if they may not answer.
@@ -298,13 +316,14 @@ fn Model.pick(edit self, id: Str, person: Str, lost_teams: Set<Text>) {
     (team, "picked {person} {@points(id, person)} {@held_back(id, team, lost_teams)}")
   })
 
-  wait = teams.map(team => @wait_hours[team]).sorted()[0]
+  wait = @wait_for(teams)
   if not @asks[id].is_held_by(person) { @people[person].picks.push(@hour) }
   for team in teams { @turns.push(Turn { team, person, is_pick: true }) }
   for edit mention in @asks[id].mentions {
     if teams.has(mention.team) {
       mention.become(:held(person), events[mention.team])
       mention.hours_left = wait
+      mention.is_accepted = false
     }
   }
 }

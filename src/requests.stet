@@ -3,7 +3,7 @@
 import server/store
 
 // `due` is when the holder's silence moves the mention along.
-pub data Hold { person: Text, since: Moment, due: Moment }
+pub data Hold { person: Text, since: Moment, due: Moment, is_accepted: Bool = false }
 pub data Answer { person: Text, post: Text }
 
 // A mention has one status, so it can't have two holders, or be neither held nor unplaced.
@@ -14,6 +14,15 @@ pub fn Mention.is_open(self) -> Bool { @status is :unplaced | :held(_) }
 
 pub fn Mention.is_held_by(self, person: Str) -> Bool {
   @status is :held(hold) and hold.person == person
+}
+
+// The timer may run late, so whatever gives a holder more time has to look at the clock itself.
+pub fn Mention.waits_for(self, person: Str, now: Moment) -> Bool {
+  @status is :held(hold) and hold.person == person and now < hold.due
+}
+
+pub fn Mention.can_be_accepted(self, person: Str, now: Moment) -> Bool {
+  @waits_for(person, now) and @status is :held(hold) and not hold.is_accepted
 }
 
 pub type Request {
@@ -129,6 +138,28 @@ pub fn Request.decline(edit self, person: Str) {
   }
 
   @declined.push_unique(person)
+}
+
+// Gives the person more time for each mention that they haven't accepted yet.
+pub fn Request.accept(edit self, person: Str, now: Moment, extend: pure fn(Moment) -> Moment) {
+  claim every at, mention in old @mentions {
+    if mention.status is :held(hold)
+        and hold.person == person
+        and now < hold.due
+        and not hold.is_accepted {
+      @mentions[at].status == :held(Hold { ..hold, due: extend(hold.due), is_accepted: true })
+    } else {
+      @mentions[at].status == mention.status
+    }
+  }
+
+  claim @bars_the_same(old self)
+
+  for edit mention in @mentions {
+    if mention.can_be_accepted(person, now) and mention.status is :held(hold) {
+      mention.status = :held(Hold { ..hold, due: extend(hold.due), is_accepted: true })
+    }
+  }
 }
 
 // Takes each mention whose time is up from its holder.

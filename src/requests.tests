@@ -43,6 +43,16 @@ test "a hold ends exactly when it's due" {
   expect request.summary() == "unplaced unplaced cy" and request.silent == ["bo"]
 }
 
+test "a hold can be accepted once, and only before it's due" {
+  var request = shared_request()
+  request.accept("cy", start + 2h, due => due + 4h)
+  for _ in 0..2 { request.accept("bo", start + 1h - 1ms, due => due + 2h) }
+  request.expire(start + 3h - 1ms)
+  expect request.summary() == "bo bo unplaced"
+  request.expire(start + 3h)
+  expect request.summary() == "unplaced unplaced unplaced"
+}
+
 test "leaving one team frees only that team's mention" {
   var request = shared_request()
   request.release("layout", "bo")

@@ -84,7 +84,17 @@ pub RequestIndexes is store.Indexes<Text, Request> {
 }
 
 // Something that happened to one team's mention. The first two kinds have a reason.
-pub type EventKind = picked | unplaced | answered | declined | silent | left | withdrawn | retried
+pub type EventKind =
+  | picked
+  | unplaced
+  | answered
+  | declined
+  | silent
+  | left
+  | withdrawn
+  | retried
+  | accepted
+
 pub data Event { at: Moment, request: Text, kind: EventKind, person: Text?, reason: Reason? }
 
 pub data EventIndexes {

@@ -18,6 +18,7 @@ pub fn add_routes(edit router: http.Router<Text>) {
   router.read("GET /teams/:team/requests", list_open)
   router.read("GET /teams/:team/unplaced", list_unplaced)
   router.read("GET /requests/:id", show)
+  router.write("POST /requests/:id/accept", accept)
   router.write("POST /requests/:id/answer", answer)
   router.write("POST /requests/:id/decline", decline)
   router.write("POST /requests/:id/withdraw", withdraw)
@@ -87,6 +88,14 @@ fn show(_: SignedIn<Text>, call: http.Request, id: Str) -> RequestView {
 
 pub fn view_of(state: State, id: Str) -> RequestView {
   RequestView(state, id, error.found(state.requests.get(id)))
+}
+
+fn accept(caller: SignedIn<Text>, call: http.Request, id: Str) -> Response {
+  database.write(call, caller, (state, tx) => {
+    access.permit_more_time(state, caller, id, tx.now)
+    dispatch.accept(edit state, edit tx, id, caller.id)
+    respond_with(state, id)
+  })
 }
 
 fn answer(caller: SignedIn<Text>, call: http.Request, id: Str, new: NewPost) -> Response {

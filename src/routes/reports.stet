@@ -30,6 +30,7 @@ pub data Share {
   answered: Int,
   declined: Int,
   silent: Int,
+  accepted: Int,
   recent_requests: Int,
   open_requests: Int,
   open_limit: Int,
@@ -61,6 +62,7 @@ pub fn shares_for(
       answered: lead.count_events(state, id, :answered, since),
       declined: lead.count_events(state, id, :declined, since),
       silent: lead.count_events(state, id, :silent, since),
+      accepted: lead.count_events(state, id, :accepted, since),
       recent_requests: candidates.recent_requests(state, id, now),
       open_requests: state.held_count(id),
       open_limit: person.profile.open_limit,

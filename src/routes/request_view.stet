@@ -11,6 +11,7 @@ pub data MentionView {
   holder: Text? = none,
   since: Moment? = none,
   due: Moment? = none,
+  accepted: Bool? = none,
   answered_by: Text? = none,
   answer: Text? = none,  // the id of its post
 }
@@ -52,6 +53,7 @@ fn mention_view(state: State, mention: Mention) -> MentionView {
       holder: state.member(hold.person).name,
       since: hold.since,
       due: hold.due,
+      accepted: hold.is_accepted,
     }
     :answered(given) => MentionView {
       team,
