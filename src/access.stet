@@ -48,7 +48,7 @@ pub fn permit_removal(state: State, caller: SignedIn<Text>, team: Str, person: S
 fn open_request(state: State, id: Str) -> Request {
   request = error.found(state.requests.get(id))
   if request.open_teams().is_empty() {
-    fail error.conflict("It has been answered or withdrawn.", code: "closed")
+    fail error.conflict("It has been answered or withdrawn, or has lapsed.", code: "closed")
   }
 
   request
@@ -74,6 +74,21 @@ pub fn permit_more_time(state: State, caller: SignedIn<Text>, id: Str, now: Mome
   mentions = error.found(state.requests.get(id)).mentions
   if not mentions.any(mention => mention.is_held_by(caller.id) and not mention.is_overdue(now)) {
     fail not_holder()
+  }
+}
+
+pub fn permit_question(state: State, caller: SignedIn<Text>, id: Str, now: Moment) {
+  claim succeeds
+    == (state.requests.row(id) is some(request) and any mention in request.mentions {
+      mention.status is :held(hold)
+        and hold.person == caller.id
+        and hold.question is none
+        and now < hold.due
+    })
+
+  permit_more_time(state, caller, id, now)
+  if not state.request(id).mentions.any(mention => mention.waits_for(caller.id, now)) {
+    fail error.conflict("It's already waiting for its asker.", code: "already_asked")
   }
 }
 

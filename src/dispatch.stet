@@ -44,6 +44,16 @@ pub fn accept(edit state: State, edit tx: Tx, id: Str, person: Str) {
   save(edit state, id, request)
 }
 
+pub fn ask_back(edit state: State, edit tx: Tx, id: Str, person: Str, post: Str) {
+  claim follows(state, old state)
+
+  var request = state.request(id)
+  teams = request.teams_where(mention => mention.waits_for(person, tx.now))
+  record(edit state, edit tx, id, teams, :asked_back, person)
+  request.ask_back(person, post, tx.now)
+  save(edit state, id, request)
+}
+
 pub fn answer(edit state: State, edit tx: Tx, id: Str, teams: [Text], person: Str, post: Str) {
   claim follows(state, old state)
 
@@ -70,17 +80,19 @@ pub fn withdraw(edit state: State, edit tx: Tx, id: Str) {
   offer_unplaced(edit state, edit tx, holders)
 }
 
-// Moves a request on from each holder whose time is up. If the server was down, the next holder
-// still gets their whole wait.
+// Moves a request on from each holder whose time is up, and closes the mentions whose asker didn't
+// reply in time. If the server was down, the next holder still gets their whole wait.
 pub fn expire(edit state: State, edit tx: Tx, id: Str) {
   claim follows(state, old state)
 
   var request = state.request(id)
   holders = request.holders()
   for person in holders {
-    teams =
-      request.teams_where(mention => mention.is_held_by(person) and mention.is_overdue(tx.now))
-    record(edit state, edit tx, id, teams, :silent, person)
+    for mention in request.mentions {
+      if not mention.is_held_by(person) or not mention.is_overdue(tx.now) { continue }
+      kind: EventKind = if mention.waits_for_asker() { :lapsed } else { :silent }
+      record(edit state, edit tx, id, [mention.team], kind, person)
+    }
   }
 
   request.expire(tx.now)

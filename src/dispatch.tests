@@ -36,6 +36,7 @@ type Step =
   | asks_all(Who, Subject)
   | declines(Who)
   | accepts(Who)
+  | asks_back(Who)
   | answers(Who)
   | volunteers(Who)
   | withdraws(Who)
@@ -111,6 +112,7 @@ fn in_model_terms(status: requests.Status) -> model.Status {
     :held(hold) => :held(hold.person)
     :answered(given) => :answered(given.person)
     :withdrawn => :withdrawn
+    :lapsed(lapse) => :lapsed(lapse.person)
   }
 }
 
@@ -149,7 +151,7 @@ fn World.check_rules(self, before: State, id: Str, request: Request) {
 fn World.latest_move(self, team: Str, id: Str) -> Event {
   for row in @state.history.all().under(team).reversed() {
     event = row.value().read(private_rows.read_as(team)) else continue
-    if event.request == id and event.kind is not :accepted { return event }
+    if event.request == id and event.kind is not :accepted | :asked_back { return event }
   }
 
   panic("a mention has no history")
@@ -211,6 +213,13 @@ fn World.answer_as(edit self, person: Str, id: Str) {
   @change(person, (state, tx) => answer(edit state, edit tx, id, teams, person, post))
 }
 
+fn World.ask_back_as(edit self, person: Str, id: Str) {
+  if not @model.asks[id].mentions.any(mention => mention.waits_for(person)) { return }
+  post = @add_post(person, @model.asks[id].thread)
+  @model.ask_back(id, person)
+  @change(person, (state, tx) => ask_back(edit state, edit tx, id, person, post))
+}
+
 fn World.open_asks_by(self, person: Str) -> List<Text> {
   @model.asks.keys().filter(id => @model.asks[id].asker == person and @model.asks[id].is_open())
 }
@@ -263,6 +272,7 @@ fn World.apply(edit self, step: Step) {
       @model.accept(id, ids[who])
       @change(ids[who], (state, tx) => accept(edit state, edit tx, id, ids[who]))
     }
+    :asks_back(who) => for id in @state.requests_held_by(ids[who]) { @ask_back_as(ids[who], id) }
     :answers(who) => @answer_as(ids[who], @state.requests_held_by(ids[who]).last() else return)
     :volunteers(who) => {
       others = @model.asks.keys().filter(id => not @model.asks[id].is_held_by(ids[who]))

@@ -723,6 +723,8 @@ fn mentions_in(reply: Reply, path: Str = "") -> Text {
     var text = "{mention.at("holder").text()}"
     if mention.at("accepted").bool() { text.add(" accepted") }
     if mention.at("due").opt_text() is some(due) { text.add(" due {in_march(due)}") }
+    if mention.at("lapses").opt_text() is some(lapses) { text.add(" lapses {in_march(lapses)}") }
+    expect mention.at("waiting_for").text() == if text.contains("due") { "holder" } else { "asker" }
     text
   })
 
@@ -782,9 +784,66 @@ test "accepting a second mention adds nothing to the first" {
   })
 }
 
+test "a question is a post, and makes only its author's mentions wait for the asker" {
+  with_conversation("@compiler @layout", talk => {
+    Conversation { ann, bo, cy, request, posts, .. } = talk
+    wait_until("Mon 1 10:00")
+    expect refusal(cy.post("{request}/question", saying("Log?"))) == "409 not_holder"
+    asked = bo.post("{request}/question", saying("Log?"))
+    expect mentions_in(asked) == "bo lapses Mon 8 10:00, di due Mon 1 13:00"
+    expect refusal(bo.post("{request}/question", saying("Well?"))) == "409 already_asked"
+    expect bo.post("{request}/accept", "").body == asked.body
+
+    thread = ann.get(posts)
+    expect thread.int_at("items.size") == 2
+    expect thread.text_at("items.1.id") == asked.text_at("mentions.0.question")
+    expect talk.history() == "picked asked_back"
+  })
+}
+
+test "a mention that waits for its asker can still be closed or handed on" {
+  with_conversation("@compiler", talk => {
+    Conversation { ann, bo, request, .. } = talk
+    _ = bo.post("{request}/accept", "")
+    _ = bo.post("{request}/question", saying("Log?"))
+    wait_until("Mon 1 11:00")
+    (_, then) = match each(0..5) {
+      0 => (bo.post("{request}/answer", saying("Found it.")), "answered")
+      1 => (ann.post("{request}/withdraw", ""), "withdrawn")
+      2 => (bo.post("{request}/decline", ""), "cy due Mon 1 15:00")
+      3 => (bo.delete("/teams/compiler/members/bo"), "cy due Mon 1 15:00")
+      else => (bo.patch("/me", `{"hours":{"zone":"Asia/Tokyo"}}`), "bo accepted lapses Mon 8 09:00")
+    }
+
+    expect talk.mentions() == then
+  })
+}
+
+test "a question that gets no reply lapses, and its holder's place is refilled" {
+  with_conversation("@compiler", talk => {
+    Conversation { ann, bo, cy, di, request, posts, .. } = talk
+    _ = cy.delete("/teams/compiler/members/cy")
+    _ = bo.patch("/me", `{"open_limit":1}`)
+    wait_until("Mon 1 10:00")
+    _ = bo.post("{request}/question", saying("Log?"))
+    wait_until("Mon 1 11:00")
+    second = ask(di, "@compiler")
+    wait_until("Mon 8 09:59")
+    expect holders(di, second) == "unplaced"
+
+    wait_until("Mon 8 10:00")
+    expect talk.mentions() == "lapsed" and mentions_in(di.get(second)) == "bo due Mon 8 14:00"
+    expect ["asked_back", "lapsed", "silent"].map(field => talk.share("bo", field)) == [1, 1, 0]
+    wait_until("Mon 8 11:00")
+    expect ann.post(posts, saying("Sorry, here it is.")).status() == 201
+    expect talk.mentions() == "lapsed" and talk.history() == "picked asked_back lapsed"
+  })
+}
+
 // Uses the routes that two_worlds can't find arguments for by itself. The holder ends up with it.
 fn talk_over(request: Str, holder: TestClient) {
   expect holder.post("{request}/accept", "").status() == 200
+  expect holder.post("{request}/question", saying("Log?")).status() == 200
 }
 
 // Di leads another team, and Cy is in both, so these go beyond the proof in privacy.stet. They also
@@ -920,6 +979,7 @@ fn set_up_team(name: Str) -> Customer {
   add_team(admin, name, [lead])
   answered = ask(asker, "@{name}")
   _ = lead.post("{answered}/accept", "")
+  _ = lead.post("{answered}/question", saying("Log?"))
   _ = lead.post("{answered}/answer", saying("Done."))
   _ = asker.post("{ask(asker, "@{name}")}/withdraw", "")
   declined = ask(asker, "@{name}")

@@ -34,17 +34,22 @@ pub data Member {
 
 pub data Discussion { topics: List<Text>, authors: List<Text> = [] }
 
-pub type Status = unplaced | held(Text) | answered(Text) | withdrawn
+pub type Status = unplaced | held(Text) | answered(Text) | withdrawn | lapsed(Text)
 
 pub data Mention {
   team: Text,
   status: Status = :unplaced,
   hours_left: Int = 0,
   is_accepted: Bool = false,
+  waits_for_asker: Bool = false,
   events: List<Text> = [],
 }
 
 fn Mention.is_open(self) -> Bool { @status is :unplaced | :held(_) }
+
+pub fn Mention.waits_for(self, person: Str) -> Bool {
+  @status == :held(person) and not @waits_for_asker
+}
 
 fn Mention.become(edit self, take status: Status, event: Str) {
   @status = status
@@ -97,9 +102,8 @@ pub fn Model.decline(edit self, id: Str, person: Str) {
 fn Model.wait_for(self, teams: [Text]) -> Int { teams.map(team => @wait_hours[team]).sorted()[0] }
 
 pub fn Model.accept(edit self, id: Str, person: Str) {
-  fresh = @asks[id].mentions.filter(
-    mention => mention.status == :held(person) and not mention.is_accepted
-  )
+  fresh =
+    @asks[id].mentions.filter(mention => mention.waits_for(person) and not mention.is_accepted)
   teams = fresh.map(mention => mention.team)
   if teams.is_empty() { return }
   wait = @wait_for(teams)
@@ -108,6 +112,15 @@ pub fn Model.accept(edit self, id: Str, person: Str) {
     mention.is_accepted = true
     mention.hours_left += wait + wait
     mention.events.push("accepted {person}")
+  }
+}
+
+pub fn Model.ask_back(edit self, id: Str, person: Str) {
+  for edit mention in @asks[id].mentions {
+    if not mention.waits_for(person) { continue }
+    mention.waits_for_asker = true
+    mention.hours_left = 168
+    mention.events.push("asked_back {person}")
   }
 }
 
@@ -165,7 +178,8 @@ pub fn Model.leave(edit self, teams: [Text], person: Str) {
 pub fn Model.pass_hour(edit self) {
   for _, edit ask in @asks {
     for edit mention in ask.mentions {
-      if mention.status is :held(person) and @people[person].city.is_at_work(@hour) {
+      if mention.status is :held(person)
+          and (mention.waits_for_asker or @people[person].city.is_at_work(@hour)) {
         mention.hours_left -= 1
       }
     }
@@ -178,8 +192,12 @@ pub fn Model.expire(edit self, id: Str) {
   edit ask = @asks[id]
   for edit mention in ask.mentions {
     if mention.hours_left == 0 and copy mention.status is :held(person) {
-      ask.silent.push(person)
-      mention.become(:unplaced, "silent {person}")
+      if mention.waits_for_asker {
+        mention.become(:lapsed(person), "lapsed {person}")
+      } else {
+        ask.silent.push(person)
+        mention.become(:unplaced, "silent {person}")
+      }
     }
   }
 
@@ -324,6 +342,7 @@ fn Model.pick(edit self, id: Str, person: Str, lost_teams: Set<Text>) {
       mention.become(:held(person), events[mention.team])
       mention.hours_left = wait
       mention.is_accepted = false
+      mention.waits_for_asker = false
     }
   }
 }

@@ -2,12 +2,22 @@
 // team. Someone who holds several of its mentions still holds only one request.
 import server/store
 
-// `due` is when the holder's silence moves the mention along.
-pub data Hold { person: Text, since: Moment, due: Moment, is_accepted: Bool = false }
+// How long an asker has to reply to a question, whatever anyone's working hours are.
+const time_to_reply = 168h
+
+pub data Hold {
+  person: Text,
+  since: Moment,
+  due: Moment,  // when the holder counts as silent, or if there's a question, when that lapses
+  is_accepted: Bool = false,
+  question: Text? = none,  // the id of the holder's post, while the asker hasn't replied to it
+}
+
 pub data Answer { person: Text, post: Text }
+pub data Lapse { person: Text, at: Moment }
 
 // A mention has one status, so it can't have two holders, or be neither held nor unplaced.
-pub type Status = unplaced | held(Hold) | answered(Answer) | withdrawn
+pub type Status = unplaced | held(Hold) | answered(Answer) | withdrawn | lapsed(Lapse)
 pub data Mention { team: Text, status: Status = :unplaced }
 
 pub fn Mention.is_open(self) -> Bool { @status is :unplaced | :held(_) }
@@ -18,7 +28,11 @@ pub fn Mention.is_held_by(self, person: Str) -> Bool {
 
 // The timer may run late, so whatever gives a holder more time has to look at the clock itself.
 pub fn Mention.waits_for(self, person: Str, now: Moment) -> Bool {
-  @status is :held(hold) and hold.person == person and now < hold.due
+  @status is :held(hold) and hold.person == person and hold.question is none and now < hold.due
+}
+
+pub fn Mention.waits_for_asker(self) -> Bool {
+  @status is :held(hold) and hold.question is not none
 }
 
 pub fn Mention.can_be_accepted(self, person: Str, now: Moment) -> Bool {
@@ -145,6 +159,7 @@ pub fn Request.accept(edit self, person: Str, now: Moment, extend: pure fn(Momen
   claim every at, mention in old @mentions {
     if mention.status is :held(hold)
         and hold.person == person
+        and hold.question is none
         and now < hold.due
         and not hold.is_accepted {
       @mentions[at].status == :held(Hold { ..hold, due: extend(hold.due), is_accepted: true })
@@ -162,21 +177,56 @@ pub fn Request.accept(edit self, person: Str, now: Moment, extend: pure fn(Momen
   }
 }
 
-// Takes each mention whose time is up from its holder.
+// Has the person's mentions wait for the asker. One that already does isn't given any longer.
+pub fn Request.ask_back(edit self, person: Str, post: Str, now: Moment) {
+  claim every at, mention in old @mentions {
+    if mention.status is :held(hold)
+        and hold.person == person
+        and hold.question is none
+        and now < hold.due {
+      @mentions[at].status is :held(paused)
+        and paused.question == post
+        and paused == Hold { ..hold, due: now + 168h, question: paused.question }
+    } else {
+      @mentions[at].status == mention.status
+    }
+  }
+
+  claim @bars_the_same(old self)
+
+  for edit mention in @mentions {
+    if mention.waits_for(person, now) and mention.status is :held(hold) {
+      mention.status = :held(Hold { ..hold, due: now + time_to_reply, question: post })
+    }
+  }
+}
+
+// Takes each mention whose time is up from its holder. It lapses if it was waiting for the asker.
 pub fn Request.expire(edit self, now: Moment) {
   claim every mention in @mentions { not mention.is_overdue(now) }
-  claim @changes_just(old self, it => it.status is :held(hold) and hold.due <= now, :unplaced)
+  claim every at, mention in old @mentions {
+    @mentions[at].status == match mention.status {
+      :held(hold) if hold.due <= now and hold.question is none => :unplaced
+      :held(hold) if hold.due <= now => :lapsed(Lapse { person: hold.person, at: hold.due })
+      else => mention.status
+    }
+  }
+
   claim @declined == old @declined
 
-  // Those holders are recorded as silent, and nobody else is.
+  // Those who were being waited for are recorded as silent, and nobody else is.
   claim every person: Text {
     @silent.has(person) == ((old @silent).has(person) or is_late(old @mentions, person, now))
   }
 
   for edit mention in @mentions {
-    if mention.is_overdue(now) and mention.status is :held(hold) {
+    :held(hold) = mention.status else continue
+    if now < hold.due { continue }
+    if hold.question is none {
       @silent.push_unique(hold.person)
       mention.status = :unplaced
+    } else {
+      mention.status = :lapsed(Lapse { person: hold.person, at: hold.due })
     }
   }
 }
@@ -226,9 +276,10 @@ pub fn Request.withdraw(edit self) {
   }
 }
 
+// A question lapses at the same time whatever happens, so those aren't moved.
 pub fn Request.move_deadlines(edit self, person: Str, new_due: pure fn(Moment) -> Moment) {
   claim every at, mention in old @mentions {
-    if mention.status is :held(hold) and hold.person == person {
+    if mention.status is :held(hold) and hold.person == person and hold.question is none {
       @mentions[at].status == :held(Hold { ..hold, due: new_due(hold.due) })
     } else {
       @mentions[at].status == mention.status
@@ -238,7 +289,7 @@ pub fn Request.move_deadlines(edit self, person: Str, new_due: pure fn(Moment) -
   claim @bars_the_same(old self)
 
   for edit mention in @mentions {
-    if mention.status is :held(hold) and hold.person == person {
+    if mention.status is :held(hold) and hold.person == person and hold.question is none {
       mention.status = :held(Hold { ..hold, due: new_due(hold.due) })
     }
   }
@@ -271,6 +322,9 @@ spec fn Request.bars_the_same(self, before: Request) -> Bool {
 
 spec fn is_late(mentions: [Mention], person: Str, now: Moment) -> Bool {
   any mention in mentions {
-    mention.status is :held(hold) and hold.person == person and hold.due <= now
+    mention.status is :held(hold)
+      and hold.person == person
+      and hold.question is none
+      and hold.due <= now
   }
 }

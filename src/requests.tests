@@ -18,6 +18,7 @@ fn Request.summary(self) -> Text {
     :held(hold) => hold.person
     :answered(given) => "answered:{given.person}"
     :withdrawn => "withdrawn"
+    :lapsed(lapse) => "lapsed:{lapse.person}"
   })
 
   words.join(" ")
@@ -51,6 +52,19 @@ test "a hold can be accepted once, and only before it's due" {
   expect request.summary() == "bo bo unplaced"
   request.expire(start + 3h)
   expect request.summary() == "unplaced unplaced unplaced"
+}
+
+test "a question lapses after exactly 168 hours, whatever its holder does" {
+  var request = shared_request()
+  request.ask_back("bo", "1", start)
+  request.ask_back("cy", "2", start + 2h)
+  request.ask_back("bo", "3", start + 1h)
+  request.accept("bo", start + 1h, due => due + 2h)
+  request.move_deadlines("bo", due => due + 30m)
+  request.expire(start + 168h - 1ms)
+  expect request.summary() == "bo bo unplaced"
+  request.expire(start + 168h)
+  expect request.summary() == "lapsed:bo lapsed:bo unplaced" and request.silent == ["cy"]
 }
 
 test "leaving one team frees only that team's mention" {

@@ -94,6 +94,8 @@ pub type EventKind =
   | withdrawn
   | retried
   | accepted
+  | asked_back
+  | lapsed
 
 pub data Event { at: Moment, request: Text, kind: EventKind, person: Text?, reason: Reason? }
 

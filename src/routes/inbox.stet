@@ -19,6 +19,7 @@ pub fn add_routes(edit router: http.Router<Text>) {
   router.read("GET /teams/:team/unplaced", list_unplaced)
   router.read("GET /requests/:id", show)
   router.write("POST /requests/:id/accept", accept)
+  router.write("POST /requests/:id/question", ask_back)
   router.write("POST /requests/:id/answer", answer)
   router.write("POST /requests/:id/decline", decline)
   router.write("POST /requests/:id/withdraw", withdraw)
@@ -94,6 +95,15 @@ fn accept(caller: SignedIn<Text>, call: http.Request, id: Str) -> Response {
   database.write(call, caller, (state, tx) => {
     access.permit_more_time(state, caller, id, tx.now)
     dispatch.accept(edit state, edit tx, id, caller.id)
+    respond_with(state, id)
+  })
+}
+
+fn ask_back(caller: SignedIn<Text>, call: http.Request, id: Str, new: NewPost) -> Response {
+  database.write(call, caller, (state, tx) => {
+    access.permit_question(state, caller, id, tx.now)
+    post = threads.add_post(edit state, edit tx, state.request(id).thread, new.text)
+    dispatch.ask_back(edit state, edit tx, id, caller.id, post.id)
     respond_with(state, id)
   })
 }

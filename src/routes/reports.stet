@@ -31,6 +31,8 @@ pub data Share {
   declined: Int,
   silent: Int,
   accepted: Int,
+  asked_back: Int,
+  lapsed: Int,
   recent_requests: Int,
   open_requests: Int,
   open_limit: Int,
@@ -63,6 +65,8 @@ pub fn shares_for(
       declined: lead.count_events(state, id, :declined, since),
       silent: lead.count_events(state, id, :silent, since),
       accepted: lead.count_events(state, id, :accepted, since),
+      asked_back: lead.count_events(state, id, :asked_back, since),
+      lapsed: lead.count_events(state, id, :lapsed, since),
       recent_requests: candidates.recent_requests(state, id, now),
       open_requests: state.held_count(id),
       open_limit: person.profile.open_limit,

@@ -3,7 +3,8 @@ import json { Json }
 import /src/requests { Mention, Request }
 import /src/state { State }
 
-pub type StatusName = unplaced | held | answered | withdrawn
+pub type StatusName = unplaced | held | answered | withdrawn | lapsed
+pub type Party = holder | asker
 
 pub data MentionView {
   team: Text,
@@ -12,6 +13,9 @@ pub data MentionView {
   since: Moment? = none,
   due: Moment? = none,
   accepted: Bool? = none,
+  waiting_for: Party? = none,
+  question: Text? = none,  // the id of its post
+  lapses: Moment? = none,
   answered_by: Text? = none,
   answer: Text? = none,  // the id of its post
 }
@@ -52,8 +56,11 @@ fn mention_view(state: State, mention: Mention) -> MentionView {
       status: :held,
       holder: state.member(hold.person).name,
       since: hold.since,
-      due: hold.due,
+      due: if mention.waits_for_asker() { none } else { hold.due },
       accepted: hold.is_accepted,
+      waiting_for: if mention.waits_for_asker() { Party.asker } else { Party.holder },
+      question: hold.question,
+      lapses: if mention.waits_for_asker() { hold.due } else { none },
     }
     :answered(given) => MentionView {
       team,
@@ -62,5 +69,6 @@ fn mention_view(state: State, mention: Mention) -> MentionView {
       answer: given.post,
     }
     :withdrawn => MentionView { team, status: :withdrawn }
+    :lapsed(_) => MentionView { team, status: :lapsed }
   }
 }
