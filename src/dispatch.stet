@@ -54,6 +54,33 @@ pub fn ask_back(edit state: State, edit tx: Tx, id: Str, person: Str, post: Str)
   save(edit state, id, request)
 }
 
+// Call this for every post. It resumes the thread's mentions that were waiting for the post's
+// author, and returns their teams.
+pub fn reply(edit state: State, edit tx: Tx, thread: Str, author: Str) -> Set<Text> {
+  claim follows(state, old state)
+
+  var resumed = Set<Text>()
+  for id in state.requests.all_with_key(it => it.asked_back, (thread, author)).keys() {
+    for person in state.request(id).holders() {
+      resumed.extend(resume(edit state, edit tx, id, person))
+    }
+  }
+
+  resumed
+}
+
+fn resume(edit state: State, edit tx: Tx, id: Str, person: Str) -> List<Text> {
+  claim follows(state, old state)
+
+  var request = state.request(id)
+  teams = request.teams_where(mention => mention.can_be_resumed(person, tx.now))
+  if teams.is_empty() { return [] }
+  record(edit state, edit tx, id, teams, :replied, request.asker)
+  request.resume(person, tx.now, deadline(state, person, teams, tx.now))
+  save(edit state, id, request)
+  teams
+}
+
 pub fn answer(edit state: State, edit tx: Tx, id: Str, teams: [Text], person: Str, post: Str) {
   claim follows(state, old state)
 

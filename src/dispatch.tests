@@ -37,6 +37,7 @@ type Step =
   | declines(Who)
   | accepts(Who)
   | asks_back(Who)
+  | replies(Who)
   | answers(Who)
   | volunteers(Who)
   | withdraws(Who)
@@ -151,7 +152,7 @@ fn World.check_rules(self, before: State, id: Str, request: Request) {
 fn World.latest_move(self, team: Str, id: Str) -> Event {
   for row in @state.history.all().under(team).reversed() {
     event = row.value().read(private_rows.read_as(team)) else continue
-    if event.request == id and event.kind is not :accepted | :asked_back { return event }
+    if event.request == id and event.kind is not :accepted | :asked_back | :replied { return event }
   }
 
   panic("a mention has no history")
@@ -194,7 +195,8 @@ fn World.pass_hour(edit self) {
 fn World.add_post(edit self, author: Str, thread: Str) -> Text {
   id = @state.posts.size().zero_pad(6)
   @state.posts.insert((thread, id), Post { author, at: @tx.now, text: "Hello" })
-  @model.threads[thread].authors.push(author)
+  resumed = @model.post(thread, author)
+  @change(author, (state, tx) => { expect reply(edit state, edit tx, thread, author) == resumed })
   id
 }
 
@@ -273,6 +275,10 @@ fn World.apply(edit self, step: Step) {
       @change(ids[who], (state, tx) => accept(edit state, edit tx, id, ids[who]))
     }
     :asks_back(who) => for id in @state.requests_held_by(ids[who]) { @ask_back_as(ids[who], id) }
+    :replies(who) => {
+      id = @open_asks_by(ids[who]).last() else return
+      _ = @add_post(ids[who], @model.asks[id].thread)
+    }
     :answers(who) => @answer_as(ids[who], @state.requests_held_by(ids[who]).last() else return)
     :volunteers(who) => {
       others = @model.asks.keys().filter(id => not @model.asks[id].is_held_by(ids[who]))

@@ -840,6 +840,83 @@ test "a question that gets no reply lapses, and its holder's place is refilled" 
   })
 }
 
+test "the asker's next post in the thread gives the holder a whole new wait" {
+  with_conversation("@compiler", talk => {
+    Conversation { ann, bo, cy, request, posts, .. } = talk
+    wait_until("Mon 1 10:00")
+    _ = bo.post("{request}/question", saying("Log?"))
+    _ = cy.post(posts, saying("Me too."))
+    kill()
+    start([])
+    _ = start_thread(ann, "Something else")
+    for list in [bo.get("/me/requests"), ann.get("/me/asked")] {
+      expect mentions_in(list, "items.0.") == "bo lapses Mon 8 10:00"
+    }
+
+    wait_until("Wed 3 16:00")
+    expect ann.post(posts, saying("@compiler here's the log")).json_at("request") == "null"
+    expect talk.mentions() == "bo due Thu 4 12:00" and talk.share("bo", "recent_requests") == 1
+    expect talk.history() == "picked asked_back replied"
+    expect bo.post(posts, saying("Thanks.")).status() == 201
+    wait_until("Thu 4 12:00")
+    expect talk.mentions() == "cy due Thu 4 16:00" and talk.share("bo", "silent") == 1
+  })
+}
+
+test "a holder may accept again after a reply" {
+  with_conversation("@compiler", talk => {
+    Conversation { ann, bo, request, posts, .. } = talk
+    wait_until("Mon 1 10:00")
+    _ = bo.post("{request}/accept", "")
+    wait_until("Tue 2 12:00")
+    _ = bo.post("{request}/question", saying("Log?"))
+    expect refusal(bo.post("{request}/question", saying("Well?"))) == "409 already_asked"
+    expect mentions_in(bo.post("{request}/accept", "")) == "bo accepted lapses Tue 9 12:00"
+    wait_until("Tue 2 14:00")
+    _ = ann.post(posts, saying("Here."))
+    expect talk.mentions() == "bo due Wed 3 10:00"
+    expect mentions_in(bo.post("{request}/accept", "")) == "bo accepted due Thu 4 10:00"
+    expect talk.history() == "picked accepted asked_back replied accepted"
+  })
+}
+
+test "a reply asks only the teams that it doesn't resume" {
+  with_conversation("@compiler @layout", talk => {
+    Conversation { ann, bo, request, posts, .. } = talk
+    wait_until("Mon 1 10:00")
+    _ = bo.post("{request}/question", saying("Log?"))
+    wait_until("Mon 1 13:00")
+    expect talk.mentions() == "bo lapses Mon 8 10:00, unplaced"
+    expect talk.history("layout") == "picked silent unplaced"
+
+    wait_until("Mon 1 14:00")
+    post = ann.post(posts, saying("@compiler @layout any news?"))
+    expect talk.mentions() == "bo due Tue 2 10:00, unplaced"
+    expect post.int_at("request.mentions.size") == 1
+    expect post.text_at("request.mentions.0.team") == "layout"
+    expect post.text_at("request.mentions.0.holder") == "di"
+  })
+}
+
+test "a post by any route resumes all of the thread's requests that wait for its author" {
+  with_conversation("@compiler", talk => {
+    Conversation { admin, ann, bo, cy, di, request, posts } = talk
+    _ = admin.post("/teams", `{"name":"net"}`)
+    _ = admin.put("/teams/net/members/ann", `{"role":"member"}`)
+    second = "/requests/" + ann.post(posts, saying("@layout")).text_at("id")
+    held = "/requests/" + di.post(posts, saying("@net")).text_at("id")
+    by_cy = "/requests/" + cy.post(posts, saying("@layout")).text_at("id")
+    for (holder, path) in [(bo, request), (di, second), (di, by_cy)] {
+      _ = holder.post("{path}/question", saying("Log?"))
+    }
+
+    wait_until("Mon 1 10:00")
+    expect ann.post("{held}/{each("answer", "question")}", saying("Hm.")).status() == 200
+    expect [request, second, by_cy].map(path => mentions_in(ann.get(path)))
+      == ["bo due Mon 1 14:00", "di due Mon 1 14:00", "di lapses Mon 8 09:00"]
+  })
+}
+
 // Uses the routes that two_worlds can't find arguments for by itself. The holder ends up with it.
 fn talk_over(request: Str, holder: TestClient) {
   expect holder.post("{request}/accept", "").status() == 200

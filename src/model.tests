@@ -124,6 +124,31 @@ pub fn Model.ask_back(edit self, id: Str, person: Str) {
   }
 }
 
+// Returns the teams whose mentions the post resumes.
+pub fn Model.post(edit self, thread: Str, author: Str) -> Set<Text> {
+  @threads[thread].authors.push(author)
+  var resumed = Set<Text>()
+  for id in @asks.keys() {
+    if @asks[id].thread != thread or @asks[id].asker != author { continue }
+    paused =
+      @asks[id].mentions.filter(mention => mention.status is :held(_) and mention.waits_for_asker)
+    for at, was in copy @asks[id].mentions {
+      if not paused.has(was) { continue }
+      together = paused.filter(other => other.status == was.status)
+      @asks[id].mentions[at] = Mention {
+        team: was.team,
+        status: was.status,
+        hours_left: @wait_for(together.map(other => other.team)),
+        events: was.events + ["replied {author}"],
+      }
+
+      resumed.add(was.team)
+    }
+  }
+
+  resumed
+}
+
 // Returns the teams that the person's answer would speak for, which is none if they may not answer.
 pub fn Model.speaks_for(self, id: Str, person: Str) -> List<Text> {
   ask = @asks[id]

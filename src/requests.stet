@@ -35,6 +35,10 @@ pub fn Mention.waits_for_asker(self) -> Bool {
   @status is :held(hold) and hold.question is not none
 }
 
+pub fn Mention.can_be_resumed(self, person: Str, now: Moment) -> Bool {
+  @status is :held(hold) and hold.person == person and hold.question is not none and now < hold.due
+}
+
 pub fn Mention.can_be_accepted(self, person: Str, now: Moment) -> Bool {
   @waits_for(person, now) and @status is :held(hold) and not hold.is_accepted
 }
@@ -197,6 +201,28 @@ pub fn Request.ask_back(edit self, person: Str, post: Str, now: Moment) {
   for edit mention in @mentions {
     if mention.waits_for(person, now) and mention.status is :held(hold) {
       mention.status = :held(Hold { ..hold, due: now + time_to_reply, question: post })
+    }
+  }
+}
+
+// Gives the person a new wait for each of their mentions that was waiting for the asker.
+pub fn Request.resume(edit self, person: Str, now: Moment, due: Moment) {
+  claim every at, mention in old @mentions {
+    if mention.status is :held(hold)
+        and hold.person == person
+        and hold.question is not none
+        and now < hold.due {
+      @mentions[at].status == :held(Hold { ..hold, due, is_accepted: false, question: none })
+    } else {
+      @mentions[at].status == mention.status
+    }
+  }
+
+  claim @bars_the_same(old self)
+
+  for edit mention in @mentions {
+    if mention.can_be_resumed(person, now) and mention.status is :held(hold) {
+      mention.status = :held(Hold { ..hold, due, is_accepted: false, question: none })
     }
   }
 }

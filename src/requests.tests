@@ -67,6 +67,17 @@ test "a question lapses after exactly 168 hours, whatever its holder does" {
   expect request.summary() == "lapsed:bo lapsed:bo unplaced" and request.silent == ["cy"]
 }
 
+test "a reply resumes only what waits for it and hasn't lapsed" {
+  var request = shared_request()
+  request.ask_back("bo", "1", start)
+  (waiting, due) = (copy request, start + 200h)
+  request.resume("cy", start, due)
+  request.resume("bo", start + 168h, due)
+  expect request == waiting
+  request.resume("bo", start + 168h - 1ms, due)
+  expect request.mentions[..2].all(mention => mention.status == :held(hold_for("bo", 200h)))
+}
+
 test "leaving one team frees only that team's mention" {
   var request = shared_request()
   request.release("layout", "bo")

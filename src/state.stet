@@ -65,6 +65,7 @@ pub data RequestIndexes {
   waiting_asker: store.Index<Text>,
   open_team: store.Index<Text>,
   unplaced_team: store.Index<Text>,
+  asked_back: store.Index<(Text, Text)>,  // thread and asker
   due: store.Due,
 }
 
@@ -79,6 +80,10 @@ pub RequestIndexes is store.Indexes<Text, Request> {
     for team in request.unplaced_teams() { @unplaced_team.add(team) }
     @asker.add(request.asker)
     if not request.open_teams().is_empty() { @waiting_asker.add(request.asker) }
+    if request.mentions.any(mention => mention.waits_for_asker()) {
+      @asked_back.add((request.thread, request.asker))
+    }
+
     @due.add(request.next_due())
   }
 }
@@ -95,6 +100,7 @@ pub type EventKind =
   | retried
   | accepted
   | asked_back
+  | replied
   | lapsed
 
 pub data Event { at: Moment, request: Text, kind: EventKind, person: Text?, reason: Reason? }

@@ -82,18 +82,22 @@ fn reply(caller: SignedIn<Text>, call: http.Request, id: Str, new: NewPost) -> R
   })
 }
 
-// Saves the caller's post, and makes a request if it mentions any teams.
+// Saves the caller's post, resumes the mentions that were waiting for it, and makes a request if it
+// mentions any other teams.
 pub fn add_post(edit state: State, edit tx: Tx, thread: Str, text: PostText) -> PostView {
   id = tx.new_id()
   post = Post { author: tx.user_id, at: tx.now, text }
   state.posts.insert((thread, id), post)
 
-  teams = mentions.names_in(text).filter(name => state.teams.has(name))
+  named = mentions.names_in(text).filter(name => state.teams.has(name))
   error.check(
-    teams.size <= max_teams_in_post,
+    named.size <= max_teams_in_post,
     "A post may mention {max_teams_in_post} teams.",
     code: "too_many_teams",
   )
+
+  resumed = dispatch.reply(edit state, edit tx, thread, post.author)
+  teams = named.filter(team => not resumed.has(team))
   if not teams.is_empty() {
     if state.time_until_under(post.author, daily_limit, tx.now) is some(wait) {
       refusal =
