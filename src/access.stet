@@ -137,3 +137,28 @@ pub fn teams_to_answer(state: State, caller: SignedIn<Text>, id: Str) -> List<Te
 
   teams
 }
+
+// Returns the teams whose mentions the caller's reopening is for.
+pub fn teams_to_reopen(
+  state: State,
+  caller: SignedIn<Text>,
+  id: Str,
+  listed: List<Text>?,
+  now: Moment,
+) -> List<Text> {
+  request = error.found(state.requests.get(id))
+  if request.asker != caller.id {
+    fail error.forbidden("Only its asker may reopen a request.", code: "not_asker")
+  }
+
+  recent = request.teams_where(mention => state.can_reopen(request.thread, mention, now))
+  wanted = listed else recent
+  if wanted.is_empty() or not wanted.all(team => recent.has(team)) {
+    fail error.conflict(
+      "Only a mention that was answered or lapsed in the last 14 days can be reopened.",
+      code: "not_reopenable",
+    )
+  }
+
+  recent.filter(team => wanted.has(team))
+}

@@ -107,6 +107,16 @@ pub fn withdraw(edit state: State, edit tx: Tx, id: Str) {
   offer_unplaced(edit state, edit tx, holders)
 }
 
+pub fn reopen(edit state: State, edit tx: Tx, id: Str, teams: [Text], post: Str) {
+  claim follows(state, old state)
+
+  var request = state.request(id)
+  state.reopenings.insert((request.asker, post), tx.now)
+  record(edit state, edit tx, id, teams, :reopened, request.asker)
+  request.reopen(teams)
+  place(edit state, edit tx, id, request)
+}
+
 // Moves a request on from each holder whose time is up, and closes the mentions whose asker didn't
 // reply in time. If the server was down, the next holder still gets their whole wait.
 pub fn expire(edit state: State, edit tx: Tx, id: Str) {
@@ -207,6 +217,7 @@ pub fn remove_person(edit state: State, edit tx: Tx, person: Str) -> Bool {
   }
 
   _ = state.interruptions.remove_range(:under(person))
+  _ = state.reopenings.remove_range(:under(person))
   _ = state.answer_counts.remove_range(:under(person))
   _ = state.turns.remove_range(:under(person))
   state.people.remove(person)

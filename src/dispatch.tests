@@ -41,6 +41,7 @@ type Step =
   | answers(Who)
   | volunteers(Who)
   | withdraws(Who)
+  | reopens(Who, Which?)
   | retries(Which)
   | joins(Who, Which)
   | leaves(Who, Which)
@@ -104,6 +105,8 @@ fn World.change(edit self, person: Str, act: fn(edit State, edit Tx)) {
     @check_rules(before, id, request)
     expect request.mentions.map(mention => (mention.team, in_model_terms(mention.status)))
       == @model.asks[id].mentions.map(mention => (mention.team, mention.status))
+    expect request.teams_where(mention => @state.can_reopen(request.thread, mention, @tx.now))
+      == @model.asks[id].reopenable_teams()
   }
 }
 
@@ -222,6 +225,17 @@ fn World.ask_back_as(edit self, person: Str, id: Str) {
   @change(person, (state, tx) => ask_back(edit state, edit tx, id, person, post))
 }
 
+// Reopens the person's oldest request that can be, for just this team if one is given.
+fn World.reopen_as(edit self, person: Str, only: Which?) {
+  for id in @model.asks.keys().filter(id => @model.asks[id].asker == person) {
+    teams = @model.asks[id].reopenable_teams().filter(team => only is none or only?.name == team)
+    if teams.is_empty() { continue }
+    post = @add_post(person, @model.asks[id].thread)
+    @model.reopen(id, teams)
+    return @change(person, (state, tx) => reopen(edit state, edit tx, id, teams, post))
+  }
+}
+
 fn World.open_asks_by(self, person: Str) -> List<Text> {
   @model.asks.keys().filter(id => @model.asks[id].asker == person and @model.asks[id].is_open())
 }
@@ -241,7 +255,7 @@ fn World.close_account(edit self, person: Str) {
   @change(person, (state, tx) => { expect not remove_person(edit state, edit tx, person) })
   expect not @state.people.has(person)
   expect @state.interruptions.count_under(person) + @state.answer_counts.count_under(person) == 0
-  expect @state.turns.count_under(person) == 0
+  expect @state.turns.count_under(person) + @state.reopenings.count_under(person) == 0
 }
 
 const night_shift = Shift {
@@ -289,6 +303,7 @@ fn World.apply(edit self, step: Step) {
       @model.withdraw(id)
       @change(ids[who], (state, tx) => withdraw(edit state, edit tx, id))
     }
+    :reopens(who, only) => @reopen_as(ids[who], only)
     :retries(team) => {
       id = @state.requests.all_with_key(it => it.unplaced_team, team.name).keys().first()
         else return

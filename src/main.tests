@@ -837,6 +837,11 @@ test "a question that gets no reply lapses, and its holder's place is refilled" 
     wait_until("Mon 8 11:00")
     expect ann.post(posts, saying("Sorry, here it is.")).status() == 201
     expect talk.mentions() == "lapsed" and talk.history() == "picked asked_back lapsed"
+    expect mentions_in(talk.reopen()) == "unplaced"
+    wait_until("Mon 8 12:00")
+    _ = bo.post("{second}/answer", saying("Done."))
+    expect talk.mentions() == "bo due Mon 8 16:00"
+    expect talk.history() == "picked asked_back lapsed reopened unplaced picked"
   })
 }
 
@@ -917,10 +922,120 @@ test "a post by any route resumes all of the thread's requests that wait for its
   })
 }
 
-// Uses the routes that two_worlds can't find arguments for by itself. The holder ends up with it.
-fn talk_over(request: Str, holder: TestClient) {
+fn Conversation.reopen(self, text: Str = "That didn't help.") -> Reply {
+  @ann.post("{@request}/reopen", saying(text))
+}
+
+// Whoever holds the first mention answers it.
+fn Conversation.answer(self) {
+  name = @ann.get(@request).text_at("mentions.0.holder")
+  holder = if name == "bo" { @bo } else { @cy }
+  expect holder.post("{@request}/answer", saying("Done.")).status() == 200
+}
+
+test "reopening doesn't give a request back to someone who declined it" {
+  with_conversation("@compiler", talk => {
+    Conversation { bo, request, .. } = talk
+    wait_until("Mon 1 10:00")
+    _ = bo.post("{request}/question", saying("Log?"))
+    wait_until("Mon 1 11:00")
+    expect mentions_in(bo.post("{request}/decline", "")) == "cy due Mon 1 15:00"
+    wait_until("Mon 1 12:00")
+    expect mentions_in(bo.post("{request}/answer", saying("Found it."))) == "answered"
+
+    // A scene can't act at 13:00 exactly, and from a moment later the wait would run into Tuesday.
+    wait_until("Mon 1 12:59")
+    expect mentions_in(talk.reopen()) == "cy due Mon 1 16:59"
+    expect talk.share("cy", "recent_requests") == 2
+  })
+}
+
+test "only its asker reopens a request, and only what was answered in the last 14 days" {
+  with_conversation("@compiler @layout", talk => {
+    Conversation { ann, bo, cy, di, request, posts, .. } = talk
+    wait_until("Mon 1 09:30")
+    expect refusal(talk.reopen()) == "409 not_reopenable"
+    wait_until("Mon 1 10:00")
+    for holder in [bo, di] { _ = holder.post("{request}/answer", saying("Done.")) }
+    expect refusal(cy.post("{request}/reopen", saying("No."))) == "403 not_asker"
+    for body in [`{"text":"No.","teams":["layout","net"]}`, `{"text":"No.","teams":[]}`] {
+      expect refusal(ann.post("{request}/reopen", body)) == "409 not_reopenable"
+    }
+
+    expect ann.get(posts).int_at("items.size") == 3
+    just_layout = `{"text":"No.","teams":["layout"]}`
+    expect mentions_in(ann.post("{request}/reopen", just_layout)) == "answered, di due Mon 1 14:00"
+    _ = ann.post("{request}/withdraw", "")
+    expect refusal(ann.post("{request}/reopen", just_layout)) == "409 not_reopenable"
+
+    if each(true, false) {
+      wait_until("Mon 15 09:59")
+      expect mentions_in(talk.reopen()) == "bo due Mon 15 13:59, withdrawn"
+    } else {
+      wait_until("Mon 15 10:00")
+      expect refusal(talk.reopen()) == "409 not_reopenable"
+    }
+  })
+}
+
+test "a reopening is a reply too, and asks only the other teams that it names" {
+  with_conversation("@compiler @layout", talk => {
+    Conversation { admin, ann, bo, di, request, posts, .. } = talk
+    add_team(admin, "net", [])
+    _ = bo.post("{request}/question", saying("Log?"))
+    _ = di.post("{request}/answer", saying("Done."))
+    wait_until("Mon 1 10:00")
+    expect mentions_in(talk.reopen("@compiler @layout @net"))
+      == "bo due Mon 1 14:00, di due Mon 1 14:00"
+    expect ann.get(posts).json_at("items.3.request.mentions")
+      == `[{"team":"net","status":"unplaced"}]`
+  })
+}
+
+test "each reopening counts toward the daily limit, and a reply doesn't" {
+  set_time_limit(120s)
+  with_conversation("@compiler", talk => {
+    Conversation { ann, bo, cy, request, posts, .. } = talk
+    for number in 1..=199 {
+      talk.answer()
+      if number == 199 { expect is_over_daily_limit(talk.reopen("@layout too")) }
+      expect talk.reopen().status() == 200
+    }
+
+    holder = if holders(ann, request) == "bo" { bo } else { cy }
+    expect mentions_in(holder.post("{request}/question", saying("Log?"))).contains("lapses")
+    expect ann.post(posts, saying("@compiler yes")).status() == 201
+    expect talk.mentions().contains("due")
+    talk.answer()
+    expect is_over_daily_limit(talk.reopen())
+    kill()
+    start([])
+    expect is_over_daily_limit(talk.reopen())
+      and is_over_daily_limit(start_thread(ann, "@compiler"))
+    expect talk.mentions() == "answered"
+    wait_until("Tue 2 09:01")
+    expect talk.reopen().status() == 200
+  })
+}
+
+test "someone who is waiting on 100 requests can't reopen another" {
+  set_time_limit(120s)
+  with_conversation("@compiler", talk => {
+    talk.answer()
+    asked = List.filled_by(100, _ => ask(talk.ann, "@layout"))
+    refused = talk.reopen()
+    expect refused.status() == 409 and refused.contains("too many unanswered")
+    _ = talk.ann.post("{asked[0]}/withdraw", "")
+    expect talk.reopen().status() == 200
+  })
+}
+
+// Uses the routes that two_worlds can't find arguments for by itself.
+fn talk_over(request: Str, asker: TestClient, holder: TestClient) {
   expect holder.post("{request}/accept", "").status() == 200
   expect holder.post("{request}/question", saying("Log?")).status() == 200
+  expect holder.post("{request}/answer", saying("Done.")).status() == 200
+  expect asker.post("{request}/reopen", saying("No.")).status() == 200
 }
 
 // Di leads another team, and Cy is in both, so these go beyond the proof in privacy.stet. They also
@@ -941,7 +1056,7 @@ test "only a team's leads can tell what its reasons say" {
     _ = bo.patch("/me", `{"topics":[]}`)
 
     unplaced = ask(di, "@layout")
-    talk_over(unplaced, cy)
+    talk_over(unplaced, di, cy)
     _ = cy.post("{unplaced}/decline", "")
     for outsider in [ann, cy, di] { _ = outsider.post("{unplaced}/retry", "") }
   })
@@ -963,7 +1078,7 @@ test "only a team's leads can tell how long its history is" {
       () => bo.post("{request}/retry", ""),
     )
 
-    talk_over(ask(ann, "@compiler @layout"), cy)
+    talk_over(ask(ann, "@compiler @layout"), ann, cy)
   })
 }
 
@@ -1040,12 +1155,12 @@ test "only a team's leads can tell that anyone declined or stayed silent" {
 
     _ = di.patch("/me", `{"open_limit":1}`)
     expect asked.map(request => holders(ann, request)) == ["di", "unplaced", "unplaced"]
-    talk_over(asked[0], di)
 
     // Nobody was silent on this one. A retry that saves something takes longer, which would put the
     // two worlds' clocks apart.
     expect di.post("{asked[1]}/retry", "").status() == 403
     expect ann.post("{asked[1]}/retry", "").status() == 200
+    talk_over(asked[0], ann, di)
   })
 }
 
@@ -1057,6 +1172,8 @@ fn set_up_team(name: Str) -> Customer {
   answered = ask(asker, "@{name}")
   _ = lead.post("{answered}/accept", "")
   _ = lead.post("{answered}/question", saying("Log?"))
+  _ = lead.post("{answered}/answer", saying("Done."))
+  _ = asker.post("{answered}/reopen", saying("No."))
   _ = lead.post("{answered}/answer", saying("Done."))
   _ = asker.post("{ask(asker, "@{name}")}/withdraw", "")
   declined = ask(asker, "@{name}")

@@ -42,6 +42,7 @@ pub data Mention {
   hours_left: Int = 0,
   is_accepted: Bool = false,
   waits_for_asker: Bool = false,
+  hours_closed: Int = 0,
   events: List<Text> = [],
 }
 
@@ -53,6 +54,7 @@ pub fn Mention.waits_for(self, person: Str) -> Bool {
 
 fn Mention.become(edit self, take status: Status, event: Str) {
   @status = status
+  @hours_closed = 0
   @events.push(event)
 }
 
@@ -175,6 +177,18 @@ pub fn Model.withdraw(edit self, id: Str) {
   }
 }
 
+pub fn Ask.reopenable_teams(self) -> List<Text> {
+  closed = @mentions.filter(mention => mention.status is :answered(_) | :lapsed(_))
+  closed.filter(mention => mention.hours_closed < 14 * 24).map(mention => mention.team)
+}
+
+pub fn Model.reopen(edit self, id: Str, teams: [Text]) {
+  asker = copy @asks[id].asker
+  for edit mention in @asks[id].mentions {
+    if teams.has(mention.team) { mention.become(:unplaced, "reopened {asker}") }
+  }
+}
+
 pub fn Model.retry(edit self, id: Str, person: Str) {
   if @asks[id].silent.is_empty() { return }
   @asks[id].silent.clear()
@@ -203,6 +217,7 @@ pub fn Model.leave(edit self, teams: [Text], person: Str) {
 pub fn Model.pass_hour(edit self) {
   for _, edit ask in @asks {
     for edit mention in ask.mentions {
+      if not mention.is_open() { mention.hours_closed += 1 }
       if mention.status is :held(person)
           and (mention.waits_for_asker or @people[person].city.is_at_work(@hour)) {
         mention.hours_left -= 1

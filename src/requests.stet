@@ -302,6 +302,21 @@ pub fn Request.withdraw(edit self) {
   }
 }
 
+pub fn Request.reopen(edit self, teams: [Text]) {
+  claim @changes_just(
+    old self,
+    it => it.status is :answered(_) | :lapsed(_) and teams.has(it.team),
+    :unplaced,
+  )
+  claim @bars_the_same(old self)
+
+  for edit mention in @mentions {
+    if mention.status is :answered(_) | :lapsed(_) and teams.has(mention.team) {
+      mention.status = :unplaced
+    }
+  }
+}
+
 // A question lapses at the same time whatever happens, so those aren't moved.
 pub fn Request.move_deadlines(edit self, person: Str, new_due: pure fn(Moment) -> Moment) {
   claim every at, mention in old @mentions {

@@ -6,7 +6,7 @@ import server/store
 import ./mentions { Slug }
 import ./promises { keeps_limits, keeps_requests }
 import ./reasons { Reason }
-import ./requests { Request }
+import ./requests { Mention, Request }
 import ./schedule { Hours }
 import ./turns { Turns }
 
@@ -56,8 +56,10 @@ pub PostIndexes is store.Indexes<(Text, Text), Post> {
   }
 }
 
-// How many requests a person may make in any 24 hours.
+// How many requests a person may make or reopen in any 24 hours.
 pub const daily_limit = 200
+
+const time_to_reopen = 24h * 14
 
 pub data RequestIndexes {
   holder: store.Index<Text>,
@@ -102,6 +104,7 @@ pub type EventKind =
   | asked_back
   | replied
   | lapsed
+  | reopened
 
 pub data Event { at: Moment, request: Text, kind: EventKind, person: Text?, reason: Reason? }
 
@@ -131,6 +134,8 @@ pub type State {
   pub posts: store.Table<(Text, Text), Post, store.InMemory, PostIndexes> = store.Table(),
   // By the id of the post that made it.
   pub requests: store.Table<Text, Request, store.InMemory, RequestIndexes> = store.Table(),
+  // When each reopening was made, by its asker and the id of its post.
+  pub reopenings: store.Table<(Text, Text), Moment> = store.Table(),
   // The request that someone was picked for, by person, time and an id that keeps the keys apart.
   pub interruptions: store.Table<(Text, Moment, Text), Text> = store.Table(),
   // How many answers someone has given, by person and topic.
@@ -170,14 +175,29 @@ pub fn State.request(self, id: Str) -> Request {
   @requests.get(id) else panic("requests are never removed")
 }
 
-// If the person has made this many requests in the last 24 hours, however they ended, returns how
-// long it will be until they've made fewer.
+fn State.posted_at(self, thread: Str, post: Str) -> Moment {
+  @posts.read((thread, post), found => found.at) else panic("posts are never removed")
+}
+
+// If the person has made or reopened this many requests in the last 24 hours, however they ended,
+// returns how long it will be until that's fewer.
 pub fn State.time_until_under(self, person: Str, times: Size, now: Moment) -> Duration? {
-  newest_first = @requests.all_with_key(it => it.asker, person).reversed().limit(times).keys()
-  id = try newest_first.get(times - 1)
-  asked_at = @posts.read((@request(id).thread, id), post => post.at)
-    else panic("a request shares its post's id")
-  if now - asked_at < 24h { asked_at + 24h - now } else { none }
+  asked = @requests.all_with_key(it => it.asker, person).reversed().limit(times).keys()
+  reopened = @reopenings.all().under(person).reversed().limit(times).map(row => row.key().1)
+
+  // These are the ids of posts, which sort by time. A post that did both is listed twice.
+  oldest_first = (asked + reopened).sorted()
+  id = try oldest_first.get(oldest_first.size - times)
+  at = @reopenings.get((person, id)) else @posted_at(@request(id).thread, id)
+  if now - at < 24h { at + 24h - now } else { none }
+}
+
+pub fn State.can_reopen(self, thread: Str, mention: Mention, now: Moment) -> Bool {
+  match mention.status {
+    :answered(given) => now - @posted_at(thread, given.post) < time_to_reopen
+    :lapsed(lapse) => now - lapse.at < time_to_reopen
+    :unplaced | :held(_) | :withdrawn => false
+  }
 }
 
 pub fn State.members_of(self, team: Str) -> List<Text> {
@@ -213,6 +233,7 @@ pub State is saved_state.Stored {
       threads,
       posts,
       requests: _,
+      reopenings: _,
       interruptions: _,
       answer_counts: _,
       turns: _,
@@ -305,7 +326,17 @@ fn guard_requests(before: State, after: State, edit tx: Tx) {
 
   nobody_floods = after.requests.all_changes(before.requests, (_, old_row, new_row) => {
     request = new_row else return true
-    old_row is not none or after.time_until_under(request.asker, daily_limit + 1, tx.now) is none
+    if old_row is some(was) {
+      if Set.of(was.open_teams()).has_all(Set.of(request.open_teams())) { return true }
+
+      // It's been reopened, which has to be counted.
+      asker = request.asker
+      if after.reopenings.count_under(asker) <= before.reopenings.count_under(asker) {
+        return false
+      }
+    }
+
+    after.time_until_under(request.asker, daily_limit + 1, tx.now) is none
   })
 
   tx.guard_rule("a person makes at most 200 requests in 24 hours", nobody_floods)

@@ -1,6 +1,6 @@
 // These tests break each rule in `State.rules` on purpose. The routes never do, so nothing else
 // would notice if a rule were weakened or removed.
-import ./requests { Hold }
+import ./requests { Answer, Hold }
 
 // Bo and Cy are the compiler team.
 fn starting_state() -> State {
@@ -93,36 +93,62 @@ test "an asker has at most 100 open requests" {
     .contains("too many")
 }
 
-fn ask_and_withdraw(edit state: State, now: Moment) {
-  id = state.requests.size().zero_pad(6)
-  var request = Request("thread", "bo", ["compiler"])
-  request.withdraw()
+// Bo makes a new request, or else reopens his latest.
+fn ask(edit state: State, now: Moment, reopens: Bool) {
+  id = state.posts.size().zero_pad(6)
   state.posts.insert(("thread", id), Post { author: "bo", at: now, text: "@compiler" })
-  state.requests.insert(id, request)
+  request = Request("thread", "bo", ["compiler"])
+  if reopens and latest_request(state) is some(latest) {
+    state.reopenings.insert(("bo", id), now)
+    state.requests.put(latest, request)
+  } else {
+    state.requests.insert(id, request)
+  }
+}
+
+fn latest_request(state: State) -> Text? {
+  copy state.requests.all().reversed().limit(1).keys().first()
+}
+
+fn answer_latest(edit state: State) {
+  id = latest_request(state) else panic("there's no request")
+  _ = state.requests.update(id, request => request.answer(["compiler"], Answer {
+    person: "cy",
+    post: id,
+  }))
 }
 
 type Burst = Int where 50 <= it <= 210
 type Pause = Int where 0 <= it <= 5
 
-test "a request is refused exactly when 200 were made in the 24 hours before it" (
-  bursts: [(Pause, Burst); 4],
+test "a request is refused exactly when 200 were made or reopened in the 24 hours before it" (
+  bursts: [(Pause, Burst, Bool); 4],
 ) {
   var state = starting_state(), now = Moment.epoch(), made = List<Moment>()
   state.threads.put("thread", Thread { title: "A question", topics: [] })
-  for (pause, burst) in bursts {
+  for (pause, burst, reopens) in bursts {
     now += 6h * pause
     for _ in 0..burst {
-      broken = broken_at(now, state, after => ask_and_withdraw(edit after, now))
+      broken = broken_at(now, state, after => ask(edit after, now, reopens))
       if made.count(at => at + 24h > now) == 200 {
         expect broken.contains("24 hours")
         break
       }
 
       expect broken == ""
-      ask_and_withdraw(edit state, now)
+      ask(edit state, now, reopens)
+      answer_latest(edit state)
       made.push(now)
     }
   }
+}
+
+test "a request can't be reopened without being counted" {
+  var before = starting_state()
+  ask(edit before, Moment.epoch(), reopens: false)
+  answer_latest(edit before)
+  reopened = Request("thread", "bo", ["compiler"])
+  expect broken_from(before, state => state.requests.put("000000", reopened)).contains("24 hours")
 }
 
 test "a holder is in the mentioned team" {

@@ -1,5 +1,6 @@
 // Finding requests, and acting on them.
 import error
+import json { Json }
 import server/http { Response, SignedIn }
 import server/jobs
 import server/store
@@ -7,10 +8,10 @@ import server/verbs { Verbs }
 import /src/access
 import /src/dispatch
 import /src/mentions { Slug }
-import /src/state { database, RequestIndexes, State }
+import /src/state { database, PostText, RequestIndexes, State }
 import ./paging { Listing, Wanted }
 import ./request_view { RequestView }
-import ./threads { NewPost }
+import ./threads { NewPost, Reopening }
 
 pub fn add_routes(edit router: http.Router<Text>) {
   router.read("GET /me/requests", list_held)
@@ -23,6 +24,7 @@ pub fn add_routes(edit router: http.Router<Text>) {
   router.write("POST /requests/:id/answer", answer)
   router.write("POST /requests/:id/decline", decline)
   router.write("POST /requests/:id/withdraw", withdraw)
+  router.write("POST /requests/:id/reopen", reopen)
   router.write("POST /requests/:id/retry", retry)
   router.background(() => {
     jobs.when_due(database, state => state.requests.times(it => it.due), dispatch.expire)
@@ -129,6 +131,20 @@ fn withdraw(caller: SignedIn<Text>, call: http.Request, id: Str) -> Response {
   database.write(call, caller, (state, tx) => {
     access.permit_withdrawal(state, caller, id)
     dispatch.withdraw(edit state, edit tx, id)
+    respond_with(state, id)
+  })
+}
+
+data NewReopening is Json { text: PostText, teams: List<Text>? }
+
+fn reopen(caller: SignedIn<Text>, call: http.Request, id: Str, new: NewReopening) -> Response {
+  database.write(call, caller, (state, tx) => {
+    reopening = Reopening {
+      request: id,
+      teams: access.teams_to_reopen(state, caller, id, new.teams, tx.now),
+    }
+
+    _ = threads.add_post(edit state, edit tx, state.request(id).thread, new.text, reopening)
     respond_with(state, id)
   })
 }

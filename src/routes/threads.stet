@@ -82,9 +82,17 @@ fn reply(caller: SignedIn<Text>, call: http.Request, id: Str, new: NewPost) -> R
   })
 }
 
-// Saves the caller's post, resumes the mentions that were waiting for it, and makes a request if it
-// mentions any other teams.
-pub fn add_post(edit state: State, edit tx: Tx, thread: Str, text: PostText) -> PostView {
+pub data Reopening { request: Text, teams: List<Text> }
+
+// Saves the caller's post, and resumes the mentions that were waiting for it. It makes a request if
+// it mentions any teams apart from those that it resumes or reopens.
+pub fn add_post(
+  edit state: State,
+  edit tx: Tx,
+  thread: Str,
+  text: PostText,
+  reopening: Reopening? = none,
+) -> PostView {
   id = tx.new_id()
   post = Post { author: tx.user_id, at: tx.now, text }
   state.posts.insert((thread, id), post)
@@ -97,16 +105,23 @@ pub fn add_post(edit state: State, edit tx: Tx, thread: Str, text: PostText) -> 
   )
 
   resumed = dispatch.reply(edit state, edit tx, thread, post.author)
-  teams = named.filter(team => not resumed.has(team))
-  if not teams.is_empty() {
-    if state.time_until_under(post.author, daily_limit, tx.now) is some(wait) {
-      refusal =
-        error.new(429, "You may make {daily_limit} requests in 24 hours.", code: "daily_limit")
-      fail error.with_retry_after(refusal, wait)
-    }
+  reopened = reopening?.teams else []
+  teams = named.filter(team => not resumed.has(team) and not reopened.has(team))
+  check_daily_limit(state, post, Int(reopening is not none) + Int(not teams.is_empty()))
+  if reopening is some(wanted) {
+    dispatch.reopen(edit state, edit tx, wanted.request, wanted.teams, id)
+  }
 
+  if not teams.is_empty() {
     dispatch.ask(edit state, edit tx, thread, id, post.author, teams)
   }
 
   post_view(state, id, post)
+}
+
+fn check_daily_limit(state: State, post: Post, new_requests: Size) {
+  if new_requests == 0 { return }
+  wait = state.time_until_under(post.author, daily_limit + 1 - new_requests, post.at) else return
+  refusal = error.new(429, "You may make {daily_limit} requests in 24 hours.", code: "daily_limit")
+  fail error.with_retry_after(refusal, wait)
 }
