@@ -1,6 +1,6 @@
 // Who is picked for a request.
 import json { Json }
-import ./requests { Request }
+import ./requests { Mention, Request }
 
 // What's known about a member of a mentioned team at the time of a choice.
 pub data Candidate {
@@ -202,6 +202,31 @@ pub fn choose(request: Request, candidates: [Candidate]) -> Candidate? {
   candidates
     .filter(candidate => candidate.is_able(request))
     .min_by(candidate => candidate.rank(request, rivals))
+}
+
+// Whether someone who could take this team's mention has had over ten fewer requests.
+pub fn Candidate.is_far_ahead(self, request: Request, candidates: [Candidate], team: Str) -> Bool {
+  candidates.any(other => {
+    @recent_requests - 10 > other.recent_requests
+      and other.teams.has(team)
+      and other.obstacle(request) is none
+  })
+}
+
+// Returns the teams whose reopened mentions go back to the candidate. `closed` is the mentions as
+// they were before the reopening.
+pub fn Candidate.teams_going_back(
+  self,
+  closed: [Mention],
+  request: Request,
+  candidates: [Candidate],
+) -> List<Text> {
+  @teams.filter(team => {
+    closed.any(mention => mention.team == team and mention.closed_with() == @person)
+      and request.is_unplaced(team)
+      and @obstacle(request) is none
+      and not @is_far_ahead(request, candidates, team)
+  })
 }
 
 // Returns the people whose other teams wouldn't count in the next choice.

@@ -107,14 +107,30 @@ pub fn withdraw(edit state: State, edit tx: Tx, id: Str) {
   offer_unplaced(edit state, edit tx, holders)
 }
 
+// Each mention goes back to whoever had it, if it can, and the rest are then placed as usual.
 pub fn reopen(edit state: State, edit tx: Tx, id: Str, teams: [Text], post: Str) {
   claim follows(state, old state)
 
   var request = state.request(id)
   state.reopenings.insert((request.asker, post), tx.now)
   record(edit state, edit tx, id, teams, :reopened, request.asker)
+  closed = copy request.mentions
   request.reopen(teams)
-  place(edit state, edit tx, id, request)
+
+  var survey = Survey(tx.now)
+  members = survey.candidates_for(state, id, request)
+  for member in members {
+    returning = member.teams_going_back(closed, request, members)
+    if returning.is_empty() { continue }
+    for was in closed.filter(mention => returning.has(mention.team)) {
+      reason = Reason(request, members, was.team, going_back: was)
+      record(edit state, edit tx, id, [was.team], :picked, member.person, reason)
+    }
+
+    give(edit state, edit tx, id, edit request, member.person, returning)
+  }
+
+  place_among(edit state, edit tx, members, id, request)
 }
 
 // Moves a request on from each holder whose time is up, and closes the mentions whose asker didn't
@@ -312,15 +328,9 @@ fn place_among(
     for team in teams {
       reason = Reason(request, members, team, lost_teams)
       record(edit state, edit tx, id, [team], :picked, chosen.person, reason)
-      count_turn(edit state, team, chosen.person, Turns.pick)
     }
 
-    if not request.is_held_by(chosen.person) {
-      state.interruptions.insert((chosen.person, tx.now, tx.new_id()), id)
-    }
-
-    due = deadline(state, chosen.person, teams, tx.now)
-    request.assign(teams, Hold { person: chosen.person, since: tx.now, due })
+    give(edit state, edit tx, id, edit request, chosen.person, teams)
   }
 
   already_unplaced = state.requests.read(id, saved => saved.unplaced_teams()) else []
@@ -330,6 +340,23 @@ fn place_among(
   }
 
   save(edit state, id, request)
+}
+
+// Makes the person the holder of these unplaced mentions, which counts as their turn and as load.
+fn give(
+  edit state: State,
+  edit tx: Tx,
+  id: Str,
+  edit request: Request,
+  person: Str,
+  teams: [Text],
+) {
+  for team in teams { count_turn(edit state, team, person, Turns.pick) }
+  if not request.is_held_by(person) {
+    state.interruptions.insert((person, tx.now, tx.new_id()), id)
+  }
+
+  request.assign(teams, Hold { person, since: tx.now, due: deadline(state, person, teams, tx.now) })
 }
 
 // Every edit of the requests table goes through here.

@@ -175,6 +175,7 @@ fn World.check_history(self) {
 fn describe(event: Event) -> Text {
   person = event.person else return event.kind.name
   reason = event.reason else return "{event.kind} {person}"
+  if reason.went_back is some(ending) { return "{event.kind} {person} again, {ending}" }
   choosing.Points { hours, thread, topic, load } = reason.standings[0].points
   held_back = reason.standings
     .filter(line => line.held_back() is not none)

@@ -933,6 +933,70 @@ fn Conversation.answer(self) {
   expect holder.post("{@request}/answer", saying("Done.")).status() == 200
 }
 
+// Cy works at all hours, and Bo answers at 10:00. Then it's 18:00.
+fn with_answer_from_bo(scene: fn(Conversation)) {
+  with_conversation("@compiler", talk => {
+    set_shift(talk.cy)
+    wait_until("Mon 1 10:00")
+    talk.answer()
+    wait_until("Mon 1 18:00")
+    scene(talk)
+  })
+}
+
+test "a reopened mention goes back to whoever answered it, even if they're off work" {
+  with_answer_from_bo(talk => {
+    expect mentions_in(talk.reopen("@compiler that didn't help")) == "bo due Tue 2 13:00"
+    expect talk.ann.get(talk.posts).json_at("items.2.request") == "null"
+    expect talk.share("bo", "recent_requests") == 2
+    expect talk.history() == "picked answered reopened picked"
+    expect talk.events().text_at("items.3.reason").contains("had answered it")
+    expect talk.events().text_at("items.3.considered.0.name") == "bo"
+  })
+}
+
+test "a reopened mention doesn't go back to someone who couldn't be picked now" {
+  with_answer_from_bo(talk => {
+    _ = match each(0..3) {
+      0 => talk.bo.patch("/me", `{"open_limit":0}`)
+      1 => talk.bo.delete("/teams/compiler/members/bo")
+      else => talk.admin.delete("/people/bo")
+    }
+
+    wait(5s)
+    expect mentions_in(talk.reopen()) == "cy due Mon 1 22:00"
+  })
+}
+
+test "a reopened mention doesn't go back to someone who is over ten requests ahead" {
+  with_answer_from_bo(talk => {
+    (load, holder) = each((10, "bo"), (11, "cy"))
+    _ = talk.cy.patch("/me", `{"open_limit":0}`)
+    ask_and_withdraw(talk.di, load - 1)
+    _ = talk.cy.patch("/me", `{"open_limit":3}`)
+    expect talk.reopen().text_at("mentions.0.holder") == holder
+  })
+}
+
+test "each mention goes back to its own person, until 14 days after it lapsed" {
+  with_conversation("@compiler @layout", talk => {
+    Conversation { admin, bo, di, request, .. } = talk
+    _ = admin.put("/teams/layout/members/bo", `{"role":"member"}`)
+    for holder in [bo, di] { _ = holder.post("{request}/question", saying("Log?")) }
+    kill()
+    wait_until("Wed 10 09:00")
+    start([])
+    if each(true, false) {
+      wait_until("Mon 22 08:59")
+      expect mentions_in(talk.reopen()) == "bo due Mon 22 13:00, di due Mon 22 13:00"
+      expect talk.events().text_at("items.4.reason").contains("held it when it lapsed")
+    } else {
+      wait_until("Mon 22 09:00")
+      expect refusal(talk.reopen()) == "409 not_reopenable"
+    }
+  })
+}
+
 test "reopening doesn't give a request back to someone who declined it" {
   with_conversation("@compiler", talk => {
     Conversation { bo, request, .. } = talk

@@ -183,9 +183,31 @@ pub fn Ask.reopenable_teams(self) -> List<Text> {
 }
 
 pub fn Model.reopen(edit self, id: Str, teams: [Text]) {
-  asker = copy @asks[id].asker
+  before = copy @asks[id]
   for edit mention in @asks[id].mentions {
-    if teams.has(mention.team) { mention.become(:unplaced, "reopened {asker}") }
+    if teams.has(mention.team) { mention.become(:unplaced, "reopened {before.asker}") }
+  }
+
+  in_tie_order = @in_tie_order(id)
+  var going_back = Map<Text, Map<Text, Text>>()  // by person and team, the event
+  for mention in before.mentions.filter(mention => teams.has(mention.team)) {
+    (person, how) = match mention.status {
+      :answered(person) => (person, "answered")
+      :lapsed(person) => (person, "lapsed")
+      else => panic("it can't be reopened")
+    }
+
+    able = @members_of(mention.team).filter(member => @could_take(id, member))
+    if able.has(person) and able.all(other => @load(person) <= @load(other) + 10) {
+      going_back.get_or_insert(person, Map())[mention.team] = "picked {person} again, {how}"
+    }
+  }
+
+  // These add to people's load only when the rest have been placed.
+  for person, events in going_back { @hand_over(id, person, events) }
+  @place_in_order(id, in_tie_order)
+  for person in going_back.keys() {
+    if not before.is_held_by(person) { @people[person].picks.push(@hour) }
   }
 }
 
@@ -249,10 +271,15 @@ pub fn Model.settle(edit self) {
   for id in @asks.keys() { @place(id) }
 }
 
-fn Model.place(edit self, id: Str) {
-  in_tie_order = @asks[id].mentions
+fn Model.in_tie_order(self, id: Str) -> List<Text> {
+  @asks[id].mentions
     .filter(mention => mention.status is :unplaced)
     .flat_map(mention => @members_of(mention.team))
+}
+
+fn Model.place(edit self, id: Str) { @place_in_order(id, @in_tie_order(id)) }
+
+fn Model.place_in_order(edit self, id: Str, in_tie_order: [Text]) {
   var lost_teams = Set<Text>()
   loop {
     able = in_tie_order.filter(person => @could_take(id, person))
@@ -374,8 +401,14 @@ fn Model.pick(edit self, id: Str, person: Str, lost_teams: Set<Text>) {
     (team, "picked {person} {@points(id, person)} {@held_back(id, team, lost_teams)}")
   })
 
-  wait = @wait_for(teams)
   if not @asks[id].is_held_by(person) { @people[person].picks.push(@hour) }
+  @hand_over(id, person, events)
+}
+
+// `events` has an entry for each team that the person takes.
+fn Model.hand_over(edit self, id: Str, person: Str, events: Map<Text, Text>) {
+  teams = events.keys()
+  wait = @wait_for(teams)
   for team in teams { @turns.push(Turn { team, person, is_pick: true }) }
   for edit mention in @asks[id].mentions {
     if teams.has(mention.team) {

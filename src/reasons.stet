@@ -1,6 +1,6 @@
 // The reason for a choice, as it's saved for one team's leads.
 import ./choosing { Candidate, Obstacle, Points, Rivals }
-import ./requests { Request }
+import ./requests { Mention, Request }
 
 const max_standings = 20
 
@@ -15,23 +15,36 @@ pub data Standing {
   lost_teams: Bool = false,
 }
 
+pub type Ending = answered | lapsed
+
 pub data Reason {
   standings: List<Standing>,         // best first, and then those who were ruled out
   ruled_out: List<(Obstacle, Int)>,  // counts the whole team, even past `max_standings`
+  went_back: Ending? = none,         // how a reopened mention had ended, if it went back
 }
 
 // Call this before the request is given to the chosen person. `lost_earlier` is those whose teams
 // didn't count when its other mentions were placed just now. They may have only this team left, but
-// its leads should still see why they didn't take them all.
+// its leads should still see why they didn't take them all. `going_back` is the mention as it was
+// before it was reopened, if it's going back to the person who had it.
 pub fn Reason.new(
   request: Request,
   candidates: [Candidate],
   team: Str,
   lost_earlier: Set<Text> = Set(),
+  going_back: Mention? = none,
 ) -> Reason {
   rivals = Rivals(request, candidates)
   var members = candidates.filter(candidate => candidate.teams.has(team))
-  members.sort_by(member => (member.obstacle(request) is not none, member.rank(request, rivals)))
+  returns_to = going_back?.closed_with()
+  members.sort_by(member => {
+    (
+      returns_to != member.person,
+      member.obstacle(request) is not none,
+      member.rank(request, rivals),
+    )
+  })
+
   standings = members.first_items(max_standings).map(member => Standing {
     candidate: member,
     reach: member.reach(request),
@@ -45,7 +58,15 @@ pub fn Reason.new(
 
   obstacles = members.filter_map(member => member.obstacle(request))
   counts = Obstacle.all.map(kind => (kind, obstacles.count(obstacle => obstacle == kind)))
-  Reason { standings, ruled_out: counts.filter(((_, count)) => count > 0) }
+  Reason {
+    standings,
+    ruled_out: counts.filter(((_, count)) => count > 0),
+    went_back: going_back.map(was => if was.status is :lapsed(_) {
+      Ending.lapsed
+    } else {
+      Ending.answered
+    }),
+  }
 }
 
 // Says which rules about sharing held this person back, if any did. It names nobody, since the
@@ -75,6 +96,7 @@ fn Standing.teams_counted(self) -> Size {
 
 // Says what set the chosen person apart from the runner-up, or why nobody was chosen.
 pub fn Reason.summary(self) -> Text {
+  if @went_back is some(ending) { return why_it_went_back(ending) }
   match @standings.filter(standing => standing.obstacle is none) {
     [] if @ruled_out.is_empty() => "The team has no members."
     [] => {
@@ -109,4 +131,9 @@ table phrase_for(obstacle: Obstacle) -> Str {
   :declined => "declined"
   :silent   => "stayed silent"
   :at_limit => "at their limit"
+}
+
+table why_it_went_back(ending: Ending) -> Str {
+  :answered => "It was reopened, and went back to the person who had answered it."
+  :lapsed   => "It was reopened, and went back to the person who held it when it lapsed."
 }

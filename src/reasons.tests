@@ -1,4 +1,4 @@
-import ./requests { Hold }
+import ./requests { Answer, Hold }
 
 fn member(person: Str) -> Candidate {
   Candidate { person, teams: ["compiler"], other_requests: 0, open_limit: 3 }
@@ -41,6 +41,15 @@ test "a summary doesn't credit teams that didn't count" {
     and note.contains("for topics")
     and note.contains("other teams")
   expect reason.standings[1].held_back() is none
+}
+
+test "someone whose mention goes back is listed first, however many suit it better" {
+  better = List.filled_by(30, number => member("{number}"))
+  bo = Candidate { ..member("bo"), minutes_until_work: 600 }
+  was = Mention { team: "compiler", status: :answered(Answer { person: "bo", post: "1" }) }
+  reason =
+    Reason(Request("thread", "ann", ["compiler"]), better + [bo], "compiler", going_back: was)
+  expect reason.standings[0].candidate == bo and reason.summary().contains("had answered it")
 }
 
 test "a large team is counted in full, though only some are listed" {

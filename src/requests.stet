@@ -26,6 +26,15 @@ pub fn Mention.is_held_by(self, person: Str) -> Bool {
   @status is :held(hold) and hold.person == person
 }
 
+// Whoever answered it, or held it when it lapsed.
+pub fn Mention.closed_with(self) -> Text? {
+  match @status {
+    :answered(given) => given.person
+    :lapsed(lapse) => lapse.person
+    :unplaced | :held(_) | :withdrawn => none
+  }
+}
+
 // The timer may run late, so whatever gives a holder more time has to look at the clock itself.
 pub fn Mention.waits_for(self, person: Str, now: Moment) -> Bool {
   @status is :held(hold) and hold.person == person and hold.question is none and now < hold.due
