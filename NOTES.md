@@ -1,7 +1,10 @@
 # Notes
 
 ## Open questions
-None.
+- When one reopened mention goes back to someone, the ticket places the rest "as usual", which would
+  favor them for the others, as a holder. Should that hold even if a teammate who could take one has
+  had over ten fewer requests? For now it doesn't, since rule 6 would be broken: they're compared as
+  if they didn't hold the request, so that mention goes to someone else.
 
 ## Rules that must always hold
 1. Each unanswered team mention has exactly one current holder, or is shown as unplaced.
@@ -68,8 +71,8 @@ None.
 - In history, `replied` and `reopened` name the asker, and `lapsed` names the holder.
 - Reopening with an empty `teams` list reopens nothing, so it gets `not_reopenable`.
 - Whether a mention goes back is decided for each by itself, from the loads before the reopening.
-  Someone who gets one back then holds the request, which counts as usual when the rest are placed.
-  Those are placed before any new request that the same post makes.
+  The rest are placed by those loads too, and before any new request that the same post makes.
+  Someone who got one back counts as a holder for that, except as in the open question.
 - A mention that can't go back at once is like any other from then on, and has an ordinary reason.
 - Shifts follow the local clock and can't overlap. One ends on the next day unless `to` is after `from`.
 - A mention ignores case. It doesn't count in a `>` quote, in code or straight after a letter, a

@@ -15,6 +15,9 @@ pub data Candidate {
   recent_requests: Size = 0,
   last_picked: Moment? = none,
   ahead_in: List<Text> = [],  // the teams in which a teammate is waiting for a turn
+  // If a reopening has only just interrupted them, the teams in which they're over ten requests
+  // ahead.
+  far_ahead_in: List<Text> = [],
 }
 
 pub data Points is Json { hours: Int, thread: Int, topic: Int, load: Int }
@@ -102,11 +105,20 @@ pub fn Candidate.loses_teams(self, request: Request, rivals: Rivals) -> Bool {
     and @obstacle(request) is none
 }
 
+// Getting one mention back mustn't win someone another that they're too busy to be picked for.
+pub fn Candidate.counts_as_holder(self, request: Request) -> Bool {
+  claim result
+    == (request.is_held_by(@person)
+      and every team in @far_ahead_in { not request.is_unplaced(team) })
+
+  request.is_held_by(@person) and not @far_ahead_in.any(team => request.is_unplaced(team))
+}
+
 // The lowest rank wins. The first two parts keep down the number of people who are interrupted.
 pub fn Candidate.rank(self, request: Request, rivals: Rivals) -> (Int, Bool, Int, Moment) {
   (
     if @loses_teams(request, rivals) { -1 } else { -@reach(request) },
-    not request.is_held_by(@person),
+    not @counts_as_holder(request),
     -@points(request).total(),
     @last_picked else Moment.epoch(),
   )
@@ -138,8 +150,8 @@ spec fn Candidate.suits_as_well_as(self, other: Candidate, request: Request) -> 
 }
 
 spec fn Candidate.comes_before(self, other: Candidate, request: Request) -> Bool {
-  if request.is_held_by(@person) != request.is_held_by(other.person) {
-    return request.is_held_by(@person)
+  if @counts_as_holder(request) != other.counts_as_holder(request) {
+    return @counts_as_holder(request)
   }
 
   if @score(request) != other.score(request) { return @score(request) > other.score(request) }
@@ -176,7 +188,7 @@ pub fn choose(request: Request, candidates: [Candidate]) -> Candidate? {
 
   // However many teams are mentioned, nobody is newly interrupted ahead of someone who has had over
   // ten fewer requests, or who starts sooner and has more points.
-  claim if result is some(chosen) and not request.is_held_by(chosen.person) {
+  claim if result is some(chosen) and not chosen.counts_as_holder(request) {
     every other in candidates {
       if other.could_take(request) {
         chosen.recent_requests <= other.recent_requests + 10
@@ -188,7 +200,7 @@ pub fn choose(request: Request, candidates: [Candidate]) -> Candidate? {
 
   // Unless it saves an interruption, nobody is picked ahead of someone who has had any fewer
   // requests and suits it just as well.
-  claim if result is some(chosen) and not request.is_held_by(chosen.person) {
+  claim if result is some(chosen) and not chosen.counts_as_holder(request) {
     every other in candidates {
       if other.could_take(request)
           and other.reach(request) >= chosen.reach(request)

@@ -118,13 +118,19 @@ pub fn reopen(edit state: State, edit tx: Tx, id: Str, teams: [Text], post: Str)
   request.reopen(teams)
 
   var survey = Survey(tx.now)
-  members = survey.candidates_for(state, id, request)
-  for member in members {
+  var members = survey.candidates_for(state, id, request)
+  for at in 0..members.size {
+    member = copy members[at]
     returning = member.teams_going_back(closed, request, members)
     if returning.is_empty() { continue }
     for was in closed.filter(mention => returning.has(mention.team)) {
       reason = Reason(request, members, was.team, going_back: was)
       record(edit state, edit tx, id, [was.team], :picked, member.person, reason)
+    }
+
+    if not request.is_held_by(member.person) {
+      members[at].far_ahead_in =
+        member.teams.filter(team => member.is_far_ahead(request, members, team))
     }
 
     give(edit state, edit tx, id, edit request, member.person, returning)

@@ -232,8 +232,35 @@ fn World.reopen_as(edit self, person: Str, only: Which?) {
     teams = @model.asks[id].reopenable_teams().filter(team => only is none or only?.name == team)
     if teams.is_empty() { continue }
     post = @add_post(person, @model.asks[id].thread)
+    before = copy @state
     @model.reopen(id, teams)
-    return @change(person, (state, tx) => reopen(edit state, edit tx, id, teams, post))
+    @change(person, (state, tx) => reopen(edit state, edit tx, id, teams, post))
+    return @check_fair_reopening(before, id)
+  }
+}
+
+// This is rule 6 of NOTES.md, and doesn't ask which mentions went back.
+fn World.check_fair_reopening(self, before: State, id: Str) {
+  model.Ask { asker, declined, silent, .. } = @model.asks[id]
+  for mention in @state.request(id).mentions {
+    :held(hold) = mention.status else continue
+    if is_holder(before.request(id), hold.person) { continue }
+    for other in @state.members_of(mention.team) {
+      if other == asker or declined.has(other) or silent.has(other) or not @has_room(other, id) {
+        continue
+      }
+
+      expect candidates.recent_requests(before, hold.person, @tx.now)
+        <= candidates.recent_requests(before, other, @tx.now) + 10
+    }
+  }
+}
+
+fn World.add_load(edit self, who: Who, requests: Int) {
+  person = copy @accounts[who]
+  for _ in 0..requests {
+    @state.interruptions.insert((person, @tx.now, @tx.new_id()), "another")
+    @model.people[person].picks.push(@model.hour)
   }
 }
 
@@ -350,6 +377,37 @@ test "the rules hold after every step" (start: Start, settings: [Settings; 4], s
 test "the rules hold when places are scarce" (steps: [Step; 80]) {
   var world = World(:calm, [in_accra(1); 4])
   world.play(steps)
+}
+
+type Load = Int where 0 <= it <= 24
+
+test "the rules hold for a reopening, however uneven the loads are by then" (
+  settings: [Settings; 4],
+  asker: Who,
+  earlier: [Step; 3],
+  loads: [Load; 4],
+  later: [Step; 3],
+  only: Which?,
+) {
+  var world = World(:calm, settings)
+  world.apply(:asks_all(asker, :wasm))
+  world.play(earlier)
+  for who in Who.all { world.apply(:answers(who)) }
+  for who in Who.all { world.add_load(who, loads[Int(who)]) }
+  world.play(later)
+  world.play([:reopens(asker, only)])
+}
+
+// Ann answered for both teams, and nobody else in compiler is there. Bo could take layout.
+test "getting one mention back doesn't win another from someone with over ten fewer requests" {
+  var world = World(:calm, [in_accra(3), in_accra(3), in_accra(0), in_accra(0)])
+  (load, next) = each((10, Who.ann), (11, Who.bo))
+  id = world.add_request(:di, :wasm, [:compiler, :layout])
+  world.apply(:answers(:ann))
+  world.add_load(:ann, load - 1)
+  world.play([:reopens(:di, none)])
+  expect world.state.request(id).mentions[0].is_held_by(world.accounts[:ann])
+  expect world.state.request(id).mentions[1].is_held_by(world.accounts[next])
 }
 
 // Ann ends up over her limit, so that she can't take the layout mention of a request that she

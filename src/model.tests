@@ -64,6 +64,7 @@ pub data Ask {
   mentions: List<Mention>,
   declined: List<Text> = [],
   silent: List<Text> = [],
+  just_interrupted: List<Text> = [],  // by going back, during a reopening
 }
 
 pub fn Ask.is_held_by(self, person: Str) -> Bool {
@@ -205,10 +206,9 @@ pub fn Model.reopen(edit self, id: Str, teams: [Text]) {
 
   // These add to people's load only when the rest have been placed.
   for person, events in going_back { @hand_over(id, person, events) }
+  @asks[id].just_interrupted = going_back.keys().filter(person => not before.is_held_by(person))
   @place_in_order(id, in_tie_order)
-  for person in going_back.keys() {
-    if not before.is_held_by(person) { @people[person].picks.push(@hour) }
-  }
+  for person in replace(edit @asks[id].just_interrupted, []) { @people[person].picks.push(@hour) }
 }
 
 pub fn Model.retry(edit self, id: Str, person: Str) {
@@ -329,11 +329,17 @@ fn Model.counts_as_one_team(self, id: Str, person: Str) -> Bool {
   })
 }
 
+fn Model.is_too_busy_for_more(self, id: Str, person: Str) -> Bool {
+  rivals = @needs(id, person).flat_map(team => @members_of(team))
+  @asks[id].just_interrupted.has(person)
+    and rivals.any(other => @could_take(id, other) and @load(person) - @load(other) > 10)
+}
+
 // README.md's four steps. The lowest wins.
 fn Model.rank(self, id: Str, person: Str) -> (Int, Int, Int, Int) {
   (
     if @counts_as_one_team(id, person) { -1 } else { -@needs(id, person).size },
-    if @asks[id].is_held_by(person) { 0 } else { 1 },
+    if @asks[id].is_held_by(person) and not @is_too_busy_for_more(id, person) { 0 } else { 1 },
     -@points(id, person).sum(),
     @people[person].picks.max() else -1,
   )

@@ -48,7 +48,7 @@ pub fn Reason.new(
   standings = members.first_items(max_standings).map(member => Standing {
     candidate: member,
     reach: member.reach(request),
-    was_holder: request.is_held_by(member.person),
+    was_holder: member.counts_as_holder(request),
     points: member.points(request),
     obstacle: member.obstacle(request),
     lost_topics: member.loses_topics(request),
