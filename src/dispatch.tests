@@ -363,6 +363,12 @@ fn World.apply(edit self, step: Step) {
 fn World.play(edit self, steps: [Step]) {
   for step in steps { @apply(step) }
   @check_history()
+  for _, person in @accounts {
+    recent = @model.asks.filter(
+      (_, asked) => asked.asker == person and not asked.reopenable_teams().is_empty()
+    )
+    expect @state.reopenable_by(person, @tx.now) == Set.of(recent.keys())
+  }
 }
 
 fn in_accra(open_limit: SmallLimit) -> Settings {

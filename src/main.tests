@@ -926,6 +926,12 @@ fn Conversation.reopen(self, text: Str = "That didn't help.") -> Reply {
   @ann.post("{@request}/reopen", saying(text))
 }
 
+// Returns which of Ann's two lists have the request.
+fn Conversation.lists(self) -> List<Text> {
+  names: List<Text> = ["asked", "answered"]
+  names.filter(name => @ann.get("/me/{name}").contains(@request.trim_prefix("/requests/")))
+}
+
 // Whoever holds the first mention answers it.
 fn Conversation.answer(self) {
   name = @ann.get(@request).text_at("mentions.0.holder")
@@ -946,7 +952,9 @@ fn with_answer_from_bo(scene: fn(Conversation)) {
 
 test "a reopened mention goes back to whoever answered it, even if they're off work" {
   with_answer_from_bo(talk => {
+    expect talk.lists() == ["answered"]
     expect mentions_in(talk.reopen("@compiler that didn't help")) == "bo due Tue 2 13:00"
+    expect talk.lists() == ["asked"]
     expect talk.ann.get(talk.posts).json_at("items.2.request") == "null"
     expect talk.share("bo", "recent_requests") == 2
     expect talk.history() == "picked answered reopened picked"
@@ -988,10 +996,12 @@ test "each mention goes back to its own person, until 14 days after it lapsed" {
     start([])
     if each(true, false) {
       wait_until("Mon 22 08:59")
+      expect talk.lists() == ["answered"]
       expect mentions_in(talk.reopen()) == "bo due Mon 22 13:00, di due Mon 22 13:00"
       expect talk.events().text_at("items.4.reason").contains("held it when it lapsed")
     } else {
       wait_until("Mon 22 09:00")
+      expect talk.lists().is_empty()
       expect refusal(talk.reopen()) == "409 not_reopenable"
     }
   })
@@ -1029,16 +1039,36 @@ test "only its asker reopens a request, and only what was answered in the last 1
     expect ann.get(posts).int_at("items.size") == 3
     just_layout = `{"text":"No.","teams":["layout"]}`
     expect mentions_in(ann.post("{request}/reopen", just_layout)) == "answered, di due Mon 1 14:00"
+    expect talk.lists() == ["asked", "answered"]
     _ = ann.post("{request}/withdraw", "")
     expect refusal(ann.post("{request}/reopen", just_layout)) == "409 not_reopenable"
 
     if each(true, false) {
       wait_until("Mon 15 09:59")
+      expect talk.lists() == ["answered"]
       expect mentions_in(talk.reopen()) == "bo due Mon 15 13:59, withdrawn"
     } else {
       wait_until("Mon 15 10:00")
+      expect talk.lists().is_empty()
       expect refusal(talk.reopen()) == "409 not_reopenable"
     }
+  })
+}
+
+test "what can be reopened is listed oldest first, and its pages outlast a reopening" {
+  with_project((Project { ann, bo, cy, di, .. }) => {
+    _ = cy.patch("/me", `{"open_limit":0}`)
+    _ = bo.patch("/me", `{"open_limit":9}`)
+    asked = [ann, ann, di, ann, ann].map(asker => ask(asker, "@compiler"))
+    for at in [4, 2, 0, 3] { _ = bo.post("{asked[at]}/answer", saying("Done.")) }
+
+    first = ann.get("/me/answered?limit=2")
+    expect asked[0].ends_with(first.text_at("items.0.id"))
+      and asked[3].ends_with(first.text_at("items.1.id"))
+    for at in [0, 3] { _ = ann.post("{asked[at]}/reopen", saying("No.")) }
+    second = ann.get("/me/answered?limit=2&from={first.text_at("next")}")
+    expect second.int_at("items.size") == 1 and asked[4].ends_with(second.text_at("items.0.id"))
+    expect second.json_at("next") == "null"
   })
 }
 
@@ -1163,6 +1193,7 @@ fn pages_showing(request: Str, viewers: [TestClient]) -> List<Reply> {
     "/threads/{thread}/posts",
     "/me/requests",
     "/me/asked",
+    "/me/answered",
     "/teams/compiler/requests",
     "/teams/compiler/unplaced",
   ]

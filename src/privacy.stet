@@ -19,6 +19,7 @@ pub type Get =
   | me
   | my_requests
   | my_asked
+  | my_answered
   | threads
   | thread
   | posts
@@ -40,6 +41,7 @@ fn reply_to(state: State, caller: SignedIn<Text>, get: Get, inputs: Inputs) -> T
     :me => json.encode(profiles.view_of(state, caller.id))
     :my_requests => json.encode(inbox.held_page(state, caller.id, wanted))
     :my_asked => json.encode(inbox.asked_page(state, caller.id, wanted))
+    :my_answered => json.encode(inbox.answered_page(state, caller.id, wanted, now))
     :threads => json.encode(threads.threads_page(state, wanted))
     :thread => json.encode(threads.view_of(state, id))
     :posts => json.encode(threads.posts_page(state, id, wanted))

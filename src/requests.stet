@@ -139,6 +139,23 @@ pub fn Request.next_due(self) -> Moment? {
   @mentions.filter_map(mention => if mention.status is :held(hold) { hold.due } else { none }).min()
 }
 
+// The id of a post. Those sort by time.
+pub fn Request.latest_answer(self) -> Text? {
+  @mentions
+    .filter_map(mention => if mention.status is :answered(given) {
+      some(copy given.post)
+    } else {
+      none
+    })
+    .max()
+}
+
+pub fn Request.latest_lapse(self) -> Moment? {
+  @mentions
+    .filter_map(mention => if mention.status is :lapsed(lapse) { lapse.at } else { none })
+    .max()
+}
+
 // Gives the holder each unplaced mention of these teams.
 pub fn Request.assign(edit self, teams: [Text], hold: Hold) {
   require hold.person != @asker and not @declined.has(hold.person)

@@ -68,6 +68,8 @@ pub data RequestIndexes {
   open_team: store.Index<Text>,
   unplaced_team: store.Index<Text>,
   asked_back: store.Index<(Text, Text)>,  // thread and asker
+  answered: store.Index<(Text, Text)>,    // asker and latest answer
+  lapsed: store.Index<(Text, Moment)>,    // asker and latest lapse
   due: store.Due,
 }
 
@@ -86,6 +88,8 @@ pub RequestIndexes is store.Indexes<Text, Request> {
       @asked_back.add((request.thread, request.asker))
     }
 
+    if request.latest_answer() is some(post) { @answered.add((request.asker, post)) }
+    if request.latest_lapse() is some(at) { @lapsed.add((request.asker, at)) }
     @due.add(request.next_due())
   }
 }
@@ -198,6 +202,21 @@ pub fn State.can_reopen(self, thread: Str, mention: Mention, now: Moment) -> Boo
     :lapsed(lapse) => now - lapse.at < time_to_reopen
     :unplaced | :held(_) | :withdrawn => false
   }
+}
+
+// Returns the ids of the requests that the asker could reopen, without visiting their older ones.
+pub fn State.reopenable_by(self, asker: Str, now: Moment) -> Set<Text> {
+  lapsed = @requests.all_by(it => it.lapsed).under(asker).after((asker, now - time_to_reopen))
+  var ids = Set.of(lapsed.keys())
+
+  // Only an answer's post says when it was given.
+  for row in @requests.all_by(it => it.answered).under(asker).reversed() {
+    request = row.value()
+    if not request.mentions.any(mention => @can_reopen(request.thread, mention, now)) { break }
+    ids.add(row.key())
+  }
+
+  ids
 }
 
 pub fn State.members_of(self, team: Str) -> List<Text> {

@@ -16,6 +16,7 @@ import ./threads { NewPost, Reopening }
 pub fn add_routes(edit router: http.Router<Text>) {
   router.read("GET /me/requests", list_held)
   router.read("GET /me/asked", list_asked)
+  router.read("GET /me/answered", list_answered)
   router.read("GET /teams/:team/requests", list_open)
   router.read("GET /teams/:team/unplaced", list_unplaced)
   router.read("GET /requests/:id", show)
@@ -45,6 +46,29 @@ fn list_asked(caller: SignedIn<Text>, call: http.Request, wanted: Wanted) -> Lis
 
 pub fn asked_page(state: State, person: Str, wanted: Wanted) -> Listing<RequestView> {
   list_by(state, it => it.waiting_asker, person, wanted)
+}
+
+fn list_answered(
+  caller: SignedIn<Text>,
+  call: http.Request,
+  wanted: Wanted,
+) -> Listing<RequestView> {
+  now = Clock.now()
+  database.read(call, state => answered_page(state, caller.id, wanted, now))
+}
+
+pub fn answered_page(
+  state: State,
+  person: Str,
+  wanted: Wanted,
+  now: Moment,
+) -> Listing<RequestView> {
+  ids = state.reopenable_by(person, now)
+  oldest = ids.keys().min() else return Listing { items: [], next: none }
+  asked = state.requests.all_with_key(it => it.asker, person).from(oldest)
+  paging.listing(asked.page(wanted.from, wanted.limit, (id, row) => {
+    if ids.has(id) { some(RequestView(state, id, row)) } else { none }
+  }))
 }
 
 fn list_open(
