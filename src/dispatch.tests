@@ -562,3 +562,55 @@ test "however quiet a team is, topics never win a fourth request while a teammat
     for _ in 0..gap { world.pass_hour() }
   }
 }
+
+type Move = accepts | asks_back | replies | moves_to(City) | waits(u8)
+
+// What a test has seen of one hold, since it began or its asker last posted.
+data Stopwatch { worked: Int = 0, since_question: Int? = none }
+
+fn World.watch(edit self, edit watch: Stopwatch, id: Str, hours: Int) {
+  holder = copy @accounts[:ann]
+  for _ in 0..hours {
+    if not @state.request(id).is_held_by(holder) { return }
+    if watch.since_question is some(passed) {
+      watch.since_question = passed + 1
+    } else if @model.people[holder].city.is_at_work(@model.hour) {
+      watch.worked += 1
+    }
+
+    @pass_hour()
+  }
+}
+
+// These are rules 12 and 13 of NOTES.md, timed from outside. A wait is three hours.
+test "a holder can't stall for ever, and isn't silent for time that the asker took" (
+  start: Start,
+  moves: [Move; 16],
+) {
+  var world = World(start, [in_accra(1), in_accra(0), in_accra(0), in_accra(0)])
+  var watch = Stopwatch {}
+  (id, ann) = (world.add_request(:bo, :wasm, [:compiler]), copy world.accounts[:ann])
+  for move in moves {
+    if not world.state.request(id).is_held_by(ann) { break }
+    match move {
+      :accepts => world.apply(:accepts(:ann))
+      :asks_back => {
+        world.apply(:asks_back(:ann))
+        watch.since_question = watch.since_question else 0
+      }
+      :replies => {
+        world.apply(:replies(:bo))
+        if watch.since_question is not none { watch = Stopwatch {} }
+      }
+      :moves_to(city) => world.apply(:changes_profile(:ann, Settings { ..in_accra(1), city }))
+      :waits(hours) =>
+        world.watch(edit watch, id, if watch.since_question is none { hours % 4 } else { hours })
+    }
+  }
+
+  world.watch(edit watch, id, 14 * 24)
+  request = world.state.request(id)
+  expect not request.is_held_by(ann) and watch.worked <= 9 and (watch.since_question else 0) <= 168
+  expect request.was_ignored_by(ann) == (watch.since_question is none)
+  expect watch.worked >= 3 or not request.was_ignored_by(ann)
+}

@@ -1124,6 +1124,53 @@ test "someone who is waiting on 100 requests can't reopen another" {
   })
 }
 
+test "when a holder's calls race with the asker's reply, each takes effect once" {
+  with_conversation("@compiler", talk => {
+    Conversation { ann, bo, request, posts, .. } = talk
+    calls = [(bo, "{request}/question"), (bo, "{request}/accept"), (ann, posts)]
+    _ = simulate(
+      only: [],
+      () => tasks.map(calls, ((client, path)) => client.post(path, saying("Hm."))),
+    )
+    expect [
+      ("picked accepted asked_back", "bo accepted lapses Mon 8 09:00"),
+      ("picked asked_back", "bo lapses Mon 8 09:00"),
+      ("picked accepted asked_back replied", "bo due Mon 1 13:00"),
+      ("picked asked_back replied", "bo due Mon 1 13:00"),
+      ("picked asked_back replied accepted", "bo accepted due Tue 2 13:00"),
+    ].any(((history, mentions)) => talk.history() == history and talk.mentions() == mentions)
+  })
+}
+
+test "when two reopenings and a new question race for the last place, one gets it" {
+  with_conversation("@compiler", talk => {
+    Conversation { ann, bo, cy, di, request, posts, .. } = talk
+    talk.answer()
+    _ = bo.patch("/me", `{"open_limit":1}`)
+    _ = cy.patch("/me", `{"open_limit":0}`)
+    calls = [(ann, "{request}/reopen"), (ann, "{request}/reopen"), (di, posts)]
+    statuses = simulate(only: [], () => {
+      tasks.map(calls, ((client, path)) => client.post(path, saying("@compiler")).status())
+    })
+
+    expect statuses.sorted() == [200, 201, 409] and ann.get(posts).int_at("items.size") == 4
+    expect bo.get("/me/requests").int_at("items.size") == 1
+    expect ann.get("/teams/compiler/unplaced").int_at("items.size") == 1
+  })
+}
+
+test "whatever fails, a repeated reopening posts and picks only once" {
+  with_conversation("@compiler", talk => {
+    talk.answer()
+    (asker, path) = (talk.ann.with_header("idempotency-key", "a"), "{talk.request}/reopen")
+    first = simulate(() => asker.post(path, saying("No.")))
+    if first.end is :status(200) { expect talk.lists() == ["asked"] }
+    expect asker.post(path, saying("No.")).status() == 200
+    expect talk.history() == "picked answered reopened picked"
+    expect talk.ann.get(talk.posts).int_at("items.size") == 3
+  })
+}
+
 // Uses the routes that two_worlds can't find arguments for by itself.
 fn talk_over(request: Str, asker: TestClient, holder: TestClient) {
   expect holder.post("{request}/accept", "").status() == 200

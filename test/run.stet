@@ -8,7 +8,7 @@ import web
 data Joined is Json { token: Text }
 data Shift is Json { days: List<Text>, from: Text, to: Text }
 data Mention { holder: Text? }
-data Request { mentions: List<Mention> }
+data Request { id: Text, thread: Text, mentions: List<Mention> }
 data Requests is Json { items: List<Request> }
 
 const password = "a long password"
@@ -58,6 +58,19 @@ fn largest_profile() -> Text {
   json.object().object("hours", hours).put("topics", topics).put("open_limit", 0).finish()
 }
 
+// Takes the holder's first request through a whole conversation, with the largest posts.
+fn talk_over(asker: web.Client, holder: web.Client, text: Str) {
+  request = copy holder.get_json<Requests>("/me/requests").items[0]
+  post = json.object().put("text", text).finish()
+  send(holder, "POST", "/requests/{request.id}/accept", "\{}")
+  send(holder, "POST", "/requests/{request.id}/question", `{"text":"Log?"}`)
+  send(asker, "POST", "/threads/{request.thread}/posts", post)
+  send(holder, "POST", "/requests/{request.id}/answer", `{"text":"Done."}`)
+  if asker.get_json<Requests>("/me/answered").items.size != 1 { panic("it wasn't answered") }
+  send(asker, "POST", "/requests/{request.id}/reopen", post)
+  if holder.get_json<Requests>("/me/requests").items[0] != request { panic("it didn't go back") }
+}
+
 fn main() {
   var server = start()
   admin = enter("/login", "root")
@@ -94,9 +107,13 @@ fn main() {
   holders = Set.of(handed_on.items.filter_map(request => request.mentions[0].holder))
   if holders.size != open_limit { panic("the requests weren't spread over the team") }
 
+  first_holder = handed_on.items[0].mentions[0].holder else panic("it wasn't handed on")
+  talk_over(admin, enter("/login", first_holder), text)
+
+  asked = admin.get_json<Requests>("/me/asked")
   _ = exec.stop(server, :kill, 0s)
   server = start()
-  if admin.get_json<Requests>("/me/asked") != handed_on { panic("the holders weren't saved") }
+  if admin.get_json<Requests>("/me/asked") != asked { panic("the holders weren't saved") }
   _ = admin.get("/teams/team-0/shares")
   _ = admin.get("/teams/team-0/history?limit=200")
 
