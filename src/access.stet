@@ -146,6 +146,17 @@ pub fn teams_to_reopen(
   listed: List<Text>?,
   now: Moment,
 ) -> List<Text> {
+  claim if succeeds {
+    state.requests.row(id) is some(request)
+      and request.asker == caller.id
+      and not result.is_empty()
+      and every team in result {
+        (if listed is some(wanted) { wanted.has(team) }) and any mention in request.mentions {
+          mention.team == team and state.can_reopen(request.thread, mention, now)
+        }
+      }
+  }
+
   request = error.found(state.requests.get(id))
   if request.asker != caller.id {
     fail error.forbidden("Only its asker may reopen a request.", code: "not_asker")

@@ -217,11 +217,31 @@ pub fn choose(request: Request, candidates: [Candidate]) -> Candidate? {
 }
 
 // Whether someone who could take this team's mention has had over ten fewer requests.
-pub fn Candidate.is_far_ahead(self, request: Request, candidates: [Candidate], team: Str) -> Bool {
+fn Candidate.is_far_ahead(self, request: Request, candidates: [Candidate], team: Str) -> Bool {
   candidates.any(other => {
     @recent_requests - 10 > other.recent_requests
       and other.teams.has(team)
       and other.obstacle(request) is none
+  })
+}
+
+// Fills in `far_ahead_in` for those whom going back would interrupt.
+pub fn with_far_ahead(
+  closed: [Mention],
+  request: Request,
+  candidates: [Candidate],
+) -> List<Candidate> {
+  claim result.size == candidates.size and every at, candidate in result {
+    candidate == Candidate { ..candidates[at], far_ahead_in: candidate.far_ahead_in }
+  }
+
+  candidates.map(candidate => {
+    is_interrupted = not request.is_held_by(candidate.person)
+      and not candidate.teams_going_back(closed, request, candidates).is_empty()
+    far_ahead_in = candidate.teams.filter(
+      team => is_interrupted and candidate.is_far_ahead(request, candidates, team)
+    )
+    Candidate { ..candidate, far_ahead_in }
   })
 }
 
@@ -233,6 +253,29 @@ pub fn Candidate.teams_going_back(
   request: Request,
   candidates: [Candidate],
 ) -> List<Text> {
+  claim every team: Text {
+    result.has(team)
+      == (request.is_unplaced(team)
+        and @could_take(request)
+        and @teams.has(team)
+        and (any mention in closed {
+          mention.team == team and match mention.status {
+            :answered(given) => given.person == @person
+            :lapsed(lapse) => lapse.person == @person
+            else => false
+          }
+        })
+        and every other in candidates {
+          if other.could_take(request) and other.teams.has(team) {
+            @recent_requests <= other.recent_requests + 10
+          }
+        })
+  }
+
+  // Nothing goes back to someone who is full or has declined it.
+  claim result.is_empty()
+    or (@other_requests < @open_limit and not request.was_declined_by(@person))
+
   @teams.filter(team => {
     closed.any(mention => mention.team == team and mention.closed_with() == @person)
       and request.is_unplaced(team)

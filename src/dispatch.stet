@@ -4,9 +4,9 @@ import server/private_rows { Private }
 import server/saved_state { Tx }
 import ./candidates { has_true_room, Survey }
 import ./choosing { Candidate }
-import ./promises { follows, held, holds, is_settled, keeps_history, may_save }
+import ./promises { follows, held, holds, is_settled, keeps_history, may_save, saves_no_request }
 import ./reasons { Reason }
-import ./requests { Answer, Hold, Request }
+import ./requests { Answer, Hold, Mention, Request }
 import ./schedule { Schedule }
 import ./state { Event, EventKind, Person, Profile, Role, State }
 import ./turns { Turns }
@@ -61,7 +61,11 @@ pub fn reply(edit state: State, edit tx: Tx, thread: Str, author: Str) -> Set<Te
 
   var resumed = Set<Text>()
   for id in state.requests.all_with_key(it => it.asked_back, (thread, author)).keys() {
+    invariant follows(state, old state)
+
     for person in state.request(id).holders() {
+      invariant follows(state, old state)
+
       resumed.extend(resume(edit state, edit tx, id, person))
     }
   }
@@ -118,25 +122,40 @@ pub fn reopen(edit state: State, edit tx: Tx, id: Str, teams: [Text], post: Str)
   request.reopen(teams)
 
   var survey = Survey(tx.now)
-  var members = survey.candidates_for(state, id, request)
-  for at in 0..members.size {
-    member = copy members[at]
-    returning = member.teams_going_back(closed, request, members)
-    if returning.is_empty() { continue }
-    for was in closed.filter(mention => returning.has(mention.team)) {
+  members = choosing.with_far_ahead(closed, request, survey.candidates_for(state, id, request))
+  send_back(edit state, edit tx, members, id, closed, edit request)
+  place_among(edit state, edit tx, members, id, request)
+}
+
+fn send_back(
+  edit state: State,
+  edit tx: Tx,
+  members: [Candidate],
+  id: Str,
+  closed: [Mention],
+  edit request: Request,
+) {
+  claim saves_no_request(state, old state) and request.continues(old request)
+
+  // It only gives the request to those who have room for it.
+  claim every person: Text {
+    if request.is_held_by(person) and not (old request).is_held_by(person) {
+      any member in members {
+        member.person == person and member.other_requests < member.open_limit
+      }
+    }
+  }
+
+  for member in members {
+    teams = member.teams_going_back(closed, request, members)
+    if teams.is_empty() { continue }
+    for was in closed.filter(mention => teams.has(mention.team)) {
       reason = Reason(request, members, was.team, going_back: was)
       record(edit state, edit tx, id, [was.team], :picked, member.person, reason)
     }
 
-    if not request.is_held_by(member.person) {
-      members[at].far_ahead_in =
-        member.teams.filter(team => member.is_far_ahead(request, members, team))
-    }
-
-    give(edit state, edit tx, id, edit request, member.person, returning)
+    give(edit state, edit tx, id, edit request, member.person, teams)
   }
-
-  place_among(edit state, edit tx, members, id, request)
 }
 
 // Moves a request on from each holder whose time is up, and closes the mentions whose asker didn't
@@ -323,9 +342,7 @@ fn place_among(
   lost_teams = choosing.those_losing_teams(request, members)
   while choosing.choose(request, members) is some(chosen) {
     // The prover can find this itself, but only by its longest search.
-    invariant identical(state.requests, (old state).requests)
-      and identical(state.people, (old state).people)
-      and keeps_history(state, old state)
+    invariant saves_no_request(state, old state)
     invariant every person: Text {
       if (old request).is_held_by(person) { request.is_held_by(person) }
     }
@@ -357,6 +374,11 @@ fn give(
   person: Str,
   teams: [Text],
 ) {
+  claim saves_no_request(state, old state) and request.continues(old request)
+  claim every other: Text {
+    if other != person { request.is_held_by(other) == (old request).is_held_by(other) }
+  }
+
   for team in teams { count_turn(edit state, team, person, Turns.pick) }
   if not request.is_held_by(person) {
     state.interruptions.insert((person, tx.now, tx.new_id()), id)

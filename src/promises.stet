@@ -7,6 +7,12 @@ pub spec fn follows(after: State, before: State) -> Bool {
   keeps_requests(after, before) and keeps_history(after, before) and keeps_limits(after, before)
 }
 
+pub proof fn steps_join(first: State, second: State, third: State) {
+  require follows(second, first) and follows(third, second)
+  require identical(third.people, second.people)
+  claim follows(third, first)
+}
+
 pub spec fn keeps_requests(after: State, before: State) -> Bool {
   every id: Text {
     if before.requests.row(id) is some(was) {
@@ -19,6 +25,13 @@ pub spec fn keeps_history(after: State, before: State) -> Bool {
   every key: (Text, Text) {
     if before.history.row(key) is some(was) { identical(after.history.row(key), some(was)) }
   }
+}
+
+// Whether nobody's requests or limit have changed, as while a request is being placed.
+pub spec fn saves_no_request(after: State, before: State) -> Bool {
+  identical(after.requests, before.requests)
+    and identical(after.people, before.people)
+    and keeps_history(after, before)
 }
 
 // The second half lets two steps be joined: a later one can't undo what an earlier one kept.

@@ -197,6 +197,12 @@ pub fn State.time_until_under(self, person: Str, times: Size, now: Moment) -> Du
 }
 
 pub fn State.can_reopen(self, thread: Str, mention: Mention, now: Moment) -> Bool {
+  claim result == match mention.status {
+    :answered(given) => @posts.row((thread, given.post)) is some(post) and now - post.at < 336h
+    :lapsed(lapse) => now - lapse.at < 336h
+    else => false
+  }
+
   match mention.status {
     :answered(given) => now - @posted_at(thread, given.post) < time_to_reopen
     :lapsed(lapse) => now - lapse.at < time_to_reopen

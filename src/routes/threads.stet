@@ -6,6 +6,7 @@ import server/saved_state { Tx }
 import server/verbs { Verbs }
 import /src/dispatch
 import /src/mentions
+import /src/promises { follows }
 import /src/state { daily_limit, database, Post, PostText, State, Thread, Title, Topics }
 import ./paging { Listing, Wanted }
 import ./request_view { RequestView }
@@ -93,6 +94,8 @@ pub fn add_post(
   text: PostText,
   reopening: Reopening? = none,
 ) -> PostView {
+  claim follows(state, old state)
+
   id = tx.new_id()
   post = Post { author: tx.user_id, at: tx.now, text }
   state.posts.insert((thread, id), post)
@@ -108,12 +111,18 @@ pub fn add_post(
   reopened = reopening?.teams else []
   teams = named.filter(team => not resumed.has(team) and not reopened.has(team))
   check_daily_limit(state, post, Int(reopening is not none) + Int(not teams.is_empty()))
+  prove follows(state, old state)
+
   if reopening is some(wanted) {
+    spec before = state
     dispatch.reopen(edit state, edit tx, wanted.request, wanted.teams, id)
+    proof promises.steps_join(old state, before, state)
   }
 
   if not teams.is_empty() {
+    spec before = state
     dispatch.ask(edit state, edit tx, thread, id, post.author, teams)
+    proof promises.steps_join(old state, before, state)
   }
 
   post_view(state, id, post)
