@@ -64,8 +64,6 @@ pub fn reply(edit state: State, edit tx: Tx, thread: Str, author: Str) -> Set<Te
     invariant follows(state, old state)
 
     for person in state.request(id).holders() {
-      invariant follows(state, old state)
-
       resumed.extend(resume(edit state, edit tx, id, person))
     }
   }
@@ -396,6 +394,8 @@ fn save(edit state: State, id: Str, take request: Request) {
   // A proof only knows that the saved rows are all in the index once the code has read it.
   _ = state.requests.count_by(it => it.holder, request.asker)
   state.requests.put(id, request)
+
+  // Only a new holder's count can have gone up.
   prove every person: Text {
     if holds(old state, id, person) { held(state, person) <= held(old state, person) }
   }

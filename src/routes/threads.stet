@@ -120,9 +120,7 @@ pub fn add_post(
   }
 
   if not teams.is_empty() {
-    spec before = state
     dispatch.ask(edit state, edit tx, thread, id, post.author, teams)
-    proof promises.steps_join(old state, before, state)
   }
 
   post_view(state, id, post)
