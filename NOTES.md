@@ -1,10 +1,11 @@
 # Notes
 
 ## Open questions
-- When one reopened mention goes back to someone, the ticket places the rest "as usual", which would
-  favor them for the others, as a holder. Should that hold even if a teammate who could take one has
-  had over ten fewer requests? For now it doesn't, since rule 6 would be broken: they're compared as
-  if they didn't hold the request, so that mention goes to someone else.
+- What should a decline do if the teammate that it names can't be picked? They may be at their limit
+  (rule 3), have declined it (rule 4), be over ten requests ahead of someone who could take it
+  (rule 6), have stayed silent on it, or be its asker. For now the decline succeeds, and those
+  mentions are placed as usual, with an ordinary reason. The caller isn't told why, since that could
+  give away who declined or stayed silent (rule 11).
 
 ## Rules that must always hold
 1. Each unanswered team mention has exactly one current holder, or is shown as unplaced.
@@ -23,6 +24,9 @@
 12. Nobody is recorded as silent for time that a mention spent waiting for its asker.
 13. Unless its asker posts again, nobody keeps a mention beyond three waits and then 168 hours.
 14. Reopening obeys every rule about limits, declines and fair shares.
+15. A decline that names nobody is placed by the usual rules alone.
+16. A refused decline saves nothing, and its caller still holds what they held.
+17. A team's leads can tell which picks were suggested, and by whom.
 
 ## Other rules
 - One server is one project's open forum: anyone who can reach it may sign up, read every thread and
@@ -72,8 +76,17 @@
 - Reopening with an empty `teams` list reopens nothing, so it gets `not_reopenable`.
 - Whether a mention goes back is decided for each by itself, from the loads before the reopening.
   The rest are placed by those loads too, and before any new request that the same post makes.
-  Someone who got one back counts as a holder for that, except as in the open question.
+- Someone who is newly interrupted by getting a mention back counts as a holder for the rest, unless
+  a teammate who could take one of those has had over ten fewer requests. Then they're compared as if
+  they didn't hold the request, so that mention goes to someone else.
 - A mention that can't go back at once is like any other from then on, and has an ordinary reason.
+- Whether a suggested teammate is too far ahead is decided for each mention by itself, and getting
+  one doesn't win them another that they're too far ahead for. Someone who already held the request
+  isn't newly interrupted, so their load doesn't stand in the way.
+- A decline reads only the `to` of a JSON object, and ignores any other field or body. A `to` that's
+  null isn't text, so it gets 400. Someone who doesn't hold the request is refused before that.
+- Only a pick's reason says who suggested it, so the person who is picked isn't told. A closed
+  account's name is left out of it.
 - Shifts follow the local clock and can't overlap. One ends on the next day unless `to` is after `from`.
 - A mention ignores case. It doesn't count in a `>` quote, in code or straight after a letter, a
   digit, `-`, `_` or `/`. A name is plain text if it isn't a team's, or if `/` and a letter or digit
