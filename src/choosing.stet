@@ -15,8 +15,8 @@ pub data Candidate {
   recent_requests: Size = 0,
   last_picked: Moment? = none,
   ahead_in: List<Text> = [],  // the teams in which a teammate is waiting for a turn
-  // If a reopening has only just interrupted them, the teams in which they're over ten requests
-  // ahead.
+  // If a reopening or a suggestion has only just interrupted them, the teams in which they're over
+  // ten requests ahead.
   far_ahead_in: List<Text> = [],
 }
 
@@ -105,7 +105,8 @@ pub fn Candidate.loses_teams(self, request: Request, rivals: Rivals) -> Bool {
     and @obstacle(request) is none
 }
 
-// Getting one mention back mustn't win someone another that they're too busy to be picked for.
+// Getting one mention back, or by a suggestion, mustn't win someone another that they're too busy
+// to be picked for.
 pub fn Candidate.counts_as_holder(self, request: Request) -> Bool {
   claim result
     == (request.is_held_by(@person)
@@ -225,19 +226,20 @@ fn Candidate.is_far_ahead(self, request: Request, candidates: [Candidate], team:
   })
 }
 
-// Fills in `far_ahead_in` for those whom going back would interrupt.
+// Fills in `far_ahead_in` for those who'd be interrupted before the usual choice is made.
+// `first_teams` returns the teams whose mentions someone gets in that way.
 pub fn with_far_ahead(
-  closed: [Mention],
   request: Request,
   candidates: [Candidate],
+  first_teams: pure fn(Candidate) -> List<Text>,
 ) -> List<Candidate> {
   claim result.size == candidates.size and every at, candidate in result {
     candidate == Candidate { ..candidates[at], far_ahead_in: candidate.far_ahead_in }
   }
 
   candidates.map(candidate => {
-    is_interrupted = not request.is_held_by(candidate.person)
-      and not candidate.teams_going_back(closed, request, candidates).is_empty()
+    is_interrupted =
+      not request.is_held_by(candidate.person) and not first_teams(candidate).is_empty()
     far_ahead_in = candidate.teams.filter(
       team => is_interrupted and candidate.is_far_ahead(request, candidates, team)
     )
@@ -281,6 +283,25 @@ pub fn Candidate.teams_going_back(
       and request.is_unplaced(team)
       and @obstacle(request) is none
       and not @is_far_ahead(request, candidates, team)
+  })
+}
+
+// A holder has declined these teams' mentions, and said who should have them.
+pub data Suggestion { by: Text, to: Text, teams: List<Text> }
+
+// Returns the teams whose mentions the candidate gets by the suggestion. It overrides points and
+// hours, but nothing that rules someone out, and not the bound on how uneven loads may get.
+pub fn Candidate.teams_suggested(
+  self,
+  suggestion: Suggestion,
+  request: Request,
+  candidates: [Candidate],
+) -> List<Text> {
+  if @person != suggestion.to or @obstacle(request) is not none { return [] }
+  @teams.filter(team => {
+    suggestion.teams.has(team)
+      and request.is_unplaced(team)
+      and (request.is_held_by(@person) or not @is_far_ahead(request, candidates, team))
   })
 }
 

@@ -3,7 +3,7 @@
 import server/private_rows { Private }
 import server/saved_state { Tx }
 import ./candidates { has_true_room, Survey }
-import ./choosing { Candidate }
+import ./choosing { Candidate, Suggestion }
 import ./promises { follows, held, holds, is_settled, keeps_history, may_save, saves_no_request }
 import ./reasons { Reason }
 import ./requests { Answer, Hold, Mention, Request }
@@ -20,15 +20,64 @@ pub fn ask(edit state: State, edit tx: Tx, thread: Str, id: Str, asker: Str, tea
   place(edit state, edit tx, id, Request(thread, asker, teams))
 }
 
-pub fn decline(edit state: State, edit tx: Tx, id: Str, person: Str) {
+// `to` is the teammate that the person suggests, if they name one.
+pub fn decline(edit state: State, edit tx: Tx, id: Str, person: Str, to: Str?) {
   claim follows(state, old state)
   claim state.requests.row(id) is some(saved) and saved.was_declined_by(person)
 
   var request = state.request(id)
-  record(edit state, edit tx, id, request.teams_held_by(person), :declined, person)
+  teams = request.teams_held_by(person)
+  record(edit state, edit tx, id, teams, :declined, person)
   request.decline(person)
-  place(edit state, edit tx, id, request)
+  if to is some(teammate) {
+    suggestion = Suggestion { by: person, to: teammate, teams }
+    place_suggested(edit state, edit tx, id, request, suggestion)
+  } else {
+    place(edit state, edit tx, id, request)
+  }
+
   offer_unplaced(edit state, edit tx, [person])
+}
+
+// The suggested teammate takes the mentions that they can, and the rest are then placed as usual.
+fn place_suggested(
+  edit state: State,
+  edit tx: Tx,
+  id: Str,
+  take request: Request,
+  suggestion: Suggestion,
+) {
+  proved require may_save(state, id, request)
+  claim follows(state, old state)
+  claim state.requests.row(id) is some(saved) and saved.continues(old request)
+
+  var survey = Survey(tx.now)
+  found = survey.candidates_for(state, id, request)
+  members = choosing.with_far_ahead(request, found, member => {
+    member.teams_suggested(suggestion, request, found)
+  })
+
+  give_suggested(edit state, edit tx, members, id, suggestion, edit request)
+  place_among(edit state, edit tx, members, id, request)
+}
+
+fn give_suggested(
+  edit state: State,
+  edit tx: Tx,
+  members: [Candidate],
+  id: Str,
+  suggestion: Suggestion,
+  edit request: Request,
+) {
+  member = members.first_where(member => member.person == suggestion.to) else return
+  teams = member.teams_suggested(suggestion, request, members)
+  if teams.is_empty() { return }
+  for team in teams {
+    reason = Reason(request, members, team, suggestion: suggestion)
+    record(edit state, edit tx, id, [team], :picked, member.person, reason)
+  }
+
+  give(edit state, edit tx, id, edit request, member.person, teams)
 }
 
 // Adds two waits to the holder's time. If there's nothing left to accept, this saves nothing.
@@ -120,7 +169,11 @@ pub fn reopen(edit state: State, edit tx: Tx, id: Str, teams: [Text], post: Str)
   request.reopen(teams)
 
   var survey = Survey(tx.now)
-  members = choosing.with_far_ahead(closed, request, survey.candidates_for(state, id, request))
+  found = survey.candidates_for(state, id, request)
+  members = choosing.with_far_ahead(request, found, member => {
+    member.teams_going_back(closed, request, found)
+  })
+
   send_back(edit state, edit tx, members, id, closed, edit request)
   place_among(edit state, edit tx, members, id, request)
 }

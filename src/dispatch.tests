@@ -35,6 +35,7 @@ type Step =
   | asks(Who, Subject, Which, Which)
   | asks_all(Who, Subject)
   | declines(Who)
+  | suggests(Who, Who)
   | accepts(Who)
   | asks_back(Who)
   | replies(Who)
@@ -176,6 +177,7 @@ fn describe(event: Event) -> Text {
   person = event.person else return event.kind.name
   reason = event.reason else return "{event.kind} {person}"
   if reason.went_back is some(ending) { return "{event.kind} {person} again, {ending}" }
+  if reason.suggested_by is some(by) { return "{event.kind} {person}, suggested by {by}" }
   choosing.Points { hours, thread, topic, load } = reason.standings[0].points
   held_back = reason.standings
     .filter(line => line.held_back() is not none)
@@ -212,6 +214,15 @@ fn World.add_request(edit self, who: Who, thread: Subject, teams: [Which]) -> Te
   id
 }
 
+// Declines the person's oldest request. The route would refuse a `to` who isn't their teammate.
+fn World.decline_as(edit self, person: Str, to: Str?) {
+  id = @state.requests_held_by(person).first() else return
+  before = copy @state
+  @model.decline(id, person, to)
+  @change(person, (state, tx) => decline(edit state, edit tx, id, person, to))
+  @check_fair_picks(before, id)
+}
+
 fn World.answer_as(edit self, person: Str, id: Str) {
   teams = @model.speaks_for(id, person)
   post = @add_post(person, @model.asks[id].thread)
@@ -235,12 +246,12 @@ fn World.reopen_as(edit self, person: Str, only: Which?) {
     before = copy @state
     @model.reopen(id, teams)
     @change(person, (state, tx) => reopen(edit state, edit tx, id, teams, post))
-    return @check_fair_reopening(before, id)
+    return @check_fair_picks(before, id)
   }
 }
 
-// This is rule 6 of NOTES.md, and doesn't ask which mentions went back.
-fn World.check_fair_reopening(self, before: State, id: Str) {
+// This is rule 6 of NOTES.md, and doesn't ask which mentions went back or who was suggested.
+fn World.check_fair_picks(self, before: State, id: Str) {
   model.Ask { asker, declined, silent, .. } = @model.asks[id]
   for mention in @state.request(id).mentions {
     :held(hold) = mention.status else continue
@@ -307,11 +318,8 @@ fn World.apply(edit self, step: Step) {
     :asks(who, thread, first, second) =>
       _ = @add_request(who, thread, Set.of([first, second]).keys())
     :asks_all(who, thread) => _ = @add_request(who, thread, Which.all)
-    :declines(who) => {
-      id = @state.requests_held_by(ids[who]).first() else return
-      @model.decline(id, ids[who])
-      @change(ids[who], (state, tx) => decline(edit state, edit tx, id, ids[who]))
-    }
+    :declines(who) => @decline_as(ids[who], none)
+    :suggests(who, teammate) => @decline_as(ids[who], ids[teammate])
     :accepts(who) => for id in @state.requests_held_by(ids[who]) {
       @model.accept(id, ids[who])
       @change(ids[who], (state, tx) => accept(edit state, edit tx, id, ids[who]))
@@ -413,6 +421,37 @@ test "getting one mention back doesn't win another from someone with over ten fe
   world.add_load(:ann, load - 1)
   world.play([:reopens(:di, none)])
   expect world.state.request(id).mentions[0].is_held_by(world.accounts[:ann])
+  expect world.state.request(id).mentions[1].is_held_by(world.accounts[next])
+}
+
+test "the rules hold for suggestions, however uneven the loads are by then" (
+  settings: [Settings; 4],
+  joined: [(Who, Which); 3],
+  asker: Who,
+  earlier: [Step; 2],
+  loads: [Load; 4],
+  named: [Who; 3],
+) {
+  var world = World(:calm, settings)
+  for (who, team) in joined { world.apply(:joins(who, team)) }
+  id = world.add_request(asker, :wasm, Which.all)
+  world.play(earlier)
+  for who in Who.all { world.add_load(who, loads[Int(who)]) }
+  for teammate in named {
+    holder = Who.all.first_where(who => world.state.request(id).is_held_by(world.accounts[who]))
+    world.play([:suggests(holder else break, teammate)])
+  }
+}
+
+// Ann declines both teams' mentions, and names Di. Nobody else in compiler is there, and Bo could
+// take layout.
+test "getting one suggested mention doesn't win another from someone with over ten fewer requests" {
+  var world = World(:calm, [in_accra(3), in_accra(3), in_accra(0), in_accra(3)])
+  (load, next) = each((10, Who.di), (11, Who.bo))
+  world.add_load(:di, load)
+  id = world.add_request(:cy, :wasm, [:compiler, :layout])
+  world.play([:suggests(:ann, :di)])
+  expect world.state.request(id).mentions[0].is_held_by(world.accounts[:di])
   expect world.state.request(id).mentions[1].is_held_by(world.accounts[next])
 }
 

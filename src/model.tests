@@ -64,7 +64,7 @@ pub data Ask {
   mentions: List<Mention>,
   declined: List<Text> = [],
   silent: List<Text> = [],
-  just_interrupted: List<Text> = [],  // by going back, during a reopening
+  just_interrupted: List<Text> = [],  // by going back or a suggestion, during that change
 }
 
 pub fn Ask.is_held_by(self, person: Str) -> Bool {
@@ -93,13 +93,37 @@ pub fn Model.ask(edit self, id: Str, thread: Str, asker: Str, teams: [Text]) {
   @asks[id] = Ask { thread, asker, mentions: teams.map(team => Mention { team }) }
 }
 
-pub fn Model.decline(edit self, id: Str, person: Str) {
+pub fn Model.decline(edit self, id: Str, person: Str, to: Str?) {
+  held = @asks[id].mentions.filter(mention => mention.status == :held(person))
   @asks[id].declined.push(person)
   for edit mention in @asks[id].mentions {
     if mention.status == :held(person) { mention.become(:unplaced, "declined {person}") }
   }
 
-  @place(id)
+  in_tie_order = @in_tie_order(id)
+  if to is some(teammate) {
+    @suggest(id, person, teammate, held.map(mention => mention.team))
+  }
+
+  @place_in_order(id, in_tie_order)
+  @asks[id].just_interrupted.clear()
+}
+
+fn Model.suggest(edit self, id: Str, by: Str, to: Str, declined: [Text]) {
+  is_new = not @asks[id].is_held_by(to)
+  var events = Map<Text, Text>()
+  for team in declined {
+    able = @members_of(team).filter(member => @could_take(id, member))
+    is_unfair = is_new and able.any(other => @load(to) - @load(other) > 10)
+    if able.has(to) and not is_unfair { events[team] = "picked {to}, suggested by {by}" }
+  }
+
+  if events.is_empty() { return }
+  @hand_over(id, to, events)
+  if is_new {
+    @people[to].picks.push(@hour)
+    @asks[id].just_interrupted.push(to)
+  }
 }
 
 fn Model.wait_for(self, teams: [Text]) -> Int { teams.map(team => @wait_hours[team]).sorted()[0] }

@@ -1,5 +1,5 @@
 // The reason for a choice, as it's saved for one team's leads.
-import ./choosing { Candidate, Obstacle, Points, Rivals }
+import ./choosing { Candidate, Obstacle, Points, Rivals, Suggestion }
 import ./requests { Mention, Request }
 
 const max_standings = 20
@@ -21,28 +21,27 @@ pub data Reason {
   standings: List<Standing>,         // best first, and then those who were ruled out
   ruled_out: List<(Obstacle, Int)>,  // counts the whole team, even past `max_standings`
   went_back: Ending? = none,         // how a reopened mention had ended, if it went back
+  suggested_by: Text? = none,        // the holder who named the chosen person as they declined
 }
 
 // Call this before the request is given to the chosen person. `lost_earlier` is those whose teams
 // didn't count when its other mentions were placed just now. They may have only this team left, but
 // its leads should still see why they didn't take them all. `going_back` is the mention as it was
-// before it was reopened, if it's going back to the person who had it.
+// before it was reopened, if it's going back to the person who had it. `suggestion` is given
+// only if that's how the person is picked.
 pub fn Reason.new(
   request: Request,
   candidates: [Candidate],
   team: Str,
   lost_earlier: Set<Text> = Set(),
   going_back: Mention? = none,
+  suggestion: Suggestion? = none,
 ) -> Reason {
   rivals = Rivals(request, candidates)
   var members = candidates.filter(candidate => candidate.teams.has(team))
-  returns_to = going_back?.closed_with()
+  put_first = going_back?.closed_with() else suggestion?.to
   members.sort_by(member => {
-    (
-      returns_to != member.person,
-      member.obstacle(request) is not none,
-      member.rank(request, rivals),
-    )
+    (put_first != member.person, member.obstacle(request) is not none, member.rank(request, rivals))
   })
 
   standings = members.first_items(max_standings).map(member => Standing {
@@ -66,6 +65,7 @@ pub fn Reason.new(
     } else {
       Ending.answered
     }),
+    suggested_by: suggestion?.by,
   }
 }
 
@@ -94,8 +94,15 @@ fn Standing.teams_counted(self) -> Size {
   if @lost_teams { 1 } else { @reach }
 }
 
-// Says what set the chosen person apart from the runner-up, or why nobody was chosen.
-pub fn Reason.summary(self) -> Text {
+// Says what set the chosen person apart from the runner-up, or why nobody was chosen. Names
+// aren't saved, since they go when an account is closed.
+pub fn Reason.summary(self, name_of: pure fn(Str) -> Text?) -> Text {
+  if @suggested_by is some(decliner) {
+    names =
+      [decliner, @standings[0].candidate.person].map(id => name_of(id) else "[closed account]")
+    return "{names[0]} suggested {names[1]} when declining it."
+  }
+
   if @went_back is some(ending) { return why_it_went_back(ending) }
   match @standings.filter(standing => standing.obstacle is none) {
     [] if @ruled_out.is_empty() => "The team has no members."

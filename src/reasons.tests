@@ -11,7 +11,12 @@ fn reason_among(candidates: [Candidate]) -> Reason {
   Reason(request, candidates, "compiler")
 }
 
-fn against_bo(rival: Candidate) -> Text { reason_among([member("bo"), rival]).summary() }
+// A person's name is their id, and Ed has closed his account.
+fn Reason.text(self) -> Text {
+  @summary(id => if id == "ed" { none } else { id })
+}
+
+fn against_bo(rival: Candidate) -> Text { reason_among([member("bo"), rival]).text() }
 
 test "a summary names what decided the choice" {
   cy = member("cy")
@@ -21,7 +26,7 @@ test "a summary names what decided the choice" {
   expect against_bo(Candidate { ..cy, is_in_thread: true }).ends_with("75, against 50.")
   expect against_bo(Candidate { ..cy, last_picked: Moment.epoch() + 1s }).contains("longest")
   expect against_bo(cy).contains("fixed order")
-  expect reason_among([]).summary() == "The team has no members."
+  expect reason_among([]).text() == "The team has no members."
 }
 
 test "a summary doesn't credit teams that didn't count" {
@@ -36,7 +41,7 @@ test "a summary doesn't credit teams that didn't count" {
   }
 
   reason = reason_among([bo, cy])
-  expect reason.summary() == "Had the most points: 47, against 23."
+  expect reason.text() == "Had the most points: 47, against 23."
   expect reason.standings[0].held_back() is some(note)
     and note.contains("for topics")
     and note.contains("other teams")
@@ -49,13 +54,28 @@ test "someone whose mention goes back is listed first, however many suit it bett
   was = Mention { team: "compiler", status: :answered(Answer { person: "bo", post: "1" }) }
   reason =
     Reason(Request("thread", "ann", ["compiler"]), better + [bo], "compiler", going_back: was)
-  expect reason.standings[0].candidate == bo and reason.summary().contains("had answered it")
+  expect reason.standings[0].candidate == bo and reason.text().contains("had answered it")
+}
+
+test "someone who was suggested is listed first, and the summary says by whom" {
+  (by, shown) = each(("cy", "cy"), ("ed", "[closed account]"))
+  better = List.filled_by(30, number => member("{number}"))
+  bo = Candidate { ..member("bo"), minutes_until_work: 600 }
+  suggestion = Suggestion { by, to: "bo", teams: ["compiler"] }
+  reason = Reason(
+    Request("thread", "ann", ["compiler"]),
+    better + [bo],
+    "compiler",
+    suggestion: suggestion,
+  )
+  expect reason.standings[0].candidate == bo
+  expect reason.text() == "{shown} suggested bo when declining it."
 }
 
 test "a large team is counted in full, though only some are listed" {
   full = List.filled_by(30, number => Candidate { ..member("{number}"), other_requests: 3 })
   reason = reason_among(full + [member("ann")])
-  expect reason.summary() == "Nobody could take it: 1 asked it, 30 at their limit."
+  expect reason.text() == "Nobody could take it: 1 asked it, 30 at their limit."
   expect reason.standings.size == 20
   expect reason_among(full + [member("bo")]).standings[0].candidate.person == "bo"
 }

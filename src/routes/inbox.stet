@@ -146,7 +146,7 @@ fn answer(caller: SignedIn<Text>, call: http.Request, id: Str, new: NewPost) -> 
 fn decline(caller: SignedIn<Text>, call: http.Request, id: Str) -> Response {
   database.write(call, caller, (state, tx) => {
     access.permit_decline(state, caller, id)
-    dispatch.decline(edit state, edit tx, id, caller.id)
+    dispatch.decline(edit state, edit tx, id, caller.id, none)
     respond_with(state, id)
   })
 }

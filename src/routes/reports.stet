@@ -110,7 +110,7 @@ fn event_view(state: State, event: Event) -> EventView {
     request: event.request,
     kind: event.kind,
     person: if event.person is some(person) { state.name_of(person) } else { none },
-    reason: event.reason?.summary(),
+    reason: event.reason?.summary(id => state.name_of(id)),
     considered: event.reason?.standings.map(standing => standing_view(state, standing)),
   }
 }
