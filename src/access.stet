@@ -60,6 +60,19 @@ pub fn permit_decline(state: State, caller: SignedIn<Text>, id: Str) {
   if not open_request(state, id).is_held_by(caller.id) { fail not_holder() }
 }
 
+// Returns the id of the person whom a holder suggests. It doesn't ask whether they could be picked,
+// since a refusal would then give away who had declined or stayed silent.
+pub fn teammate_named(state: State, caller: SignedIn<Text>, id: Str, name: Str) -> Text {
+  teams = state.request(id).teams_held_by(caller.id)
+  if state.person_named(name) is some(person)
+      and person != caller.id
+      and teams.any(team => state.seats.has((team, person))) {
+    return person
+  }
+
+  fail error.conflict("Name someone else in a team that you hold it for.", code: "not_teammate")
+}
+
 fn not_holder() -> error.Error {
   error.conflict("You don't hold this request.", code: "not_holder")
 }

@@ -1171,6 +1171,192 @@ test "whatever fails, a repeated reopening posts and picks only once" {
   })
 }
 
+// Bo, Cy and Di are in compiler, and Ed is in layout with these others. A wait is four hours, and
+// Di works from 12:00 to 20:00. Only Bo lists wasm, which Ann asks about at 09:00.
+fn with_teammates(text: Str, also_in_layout: [Str], scene: fn(Conversation)) {
+  with_server(() => {
+    (ann, bo, cy, di) = (sign_up("ann"), sign_up("bo"), sign_up("cy"), sign_up("di"))
+    admin = log_in("root")
+    add_team(admin, "compiler", [bo, cy, di])
+    add_team(admin, "layout", [sign_up("ed")])
+    for name in also_in_layout {
+      _ = admin.put("/teams/layout/members/{name}", `{"role":"member"}`)
+    }
+
+    for team in ["compiler", "layout"] { _ = admin.patch("/teams/{team}", `{"wait_minutes":240}`) }
+    set_shift(di, `["mon","tue","wed","thu","fri"]`, "12:00", "20:00")
+    _ = bo.patch("/me", `{"topics":["wasm"]}`)
+    request = ask(ann, text, ["wasm"])
+    posts = "/threads/{ann.get(request).text_at("thread")}/posts"
+    scene(Conversation { admin, ann, bo, cy, di, request, posts })
+  })
+}
+
+fn Conversation.suggest(self, holder: TestClient, name: Str) -> Reply {
+  holder.post("{@request}/decline", json.object().put("to", name).finish())
+}
+
+fn Conversation.last_reason(self, team: Str = "compiler") -> Text {
+  events = @events(team)
+  events.text_at("items.{events.int_at("items.size") - 1}.reason")
+}
+
+test "a suggested teammate is picked next, even if they're off work, and only once" {
+  with_teammates("@compiler", [], talk => {
+    expect talk.mentions() == "bo due Mon 1 13:00"
+    wait_until("Mon 1 10:00")
+    expect mentions_in(talk.suggest(talk.bo, "di")) == "di due Mon 1 16:00"
+    if each(false, true) {
+      kill()
+      start([])
+    }
+
+    expect talk.mentions() == "di due Mon 1 16:00"
+    expect talk.share("di", "recent_requests") == 1 and talk.share("cy", "recent_requests") == 0
+    expect talk.history() == "picked declined picked"
+    expect talk.last_reason() == "bo suggested di when declining it."
+    expect talk.events().text_at("items.2.considered.0.name") == "di"
+    expect talk.share("bo", "declined") == 1 and talk.share("di", "picked") == 1
+
+    wait_until("Mon 1 16:00")
+    expect talk.mentions() == "cy due Tue 2 12:00"
+    expect talk.history() == "picked declined picked silent picked"
+    expect talk.last_reason() == "The only member who could take it."
+  })
+}
+
+test "a decline that names nobody is placed as usual, whatever its body" {
+  with_teammates("@compiler", [], talk => {
+    path = "{talk.request}/decline"
+    wait_until("Mon 1 10:00")
+    declined = match each(0..3) {
+      0 => talk.bo.post(path, each("", "\{}", `{"why":"busy"}`, "null", "[]"))
+      1 => talk.bo.post(path, "why=busy", :form)
+      else => talk.bo.post(path, "Sorry.", :text)
+    }
+
+    expect mentions_in(declined) == "cy due Mon 1 14:00"
+    expect talk.last_reason() == "Had the most points: 50, against 22."
+  })
+}
+
+test "a decline that names no teammate is refused, and saves nothing" {
+  with_teammates("@compiler", [], talk => {
+    Conversation { bo, cy, request, .. } = talk
+    for name in ["ed", "bo", "Di", "nobody", "di ", "", "d".repeat(200_000)[..]] {
+      expect refusal(talk.suggest(bo, name)) == "409 not_teammate"
+    }
+
+    for body in [`{"to":7}`, `{"to":null}`, `{"to":["di"]}`] {
+      expect bo.post("{request}/decline", body).status() == 400
+      expect refusal(cy.post("{request}/decline", body)) == "409 not_holder"
+    }
+
+    for name in ["di", "nobody"] { expect refusal(talk.suggest(cy, name)) == "409 not_holder" }
+    expect talk.mentions() == "bo due Mon 1 13:00" and talk.history() == "picked"
+
+    expect bo.post("/requests/none/decline", `{"to":"nobody"}`).status() == 404
+    talk.answer()
+    expect refusal(talk.suggest(bo, "nobody")) == "409 closed"
+  })
+}
+
+test "a suggestion is only for the mentions that its maker held" {
+  with_teammates("@compiler @layout", [], talk => {
+    _ = talk.admin.put("/teams/layout/members/bo", `{"role":"member"}`)
+    expect refusal(talk.suggest(talk.bo, "ed")) == "409 not_teammate"
+    _ = talk.admin.put("/teams/layout/members/di", `{"role":"member"}`)
+    expect mentions_in(talk.suggest(talk.bo, "di")) == "di due Mon 1 16:00, ed due Mon 1 13:00"
+  })
+}
+
+test "a suggested teammate starts an ordinary wait, and may suggest another" {
+  with_teammates("@compiler", [], talk => {
+    Conversation { bo, di, request, .. } = talk
+    wait_until("Mon 1 09:30")
+    _ = bo.post("{request}/accept", "")
+    wait_until("Mon 1 10:00")
+    expect mentions_in(bo.post("{request}/question", saying("Log?"))).contains("accepted lapses")
+    wait_until("Mon 1 11:00")
+    expect mentions_in(talk.suggest(bo, "di")) == "di due Mon 1 16:00"
+    wait_until("Mon 1 12:30")
+    expect mentions_in(talk.suggest(di, "cy")) == "cy due Mon 1 16:30"
+    expect talk.last_reason() == "di suggested cy when declining it."
+  })
+}
+
+test "the mentions of a team that the suggested person isn't in are placed as usual" {
+  with_teammates("@compiler @layout", ["bo"], talk => {
+    expect holders(talk.ann, talk.request) == "bo bo"
+    wait_until("Mon 1 10:00")
+    expect mentions_in(talk.suggest(talk.bo, "di")) == "di due Mon 1 16:00, ed due Mon 1 14:00"
+    expect talk.last_reason() == "bo suggested di when declining it."
+    expect talk.last_reason("layout") == "The only member who could take it."
+  })
+}
+
+test "a suggested member of both teams gets both mentions as one request" {
+  with_teammates("@compiler @layout", ["bo", "di"], talk => {
+    wait_until("Mon 1 10:00")
+    expect mentions_in(talk.suggest(talk.bo, "di")) == "di due Mon 1 16:00, di due Mon 1 16:00"
+    expect talk.share("di", "recent_requests") == 1
+    for team in ["compiler", "layout"] {
+      expect talk.last_reason(team) == "bo suggested di when declining it."
+    }
+  })
+}
+
+test "a suggested pick that's answered and reopened goes back in the usual way" {
+  with_teammates("@compiler", [], talk => {
+    wait_until("Mon 1 10:00")
+    _ = talk.suggest(talk.bo, "di")
+    wait_until("Mon 1 12:30")
+    _ = talk.di.post("{talk.request}/answer", saying("Done."))
+    wait_until("Mon 1 14:00")
+    expect mentions_in(talk.reopen()) == "di due Mon 1 18:00"
+    expect talk.last_reason() == "It was reopened, and went back to the person who had answered it."
+    expect talk.share("di", "picked") == 2
+  })
+}
+
+test "naming someone who is full, or who asked it, is an ordinary decline" {
+  with_teammates("@compiler", [], talk => {
+    _ = talk.admin.put("/teams/compiler/members/ann", `{"role":"member"}`)
+    _ = talk.di.patch("/me", `{"open_limit":0}`)
+    expect mentions_in(talk.suggest(talk.bo, each("ann", "di"))) == "cy due Mon 1 13:00"
+    expect talk.last_reason() == "The only member who could take it."
+  })
+}
+
+test "naming someone who declined it or stayed silent is an ordinary decline" {
+  with_teammates("@compiler", [], talk => {
+    if each(true, false) { _ = talk.bo.post("{talk.request}/decline", "") } else { wait(241m) }
+    declined = talk.suggest(talk.cy, "bo")
+    expect declined.text_at("mentions.0.holder") == "di" and not declined.contains(`"bo"`)
+    expect talk.last_reason() == "The only member who could take it."
+  })
+}
+
+test "a suggestion doesn't interrupt someone who is over ten requests ahead" {
+  with_teammates("@compiler", ["di"], talk => {
+    (load, holder) = each((10, "di"), (11, "cy"))
+    _ = talk.admin.delete("/teams/layout/members/ed")
+    for _ in 0..load { _ = talk.ann.post("{ask(talk.ann, "@layout")}/withdraw", "") }
+    expect talk.suggest(talk.bo, "di").text_at("mentions.0.holder") == holder
+    expect talk.last_reason().contains("suggested") == (holder == "di")
+  })
+}
+
+test "a reason stops naming a suggester who has closed their account" {
+  with_teammates("@compiler", [], talk => {
+    _ = talk.suggest(talk.bo, "di")
+    _ = talk.admin.delete("/people/bo")
+    wait(5s)
+    _ = sign_up("bo")
+    expect talk.last_reason() == "[closed account] suggested di when declining it."
+  })
+}
+
 // Uses the routes that two_worlds can't find arguments for by itself.
 fn talk_over(request: Str, asker: TestClient, holder: TestClient) {
   expect holder.post("{request}/accept", "").status() == 200

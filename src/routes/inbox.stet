@@ -143,12 +143,25 @@ fn answer(caller: SignedIn<Text>, call: http.Request, id: Str, new: NewPost) -> 
   })
 }
 
-fn decline(caller: SignedIn<Text>, call: http.Request, id: Str) -> Response {
+fn decline(caller: SignedIn<Text>, call: http.Request, id: Str, body: http.Body) -> Response {
+  sent = to_field_of(body.bytes)
   database.write(call, caller, (state, tx) => {
     access.permit_decline(state, caller, id)
-    dispatch.decline(edit state, edit tx, id, caller.id, none)
+    to = sent.map(value => {
+      name = error.check_field("to", json.try_decode<Text>(value), "must be text")
+      access.teammate_named(state, caller, id, name)
+    })
+
+    dispatch.decline(edit state, edit tx, id, caller.id, to)
     respond_with(state, id)
   })
+}
+
+// Returns the JSON of a body's `to`. This is read by hand because a decline that names nobody may
+// have any body, or none.
+fn to_field_of(body: [u8]) -> Text? {
+  doc = json.parse(body) catch _ { return none }
+  doc.root().get("to")?.json()
 }
 
 fn withdraw(caller: SignedIn<Text>, call: http.Request, id: Str) -> Response {
