@@ -19,6 +19,11 @@ pub fn Lead.count_events(self, state: State, person: Str, kind: EventKind, since
   events.from((@team, person, kind.name, since)).count()
 }
 
+pub fn Lead.count_suggested(self, state: State, person: Str, since: Moment) -> Size {
+  picks = state.history.all_by(it => it.suggested).under((@team, person))
+  picks.from((@team, person, since)).count()
+}
+
 fn leads(state: State, caller: SignedIn<Text>, team: Str) -> Bool {
   caller.role >= admin_role or state.seats.get((team, caller.id)) is some(:lead)
 }

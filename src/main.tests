@@ -742,9 +742,9 @@ fn Conversation.history(self, team: Str = "compiler") -> Text {
   List.filled_by(events.int_at("items.size"), at => events.text_at("items.{at}.kind")).join(" ")
 }
 
-// Returns one number from a member's line in the compiler team's shares.
-fn Conversation.share(self, name: Str, field: Str) -> Int {
-  shares = @admin.get("/teams/compiler/shares")
+// Returns one number from a member's line in a team's shares.
+fn Conversation.share(self, name: Str, field: Str, team: Str = "compiler") -> Int {
+  shares = @admin.get("/teams/{team}/shares")
   lines = List.filled_by(shares.int_at("members.size"), at => "members.{at}")
   line = lines.first_where(path => shares.text_at("{path}.name") == name) else panic("no line")
   shares.int_at("{line}.{field}")
@@ -1196,6 +1196,11 @@ fn Conversation.suggest(self, holder: TestClient, name: Str) -> Reply {
   holder.post("{@request}/decline", json.object().put("to", name).finish())
 }
 
+// How many of Bo's, Cy's and Di's picks for compiler were suggested.
+fn Conversation.suggested(self) -> List<Int> {
+  ["bo", "cy", "di"].map(name => @share(name, "suggested"))
+}
+
 fn Conversation.last_reason(self, team: Str = "compiler") -> Text {
   events = @events(team)
   events.text_at("items.{events.int_at("items.size") - 1}.reason")
@@ -1217,6 +1222,7 @@ test "a suggested teammate is picked next, even if they're off work, and only on
     expect talk.last_reason() == "bo suggested di when declining it."
     expect talk.events().text_at("items.2.considered.0.name") == "di"
     expect talk.share("bo", "declined") == 1 and talk.share("di", "picked") == 1
+    expect talk.suggested() == [0, 0, 1]
 
     wait_until("Mon 1 16:00")
     expect talk.mentions() == "cy due Tue 2 12:00"
@@ -1237,6 +1243,7 @@ test "a decline that names nobody is placed as usual, whatever its body" {
 
     expect mentions_in(declined) == "cy due Mon 1 14:00"
     expect talk.last_reason() == "Had the most points: 50, against 22."
+    expect talk.suggested() == [0, 0, 0]
   })
 }
 
@@ -1292,6 +1299,7 @@ test "the mentions of a team that the suggested person isn't in are placed as us
     expect mentions_in(talk.suggest(talk.bo, "di")) == "di due Mon 1 16:00, ed due Mon 1 14:00"
     expect talk.last_reason() == "bo suggested di when declining it."
     expect talk.last_reason("layout") == "The only member who could take it."
+    expect talk.share("ed", "suggested", "layout") == 0
   })
 }
 
@@ -1302,6 +1310,7 @@ test "a suggested member of both teams gets both mentions as one request" {
     expect talk.share("di", "recent_requests") == 1
     for team in ["compiler", "layout"] {
       expect talk.last_reason(team) == "bo suggested di when declining it."
+      expect talk.share("di", "suggested", team) == 1
     }
   })
 }
@@ -1315,7 +1324,16 @@ test "a suggested pick that's answered and reopened goes back in the usual way" 
     wait_until("Mon 1 14:00")
     expect mentions_in(talk.reopen()) == "di due Mon 1 18:00"
     expect talk.last_reason() == "It was reopened, and went back to the person who had answered it."
-    expect talk.share("di", "picked") == 2
+    expect talk.share("di", "picked") == 2 and talk.suggested() == [0, 0, 1]
+  })
+}
+
+test "shares count only the period's suggested picks" {
+  with_teammates("@compiler", [], talk => {
+    _ = talk.suggest(talk.bo, "di")
+    wait(25h)
+    expect talk.suggested() == [0, 0, 1]
+    expect not talk.admin.get("/teams/compiler/shares?days=1").contains(`"suggested":1`)
   })
 }
 
@@ -1344,6 +1362,7 @@ test "a suggestion doesn't interrupt someone who is over ten requests ahead" {
     for _ in 0..load { _ = talk.ann.post("{ask(talk.ann, "@layout")}/withdraw", "") }
     expect talk.suggest(talk.bo, "di").text_at("mentions.0.holder") == holder
     expect talk.last_reason().contains("suggested") == (holder == "di")
+    expect talk.suggested() == [0, 0, Int(holder == "di")]
   })
 }
 

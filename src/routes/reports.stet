@@ -33,6 +33,7 @@ pub data Share {
   accepted: Int,
   asked_back: Int,
   lapsed: Int,
+  suggested: Int,
   recent_requests: Int,
   open_requests: Int,
   open_limit: Int,
@@ -67,6 +68,7 @@ pub fn shares_for(
       accepted: lead.count_events(state, id, :accepted, since),
       asked_back: lead.count_events(state, id, :asked_back, since),
       lapsed: lead.count_events(state, id, :lapsed, since),
+      suggested: lead.count_suggested(state, id, since),
       recent_requests: candidates.recent_requests(state, id, now),
       open_requests: state.held_count(id),
       open_limit: person.profile.open_limit,
