@@ -1376,6 +1376,40 @@ test "a reason stops naming a suggester who has closed their account" {
   })
 }
 
+test "when two suggestions and a new question race for a teammate's last place, one gets it" {
+  with_teammates("@compiler", ["di"], talk => {
+    Conversation { admin, ann, bo, cy, di, request, posts } = talk
+    second = ask(ann, "@compiler")
+    _ = admin.delete("/teams/layout/members/ed")
+    _ = di.patch("/me", `{"open_limit":1}`)
+    calls = [
+      (bo, "{request}/decline", `{"to":"di"}`),
+      (cy, "{second}/decline", `{"to":"di"}`),
+      (ann, posts, `{"text":"@layout"}`),
+    ]
+
+    statuses = simulate(only: [], () => {
+      tasks.map(calls, ((client, path, body)) => client.post(path, body).status())
+    })
+
+    expect statuses == [200, 200, 201] and di.get("/me/requests").int_at("items.size") == 1
+    both = "{holders(ann, request)} {holders(ann, second)}"
+    expect ["di bo", "cy di", "cy bo"].has(both)
+    expect talk.suggested() == [0, 0, Int(both.contains("di"))]
+  })
+}
+
+test "whatever fails, a suggestion is saved with its decline, and picks only once" {
+  with_teammates("@compiler", [], talk => {
+    decliner = talk.bo.with_header("idempotency-key", "a")
+    first = simulate(() => talk.suggest(decliner, "di"))
+    holder = holders(talk.ann, talk.request)
+    expect holder == "di" or (holder == "bo" and first.end is not :status(200))
+    expect talk.suggest(decliner, "di").text_at("mentions.0.holder") == "di"
+    expect talk.history() == "picked declined picked" and talk.suggested() == [0, 0, 1]
+  })
+}
+
 // Uses the routes that two_worlds can't find arguments for by itself.
 fn talk_over(request: Str, asker: TestClient, holder: TestClient) {
   expect holder.post("{request}/accept", "").status() == 200
@@ -1483,6 +1517,19 @@ test "only the history names those who declined or stayed silent" {
   })
 }
 
+test "only the history names someone who suggested a teammate" {
+  with_server(() => {
+    Project { admin, ann, bo, cy, di } = set_up_leaderless_team()
+    request = ask(ann, "@compiler")
+    declined = bo.post("{request}/decline", `{"to":"di"}`)
+    for reply in [declined] + pages_showing(request, [ann, bo, cy, di]) {
+      expect reply.status() == 200 and not reply.contains(`"bo"`) and not reply.contains("suggest")
+    }
+
+    expect admin.get("/teams/compiler/history").contains("bo suggested di")
+  })
+}
+
 // This calls every route, and would also notice an id or a count where the last test wants a name.
 test "only a team's leads can tell that anyone declined or stayed silent" {
   set_time_limit(5m)
@@ -1508,6 +1555,9 @@ test "only a team's leads can tell that anyone declined or stayed silent" {
     expect di.post("{asked[1]}/retry", "").status() == 403
     expect ann.post("{asked[1]}/retry", "").status() == 200
     talk_over(asked[0], ann, di)
+
+    // Di took this one when she answered. Bo is away in both worlds, and has declined it in one.
+    expect di.post("{asked[1]}/decline", `{"to":"bo"}`).status() == 200
   })
 }
 

@@ -71,6 +71,16 @@ fn talk_over(asker: web.Client, holder: web.Client, text: Str) {
   if holder.get_json<Requests>("/me/requests").items[0] != request { panic("it didn't go back") }
 }
 
+// The holder names a teammate, who gets all of the request's mentions that the holder had.
+fn suggest(holder: web.Client, name: Str, teammate: web.Client) {
+  id = copy holder.get_json<Requests>("/me/requests").items[0].id
+  send(holder, "POST", "/requests/{id}/decline", json.object().put("to", name).finish())
+  held = teammate.get_json<Requests>("/me/requests").items.first_where(request => request.id == id)
+  if not (held is some(request) and request.mentions.all(mention => mention.holder == name)) {
+    panic("the suggested teammate didn't get it")
+  }
+}
+
 fn main() {
   var server = start()
   admin = enter("/login", "root")
@@ -108,7 +118,14 @@ fn main() {
   if holders.size != open_limit { panic("the requests weren't spread over the team") }
 
   first_holder = handed_on.items[0].mentions[0].holder else panic("it wasn't handed on")
-  talk_over(admin, enter("/login", first_holder), text)
+  holder = enter("/login", first_holder)
+  talk_over(admin, holder, text)
+
+  // A new request goes to one person for all ten teams, who names someone that's busier.
+  send(admin, "POST", "/threads", thread)
+  waiting = admin.get_json<Requests>("/me/asked").items
+  picked = waiting.last()?.mentions[0].holder else panic("it wasn't placed")
+  suggest(enter("/login", picked), first_holder, holder)
 
   asked = admin.get_json<Requests>("/me/asked")
   _ = exec.stop(server, :kill, 0s)
