@@ -75,8 +75,8 @@ fn talk_over(asker: web.Client, holder: web.Client, text: Str) {
 fn suggest(holder: web.Client, name: Str, teammate: web.Client) {
   id = copy holder.get_json<Requests>("/me/requests").items[0].id
   send(holder, "POST", "/requests/{id}/decline", json.object().put("to", name).finish())
-  held = teammate.get_json<Requests>("/me/requests").items.first_where(request => request.id == id)
-  if not (held is some(request) and request.mentions.all(mention => mention.holder == name)) {
+  held = teammate.get_json<Requests>("/me/requests").items
+  if not held.any(it => it.id == id and it.mentions.all(mention => mention.holder == name)) {
     panic("the suggested teammate didn't get it")
   }
 }
