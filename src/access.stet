@@ -68,6 +68,14 @@ pub fn permit_decline(state: State, caller: SignedIn<Text>, id: Str) {
 // Returns the id of the person whom a holder suggests. It doesn't ask whether they could be picked,
 // since a refusal would then give away who had declined or stayed silent.
 pub fn teammate_named(state: State, caller: SignedIn<Text>, id: Str, name: Str) -> Text {
+  claim if succeeds {
+    result != caller.id
+      and state.requests.row(id) is some(request)
+      and any mention in request.mentions {
+        mention.is_held_by(caller.id) and state.seats.has((mention.team, result))
+      }
+  }
+
   teams = state.request(id).teams_held_by(caller.id)
   if state.person_named(name) is some(person)
       and person != caller.id

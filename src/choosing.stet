@@ -297,6 +297,26 @@ pub fn Candidate.teams_suggested(
   request: Request,
   candidates: [Candidate],
 ) -> List<Text> {
+  claim every team: Text {
+    result.has(team)
+      == (@person == suggestion.to
+        and suggestion.teams.has(team)
+        and request.is_unplaced(team)
+        and @could_take(request)
+        and @teams.has(team)
+        and (request.is_held_by(@person) or every other in candidates {
+          if other.could_take(request) and other.teams.has(team) {
+            @recent_requests <= other.recent_requests + 10
+          }
+        }))
+  }
+
+  // Naming someone gives them nothing if they're full, have declined it or let it run out.
+  claim result.is_empty()
+    or (@other_requests < @open_limit
+      and not request.was_declined_by(@person)
+      and not request.was_ignored_by(@person))
+
   if @person != suggestion.to or @obstacle(request) is not none { return [] }
   @teams.filter(team => {
     suggestion.teams.has(team)

@@ -69,6 +69,17 @@ fn give_suggested(
   suggestion: Suggestion,
   edit request: Request,
 ) {
+  claim saves_no_request(state, old state) and request.continues(old request)
+
+  // It only gives the request to the person who was named, and only if they have room for it.
+  claim every person: Text {
+    if request.is_held_by(person) and not (old request).is_held_by(person) {
+      person == suggestion.to and any member in members {
+        member.person == person and member.other_requests < member.open_limit
+      }
+    }
+  }
+
   member = members.first_where(member => member.person == suggestion.to) else return
   teams = member.teams_suggested(suggestion, request, members)
   if teams.is_empty() { return }
