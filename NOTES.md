@@ -24,7 +24,7 @@
 12. Nobody is recorded as silent for time that a mention spent waiting for its asker.
 13. Unless its asker posts again, nobody keeps a mention beyond three waits and then 168 hours.
 14. Reopening obeys every rule about limits, declines and fair shares.
-15. A decline that names nobody is placed by the usual rules alone.
+15. A decline that names nobody is placed by the usual rules alone, whatever its body.
 16. A refused decline saves nothing, and its caller still holds what they held.
 17. A team's leads can tell which picks were suggested, and by whom.
 
