@@ -97,3 +97,76 @@ NOTES.md allows the first five. Each was tried, and could hurt a user.
   `_@compiler_`, in italics, asks no team.
 - **Some other names ask a team.** `@_compiler`, `@compiler.bsky.social` and
   `@compiler@mastodon.social` each ask compiler. NOTES.md doesn't say whether they should.
+
+## 2027-01-08, at 203c4dc
+
+The code is the same as in the review above, so its findings stand. This one looked elsewhere.
+
+### What was tried
+All of it was on the built server, over HTTP, with the server's clock shifted from outside.
+- 24 random histories of 900 steps, up to five months long and with restarts, against a separate
+  model of README.md and NOTES.md. Holders, due times, inbox pages and shares all agreed. That model
+  gives a reopened mention its own wait, as the program does, so bug 2 was found by hand.
+- The edges of the 168-hour lapse, the 14 days for reopening and the daily limit's `Retry-After`.
+  A due time 580 years away, the clock set back an hour, and a 200-way tie.
+- Idempotency keys over a restart and between callers, the limits of 100 requests and 100 MB, odd
+  zones and shifts, 191 accounts closed around two kills, and README.md's example.
+- A disk that refuses writes, and a data folder that's a link or is replaced while in use. Nothing
+  that had been acknowledged was lost.
+- About 50 more odd posts. "Right" below is by CommonMark's rules, which I applied by hand.
+
+### Bugs, worst first
+In each, everyone is at work, and ann asks and is in no team.
+
+**1. Fences of backticks in and around lists are paired wrongly, so a mention asks nobody.** These
+are new inputs, akin to the first two bugs above. Each line below is a post's `text`, as JSON.
+
+````text
+"1.\t```\n\tmake\n\t```\n\n@compiler why do I get this?\n\n```\nerror\n```"
+"- ```\n  make\n- @compiler why do I get this?\n\n```\nerror\n```"
+"```md\n1. Add:\n    ```css\n    a {}\n    ```\n```\n@compiler why do I get this?\n```\nerror\n```"
+````
+
+- Right: each asks compiler, since NOTES.md says that backticks pair up as in Markdown. A tab may
+  follow a list's marker, a block that isn't closed ends with its list item, and a fence that's
+  indented four spaces further than its block closes nothing.
+- Seen: each gets 201 with `"request": null`, so the mention is neither held nor unplaced (rule 1).
+  The first works if it's written with spaces.
+
+It goes the other way too. This should ask nobody, and it interrupts a member of media:
+
+````text
+"1.\t```css\n\ta {}\n\n\t@media print {}\n\t```"
+````
+
+**2. A reopening can give someone two mentions at once, with different waits.** This one is small.
+bo is in compiler, whose wait is 240, and ed is in layout, whose wait is 30. ann asks
+`@compiler @layout`, and each answers. bo then joins layout, and ed sets his limit to 0. At 10:00 ann
+reopens it, and that one call gives bo both mentions.
+
+- Right: both are due at 10:30. NOTES.md says that someone who is picked for several at once gets the
+  shortest of those teams' waits, and a new post to the same teams does give bo that.
+- Seen: layout is due at 10:30, and compiler at 14:00. At 10:30 bo is recorded as silent, and keeps
+  compiler. If each is meant to have its own wait, NOTES.md should say so.
+
+### For the owner to decide
+Each was tried, and could hurt a user.
+- **One admin can't remove another, and nobody can change a password.** After a restart with a new
+  `ADMIN_NAME`, that admin's `DELETE /people/root` gets 403 `outranked`, and root keeps every right.
+  A restart with a new `ADMIN_PASSWORD` leaves the old one working, and the new one gets 401. So an
+  admin who leaves the project stays one until someone with their password calls `DELETE /me`.
+- **A lead can find out whether an outsider declined for another team.** bo is only in compiler, and
+  declines `@compiler @media`. cy leads only media, and is refused compiler's history. She adds bo to
+  media, which needs no consent, and declines too. Her team's next reason lists bo as `declined`.
+  NOTES.md allows that of a member, but a lead can make anyone a member, which weakens rule 11.
+- **A holder can be recorded as silent while they're waiting for the asker.** bo holds compiler and
+  has asked back. ed declines the post's layout mention, and it goes to bo with a running wait,
+  though his question has had no reply. When that ends he's silent for the whole post. He later
+  answers, and ann's reopening doesn't go back to him. With nobody else in compiler, it's unplaced.
+- **A mention in a thread's title asks nobody.** The title `@compiler why is it slow?` with the text
+  `See the title.` gets 201 and no request.
+- **More text that isn't meant as a mention interrupts a team.** Each of these asks media:
+  `<!-- Mention @media if it is CSS -->`, `<code>@media print</code>`, the same in `<pre>`, `\@media`,
+  `https://example.com/search?q=@media`, and a `>` quote that wraps onto a line with no `>`.
+- **`/healthz` says `ok` while nothing can be saved.** With the data folder replaced, each new thread
+  got 503 and the health check still got 200, so a monitor wouldn't notice.
