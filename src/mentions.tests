@@ -55,6 +55,29 @@ test "a block between tildes is code, and each kind of fence is only text inside
   expect found_in(text) == "layout"
 }
 
+test "a block begins and ends where Markdown puts it" {
+  text = each(
+    "I get:\n\n    a = name;\n        ~~~~\n\n@compiler why?\n\n    b = name;\n        ~~~~",
+    "~~~\nlet a = foo;\n        ~~~\n@media print \{}\n~~~\n@compiler why?",
+    "1.\t```\n\tmake\n\t```\n\n@compiler why?\n\n```\nerror\n```",
+    "- ```\n  make\n- @compiler why?\n\n```\nerror\n```",
+    "```md\n1. Add:\n    ```css\n    a \{}\n    ```\n```\n@compiler why?\n```\nerror\n```",
+    "```\nnever closed\n@compiler why?",
+    "> it fails\n@compiler why?",
+  )
+
+  expect found_in(text) == "compiler"
+}
+
+test "a block in a list asks nobody" {
+  expect found_in("1.\t```css\n\ta \{}\n\n\t@media print \{}\n\t```") == ""
+  expect found_in("- a\n  - b\n    ~~~\n    @media print \{}\n    ~~~") == ""
+}
+
+test "code doesn't run on from a heading" {
+  expect found_in("# Stray ` in a template\n@compiler why does `foo` fail?") == "compiler"
+}
+
 type SpanTicks = Int where 1 <= it <= 2
 type FenceSize = Int where 3 <= it <= 5
 
