@@ -100,15 +100,41 @@ table Ending   | text: Str | counts: Bool {
 }
 
 // What a line may begin with, and what the next lines of the same list item then do.
-table Margin | first: Str | rest: Str {
-  plain      | ""         | ""
-  indented   | "  "       | "  "
-  bullet     | "- "       | "  "
-  numbered   | "12. "     | "    "
-  nested     | "* 1) "    | "     "
+table Margin    | first: Str         | rest: Str {
+  plain         | ""                 | ""
+  indented      | "  "               | "  "
+  bullet        | "- "               | "  "
+  numbered      | "12. "             | "    "
+  nested        | "* 1) "            | "     "
+  tabbed        | "1.\t"             | "\t"
+  mixed         | "+\t"              | "  \t"
+  wide          | "-    "            | "     "
+  sublist       | "- a\n  - "        | "    "
+  later_in_item | "10. a\n\n    "    | "\t"
+  after_wrap    | "10. a\nb\n\n    " | "    "
+  under_marker  | "\n10.\n    "      | "    "
 }
 
-type BlockLine = blank | quoted | listed | one_tick | shorter_fence | fence_with_text | other_fence
+// What may go around a line's words, so that the next line can't be part of the same paragraph.
+table Heading | before: Str | after: Str {
+  hashes      | "## "       | ""
+  underlined  | ""          | "="
+  dashed      | ""          | "--"
+  ruled_off   | ""          | "_ _ _"
+}
+
+type BlockLine =
+  | blank
+  | quoted
+  | listed
+  | one_tick
+  | shorter_fence
+  | fence_with_text
+  | other_fence
+  | indented_fence
+  | quoted_fence
+  | listed_fence
+
 type Words = name(Ending) | span(SpanTicks, Bool) | line_break
 
 type Part =
@@ -116,6 +142,9 @@ type Part =
   | stray_tick(Margin)
   | block(Margin, Fence, FenceSize, List<BlockLine>)
   | quote(Margin)
+  | heading(Margin, Heading)
+  | indented_code(Margin, Fence, FenceSize)
+  | unclosed_block(Margin, Fence, FenceSize)
 
 // A post that's written along with its answer. No mention of @media in it should count.
 type Draft { text: Text = "", asked: List<Text> = [] }
@@ -124,6 +153,12 @@ fn Draft.ask(edit self, ending: Str = "") {
   name = "team-{@asked.size}"
   @text.add("@{name}{ending} ")
   @asked.push(name)
+}
+
+// This mention is lost if an earlier backtick is allowed to pair with the one after it.
+fn Draft.ask_before_code(edit self) {
+  @ask()
+  @text.add("`@media`\n\n")
 }
 
 fn Draft.add_words(edit self, margin: Margin, words: Words) {
@@ -151,6 +186,9 @@ fn BlockLine.within(self, fence: Str, other_fence: Str) -> Text {
     :shorter_fence => fence[1..]
     :fence_with_text => "/// {fence}"
     :other_fence => other_fence
+    :indented_fence => "    {fence}"
+    :quoted_fence => "> {fence}"
+    :listed_fence => "- {fence}"
   }
 }
 
@@ -178,6 +216,27 @@ fn Draft.add(edit self, part: Part) {
       @text.add("{margin.rest}{fence}\n")
     }
     :quote(margin) => @text.add("{margin.first}> ` @media\n")
+    :heading(margin, heading) => {
+      @text.add("\n{margin.first}{heading.before}It`s for ")
+      @ask()
+      if not heading.after.is_empty() { @text.add("\n{margin.rest}{heading.after}") }
+      @text.add("\n{margin.rest}")
+      @ask_before_code()
+    }
+    :indented_code(margin, kind, size) => {
+      @text.add("{margin.first}I get:\n\n{margin.rest}    {kind.mark.repeat(size)}\n")
+      @text.add("{margin.rest}    It`s for ")
+      @ask()
+      @text.add("\n{margin.rest}")
+      @ask_before_code()
+    }
+    :unclosed_block(margin, kind, size) => {
+      item: Margin = if margin is :plain | :indented { :bullet } else { margin }
+      @text.add("{item.first}{kind.mark.repeat(size)}\n{item.rest}It`s for ")
+      @ask()
+      @text.add("\n")  // The next line isn't in the item, so the block ends here.
+      @ask_before_code()
+    }
   }
 }
 
