@@ -27,6 +27,7 @@
 15. A decline that names nobody is placed by the usual rules alone, whatever its body.
 16. A refused decline saves nothing, and its caller still holds what they held.
 17. A team's leads can tell which picks were suggested, and by whom.
+18. A mention that Markdown shows outside code is never lost because of code elsewhere in the post.
 
 ## Other rules
 - One server is one project's open forum: anyone who can reach it may sign up, read every thread and
@@ -92,9 +93,12 @@
   digit, `-`, `_` or `/`. A name is plain text if it isn't a team's, or if `/` and a letter or digit
   follow it at once, as in `@types/node`. Letters are those of any alphabet that has capitals, so a
   mention needs no spaces in Chinese or Japanese.
-- Backticks pair up as in Markdown, but ones that are never closed hide nothing, even if they'd open
-  a block. Blocks between `~~~` lines follow the same rules, so `~~~ Help ~~~` opens none, and each
-  kind of fence is only text inside the other. Code that's only indented is read as ordinary text.
+- Fenced blocks and inline code begin and end where CommonMark puts them, with these exceptions:
+  - A fence or backtick that's never closed hides nothing, even if the block ends with its list item.
+    The lines after such a fence are ordinary text, which may have code and quotes of its own.
+  - Code that's only indented is ordinary text too.
+  - A quote is only the lines that start with `>`, after any indentation and list markers.
+  - HTML and links get no special reading.
 - Team and topic names are up to 40 lower-case letters, digits and hyphens. A person's name in a path
   has to match exactly.
 - Posts can't be edited or deleted, and nor can threads. Teams can't be renamed or deleted.

@@ -1,13 +1,10 @@
 // Finds the @names in a post. Quotes and code don't count, so that quoting a question or pasting
 // `@media print` interrupts nobody.
 import unicode
+import ./markdown
 
 const name_chars = ascii_set_where(c => c is 'a'..='z' | 'A'..='Z' | '0'..='9' | '-' | '_')
 const joiners = ascii_set("-_")
-const digits = ascii_set("0123456789")
-const bullets = ascii_set("-*+")
-const number_ends = ascii_set(".)")
-const fence_marks = [ascii_set("`"), ascii_set("~")]
 
 // The name of a team or a topic.
 pub type Slug = Text
@@ -23,7 +20,7 @@ fn is_slug(text: Str) -> Bool {
 // Returns each name once, in lower case and in the order of the text.
 pub fn names_in(text: Str) -> List<Text> {
   var names = Set<Text>()
-  for paragraph in paragraphs_of(text) {
+  for paragraph in markdown.paragraphs_of(text) {
     for prose in outside_code_spans(paragraph) {
       for at, c in prose.bytes {
         if c == '@' and name_at(prose, at) is some(name) { names.add(name) }
@@ -60,71 +57,6 @@ fn is_letter_or_digit(c: Char) -> Bool {
 fn is_in_word(c: Char) -> Bool {
   is_accent = c is '\u{300}'..='\u{36f}'
   is_letter_or_digit(c) or is_accent or c is '-' | '_'
-}
-
-// Returns the text that's outside Markdown's quotes and code blocks. A code span may go on over
-// several lines, but not past the end of its paragraph.
-fn paragraphs_of(text: Str) -> List<Text> {
-  lines = text.lines()
-  block_ends = ends_of_blocks(lines)
-  var paragraphs = List<Text>(), current = "", resume = 0
-  for at, line in lines {
-    if at < resume { continue }
-    content = without_list_markers(line)
-    if block_ends.get(at) is some(end) { resume = end + 1 }
-
-    is_prose = at >= resume and not content.is_empty() and not content.starts_with(">")
-    starts_item = content.size < line.trim_start().size
-    if starts_item or not is_prose { paragraphs.push(replace(edit current, "")) }
-    if is_prose { current.add("{content}\n") }
-  }
-
-  paragraphs.push(current)
-  paragraphs
-}
-
-// For each line that could open a block, finds the line that would close it, if there is one.
-fn ends_of_blocks(lines: [Str]) -> Map<Int, Int> {
-  var ends = Map<Int, Int>()
-  for mark in fence_marks {
-    var nearest = List<Int>()  // Item n is the next line that could close n + 1 of this mark.
-    for at, line in reverse lines {
-      opening = opening_marks(without_list_markers(line), mark)
-      if opening >= 3 and nearest.get(opening - 1) is some(end) { ends[at] = end }
-
-      closing = closing_marks(line, mark)
-      nearest.grow_to(closing, at)
-      for size in 0..closing { nearest[size] = at }
-    }
-  }
-
-  ends
-}
-
-// Drops the line's indentation, and any `- ` or `1. ` at its start.
-fn without_list_markers(line: Str) -> Str {
-  var rest = line.trim_start()
-  loop {
-    at = rest.skip(0, digits)
-    markers = if at == 0 { bullets } else { number_ends }
-    if not (rest.get(at) is some(c) and markers.has(c) and rest.get(at + 1) is some(' ')) {
-      return rest
-    }
-
-    rest = rest[at + 1..].trim_start()
-  }
-}
-
-// A block opens with backticks or tildes that may have a label after them, and closes with a line
-// of at least as many of the same. These two return 0 for a line that can't do so.
-fn opening_marks(line: Str, mark: AsciiSet) -> Size {
-  marks = line.skip(0, mark)
-  if line[marks..].find_in(mark) is none { marks } else { 0 }
-}
-
-fn closing_marks(line: Str, mark: AsciiSet) -> Size {
-  trimmed = line.trim()
-  if trimmed.skip(0, mark) == trimmed.size { trimmed.size } else { 0 }
 }
 
 // A span runs from some backticks to exactly as many again. Backticks that are never closed hide

@@ -27,7 +27,6 @@ test "a mention after code is found, and one inside it isn't" {
     "````md\n```css\n@media print\n```\n````\n@layout",
     "````\n```\n````\n@layout",
     "```\n@media print```\n@layout",
-    "Try ```css\n@media print\n```\n@layout",
     "`a\n@media` breaks @layout in `b`",
     "`a `` b` breaks @layout in `c`",
     "- > @media\n\n@layout",
@@ -49,7 +48,7 @@ test "a block between tildes is code, and each kind of fence is only text inside
     "~~~ `css`\n@media print\n~~~~\n@layout",
     "~~~\n@layout\n```",
     "~~\n@layout\n~~",
-    "~~~ Help ~~~ @layout\n~~~\n@media print\n~~~",
+    "~~~ Help ~~~ @layout",
   )
 
   expect found_in(text) == "layout"
@@ -67,6 +66,34 @@ test "a block begins and ends where Markdown puts it" {
   )
 
   expect found_in(text) == "compiler"
+}
+
+test "a fence starts its line, and only one of tildes may have more of its marks after it" {
+  expect found_in("Try ```css\n@media print\n```\n@layout") == "media layout"
+  expect found_in("~~~ Help ~~~ @layout\n~~~\n@media print\n~~~") == "media"
+  expect found_in("``` Help ``` @layout\n```\n@media print\n```") == "layout"
+}
+
+test "a fence may be indented four spaces only inside a list item" {
+  block = "\n    ~~~\n    @media\n    ~~~"
+  for item in ["-", "-     a", "a\n1. b", "a\n\n2. b", "1. a\n2. b", "> a\n2. b", "- ***", "- -"] {
+    expect found_in(item + block) == ""
+  }
+
+  for other in [
+    "-a", "-\n", "a\n2. b", "a\n*", "* * *", "- a\n\nb", "- a\n# b", "-    a", "> - a",
+  ] {
+    expect found_in(other + block) == "media"
+  }
+}
+
+test "a block in a quote ends with the quote" {
+  expect found_in("> ~~~\n{each("", "\n", ">\n")}@compiler\n{each("> ", "")}~~~") == "compiler"
+}
+
+test "after a fence that's never closed, other code and quotes still hide their names" {
+  hidden = each("`@media`", "> @media", "~~~\n  @media\n  ~~~")
+  expect found_in("{each("", "- ")}```\n  @compiler\n  {hidden}\n- @layout") == "compiler layout"
 }
 
 test "a block in a list asks nobody" {
@@ -244,7 +271,7 @@ test "a post asks exactly the names outside its code and quotes" (parts: List<Pa
   var draft = Draft {}
   for part in parts { draft.add(part) }
   draft.ask()
-  expect names_in(draft.text.replace("\n", each("\n", "\r\n"))) == draft.asked
+  expect names_in(draft.text.replace("\n", each("\n", "\r\n", "\r"))) == draft.asked
 }
 
 test "a letter outside ASCII is part of its word" {

@@ -1,0 +1,242 @@
+// Tells a post's own words from its code and quotes. Code begins and ends where CommonMark puts it,
+// with the exceptions that NOTES.md gives.
+//
+// Other writers wait while a post is read, so nothing here may search the rest of a post again for
+// each line, marker or backtick.
+
+const digits = ascii_set("0123456789")
+
+// A line that's indented this far past its container starts no block, and closes no fence.
+const code_indent = 4
+
+// Returns the paragraphs that are outside the text's quotes and fenced blocks.
+pub fn paragraphs_of(text: Str) -> List<Text> {
+  lines = text.replace("\r\n", "\n").replace("\r", "\n").lines().map(line => with_spaces(line))
+  var reader = Reader {}
+  for line in lines { reader.read(line) }
+  var found = List<Text>()
+  for paragraph in reader.paragraphs {
+    for run in paragraph.lines.chunks_by(line => line.is_quoted) {
+      if not run[0].is_quoted { found.push(text_of(run)) }
+    }
+  }
+
+  found
+}
+
+// Expands a line's tabs, and drops the white space at its end.
+fn with_spaces(line: Str) -> Text {
+  var expanded = ""
+  for piece in line.split('\t') {
+    expanded.add(piece)
+    expanded.add(" ".repeat(4 - expanded.size % 4))
+  }
+
+  expanded.trim_end_chars(" ")
+}
+
+// An item's lines are indented by its width.
+type Container = quote | item(width: Size)
+
+// What a line holds inside its containers.
+type Content = blank | empty_item | rule | heading | fence | indented | text
+
+// `depth` counts the containers around it, and `paragraphs` those that came before it.
+data Fence { marks: Text, depth: Size, paragraphs: Size }
+
+// The lines that a code span may run over. A heading is one too, and so is indented code.
+data Paragraph { lines: List<Line> }
+data Line { text: Text, is_quoted: Bool }
+
+// A fence hides nothing unless it's closed. So the lines after one are read like any others, and
+// their paragraphs are dropped when it closes.
+type Reader {
+  containers: List<Container> = [],  // those that are open, outermost first
+  quotes: List<Size> = [],           // where the quotes are in `containers`
+  fences: List<Fence> = [],          // those that may yet be closed, outermost first
+  previous: Content = :blank,
+  paragraphs: List<Paragraph> = [],
+}
+
+fn Reader.read(edit self, line: Str) {
+  margins = @margins_of(line)
+  depth = margins.size - 1
+  rest = line[margins[depth]..]
+  if rest.is_empty() { return @read_blank(line.count(">")) }
+
+  @end_fences_beyond(depth)
+  if @fences.find_where(fence => fence.is_closed_by(line[margins[fence.depth]..])) is some(at) {
+    return @close_fence(at)
+  }
+
+  is_in_paragraph = @previous is :text | :fence
+  continues_all = depth == @containers.size
+  (opened, inner) = new_containers(rest, is_in_paragraph and continues_all)
+  content = content_of(inner, is_in_paragraph and continues_all and opened.is_empty())
+
+  // A paragraph's later lines may have any indentation, and still keep its containers open.
+  goes_on = if is_in_paragraph {
+    content is :text | :indented
+  } else {
+    content is :indented and @previous is :indented and continues_all
+  }
+
+  if goes_on and opened.is_empty() {
+    return @paragraphs[@paragraphs.size - 1].lines.push(Line(line))
+  }
+
+  @end_containers_beyond(depth)
+  for container in opened {
+    if container is :quote { @quotes.push(@containers.size) }
+    @containers.push(container)
+  }
+
+  if content is :fence { @open_fence(first_run(inner.trim_start())) }
+  @paragraphs.push(Paragraph { lines: [Line(line)] })
+  is_empty_item = content is :blank and opened.last() is some(:item(_))
+  @previous = if is_empty_item { :empty_item } else { content }
+}
+
+// Returns 0, and then where the line's text starts inside each open container that it continues.
+fn Reader.margins_of(self, line: Str) -> List<Size> {
+  var margins: List<Size> = [0], at = 0
+  for container in @containers {
+    at += match container {
+      :quote => quote_width(line[at..]) else break
+      :item(width) => if is_indented(line[at..], width) { width } else { break }
+    }
+
+    margins.push(at)
+  }
+
+  margins
+}
+
+// A blank line ends the quotes that it has no `>` for, and an item that has nothing in it yet.
+fn Reader.read_blank(edit self, quotes: Size) {
+  @end_containers_beyond(@quotes.get(quotes) else (@containers.size - Int(@previous is :empty_item)))
+  @previous = :blank
+}
+
+fn Reader.end_containers_beyond(edit self, depth: Size) {
+  @end_fences_beyond(depth)
+  @containers.truncate(depth)
+  @quotes.truncate(@quotes.partition_point(at => at < depth))
+}
+
+// A block that was never closed ends with its container, and no paragraph runs on from it.
+fn Reader.end_fences_beyond(edit self, depth: Size) {
+  while @fences.last() is some(fence) and fence.depth > depth {
+    _ = @fences.pop()
+    @previous = :blank
+  }
+}
+
+fn Reader.open_fence(edit self, marks: Str) {
+  depth = @containers.size
+
+  // There's no need to wait for a line that would close an earlier fence too.
+  if @fences.any(earlier => earlier.depth == depth and marks.starts_with(earlier.marks)) { return }
+  @fences.push(Fence { marks, depth, paragraphs: @paragraphs.size })
+}
+
+fn Reader.close_fence(edit self, at: Size) {
+  Fence { depth, paragraphs, .. } = @fences[at]
+  @fences.truncate(at)
+  @paragraphs.truncate(paragraphs)
+  @end_containers_beyond(depth)
+  @previous = :blank
+}
+
+fn Fence.is_closed_by(self, text: Str) -> Bool {
+  unindented(text) is some(marks) and marks.starts_with(@marks) and first_run(marks) == marks
+}
+
+// Returns the containers that the text opens, and what's left of it inside them. `is_under_text`
+// says that the line above is in a paragraph, and in the same containers.
+fn new_containers(text: Str, is_under_text: Bool) -> (List<Container>, Str) {
+  rule_size = final_rule(text).size
+  var opened = List<Container>(), rest = text
+  while rest.size > rule_size {
+    if quote_width(rest) is some(width) {
+      opened.push(:quote)
+      rest = rest[width..]
+    } else {
+      width = item_width(rest, is_under_text and opened.is_empty()) else break
+      opened.push(:item(width))
+      rest = rest.slice(width, rest.size) else ""
+    }
+  }
+
+  (opened, rest)
+}
+
+// If the text starts with a `>`, returns how much of it that takes, along with one space after it.
+fn quote_width(text: Str) -> Size? {
+  quoted = try unindented(text)?.strip_prefix(">")
+  text.size - quoted.trim_prefix(" ").size
+}
+
+// If the text starts a list item, returns how far that item's content is indented.
+fn item_width(text: Str, is_under_text: Bool) -> Size? {
+  item = try unindented(text)
+  after = try after_list_marker(item)
+  number = item[..item.skip(0, digits)]
+  if number.size > 9 { return none }
+
+  // Only a list that starts at 1, and with something in it, can interrupt a paragraph.
+  if is_under_text and (after.is_empty() or (number.to_int() is some(n) and n != 1)) { return none }
+  gap = after.skip(0, " ")
+  text.size - after.size + if 1 <= gap <= code_indent { gap } else { 1 }
+}
+
+// Returns what follows a marker such as the `-` or `1.` of a list.
+fn after_list_marker(text: Str) -> Str? {
+  at = text.skip(0, digits)
+  mark = try text.get(at)
+  is_marker = if at == 0 { mark is '-' | '*' | '+' } else { mark is '.' | ')' }
+  if is_marker and text.get(at + 1) is none | some(' ') { text[at + 1..] } else { none }
+}
+
+fn content_of(text: Str, is_under_text: Bool) -> Content {
+  line = unindented(text) else return :indented
+  marks = first_run(line)
+  after = line[marks.size..]
+  match line.get(0) else return :blank {
+    '`' if marks.size >= 3 and not after.has('`') => :fence
+    '~' if marks.size >= 3 => :fence
+    '#' if marks.size <= 6 and after.get(0) is none | some(' ') => :heading
+    '=' | '-' if is_under_text and after.is_empty() => :rule  // It underlines a heading.
+    else => if final_rule(line) == line { :rule } else { :text }
+  }
+}
+
+// Returns the rule that the text ends with, such as `***` or `- - -`, or "" if it has none.
+fn final_rule(text: Str) -> Str {
+  mark = text.last_bytes(1)
+  if mark is not "-" | "*" | "_" { return "" }
+  before = text.bytes.find_last_where(c => c != mark[0] and c != ' ')
+  rule = if before is some(at) { text[at + 1..] } else { text }
+  if rule.count(mark) >= 3 { rule } else { "" }
+}
+
+// Returns the text's first character and its repeats, if that's in ASCII.
+fn first_run(text: Str) -> Str {
+  text.first_bytes(text.bytes.find_where(c => c != text[0]) else text.size)
+}
+
+fn is_indented(text: Str, width: Size) -> Bool { text.first_bytes(width).skip(0, " ") == width }
+
+// Drops the text's indentation, or returns none if that's enough to make it code.
+fn unindented(text: Str) -> Str? {
+  if is_indented(text, code_indent) { none } else { text.trim_start_chars(" ") }
+}
+
+// A line is quoted if it starts with a `>`, after any indentation and list markers.
+fn Line.new(text: Str) -> Line {
+  var rest = text.trim_start()
+  while after_list_marker(rest) is some(after) { rest = after.trim_start() }
+  Line { text, is_quoted: rest.starts_with(">") }
+}
+
+fn text_of(lines: [Line]) -> Text { lines.map(line => "{line.text}\n").join("") }
