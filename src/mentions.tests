@@ -105,6 +105,21 @@ test "code doesn't run on from a heading" {
   expect found_in("# Stray ` in a template\n@compiler why does `foo` fail?") == "compiler"
 }
 
+test "a backslash escapes a backtick, except in code" {
+  expect found_in("Why is \\` an error, @compiler? It breaks `foo`.") == "compiler"
+  expect found_in("Is \\` allowed in `@media print`?") == ""
+  expect found_in("In `C:\\` it fails, @compiler, with `foo`.") == "compiler"
+}
+
+test "a backtick in a quote doesn't cost the next line its mention" {
+  expect found_in("> it said `a\nb` so @compiler, why `foo`?") == "compiler"
+  expect found_in("> it`s slow\n@compiler, why `foo`?") == "compiler"
+}
+
+test "the backticks of a fence that's never closed don't hide its text as inline code" {
+  expect found_in("```\n@compiler why {each("does ``` fail?", "not?\n    ```")}") == "compiler"
+}
+
 type SpanTicks = Int where 1 <= it <= 2
 type FenceSize = Int where 3 <= it <= 5
 
