@@ -165,6 +165,16 @@ table Heading | before: Str | after: Str {
   ruled_off   | ""          | "_ _ _"
 }
 
+// Text that neither opens code nor escapes what comes after it.
+table Escape         | text: Str {
+  nothing            | ""
+  tick               | "\\`"
+  two_ticks          | "\\`\\`"
+  backslash          | "\\\\"
+  backslash_and_tick | "\\\\\\`"
+  letter             | "\\é"
+}
+
 type BlockLine =
   | blank
   | quoted
@@ -177,13 +187,14 @@ type BlockLine =
   | quoted_fence
   | listed_fence
 
-type Words = name(Ending) | span(SpanTicks, Bool) | line_break
+type Words = name(Ending) | span(SpanTicks, Bool, Escape) | escape(Escape) | line_break
 
 type Part =
   | paragraph(Margin, List<Words>)
   | stray_tick(Margin)
   | block(Margin, Fence, FenceSize, List<BlockLine>)
   | quote(Margin)
+  | wrapped_quote(Margin)
   | heading(Margin, Heading)
   | indented_code(Margin, Fence, FenceSize)
   | unclosed_block(Margin, Fence, FenceSize)
@@ -211,10 +222,12 @@ fn Draft.add_words(edit self, margin: Margin, words: Words) {
       @text.add("@media{ending.text} ")
     }
     :line_break => @text.add("\n{margin.rest}and ")
-    :span(size, wraps) => {
+    :escape(escape) => @text.add("{escape.text} ")
+    :span(size, wraps, escape) => {
       (ticks, other_ticks) = ("`".repeat(size), "`".repeat(3 - size))
       gap = if wraps { "\n{margin.rest}" } else { " " }
-      @text.add("{ticks}a {other_ticks} @media{gap}@media{ticks} ")
+      last = if escape is :nothing { "" } else { "\\" }
+      @text.add("{escape.text}{ticks}a {other_ticks} @media{gap}@media{last}{ticks} ")
     }
   }
 }
@@ -257,7 +270,14 @@ fn Draft.add(edit self, part: Part) {
 
       @text.add("{margin.rest}{fence}\n")
     }
-    :quote(margin) => @text.add("{margin.first}> ` @media\n")
+    :quote(margin) => @text.add("{margin.first}> a ```` @media\n")
+    :wrapped_quote(margin) => {
+      @text.add("{margin.first}> ` @media\n")
+      @ask()
+      @text.add("` ")
+      @ask()
+      @text.add("`a`\n\n")
+    }
     :heading(margin, heading) => {
       @text.add("\n{margin.first}{heading.before}It`s for ")
       @ask()
