@@ -95,9 +95,11 @@
   mention needs no spaces in Chinese or Japanese.
 - Fenced blocks and inline code begin and end where CommonMark puts them, with these exceptions:
   - A fence or backtick that's never closed hides nothing, even if the block ends with its list item.
-    The lines after such a fence are ordinary text, which may have code and quotes of its own.
+    The lines after such a fence are ordinary text, which may have code and quotes of its own. Its own
+    backticks pair only with as many at the end of a line of text, in the same paragraph.
   - Code that's only indented is ordinary text too.
-  - A quote is only the lines that start with `>`, after any indentation and list markers.
+  - A quote is only the lines that start with `>`, after any indentation and list markers. In a line
+    that runs on from one, a name is hidden only if it's in code both with the quote and without it.
   - HTML and links get no special reading.
 - Team and topic names are up to 40 lower-case letters, digits and hyphens. A person's name in a path
   has to match exactly.

@@ -9,19 +9,12 @@ const digits = ascii_set("0123456789")
 // A line that's indented this far past its container starts no block, and closes no fence.
 const code_indent = 4
 
-// Returns the paragraphs that are outside the text's quotes and fenced blocks.
-pub fn paragraphs_of(text: Str) -> List<Text> {
+// Returns the text without its quotes, and with white space in place of its code.
+pub fn prose_of(text: Str) -> Text {
   lines = text.replace("\r\n", "\n").replace("\r", "\n").lines().map(line => with_spaces(line))
   var reader = Reader {}
   for line in lines { reader.read(line) }
-  var found = List<Text>()
-  for paragraph in reader.paragraphs {
-    for run in paragraph.lines.chunks_by(line => line.is_quoted) {
-      if not run[0].is_quoted { found.push(text_of(run)) }
-    }
-  }
-
-  found
+  reader.paragraphs.map(paragraph => paragraph.prose()).join("")
 }
 
 // Expands a line's tabs, and drops the white space at its end.
@@ -45,7 +38,7 @@ type Content = blank | empty_item | rule | heading | fence | indented | text
 data Fence { marks: Text, depth: Size, paragraphs: Size }
 
 // The lines that a code span may run over. A heading is one too, and so is indented code.
-data Paragraph { lines: List<Line> }
+data Paragraph { lines: List<Line>, starts_with_fence: Bool }
 data Line { text: Text, is_quoted: Bool }
 
 // A fence hides nothing unless it's closed. So the lines after one are read like any others, and
@@ -92,7 +85,7 @@ fn Reader.read(edit self, line: Str) {
   }
 
   if content is :fence { @open_fence(first_run(inner.trim_start())) }
-  @paragraphs.push(Paragraph { lines: [Line(line)] })
+  @paragraphs.push(Paragraph { lines: [Line(line)], starts_with_fence: content is :fence })
   is_empty_item = content is :blank and opened.last() is some(:item(_))
   @previous = if is_empty_item { :empty_item } else { content }
 }
@@ -240,3 +233,67 @@ fn Line.new(text: Str) -> Line {
 }
 
 fn text_of(lines: [Line]) -> Text { lines.map(line => "{line.text}\n").join("") }
+
+// Markdown runs a quote's paragraph on into lines that have no `>`, while for us those are outside
+// the quote. Backticks may pair differently in the two readings, so only what's code in both is
+// hidden.
+fn Paragraph.prose(self) -> Text {
+  whole = without_code_spans(text_of(@lines), @starts_with_fence)
+  var prose = List<u8>(), start = 0
+  for lines in @lines.chunks_by(line => line.is_quoted) {
+    text = text_of(lines)
+    if not lines[0].is_quoted {
+      alone = without_code_spans(text, @starts_with_fence and start == 0)
+      for at, c in alone.bytes { prose.push(if c == ' ' { whole[start + at] } else { c }) }
+    }
+
+    start += text.size
+  }
+
+  prose.into_text() else panic("a span holds whole characters")
+}
+
+// Puts a space in place of each byte of a span, which runs from some backticks to exactly as many
+// again. A backslash escapes a backtick only outside a span.
+fn without_code_spans(text: Str, starts_with_fence: Bool) -> Text {
+  runs = backtick_runs(text)
+  var shown = "", at = 0
+  while at < text.size {
+    ticks = text.skip(at, "`") - at
+    if ticks == 0 {
+      at += if text[at] == '\\' { 2 } else { 1 }
+    } else if next_run(runs, ticks, at) is some(last)
+        and (at > 0 or not starts_with_fence or ends_line_of_text(text, last, ticks)) {
+      shown.add(text[shown.size..at])
+      shown.add(" ".repeat(last + ticks - at))
+      at = last + ticks
+    } else {
+      at += ticks
+    }
+  }
+
+  shown + text[shown.size..]
+}
+
+// Returns where each run of backticks starts, by its size.
+fn backtick_runs(text: Str) -> Map<Int, List<Int>> {
+  var runs = Map<Int, List<Int>>(), end = 0
+  while text[end..].find('`') is some(gap) {
+    start = end + gap
+    end = text.skip(start, "`")
+    runs.get_or_insert(end - start, []).push(start)
+  }
+
+  runs
+}
+
+fn next_run(runs: Map<Int, List<Int>>, ticks: Int, after: Int) -> Int? {
+  starts = try runs.get(ticks)
+  starts.get(starts.partition_point(start => start <= after))
+}
+
+// People close a block at the end of its last line. Markdown doesn't, but those are the only
+// backticks that an unclosed fence's may pair with.
+fn ends_line_of_text(text: Str, start: Int, ticks: Int) -> Bool {
+  text[start + ticks] == '\n' and not text[..start].trim_end_chars(" ").ends_with("\n")
+}

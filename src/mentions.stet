@@ -19,13 +19,10 @@ fn is_slug(text: Str) -> Bool {
 
 // Returns each name once, in lower case and in the order of the text.
 pub fn names_in(text: Str) -> List<Text> {
+  prose = markdown.prose_of(text)
   var names = Set<Text>()
-  for paragraph in markdown.paragraphs_of(text) {
-    for prose in outside_code_spans(paragraph) {
-      for at, c in prose.bytes {
-        if c == '@' and name_at(prose, at) is some(name) { names.add(name) }
-      }
-    }
+  for at, c in prose.bytes {
+    if c == '@' and name_at(prose, at) is some(name) { names.add(name) }
   }
 
   names.keys()
@@ -57,29 +54,4 @@ fn is_letter_or_digit(c: Char) -> Bool {
 fn is_in_word(c: Char) -> Bool {
   is_accent = c is '\u{300}'..='\u{36f}'
   is_letter_or_digit(c) or is_accent or c is '-' | '_'
-}
-
-// A span runs from some backticks to exactly as many again. Backticks that are never closed hide
-// nothing.
-fn outside_code_spans(paragraph: Str) -> List<Str> {
-  var pieces = List<Str>(), rest = paragraph
-  while rest.find('`') is some(start) {
-    end = rest.skip(start, "`")
-    pieces.push(rest[..start])
-    rest = after_ticks(rest[end..], end - start) else rest[end..]
-  }
-
-  pieces.push(rest)
-  pieces
-}
-
-// Returns what follows the first run of exactly this many backticks.
-fn after_ticks(text: Str, ticks: Int) -> Str? {
-  var rest = text
-  loop {
-    start = try rest.find('`')
-    end = rest.skip(start, "`")
-    rest = rest[end..]
-    if end - start == ticks { return rest }
-  }
 }
