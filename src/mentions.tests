@@ -40,6 +40,18 @@ test "a name that starts a path is plain text" {
   expect found_in(each("cc @types/ thanks", "@types/", "@types/@media", "@types/请看")) == "types"
 }
 
+test "names may be joined by slashes, or put between underscores" {
+  expect found_in("@compiler/@layout/@media") == "compiler layout media"
+  expect found_in(each("_@compiler_", "__@compiler__", "@compiler/@types/node")) == "compiler"
+  expect found_in("@ann/@compiler") == "ann compiler"
+  expect found_in("@ann_b/@compiler") == "compiler"
+}
+
+test "underscores and slashes don't make a mention out of a word or a link" {
+  expect found_in(each("snake_@compiler", "@media/core", "@/@media", "@_/@media")) == ""
+  expect found_in("https://x.example/" + each("_@media", "@compiler/@layout")) == ""
+}
+
 test "a block between tildes is code, and each kind of fence is only text inside the other" {
   text = each(
     "~~~css\n@media print \{}\n~~~\n@layout why?",
