@@ -321,6 +321,38 @@ test "a post asks exactly the names outside its code and quotes" (parts: List<Pa
   expect names_in(draft.text.replace("\n", each("\n", "\r\n", "\r"))) == draft.asked
 }
 
+// What may come before a name and its underscores, and whether it's still a mention.
+table Opening  | text: Str            | counts: Bool {
+  nothing      | ""                   | true
+  space        | "cc "                | true
+  bracket      | "("                  | true
+  star         | "*"                  | true
+  code         | "`a`"                | true
+  chinese      | "请问"               | true
+  word         | "snake"              | false
+  accented     | "josé"               | false
+  number       | "3"                  | false
+  hyphen       | "a-"                 | false
+  link         | "https://x.example/" | false
+  package      | "@types/node/"       | false
+  address      | "ann@media/"         | false
+  name_in_code | "`@media`/"          | false
+}
+
+type Underscores = Int where 0 <= it <= 3
+
+test "a row of names is asked or not by what's before it, and its last by what's after" (
+  opening: Opening,
+  row: List<(Underscores, Underscores)>,
+  ending: Ending,
+) {
+  names = List.filled_by(row.size, at => "team-{at}")
+  written =
+    List.filled_by(row.size, at => "{"_".repeat(row[at].0)}@{names[at]}{"_".repeat(row[at].1)}")
+  asked = names.filter(name => opening.counts and (ending.counts or name != names.last()))
+  expect names_in("{opening.text}{written.join("/")}{ending.text}") == asked
+}
+
 test "a letter outside ASCII is part of its word" {
   expect found_in(each("josé", "jose\u{301}", "JOSÉ", "иван") + "@compiler.example") == ""
   expect found_in(each("@café", "@cafe\u{301}", "@web-équipe")) == ""
