@@ -90,9 +90,11 @@
   account's name is left out of it.
 - Shifts follow the local clock and can't overlap. One ends on the next day unless `to` is after `from`.
 - A mention ignores case. It doesn't count in a `>` quote, in code or straight after a letter, a
-  digit, `-`, `_` or `/`. A name is plain text if it isn't a team's, or if `/` and a letter or digit
-  follow it at once, as in `@types/node`. Letters are those of any alphabet that has capitals, so a
-  mention needs no spaces in Chinese or Japanese.
+  digit, `-` or `/`. Underscores before the `@` are passed over, and what's before them decides. A
+  `/` hides nothing if it's straight after another `@name` that would count if it were a team's, even
+  one that no team could have, such as `@ann_b`. A name is plain text if it isn't a team's, or if `/`
+  and a letter or digit follow it at once, as in `@types/node`. Letters are those of any alphabet
+  that has capitals, so a mention needs no spaces in Chinese or Japanese.
 - Fenced blocks and inline code begin and end where CommonMark puts them, with these exceptions:
   - A fence or backtick that's never closed hides nothing, even if the block ends with its list item.
     The lines after such a fence are ordinary text, which may have code and quotes of its own. Its own

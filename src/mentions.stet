@@ -20,24 +20,36 @@ fn is_slug(text: Str) -> Bool {
 // Returns each name once, in lower case and in the order of the text.
 pub fn names_in(text: Str) -> List<Text> {
   prose = markdown.prose_of(text)
-  var names = Set<Text>()
+  var names = Set<Text>(), last_end: Size? = none
   for at, c in prose.bytes {
-    if c == '@' and name_at(prose, at) is some(name) { names.add(name) }
+    if c != '@' { continue }
+    end = prose.skip(at + 1, name_chars)
+    name = prose[at + 1..end].trim_chars(joiners).lower_ascii()
+    if name.is_empty() or not may_precede(prose[..at], last_end) or not may_follow(prose[end..]) {
+      continue
+    }
+
+    last_end = end
+    if is_slug(name) { names.add(name) }
   }
 
   names.keys()
 }
 
-// Returns none if the @ is part of an email address, a link or a package such as @types/node, or
-// no name follows it.
-fn name_at(prose: Str, at: Size) -> Text? {
-  end = prose.skip(at + 1, name_chars)
-  var before = prose[..at], after = prose[end..]
-  if after.strip_prefix("/") is some(path) and starts_with_letter_or_digit(path) { return none }
-  if before.next_back() is some(c) and (c == '/' or is_in_word(c)) { return none }
-  if after.next_char() is some(c) and is_in_word(c) { return none }
-  name = prose[at + 1..end].trim_chars(joiners).lower_ascii()
-  if is_slug(name) { name } else { none }
+// Returns false if an @ after this text is part of a word, an email address or a link. `last_end`
+// is where the last name that counted ends, whether or not it could be a team's.
+fn may_precede(text: Str, last_end: Size?) -> Bool {
+  var before = text.trim_end_chars("_")
+  c = before.next_back() else return true
+  if c == '/' { before.size == last_end } else { not is_in_word(c) }
+}
+
+// Returns false if a name before this text is part of a longer word, or of a package such as
+// @types/node.
+fn may_follow(text: Str) -> Bool {
+  var after = text
+  c = after.next_char() else return true
+  if c == '/' { not starts_with_letter_or_digit(after) } else { not is_in_word(c) }
 }
 
 fn starts_with_letter_or_digit(text: Str) -> Bool {

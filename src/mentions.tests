@@ -37,7 +37,7 @@ test "a mention after code is found, and one inside it isn't" {
 
 test "a name that starts a path is plain text" {
   expect found_in(each("npm i @types/node", "@types/3d", "@Types/Élan")) == ""
-  expect found_in(each("cc @types/ thanks", "@types/", "@types/@media", "@types/请看")) == "types"
+  expect found_in(each("cc @types/ thanks", "@types/", "@types/请看")) == "types"
 }
 
 test "names may be joined by slashes, or put between underscores" {
