@@ -107,7 +107,9 @@ fn Reader.margins_of(self, line: Str) -> List<Size> {
 
 // A blank line ends the quotes that it has no `>` for, and an item that has nothing in it yet.
 fn Reader.read_blank(edit self, quotes: Size) {
-  @end_containers_beyond(@quotes.get(quotes) else (@containers.size - Int(@previous is :empty_item)))
+  @end_containers_beyond(
+    @quotes.get(quotes) else (@containers.size - Int(@previous is :empty_item))
+  )
   @previous = :blank
 }
 
@@ -244,7 +246,9 @@ fn Paragraph.prose(self) -> Text {
     text = text_of(lines)
     if not lines[0].is_quoted {
       alone = without_code_spans(text, @starts_with_fence and start == 0)
-      for at, c in alone.bytes { prose.push(if c == ' ' { whole[start + at] } else { c }) }
+      for at, c in alone.bytes {
+        prose.push(if c == ' ' { whole[start + at] } else { c })
+      }
     }
 
     start += text.size
