@@ -1268,6 +1268,22 @@ test "a decline that names no teammate is refused, and saves nothing" {
   })
 }
 
+test "a mistyped suggestion is refused, and can be sent again" {
+  with_teammates("@compiler", [], talk => {
+    (bo, path) = (talk.bo.with_header("idempotency-key", "a"), "{talk.request}/decline")
+    wait_until("Mon 1 10:00")
+    for body in [`{"to":"di",}`, `{"To":"di"}`, `{"to":"di","to":"cy"}`, `{"why":"busy"}`, `"di"`] {
+      expect bo.post(path, body).status() == 400
+    }
+
+    expect bo.post(path, "to=di", :form).status() == 400
+    expect refusal(talk.cy.post(path, `{"To":"di"}`)) == "409 not_holder"
+    expect talk.mentions() == "bo due Mon 1 13:00" and talk.history() == "picked"
+    declined = bo.post(path, `{"to":"di"}`, each(:json, :form, :text))
+    expect mentions_in(declined) == "di due Mon 1 16:00"
+  })
+}
+
 test "a suggestion is only for the mentions that its maker held" {
   with_teammates("@compiler @layout", [], talk => {
     _ = talk.admin.put("/teams/layout/members/bo", `{"role":"member"}`)
