@@ -1284,6 +1284,48 @@ test "a mistyped suggestion is refused, and can be sent again" {
   })
 }
 
+table Field | text: Str {
+  to_di     | `"to":"di"`
+  to_cy     | `"to" : "cy"`
+  capital   | `"To":"di"`
+  unknown   | `"why":"busy"`
+  null      | `"to":null`
+  list      | `"to":["di"]`
+  unquoted  | `to:"di"`
+}
+
+type Fields = List<Field> where it.size <= 2
+
+table Wrapping | before: Str | after: Str | is_object: Bool {
+  braces       | "\{"        | "}"        | true
+  spaced       | " \{ "      | " }\n"     | true
+  cut_short    | "\{"        | ""         | false
+  extra_comma  | "\{"        | ",}"       | false
+  twice        | "\{"        | "}\{}"     | false
+  in_list      | "[\{"       | "}]"       | false
+  brackets     | "["         | "]"        | false
+  bare         | ""          | "\n"       | false
+}
+
+test "a decline does just what its body says, or nothing" (fields: Fields) {
+  with_teammates("@compiler", [], talk => {
+    is_understood = fields is [] | [:to_di] | [:to_cy]
+    inside = fields.map(field => field.text).join(",")
+    for wrapping in Wrapping.all.filter(it => not (it.is_object and is_understood)) {
+      body = "{wrapping.before}{inside}{wrapping.after}"
+      expect talk.bo.post("{talk.request}/decline", body).status() == 400
+      expect refusal(talk.cy.post("{talk.request}/decline", body)) == "409 not_holder"
+    }
+
+    expect talk.mentions() == "bo due Mon 1 13:00" and talk.history() == "picked"
+    if not is_understood { return }
+    object = each(Wrapping.braces, :spaced)
+    declined = talk.bo.post("{talk.request}/decline", "{object.before}{inside}{object.after}")
+    expect declined.text_at("mentions.0.holder") == if fields is [:to_di] { "di" } else { "cy" }
+    expect talk.suggested().sum() == fields.size
+  })
+}
+
 test "a suggestion is only for the mentions that its maker held" {
   with_teammates("@compiler @layout", [], talk => {
     _ = talk.admin.put("/teams/layout/members/bo", `{"role":"member"}`)
