@@ -24,10 +24,11 @@
 12. Nobody is recorded as silent for time that a mention spent waiting for its asker.
 13. Unless its asker posts again, nobody keeps a mention beyond three waits and then 168 hours.
 14. Reopening obeys every rule about limits, declines and fair shares.
-15. A decline that names nobody is placed by the usual rules alone, whatever its body.
+15. A decline that names nobody is placed by the usual rules alone.
 16. A refused decline saves nothing, and its caller still holds what they held.
 17. A team's leads can tell which picks were suggested, and by whom.
 18. A mention that Markdown shows outside code is never lost because of code elsewhere in the post.
+19. A decline whose body can't be understood changes nothing.
 
 ## Other rules
 - One server is one project's open forum: anyone who can reach it may sign up, read every thread and
@@ -84,8 +85,8 @@
 - Whether a suggested teammate is too far ahead is decided for each mention by itself, and getting
   one doesn't win them another that they're too far ahead for. Someone who already held the request
   isn't newly interrupted, so their load doesn't stand in the way.
-- A decline reads only the `to` of a JSON object, and ignores any other field or body. A `to` that's
-  null isn't text, so it gets 400. Someone who doesn't hold the request is refused before that.
+- A decline's body gets 400 if its `to` is null, or if it's only white space. Someone who doesn't hold
+  the request is refused before that.
 - Only a pick's reason says who suggested it, so the person who is picked isn't told. A closed
   account's name is left out of it.
 - Shifts follow the local clock and can't overlap. One ends on the next day unless `to` is after `from`.

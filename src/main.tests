@@ -1231,16 +1231,11 @@ test "a suggested teammate is picked next, even if they're off work, and only on
   })
 }
 
-test "a decline that names nobody is placed as usual, whatever its body" {
+test "a decline that names nobody is placed as usual" {
   with_teammates("@compiler", [], talk => {
     path = "{talk.request}/decline"
     wait_until("Mon 1 10:00")
-    declined = match each(0..3) {
-      0 => talk.bo.post(path, each("", "\{}", `{"why":"busy"}`, "null", "[]"))
-      1 => talk.bo.post(path, "why=busy", :form)
-      else => talk.bo.post(path, "Sorry.", :text)
-    }
-
+    declined = talk.bo.post(path, each("", "\{}"), each(:json, :form, :text))
     expect mentions_in(declined) == "cy due Mon 1 14:00"
     expect talk.last_reason() == "Had the most points: 50, against 22."
     expect talk.suggested() == [0, 0, 0]

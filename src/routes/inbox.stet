@@ -143,12 +143,15 @@ fn answer(caller: SignedIn<Text>, call: http.Request, id: Str, new: NewPost) -> 
   })
 }
 
+data Decline is Json { to: json.RawJson? }
+
 fn decline(caller: SignedIn<Text>, call: http.Request, id: Str, body: http.Body) -> Response {
-  sent = to_field_of(body.bytes)
+  sent = decline_in(body.bytes)
   database.write(call, caller, (state, tx) => {
     access.permit_decline(state, caller, id)
-    to = sent.map(value => {
-      name = error.check_field("to", json.try_decode<Text>(value), "must be text")
+    wanted = sent else fail error.bad_request("Send no body, or a JSON object with only `to`.")
+    to = wanted.to.map(value => {
+      name = error.check_field("to", json.try_decode<Text>(value.text()), "must be text")
       access.teammate_named(state, caller, id, name)
     })
 
@@ -157,11 +160,10 @@ fn decline(caller: SignedIn<Text>, call: http.Request, id: Str, body: http.Body)
   })
 }
 
-// Returns the JSON of a body's `to`. This is read by hand because a decline that names nobody may
-// have any body, or none.
-fn to_field_of(body: [u8]) -> Text? {
-  doc = json.parse(body) catch _ { return none }
-  doc.root().get("to")?.json()
+// This is read by hand because a decline may have no body, and any Content-Type.
+fn decline_in(body: [u8]) -> Decline? {
+  if body.is_empty() { return Decline { to: none } }
+  json.decode_strict<Decline>(body) catch _ { return none }
 }
 
 fn withdraw(caller: SignedIn<Text>, call: http.Request, id: Str) -> Response {
