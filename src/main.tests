@@ -544,6 +544,30 @@ test "a member of both teams comes first until they're over ten requests ahead" 
   })
 }
 
+test "a reason says that both teams put someone ahead of a teammate with more points" {
+  with_project((Project { admin, ann, bo, .. }) => {
+    _ = admin.put("/teams/compiler/members/di", `{"role":"member"}`)
+    _ = bo.patch("/me", `{"topics":["wasm"]}`)
+    asked = List.filled_by(2, _ => ask(ann, "@compiler @layout", ["wasm"]))
+    expect asked.map(request => holders(ann, request)) == ["cy cy", "di di"]
+
+    history = admin.get("/teams/compiler/history")
+    for at, ending in [
+      "had the most points: 50, against 40.",
+      "tied on 50 points, and came first in a fixed order.",
+    ] {
+      expect history.text_at("items.{at}.considered.2.name") == "bo"
+      expect history.int_at("items.{at}.considered.2.total") == 65
+      expect history.text_at("items.{at}.reason")
+        == "Belongs to 2 of the teams that needed someone. "
+          + "Among those with as many teams that counted, {ending}"
+    }
+
+    expect admin.get("/teams/layout/history").text_at("items.0.reason")
+      == "Had the most points: 50, against 40."
+  })
+}
+
 test "taking a second mention of the same post adds no load" {
   with_project((Project { ann, bo, cy, .. }) => {
     _ = cy.delete("/teams/compiler/members/cy")
