@@ -48,6 +48,90 @@ test "a summary doesn't credit teams that didn't count" {
   expect reason.standings[1].held_back() is none
 }
 
+// There are few of each, so that people are often level.
+type TeamCount = Int where 1 <= it <= 3
+
+table Load | requests: Size {
+  idle     | 0
+  light    | 1
+  heavy    | 11
+}
+
+data Entrant {
+  teams: TeamCount,
+  load: Load,
+  is_holder: Bool,
+  is_expert: Bool,
+  is_off_work: Bool,
+  is_full: Bool,
+  was_picked: Bool,
+}
+
+type Entrants = List<Entrant> where it.size <= 6
+
+// Returns the first team's reason for the usual choice, or none if nobody could take it.
+fn reason_for(entrants: [Entrant]) -> Reason? {
+  teams: List<Text> = ["compiler", "layout", "net"]
+  var request = Request("thread", "ann", teams + List.filled_by(entrants.size, at => "held-{at}"))
+  var candidates = List<Candidate>()
+  for at, entrant in entrants {
+    hold = Hold { person: "{at}", since: Moment.epoch(), due: Moment.epoch() }
+    if entrant.is_holder { request.assign(["held-{at}"], hold) }
+    candidates.push(Candidate {
+      ..member("{at}"),
+      teams: teams[..entrant.teams],
+      recent_requests: entrant.load.requests,
+      is_in_thread: entrant.is_expert,
+      knows_topic: entrant.is_expert,
+      minutes_until_work: Int(entrant.is_off_work),
+      other_requests: 3 * Int(entrant.is_full),
+      last_picked: if entrant.was_picked { Moment.epoch() + 1s } else { none },
+    })
+  }
+
+  chosen = try choosing.choose(request, candidates)
+  reason = Reason(request, candidates, "compiler")
+  expect reason.standings[0].candidate == chosen
+  reason
+}
+
+test "a summary agrees with its own list" (entrants: Entrants) {
+  reason = reason_for(entrants) else return
+  text = reason.text().lower_ascii()
+  chosen = reason.standings[0]
+
+  // Each thing that the summary says accounts for some of these, and none may be left over.
+  var others = reason.standings[1..].filter(other => other.obstacle is none)
+  expect text.contains("only member") == others.is_empty()
+
+  could_take = others.size
+  others.retain(
+    other => other.reach >= chosen.reach and not other.lost_teams
+      or chosen.reach == 1
+      or chosen.lost_teams
+  )
+  expect text.contains("belongs to {chosen.reach} of") == (others.size < could_take)
+  expect text.contains("as many teams") == (0 < others.size < could_take)
+
+  level_on_teams = others.size
+  others.retain(other => other.was_holder or not chosen.was_holder)
+  expect text.contains("already held it") == (others.size < level_on_teams)
+  expect text.contains("who held it") == (0 < others.size < level_on_teams)
+  expect text.contains("among those") == (0 < others.size < could_take)
+
+  expect text.contains("points") == not others.is_empty()
+  (points, best) =
+    (chosen.points.total(), others.map(other => other.points.total()).max() else return)
+  expect points >= best
+  expect text.contains("most points: {points}, against {best}.") == (points > best)
+  expect text.contains("tied on {points} points") == (points == best)
+
+  others.retain(other => other.points.total() == points)
+  is_complete_tie = others.any(other => other.candidate.last_picked == chosen.candidate.last_picked)
+  expect text.contains("fixed order") == is_complete_tie
+  expect text.contains("gone longest") == (points == best and not is_complete_tie)
+}
+
 test "someone whose mention goes back is listed first, however many suit it better" {
   better = List.filled_by(30, number => member("{number}"))
   bo = Candidate { ..member("bo"), minutes_until_work: 600 }
