@@ -29,6 +29,7 @@
 17. A team's leads can tell which picks were suggested, and by whom.
 18. A mention that Markdown shows outside code is never lost because of code elsewhere in the post.
 19. A decline whose body can't be understood changes nothing.
+20. A reason's sentence never contradicts its own list.
 
 ## Other rules
 - One server is one project's open forum: anyone who can reach it may sign up, read every thread and

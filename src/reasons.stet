@@ -94,7 +94,7 @@ fn Standing.teams_counted(self) -> Size {
   if @lost_teams { 1 } else { @reach }
 }
 
-// Says what set the chosen person apart from the runner-up, or why nobody was chosen. Names
+// Says what set the chosen person apart from the others, or why nobody was chosen. Names
 // aren't saved, since they go when an account is closed.
 pub fn Reason.summary(self, name_of: pure fn(Str) -> Text?) -> Text {
   if @suggested_by is some(decliner) {
@@ -104,33 +104,53 @@ pub fn Reason.summary(self, name_of: pure fn(Str) -> Text?) -> Text {
   }
 
   if @went_back is some(ending) { return why_it_went_back(ending) }
-  match @standings.filter(standing => standing.obstacle is none) {
+  able = @standings.filter(standing => standing.obstacle is none)
+  match able {
     [] if @ruled_out.is_empty() => "The team has no members."
     [] => {
       counts = @ruled_out.map(((obstacle, count)) => "{count} {phrase_for(obstacle)}")
       "Nobody could take it: {counts.join(", ")}."
     }
     [_] => "The only member who could take it."
-    [chosen, next, ..] => advantage_of(chosen, next)
+    [chosen, ..] => advantages_of(chosen, able[1..])
   }
 }
 
-fn advantage_of(chosen: Standing, next: Standing) -> Text {
-  (points, next_points) = (chosen.points.total(), next.points.total())
-  if chosen.teams_counted() > next.teams_counted() {
-    return "Belongs to {chosen.reach} of the teams that needed someone."
+// Follows the steps of a choice, each of which compares only those who were level after the last.
+fn advantages_of(chosen: Standing, others: [Standing]) -> Text {
+  var sentences = List<Text>(), level_on = List<Text>()
+  in_as_many = others.filter(other => other.teams_counted() == chosen.teams_counted())
+  if in_as_many.size < others.size {
+    sentences.push("Belongs to {chosen.reach} of the teams that needed someone.")
+    level_on.push("with as many teams that counted")
   }
 
-  if chosen.was_holder and not next.was_holder { return "Already held it for another team." }
+  level = in_as_many.filter(other => other.was_holder == chosen.was_holder)
+  if level.size < in_as_many.size {
+    sentences.push("Already held it for another team.")
+    level_on.push("who held it")
+  }
+
+  if level.first() is some(next) {
+    outcome = on_points(chosen, next)
+    if level_on.is_empty() { return "{outcome[..1].upper_ascii()}{outcome[1..]}." }
+    sentences.push("Among those {level_on.join(" and ")}, {outcome}.")
+  }
+
+  sentences.join(" ")
+}
+
+fn on_points(chosen: Standing, next: Standing) -> Text {
+  (points, next_points) = (chosen.points.total(), next.points.total())
   if points > next_points {
-    return "Had the most points: {points}, against {next_points}."
+    return "had the most points: {points}, against {next_points}"
   }
 
   if chosen.candidate.last_picked == next.candidate.last_picked {
-    return "Tied on {points} points, and came first in a fixed order."
+    return "tied on {points} points, and came first in a fixed order"
   }
 
-  "Tied on {points} points, and had gone longest without a request."
+  "tied on {points} points, and had gone longest without a request"
 }
 
 table phrase_for(obstacle: Obstacle) -> Str {

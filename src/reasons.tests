@@ -29,6 +29,12 @@ test "a summary names what decided the choice" {
   expect reason_among([]).text() == "The team has no members."
 }
 
+test "a summary gives each step that put the chosen person ahead of someone" {
+  in_both = ["cy", "di"].map(name => Candidate { ..member(name), teams: ["compiler", "layout"] })
+  expect reason_among(in_both + [member("bo")]).text()
+    == "Belongs to 2 of the teams that needed someone. Already held it for another team."
+}
+
 test "a summary doesn't credit teams that didn't count" {
   bo = Candidate { ..member("bo"), minutes_until_work: 60 }
   cy = Candidate {
@@ -111,11 +117,11 @@ test "a summary agrees with its own list" (entrants: Entrants) {
       or chosen.lost_teams
   )
   expect text.contains("belongs to {chosen.reach} of") == (others.size < could_take)
-  expect text.contains("as many teams") == (0 < others.size < could_take)
 
   level_on_teams = others.size
   others.retain(other => other.was_holder or not chosen.was_holder)
   expect text.contains("already held it") == (others.size < level_on_teams)
+  expect text.contains("as many teams") == (others.size > 0 and level_on_teams < could_take)
   expect text.contains("who held it") == (0 < others.size < level_on_teams)
   expect text.contains("among those") == (0 < others.size < could_take)
 
