@@ -81,6 +81,21 @@ fn suggest(holder: web.Client, name: Str, teammate: web.Client) {
   }
 }
 
+// These are the largest posts that would be slow if reading one took a search for each line, marker
+// or backtick.
+fn post_tangles(author: web.Client) {
+  deep_list = "- ".repeat(10_000)
+  for text in [
+    "```a\n".repeat(8_000),
+    "\\``".repeat(13_333),
+    "{deep_list}a" + "\nb".repeat(9_999),
+    "{deep_list}a" + " -".repeat(9_999),
+    "> {deep_list}a" + "\n>".repeat(9_998),
+  ] {
+    send(author, "POST", "/threads", json.object().put("title", "t").put("text", text).finish())
+  }
+}
+
 fn main() {
   var server = start()
   admin = enter("/login", "root")
@@ -126,6 +141,8 @@ fn main() {
   waiting = admin.get_json<Requests>("/me/asked").items
   picked = waiting.last()?.mentions[0].holder else panic("it wasn't placed")
   suggest(enter("/login", picked), first_holder, holder)
+
+  post_tangles(admin)
 
   asked = admin.get_json<Requests>("/me/asked")
   _ = exec.stop(server, :kill, 0s)
