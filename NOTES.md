@@ -1,11 +1,11 @@
 # Notes
 
 ## Open questions
-- What should a decline do if the teammate that it names can't be picked? They may be at their limit
-  (rule 3), have declined it (rule 4), be over ten requests ahead of someone who could take it
-  (rule 6), have stayed silent on it, or be its asker. For now the decline succeeds, and those
-  mentions are placed as usual, with an ordinary reason. The caller isn't told why, since that could
-  give away who declined or stayed silent (rule 11).
+- Is a block closed if its writer put the closing backticks at the end of its last line of code?
+  CommonMark says no, and it would then hide nothing. For now it's read as inline code, and hides
+  its names, unless its paragraph ends before that.
+- Should `@ann.b/@compiler` and `@josé/@compiler` ask compiler? People may have such names. For now
+  they don't, since an `@name` has only ASCII letters, digits, `-` and `_`.
 
 ## Rules that must always hold
 1. Each unanswered team mention has exactly one current holder, or is shown as unplaced.
@@ -52,7 +52,9 @@
   nobody has been silent since the last one, it succeeds and records nothing.
 - Mentions of one post that someone holds together count once toward their limit and load, and once
   in each team's shares. Being picked for it again after it has left their inbox counts again.
-  Someone who is picked for several at once gets the shortest of those teams' waits.
+  Someone who is picked for several at once gets the shortest of those teams' waits. But mentions
+  that go back on a reopening share a wait only with each other, and one that the same person then
+  gets by the usual rules has its own.
 - A pick counts as load however it ends. Leads are picked like other members.
 - Toward the three picks that cost someone their topic points, every pick for the team counts,
   however old it is and however it ended, even if they already held the post or have since left and
@@ -83,6 +85,8 @@
   a teammate who could take one of those has had over ten fewer requests. Then they're compared as if
   they didn't hold the request, so that mention goes to someone else.
 - A mention that can't go back at once is like any other from then on, and has an ordinary reason.
+- A decline that names a teammate who can't be picked succeeds, and is placed as usual, with an
+  ordinary reason. The caller isn't told why, since that could give away who declined or stayed silent.
 - Whether a suggested teammate is too far ahead is decided for each mention by itself, and getting
   one doesn't win them another that they're too far ahead for. Someone who already held the request
   isn't newly interrupted, so their load doesn't stand in the way.

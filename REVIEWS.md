@@ -1,5 +1,8 @@
 # Reviews
 
+Everything in the two reviews of 2027-01-08 has since been fixed, made a rule in NOTES.md or listed
+under Limits in README.md.
+
 ## 2027-01-08, at 94f0473
 
 ### What was tried

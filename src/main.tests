@@ -1031,6 +1031,18 @@ test "each mention goes back to its own person, until 14 days after it lapsed" {
   })
 }
 
+test "a mention that goes back doesn't share its wait with one that's then placed as usual" {
+  with_conversation("@compiler @layout", talk => {
+    Conversation { admin, bo, di, request, .. } = talk
+    for holder in [bo, di] { _ = holder.post("{request}/answer", saying("Done.")) }
+    _ = admin.patch("/teams/layout", `{"wait_minutes":30}`)
+    _ = admin.put("/teams/layout/members/bo", `{"role":"member"}`)
+    _ = di.patch("/me", `{"open_limit":0}`)
+    wait_until("Mon 1 10:00")
+    expect mentions_in(talk.reopen()) == "bo due Mon 1 14:00, bo due Mon 1 10:30"
+  })
+}
+
 test "reopening doesn't give a request back to someone who declined it" {
   with_conversation("@compiler", talk => {
     Conversation { bo, request, .. } = talk
