@@ -621,7 +621,7 @@ fn World.watch(edit self, edit watch: Stopwatch, id: Str, hours: Int) {
   }
 }
 
-// These are rules 12 and 13 of NOTES.md, timed from outside. A wait is three hours.
+// These are rules 2 and 12 of NOTES.md, timed from outside. A wait is three hours.
 test "a holder can't stall for ever, and isn't silent for time that the asker took" (
   start: Start,
   moves: [Move; 16],
