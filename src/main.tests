@@ -20,13 +20,13 @@ fn enter(path: Str, name: Str) -> TestClient {
 fn sign_up(name: Str) -> TestClient { enter("/join", name) }
 fn log_in(name: Str) -> TestClient { enter("/login", name) }
 
-// The first of the members leads it, and each holder has an hour.
-fn add_team(admin: TestClient, team: Str, people: [TestClient]) {
-  body = json.object().put("name", team).put("wait_minutes", 60).finish()
+// The first of the members leads it.
+fn add_team(admin: TestClient, team: Str, members: [Text], wait_minutes: Int = 60) {
+  body = json.object().put("name", team).put("wait_minutes", wait_minutes).finish()
   expect admin.post("/teams", body).status() == 201
-  for at, person in people {
+  for at, name in members {
     seat = if at == 0 { `{"role":"lead"}` } else { `{"role":"member"}` }
-    expect admin.put("/teams/{team}/members/{person.name}", seat).status() == 200
+    expect admin.put("/teams/{team}/members/{name}", seat).status() == 200
   }
 }
 
@@ -55,16 +55,22 @@ fn holders(viewer: TestClient, request: Str) -> Text {
 
 data Project { admin: TestClient, ann: TestClient, bo: TestClient, cy: TestClient, di: TestClient }
 
+// Each team's name and members.
+type Teams = List<(Text, List<Text>)>
+
 // Ann is in no team. Bo leads compiler, Di leads layout, and Cy is in both.
-fn set_up_project() -> Project {
+const usual_teams: Teams = [("compiler", ["bo", "cy"]), ("layout", ["di", "cy"])]
+
+fn set_up_project(teams: Teams = usual_teams, wait_minutes: Int = 60) -> Project {
   (ann, bo, cy, di) = (sign_up("ann"), sign_up("bo"), sign_up("cy"), sign_up("di"))
   admin = log_in("root")
-  add_team(admin, "compiler", [bo, cy])
-  add_team(admin, "layout", [di, cy])
+  for (team, members) in teams { add_team(admin, team, members, wait_minutes) }
   Project { admin, ann, bo, cy, di }
 }
 
-fn with_project(scene: fn(Project)) { with_server(() => scene(set_up_project())) }
+fn with_project(teams: Teams = usual_teams, wait_minutes: Int = 60, scene: fn(Project)) {
+  with_server(() => scene(set_up_project(teams, wait_minutes)))
+}
 
 test "an account survives a crash" {
   with_server(() => {
@@ -99,8 +105,8 @@ test "a profile keeps what a change leaves out, and refuses bad values" {
 test "the admin creates teams, leads manage their own, and anyone may leave" {
   with_server(() => {
     (admin, bo, cy) = (log_in("root"), sign_up("bo"), sign_up("cy"))
-    add_team(admin, "compiler", [bo])
-    add_team(admin, "layout", [cy])
+    add_team(admin, "compiler", ["bo"])
+    add_team(admin, "layout", ["cy"])
     expect bo.post("/teams", `{"name":"net"}`).status() == 403
     expect admin.post("/teams", `{"name":"layout"}`).status() == 409
 
@@ -485,8 +491,8 @@ test "twelve like members all get a share of a quiet year" {
   set_time_limit(120s)
   with_server(() => {
     _ = sign_up("ann")
-    members = List.filled_by(12, number => sign_up("member-{number}"))
-    for member in members { set_shift(member) }
+    members = List.filled_by(12, number => "member-{number}")
+    for name in members { set_shift(sign_up(name)) }
     add_team(log_in("root"), "compiler", members)
 
     var counts = Map<Text, Int>()
@@ -712,29 +718,25 @@ fn wait_until(time: Str) {
   wait(ahead)
 }
 
+// One request of Ann's, which a test follows.
 data Conversation {
-  admin: TestClient,
-  ann: TestClient,
-  bo: TestClient,
-  cy: TestClient,
-  di: TestClient,
+  project: Project,
   request: Text,  // its path
   posts: Text,    // the path of its thread's posts
 }
 
-// Bo and Cy are in compiler, Di is in layout, and a wait is four hours. Only Bo lists wasm, which
-// Ann asks about at 09:00.
-fn with_conversation(text: Str, scene: fn(Conversation)) {
-  with_server(() => {
-    (ann, bo, cy, di) = (sign_up("ann"), sign_up("bo"), sign_up("cy"), sign_up("di"))
-    admin = log_in("root")
-    add_team(admin, "compiler", [bo, cy])
-    add_team(admin, "layout", [di])
-    for team in ["compiler", "layout"] { _ = admin.patch("/teams/{team}", `{"wait_minutes":240}`) }
-    _ = bo.patch("/me", `{"topics":["wasm"]}`)
-    request = ask(ann, text, ["wasm"])
-    posts = "/threads/{ann.get(request).text_at("thread")}/posts"
-    scene(Conversation { admin, ann, bo, cy, di, request, posts })
+// Only Bo lists wasm, which Ann asks about.
+fn Conversation.new(project: Project, text: Str) -> Conversation {
+  _ = project.bo.patch("/me", `{"topics":["wasm"]}`)
+  request = ask(project.ann, text, ["wasm"])
+  posts = "/threads/{project.ann.get(request).text_at("thread")}/posts"
+  Conversation { project, request, posts }
+}
+
+// Bo and Cy are in compiler, Di is in layout, and a wait is four hours. Ann asks at 09:00.
+fn with_conversation(text: Str, scene: fn(Project, Conversation)) {
+  with_project([("compiler", ["bo", "cy"]), ("layout", ["di"])], 240, project => {
+    scene(project, Conversation(project, text))
   })
 }
 
@@ -755,10 +757,10 @@ fn mentions_in(reply: Reply, path: Str = "") -> Text {
   words.join(", ")
 }
 
-fn Conversation.mentions(self) -> Text { mentions_in(@ann.get(@request)) }
+fn Conversation.mentions(self) -> Text { mentions_in(@project.ann.get(@request)) }
 
 fn Conversation.events(self, team: Str = "compiler") -> Reply {
-  @admin.get(@request.replace("/requests", "/teams/{team}/history"))
+  @project.admin.get(@request.replace("/requests", "/teams/{team}/history"))
 }
 
 fn Conversation.history(self, team: Str = "compiler") -> Text {
@@ -768,7 +770,7 @@ fn Conversation.history(self, team: Str = "compiler") -> Text {
 
 // Returns one number from a member's line in a team's shares.
 fn Conversation.share(self, name: Str, field: Str, team: Str = "compiler") -> Int {
-  shares = @admin.get("/teams/{team}/shares")
+  shares = @project.admin.get("/teams/{team}/shares")
   lines = List.filled_by(shares.int_at("members.size"), at => "members.{at}")
   line = lines.first_where(path => shares.text_at("{path}.name") == name) else panic("no line")
   shares.int_at("{line}.{field}")
@@ -777,8 +779,8 @@ fn Conversation.share(self, name: Str, field: Str, team: Str = "compiler") -> In
 fn refusal(reply: Reply) -> Text { "{reply.status()} {reply.text_at("error")}" }
 
 test "accepting adds two waits, once" {
-  with_conversation("@compiler", talk => {
-    Conversation { bo, cy, request, .. } = talk
+  with_conversation("@compiler", (Project { bo, cy, .. }, talk) => {
+    request = talk.request
     expect talk.mentions() == "bo due Mon 1 13:00"
     wait_until("Mon 1 10:00")
     for _ in 0..2 {
@@ -797,8 +799,8 @@ test "accepting adds two waits, once" {
 }
 
 test "accepting a second mention adds nothing to the first" {
-  with_conversation("@compiler @layout", talk => {
-    Conversation { admin, bo, di, request, .. } = talk
+  with_conversation("@compiler @layout", (Project { admin, bo, di, .. }, talk) => {
+    request = talk.request
     _ = bo.post("{request}/accept", "")
     _ = admin.put("/teams/layout/members/bo", `{"role":"member"}`)
     _ = di.post("{request}/decline", "")
@@ -809,8 +811,8 @@ test "accepting a second mention adds nothing to the first" {
 }
 
 test "a question is a post, and makes only its author's mentions wait for the asker" {
-  with_conversation("@compiler @layout", talk => {
-    Conversation { ann, bo, cy, request, posts, .. } = talk
+  with_conversation("@compiler @layout", (Project { ann, bo, cy, .. }, talk) => {
+    Conversation { request, posts, .. } = talk
     wait_until("Mon 1 10:00")
     expect refusal(cy.post("{request}/question", saying("Log?"))) == "409 not_holder"
     asked = bo.post("{request}/question", saying("Log?"))
@@ -826,8 +828,8 @@ test "a question is a post, and makes only its author's mentions wait for the as
 }
 
 test "a mention that waits for its asker can still be closed or handed on" {
-  with_conversation("@compiler", talk => {
-    Conversation { ann, bo, request, .. } = talk
+  with_conversation("@compiler", (Project { ann, bo, .. }, talk) => {
+    request = talk.request
     _ = bo.post("{request}/accept", "")
     _ = bo.post("{request}/question", saying("Log?"))
     wait_until("Mon 1 11:00")
@@ -844,8 +846,8 @@ test "a mention that waits for its asker can still be closed or handed on" {
 }
 
 test "a question that gets no reply lapses, and its holder's place is refilled" {
-  with_conversation("@compiler", talk => {
-    Conversation { ann, bo, cy, di, request, posts, .. } = talk
+  with_conversation("@compiler", (Project { ann, bo, cy, di, .. }, talk) => {
+    Conversation { request, posts, .. } = talk
     _ = cy.delete("/teams/compiler/members/cy")
     _ = bo.patch("/me", `{"open_limit":1}`)
     wait_until("Mon 1 10:00")
@@ -870,8 +872,8 @@ test "a question that gets no reply lapses, and its holder's place is refilled" 
 }
 
 test "the asker's next post in the thread gives the holder a whole new wait" {
-  with_conversation("@compiler", talk => {
-    Conversation { ann, bo, cy, request, posts, .. } = talk
+  with_conversation("@compiler", (Project { ann, bo, cy, .. }, talk) => {
+    Conversation { request, posts, .. } = talk
     wait_until("Mon 1 10:00")
     _ = bo.post("{request}/question", saying("Log?"))
     _ = cy.post(posts, saying("Me too."))
@@ -893,8 +895,8 @@ test "the asker's next post in the thread gives the holder a whole new wait" {
 }
 
 test "a holder may accept again after a reply" {
-  with_conversation("@compiler", talk => {
-    Conversation { ann, bo, request, posts, .. } = talk
+  with_conversation("@compiler", (Project { ann, bo, .. }, talk) => {
+    Conversation { request, posts, .. } = talk
     wait_until("Mon 1 10:00")
     _ = bo.post("{request}/accept", "")
     wait_until("Tue 2 12:00")
@@ -910,8 +912,8 @@ test "a holder may accept again after a reply" {
 }
 
 test "a reply asks only the teams that it doesn't resume" {
-  with_conversation("@compiler @layout", talk => {
-    Conversation { ann, bo, request, posts, .. } = talk
+  with_conversation("@compiler @layout", (Project { ann, bo, .. }, talk) => {
+    Conversation { request, posts, .. } = talk
     wait_until("Mon 1 10:00")
     _ = bo.post("{request}/question", saying("Log?"))
     wait_until("Mon 1 13:00")
@@ -928,8 +930,8 @@ test "a reply asks only the teams that it doesn't resume" {
 }
 
 test "a post by any route resumes all of the thread's requests that wait for its author" {
-  with_conversation("@compiler", talk => {
-    Conversation { admin, ann, bo, cy, di, request, posts } = talk
+  with_conversation("@compiler", (Project { admin, ann, bo, cy, di }, talk) => {
+    Conversation { request, posts, .. } = talk
     _ = admin.post("/teams", `{"name":"net"}`)
     _ = admin.put("/teams/net/members/ann", `{"role":"member"}`)
     second = "/requests/" + ann.post(posts, saying("@layout")).text_at("id")
@@ -947,39 +949,39 @@ test "a post by any route resumes all of the thread's requests that wait for its
 }
 
 fn Conversation.reopen(self, text: Str = "That didn't help.") -> Reply {
-  @ann.post("{@request}/reopen", saying(text))
+  @project.ann.post("{@request}/reopen", saying(text))
 }
 
 // Returns which of Ann's two lists have the request.
 fn Conversation.lists(self) -> List<Text> {
   names: List<Text> = ["asked", "answered"]
-  names.filter(name => @ann.get("/me/{name}").contains(@request.trim_prefix("/requests/")))
+  names.filter(name => @project.ann.get("/me/{name}").contains(@request.trim_prefix("/requests/")))
 }
 
 // Whoever holds the first mention answers it.
 fn Conversation.answer(self) {
-  name = @ann.get(@request).text_at("mentions.0.holder")
-  holder = if name == "bo" { @bo } else { @cy }
+  name = @project.ann.get(@request).text_at("mentions.0.holder")
+  holder = if name == "bo" { @project.bo } else { @project.cy }
   expect holder.post("{@request}/answer", saying("Done.")).status() == 200
 }
 
 // Cy works at all hours, and Bo answers at 10:00. Then it's 18:00.
-fn with_answer_from_bo(scene: fn(Conversation)) {
-  with_conversation("@compiler", talk => {
-    set_shift(talk.cy)
+fn with_answer_from_bo(scene: fn(Project, Conversation)) {
+  with_conversation("@compiler", (project, talk) => {
+    set_shift(project.cy)
     wait_until("Mon 1 10:00")
     talk.answer()
     wait_until("Mon 1 18:00")
-    scene(talk)
+    scene(project, talk)
   })
 }
 
 test "a reopened mention goes back to whoever answered it, even if they're off work" {
-  with_answer_from_bo(talk => {
+  with_answer_from_bo((Project { ann, .. }, talk) => {
     expect talk.lists() == ["answered"]
     expect mentions_in(talk.reopen("@compiler that didn't help")) == "bo due Tue 2 13:00"
     expect talk.lists() == ["asked"]
-    expect talk.ann.get(talk.posts).json_at("items.2.request") == "null"
+    expect ann.get(talk.posts).json_at("items.2.request") == "null"
     expect talk.share("bo", "recent_requests") == 2
     expect talk.history() == "picked answered reopened picked"
     expect talk.events().text_at("items.3.reason").contains("had answered it")
@@ -988,11 +990,11 @@ test "a reopened mention goes back to whoever answered it, even if they're off w
 }
 
 test "a reopened mention doesn't go back to someone who couldn't be picked now" {
-  with_answer_from_bo(talk => {
+  with_answer_from_bo((Project { admin, bo, .. }, talk) => {
     _ = match each(0..3) {
-      0 => talk.bo.patch("/me", `{"open_limit":0}`)
-      1 => talk.bo.delete("/teams/compiler/members/bo")
-      else => talk.admin.delete("/people/bo")
+      0 => bo.patch("/me", `{"open_limit":0}`)
+      1 => bo.delete("/teams/compiler/members/bo")
+      else => admin.delete("/people/bo")
     }
 
     wait(5s)
@@ -1001,18 +1003,18 @@ test "a reopened mention doesn't go back to someone who couldn't be picked now" 
 }
 
 test "a reopened mention doesn't go back to someone who is over ten requests ahead" {
-  with_answer_from_bo(talk => {
+  with_answer_from_bo((Project { cy, di, .. }, talk) => {
     (load, holder) = each((10, "bo"), (11, "cy"))
-    _ = talk.cy.patch("/me", `{"open_limit":0}`)
-    ask_and_withdraw(talk.di, load - 1)
-    _ = talk.cy.patch("/me", `{"open_limit":3}`)
+    _ = cy.patch("/me", `{"open_limit":0}`)
+    ask_and_withdraw(di, load - 1)
+    _ = cy.patch("/me", `{"open_limit":3}`)
     expect talk.reopen().text_at("mentions.0.holder") == holder
   })
 }
 
 test "each mention goes back to its own person, until 14 days after it lapsed" {
-  with_conversation("@compiler @layout", talk => {
-    Conversation { admin, bo, di, request, .. } = talk
+  with_conversation("@compiler @layout", (Project { admin, bo, di, .. }, talk) => {
+    request = talk.request
     _ = admin.put("/teams/layout/members/bo", `{"role":"member"}`)
     for holder in [bo, di] { _ = holder.post("{request}/question", saying("Log?")) }
     kill()
@@ -1032,8 +1034,8 @@ test "each mention goes back to its own person, until 14 days after it lapsed" {
 }
 
 test "a mention that goes back doesn't share its wait with one that's then placed as usual" {
-  with_conversation("@compiler @layout", talk => {
-    Conversation { admin, bo, di, request, .. } = talk
+  with_conversation("@compiler @layout", (Project { admin, bo, di, .. }, talk) => {
+    request = talk.request
     for holder in [bo, di] { _ = holder.post("{request}/answer", saying("Done.")) }
     _ = admin.patch("/teams/layout", `{"wait_minutes":30}`)
     _ = admin.put("/teams/layout/members/bo", `{"role":"member"}`)
@@ -1044,8 +1046,8 @@ test "a mention that goes back doesn't share its wait with one that's then place
 }
 
 test "reopening doesn't give a request back to someone who declined it" {
-  with_conversation("@compiler", talk => {
-    Conversation { bo, request, .. } = talk
+  with_conversation("@compiler", (Project { bo, .. }, talk) => {
+    request = talk.request
     wait_until("Mon 1 10:00")
     _ = bo.post("{request}/question", saying("Log?"))
     wait_until("Mon 1 11:00")
@@ -1061,8 +1063,8 @@ test "reopening doesn't give a request back to someone who declined it" {
 }
 
 test "only its asker reopens a request, and only what was answered in the last 14 days" {
-  with_conversation("@compiler @layout", talk => {
-    Conversation { ann, bo, cy, di, request, posts, .. } = talk
+  with_conversation("@compiler @layout", (Project { ann, bo, cy, di, .. }, talk) => {
+    Conversation { request, posts, .. } = talk
     wait_until("Mon 1 09:30")
     expect refusal(talk.reopen()) == "409 not_reopenable"
     wait_until("Mon 1 10:00")
@@ -1109,8 +1111,8 @@ test "what can be reopened is listed oldest first, and its pages outlast a reope
 }
 
 test "a reopening is a reply too, and asks only the other teams that it names" {
-  with_conversation("@compiler @layout", talk => {
-    Conversation { admin, ann, bo, di, request, posts, .. } = talk
+  with_conversation("@compiler @layout", (Project { admin, ann, bo, di, .. }, talk) => {
+    Conversation { request, posts, .. } = talk
     add_team(admin, "net", [])
     _ = bo.post("{request}/question", saying("Log?"))
     _ = di.post("{request}/answer", saying("Done."))
@@ -1124,8 +1126,8 @@ test "a reopening is a reply too, and asks only the other teams that it names" {
 
 test "each reopening counts toward the daily limit, and a reply doesn't" {
   set_time_limit(120s)
-  with_conversation("@compiler", talk => {
-    Conversation { ann, bo, cy, request, posts, .. } = talk
+  with_conversation("@compiler", (Project { ann, bo, cy, .. }, talk) => {
+    Conversation { request, posts, .. } = talk
     for number in 1..=199 {
       talk.answer()
       if number == 199 { expect is_over_daily_limit(talk.reopen("@layout too")) }
@@ -1150,19 +1152,19 @@ test "each reopening counts toward the daily limit, and a reply doesn't" {
 
 test "someone who is waiting on 100 requests can't reopen another" {
   set_time_limit(120s)
-  with_conversation("@compiler", talk => {
+  with_conversation("@compiler", (Project { ann, .. }, talk) => {
     talk.answer()
-    asked = List.filled_by(100, _ => ask(talk.ann, "@layout"))
+    asked = List.filled_by(100, _ => ask(ann, "@layout"))
     refused = talk.reopen()
     expect refused.status() == 409 and refused.contains("too many unanswered")
-    _ = talk.ann.post("{asked[0]}/withdraw", "")
+    _ = ann.post("{asked[0]}/withdraw", "")
     expect talk.reopen().status() == 200
   })
 }
 
 test "when a holder's calls race with the asker's reply, each takes effect once" {
-  with_conversation("@compiler", talk => {
-    Conversation { ann, bo, request, posts, .. } = talk
+  with_conversation("@compiler", (Project { ann, bo, .. }, talk) => {
+    Conversation { request, posts, .. } = talk
     calls = [(bo, "{request}/question"), (bo, "{request}/accept"), (ann, posts)]
     _ = simulate(
       only: [],
@@ -1179,8 +1181,8 @@ test "when a holder's calls race with the asker's reply, each takes effect once"
 }
 
 test "when two reopenings and a new question race for the last place, one gets it" {
-  with_conversation("@compiler", talk => {
-    Conversation { ann, bo, cy, di, request, posts, .. } = talk
+  with_conversation("@compiler", (Project { ann, bo, cy, di, .. }, talk) => {
+    Conversation { request, posts, .. } = talk
     talk.answer()
     _ = bo.patch("/me", `{"open_limit":1}`)
     _ = cy.patch("/me", `{"open_limit":0}`)
@@ -1196,35 +1198,24 @@ test "when two reopenings and a new question race for the last place, one gets i
 }
 
 test "whatever fails, a repeated reopening posts and picks only once" {
-  with_conversation("@compiler", talk => {
+  with_conversation("@compiler", (Project { ann, .. }, talk) => {
     talk.answer()
-    (asker, path) = (talk.ann.with_header("idempotency-key", "a"), "{talk.request}/reopen")
+    (asker, path) = (ann.with_header("idempotency-key", "a"), "{talk.request}/reopen")
     first = simulate(() => asker.post(path, saying("No.")))
     if first.end is :status(200) { expect talk.lists() == ["asked"] }
     expect asker.post(path, saying("No.")).status() == 200
     expect talk.history() == "picked answered reopened picked"
-    expect talk.ann.get(talk.posts).int_at("items.size") == 3
+    expect ann.get(talk.posts).int_at("items.size") == 3
   })
 }
 
 // Bo, Cy and Di are in compiler, and Ed is in layout with these others. A wait is four hours, and
-// Di works from 12:00 to 20:00. Only Bo lists wasm, which Ann asks about at 09:00.
-fn with_teammates(text: Str, also_in_layout: [Str], scene: fn(Conversation)) {
-  with_server(() => {
-    (ann, bo, cy, di) = (sign_up("ann"), sign_up("bo"), sign_up("cy"), sign_up("di"))
-    admin = log_in("root")
-    add_team(admin, "compiler", [bo, cy, di])
-    add_team(admin, "layout", [sign_up("ed")])
-    for name in also_in_layout {
-      _ = admin.put("/teams/layout/members/{name}", `{"role":"member"}`)
-    }
-
-    for team in ["compiler", "layout"] { _ = admin.patch("/teams/{team}", `{"wait_minutes":240}`) }
-    set_shift(di, `["mon","tue","wed","thu","fri"]`, "12:00", "20:00")
-    _ = bo.patch("/me", `{"topics":["wasm"]}`)
-    request = ask(ann, text, ["wasm"])
-    posts = "/threads/{ann.get(request).text_at("thread")}/posts"
-    scene(Conversation { admin, ann, bo, cy, di, request, posts })
+// Di works from 12:00 to 20:00. Ann asks at 09:00.
+fn with_teammates(text: Str, also_in_layout: [Text] = [], scene: fn(Project, Conversation)) {
+  with_project([("compiler", ["bo", "cy", "di"])], 240, project => {
+    add_team(project.admin, "layout", [sign_up("ed").name] + also_in_layout, 240)
+    set_shift(project.di, `["mon","tue","wed","thu","fri"]`, "12:00", "20:00")
+    scene(project, Conversation(project, text))
   })
 }
 
@@ -1243,10 +1234,10 @@ fn Conversation.last_reason(self, team: Str = "compiler") -> Text {
 }
 
 test "a suggested teammate is picked next, even if they're off work, and only once" {
-  with_teammates("@compiler", [], talk => {
+  with_teammates("@compiler", (Project { bo, .. }, talk) => {
     expect talk.mentions() == "bo due Mon 1 13:00"
     wait_until("Mon 1 10:00")
-    expect mentions_in(talk.suggest(talk.bo, "di")) == "di due Mon 1 16:00"
+    expect mentions_in(talk.suggest(bo, "di")) == "di due Mon 1 16:00"
     if each(false, true) {
       kill()
       start([])
@@ -1268,10 +1259,10 @@ test "a suggested teammate is picked next, even if they're off work, and only on
 }
 
 test "a decline that names nobody is placed as usual" {
-  with_teammates("@compiler", [], talk => {
+  with_teammates("@compiler", (Project { bo, .. }, talk) => {
     path = "{talk.request}/decline"
     wait_until("Mon 1 10:00")
-    declined = talk.bo.post(path, each("", "\{}"), each(:json, :form, :text))
+    declined = bo.post(path, each("", "\{}"), each(:json, :form, :text))
     expect mentions_in(declined) == "cy due Mon 1 14:00"
     expect talk.last_reason() == "Had the most points: 50, against 22."
     expect talk.suggested() == [0, 0, 0]
@@ -1279,8 +1270,8 @@ test "a decline that names nobody is placed as usual" {
 }
 
 test "a decline that names no teammate is refused, and saves nothing" {
-  with_teammates("@compiler", [], talk => {
-    Conversation { bo, cy, request, .. } = talk
+  with_teammates("@compiler", (Project { bo, cy, .. }, talk) => {
+    request = talk.request
     for name in ["ed", "bo", "Di", "nobody", "di ", "", "d".repeat(200_000)[..]] {
       expect refusal(talk.suggest(bo, name)) == "409 not_teammate"
     }
@@ -1300,17 +1291,17 @@ test "a decline that names no teammate is refused, and saves nothing" {
 }
 
 test "a mistyped suggestion is refused, and can be sent again" {
-  with_teammates("@compiler", [], talk => {
-    (bo, path) = (talk.bo.with_header("idempotency-key", "a"), "{talk.request}/decline")
+  with_teammates("@compiler", (Project { bo, cy, .. }, talk) => {
+    (decliner, path) = (bo.with_header("idempotency-key", "a"), "{talk.request}/decline")
     wait_until("Mon 1 10:00")
     for body in [`{"to":"di",}`, `{"To":"di"}`, `{"to":"di","to":"cy"}`, `{"why":"busy"}`, `"di"`] {
-      expect bo.post(path, body).status() == 400
+      expect decliner.post(path, body).status() == 400
     }
 
-    expect bo.post(path, "to=di", :form).status() == 400
-    expect refusal(talk.cy.post(path, `{"To":"di"}`)) == "409 not_holder"
+    expect decliner.post(path, "to=di", :form).status() == 400
+    expect refusal(cy.post(path, `{"To":"di"}`)) == "409 not_holder"
     expect talk.mentions() == "bo due Mon 1 13:00" and talk.history() == "picked"
-    declined = bo.post(path, `{"to":"di"}`, each(:json, :form, :text))
+    declined = decliner.post(path, `{"to":"di"}`, each(:json, :form, :text))
     expect mentions_in(declined) == "di due Mon 1 16:00"
   })
 }
@@ -1339,36 +1330,36 @@ table Wrapping | before: Str | after: Str | is_object: Bool {
 }
 
 test "a decline does just what its body says, or nothing" (fields: Fields) {
-  with_teammates("@compiler", [], talk => {
+  with_teammates("@compiler", (Project { bo, cy, .. }, talk) => {
     is_understood = fields is [] | [:to_di] | [:to_cy]
     inside = fields.map(field => field.text).join(",")
     for wrapping in Wrapping.all.filter(it => not (it.is_object and is_understood)) {
       body = "{wrapping.before}{inside}{wrapping.after}"
-      expect talk.bo.post("{talk.request}/decline", body).status() == 400
-      expect refusal(talk.cy.post("{talk.request}/decline", body)) == "409 not_holder"
+      expect bo.post("{talk.request}/decline", body).status() == 400
+      expect refusal(cy.post("{talk.request}/decline", body)) == "409 not_holder"
     }
 
     expect talk.mentions() == "bo due Mon 1 13:00" and talk.history() == "picked"
     if not is_understood { return }
     object = each(Wrapping.braces, :spaced)
-    declined = talk.bo.post("{talk.request}/decline", "{object.before}{inside}{object.after}")
+    declined = bo.post("{talk.request}/decline", "{object.before}{inside}{object.after}")
     expect declined.text_at("mentions.0.holder") == if fields is [:to_di] { "di" } else { "cy" }
     expect talk.suggested().sum() == fields.size
   })
 }
 
 test "a suggestion is only for the mentions that its maker held" {
-  with_teammates("@compiler @layout", [], talk => {
-    _ = talk.admin.put("/teams/layout/members/bo", `{"role":"member"}`)
-    expect refusal(talk.suggest(talk.bo, "ed")) == "409 not_teammate"
-    _ = talk.admin.put("/teams/layout/members/di", `{"role":"member"}`)
-    expect mentions_in(talk.suggest(talk.bo, "di")) == "di due Mon 1 16:00, ed due Mon 1 13:00"
+  with_teammates("@compiler @layout", (Project { admin, bo, .. }, talk) => {
+    _ = admin.put("/teams/layout/members/bo", `{"role":"member"}`)
+    expect refusal(talk.suggest(bo, "ed")) == "409 not_teammate"
+    _ = admin.put("/teams/layout/members/di", `{"role":"member"}`)
+    expect mentions_in(talk.suggest(bo, "di")) == "di due Mon 1 16:00, ed due Mon 1 13:00"
   })
 }
 
 test "a suggested teammate starts an ordinary wait, and may suggest another" {
-  with_teammates("@compiler", [], talk => {
-    Conversation { bo, di, request, .. } = talk
+  with_teammates("@compiler", (Project { bo, di, .. }, talk) => {
+    request = talk.request
     wait_until("Mon 1 09:30")
     _ = bo.post("{request}/accept", "")
     wait_until("Mon 1 10:00")
@@ -1382,10 +1373,10 @@ test "a suggested teammate starts an ordinary wait, and may suggest another" {
 }
 
 test "the mentions of a team that the suggested person isn't in are placed as usual" {
-  with_teammates("@compiler @layout", ["bo"], talk => {
-    expect holders(talk.ann, talk.request) == "bo bo"
+  with_teammates("@compiler @layout", ["bo"], (Project { ann, bo, .. }, talk) => {
+    expect holders(ann, talk.request) == "bo bo"
     wait_until("Mon 1 10:00")
-    expect mentions_in(talk.suggest(talk.bo, "di")) == "di due Mon 1 16:00, ed due Mon 1 14:00"
+    expect mentions_in(talk.suggest(bo, "di")) == "di due Mon 1 16:00, ed due Mon 1 14:00"
     expect talk.last_reason() == "bo suggested di when declining it."
     expect talk.last_reason("layout") == "The only member who could take it."
     expect talk.share("ed", "suggested", "layout") == 0
@@ -1393,9 +1384,9 @@ test "the mentions of a team that the suggested person isn't in are placed as us
 }
 
 test "a suggested member of both teams gets both mentions as one request" {
-  with_teammates("@compiler @layout", ["bo", "di"], talk => {
+  with_teammates("@compiler @layout", ["bo", "di"], (Project { bo, .. }, talk) => {
     wait_until("Mon 1 10:00")
-    expect mentions_in(talk.suggest(talk.bo, "di")) == "di due Mon 1 16:00, di due Mon 1 16:00"
+    expect mentions_in(talk.suggest(bo, "di")) == "di due Mon 1 16:00, di due Mon 1 16:00"
     expect talk.share("di", "recent_requests") == 1
     for team in ["compiler", "layout"] {
       expect talk.last_reason(team) == "bo suggested di when declining it."
@@ -1405,11 +1396,11 @@ test "a suggested member of both teams gets both mentions as one request" {
 }
 
 test "a suggested pick that's answered and reopened goes back in the usual way" {
-  with_teammates("@compiler", [], talk => {
+  with_teammates("@compiler", (Project { bo, di, .. }, talk) => {
     wait_until("Mon 1 10:00")
-    _ = talk.suggest(talk.bo, "di")
+    _ = talk.suggest(bo, "di")
     wait_until("Mon 1 12:30")
-    _ = talk.di.post("{talk.request}/answer", saying("Done."))
+    _ = di.post("{talk.request}/answer", saying("Done."))
     wait_until("Mon 1 14:00")
     expect mentions_in(talk.reopen()) == "di due Mon 1 18:00"
     expect talk.last_reason() == "It was reopened, and went back to the person who had answered it."
@@ -1418,47 +1409,47 @@ test "a suggested pick that's answered and reopened goes back in the usual way" 
 }
 
 test "shares count only the period's suggested picks" {
-  with_teammates("@compiler", [], talk => {
-    _ = talk.suggest(talk.bo, "di")
+  with_teammates("@compiler", (Project { admin, bo, .. }, talk) => {
+    _ = talk.suggest(bo, "di")
     wait(25h)
     expect talk.suggested() == [0, 0, 1]
-    expect not talk.admin.get("/teams/compiler/shares?days=1").contains(`"suggested":1`)
+    expect not admin.get("/teams/compiler/shares?days=1").contains(`"suggested":1`)
   })
 }
 
 test "naming someone who is full, or who asked it, is an ordinary decline" {
-  with_teammates("@compiler", [], talk => {
-    _ = talk.admin.put("/teams/compiler/members/ann", `{"role":"member"}`)
-    _ = talk.di.patch("/me", `{"open_limit":0}`)
-    expect mentions_in(talk.suggest(talk.bo, each("ann", "di"))) == "cy due Mon 1 13:00"
+  with_teammates("@compiler", (Project { admin, bo, di, .. }, talk) => {
+    _ = admin.put("/teams/compiler/members/ann", `{"role":"member"}`)
+    _ = di.patch("/me", `{"open_limit":0}`)
+    expect mentions_in(talk.suggest(bo, each("ann", "di"))) == "cy due Mon 1 13:00"
     expect talk.last_reason() == "The only member who could take it."
   })
 }
 
 test "naming someone who declined it or stayed silent is an ordinary decline" {
-  with_teammates("@compiler", [], talk => {
-    if each(true, false) { _ = talk.bo.post("{talk.request}/decline", "") } else { wait(241m) }
-    declined = talk.suggest(talk.cy, "bo")
+  with_teammates("@compiler", (Project { bo, cy, .. }, talk) => {
+    if each(true, false) { _ = bo.post("{talk.request}/decline", "") } else { wait(241m) }
+    declined = talk.suggest(cy, "bo")
     expect declined.text_at("mentions.0.holder") == "di" and not declined.contains(`"bo"`)
     expect talk.last_reason() == "The only member who could take it."
   })
 }
 
 test "a suggestion doesn't interrupt someone who is over ten requests ahead" {
-  with_teammates("@compiler", ["di"], talk => {
+  with_teammates("@compiler", ["di"], (Project { admin, ann, bo, .. }, talk) => {
     (load, holder) = each((10, "di"), (11, "cy"))
-    _ = talk.admin.delete("/teams/layout/members/ed")
-    for _ in 0..load { _ = talk.ann.post("{ask(talk.ann, "@layout")}/withdraw", "") }
-    expect talk.suggest(talk.bo, "di").text_at("mentions.0.holder") == holder
+    _ = admin.delete("/teams/layout/members/ed")
+    for _ in 0..load { _ = ann.post("{ask(ann, "@layout")}/withdraw", "") }
+    expect talk.suggest(bo, "di").text_at("mentions.0.holder") == holder
     expect talk.last_reason().contains("suggested") == (holder == "di")
     expect talk.suggested() == [0, 0, Int(holder == "di")]
   })
 }
 
 test "a reason stops naming a suggester who has closed their account" {
-  with_teammates("@compiler", [], talk => {
-    _ = talk.suggest(talk.bo, "di")
-    _ = talk.admin.delete("/people/bo")
+  with_teammates("@compiler", (Project { admin, bo, .. }, talk) => {
+    _ = talk.suggest(bo, "di")
+    _ = admin.delete("/people/bo")
     wait(5s)
     _ = sign_up("bo")
     expect talk.last_reason() == "[closed account] suggested di when declining it."
@@ -1466,8 +1457,8 @@ test "a reason stops naming a suggester who has closed their account" {
 }
 
 test "when two suggestions and a new question race for a teammate's last place, one gets it" {
-  with_teammates("@compiler", ["di"], talk => {
-    Conversation { admin, ann, bo, cy, di, request, posts } = talk
+  with_teammates("@compiler", ["di"], (Project { admin, ann, bo, cy, di }, talk) => {
+    Conversation { request, posts, .. } = talk
     second = ask(ann, "@compiler")
     _ = admin.delete("/teams/layout/members/ed")
     _ = di.patch("/me", `{"open_limit":1}`)
@@ -1489,10 +1480,10 @@ test "when two suggestions and a new question race for a teammate's last place, 
 }
 
 test "whatever fails, a suggestion is saved with its decline, and picks only once" {
-  with_teammates("@compiler", [], talk => {
-    decliner = talk.bo.with_header("idempotency-key", "a")
+  with_teammates("@compiler", (Project { ann, bo, .. }, talk) => {
+    decliner = bo.with_header("idempotency-key", "a")
     first = simulate(() => talk.suggest(decliner, "di"))
-    holder = holders(talk.ann, talk.request)
+    holder = holders(ann, talk.request)
     expect holder == "di" or (holder == "bo" and first.end is not :status(200))
     expect talk.suggest(decliner, "di").text_at("mentions.0.holder") == "di"
     expect talk.history() == "picked declined picked" and talk.suggested() == [0, 0, 1]
@@ -1553,11 +1544,9 @@ test "only a team's leads can tell how long its history is" {
 
 // Ann is in no team. The other three are compiler's members, and it has no lead.
 fn set_up_leaderless_team() -> Project {
-  (ann, bo, cy, di) = (sign_up("ann"), sign_up("bo"), sign_up("cy"), sign_up("di"))
-  admin = log_in("root")
-  add_team(admin, "compiler", [bo, cy, di])
-  expect admin.put("/teams/compiler/members/bo", `{"role":"member"}`).status() == 200
-  Project { admin, ann, bo, cy, di }
+  project = set_up_project([("compiler", ["bo", "cy", "di"])])
+  expect project.admin.put("/teams/compiler/members/bo", `{"role":"member"}`).status() == 200
+  project
 }
 
 // Returns every page that shows the request, as each of these people sees it.
@@ -1654,7 +1643,7 @@ test "only a team's leads can tell that anyone declined or stayed silent" {
 fn set_up_team(name: Str) -> Customer {
   (lead, member, spare) = (sign_up(name), sign_up("{name}-member"), sign_up("{name}-spare"))
   (admin, asker) = (log_in("root"), sign_up("{name}-asker"))
-  add_team(admin, name, [lead])
+  add_team(admin, name, [name])
   answered = ask(asker, "@{name}")
   _ = lead.post("{answered}/accept", "")
   _ = lead.post("{answered}/question", saying("Log?"))
