@@ -1,6 +1,6 @@
 // These tests run the real server on a simulated network, disk and clock. Each begins on Monday
 // 2027-03-01, just after 09:00 UTC.
-import json
+import json { Json }
 import tasks
 import server/access_test { Customer }
 import server/request_search
@@ -42,16 +42,74 @@ fn ask(asker: TestClient, text: Str, topics: [Str] = []) -> Text {
   "/requests/" + start_thread(asker, text, topics).text_at("post.request.id")
 }
 
-// Returns each mention's holder, or its status if it has none.
-fn holders(viewer: TestClient, request: Str) -> Text {
-  shown = viewer.get(request)
-  words = List.filled_by(shown.int_at("mentions.size"), at => {
-    status = shown.text_at("mentions.{at}.status")
-    if status == "held" { shown.text_at("mentions.{at}.holder") } else { status }
-  })
+const weekdays: List<Text> = ["Mon", "Tue", "Wed", "Thu", "Fri", "Sat", "Sun"]
 
-  words.join(" ")
+// Writes a time in March to the minute, as in "Tue 2 13:00".
+fn in_march(time: Str) -> Text {
+  expect time.starts_with("2027-03-")
+  day = time[8..10].to_int() else panic("it isn't a time")
+  "{weekdays[(day - 1) % 7]} {day} {time[11..16]}"
 }
+
+data ShownMention is Json {
+  status: Text,
+  holder: Text?,
+  accepted: Bool?,
+  waiting_for: Text?,
+  due: Text?,
+  lapses: Text?,
+}
+
+// Its holder, or its status if it isn't held.
+fn ShownMention.brief(self) -> Text {
+  if @status == "held" { @holder else panic("it has no holder") } else { @status }
+}
+
+// The same, and then how long a holder has.
+fn ShownMention.in_full(self) -> Text {
+  var text = @brief()
+  if @status != "held" { return text }
+  if @accepted else panic("it doesn't say whether it's accepted") { text.add(" accepted") }
+  if @due is some(due) { text.add(" due {in_march(due)}") }
+  if @lapses is some(lapses) { text.add(" lapses {in_march(lapses)}") }
+  expect @waiting_for == if @due is not none { "holder" } else { "asker" }
+  text
+}
+
+// Reads the request that's at this path in a reply.
+fn read_mentions(reply: Reply, path: Str = "") -> List<ShownMention> {
+  expect reply.status() == 200
+  json.decode<List<ShownMention>>(reply.json_at("{path}mentions"))
+}
+
+// Says who has each mention, as in "bo unplaced".
+fn holders(viewer: TestClient, request: Str) -> Text {
+  read_mentions(viewer.get(request)).map(mention => mention.brief()).join(" ")
+}
+
+// Gives their times too, as in "bo accepted due Tue 2 13:00, unplaced".
+fn mentions_in(reply: Reply, path: Str = "") -> Text {
+  read_mentions(reply, path).map(mention => mention.in_full()).join(", ")
+}
+
+// Gets a request's page of a team's history.
+fn history_of(viewer: TestClient, request: Str, team: Str = "compiler") -> Reply {
+  viewer.get("/teams/{team}/history/{request.trim_prefix("/requests/")}")
+}
+
+// Lists a history's events, as in "picked declined picked".
+fn kinds_in(history: Reply) -> Text {
+  List.filled_by(history.int_at("items.size"), at => history.text_at("items.{at}.kind")).join(" ")
+}
+
+// Returns the path of a person's line in one of a reply's lists.
+fn line_of(name: Str, reply: Reply, list: Str) -> Text {
+  lines = List.filled_by(reply.int_at("{list}.size"), at => "{list}.{at}")
+  lines.first_where(line => reply.text_at("{line}.name") == name) else panic("they have no line")
+}
+
+// Gives a refusal's status and code, as in "409 not_holder".
+fn refusal(reply: Reply) -> Text { "{reply.status()} {reply.text_at("error")}" }
 
 data Project { admin: TestClient, ann: TestClient, bo: TestClient, cy: TestClient, di: TestClient }
 
@@ -257,16 +315,11 @@ test "an answer counts as experience of its topic" {
   })
 }
 
-// Returns when the first mention is due, to the minute.
-fn due_of(viewer: TestClient, request: Str) -> Text {
-  viewer.get(request).text_at("mentions.0.due").first_bytes(16)
-}
-
 test "silence moves a request along after an hour of the holder's working time" {
   with_project((Project { ann, .. }) => {
     wait(7h + 30m)
     request = ask(ann, "@compiler")
-    expect due_of(ann, request) == "2027-03-02T09:30"
+    expect mentions_in(ann.get(request)) == "bo due Tue 2 09:30"
     wait(16h + 59m)
     expect holders(ann, request) == "bo"
     wait(2m)
@@ -279,7 +332,8 @@ test "silence moves a request along after an hour of the holder's working time" 
 test "someone who is picked for two teams gets the shorter wait" {
   with_project((Project { admin, ann, .. }) => {
     _ = admin.patch("/teams/{each("compiler", "layout")}", `{"wait_minutes":180}`)
-    expect due_of(ann, ask(ann, "@compiler @layout")) == "2027-03-01T10:00"
+    request = ask(ann, "@compiler @layout")
+    expect mentions_in(ann.get(request)) == "cy due Mon 1 10:00, cy due Mon 1 10:00"
   })
 }
 
@@ -290,7 +344,7 @@ test "a deadline that passes while the server is down costs the next holder noth
     wait(5h)
     start([])
     wait(5s)
-    expect holders(ann, request) == "cy" and due_of(ann, request) == "2027-03-01T15:00"
+    expect mentions_in(ann.get(request)) == "cy due Mon 1 15:00"
   })
 }
 
@@ -326,7 +380,7 @@ test "new hours keep the working time that a wait had left" {
     request = ask(ann, "@compiler")
     wait(19m + 30s)
     _ = bo.patch("/me", `{"hours":{"zone":"America/New_York"}}`)
-    expect due_of(ann, request) == "2027-03-01T14:40"
+    expect mentions_in(ann.get(request)) == "bo due Mon 1 14:40"
     wait(5h)
     expect holders(ann, request) == "bo"
   })
@@ -374,10 +428,8 @@ test "a team's leads see what happened and why, and others don't" {
     _ = cy.post("{request}/decline", "")
     wait(61m)
 
-    path = request.replace("/requests", "/teams/compiler/history")
-    events = bo.get(path)
-    kinds = List.filled_by(events.int_at("items.size"), at => events.text_at("items.{at}.kind"))
-    expect kinds.join(" ") == "picked declined picked silent unplaced"
+    events = history_of(bo, request)
+    expect kinds_in(events) == "picked declined picked silent unplaced"
     expect events.text_at("items.0.person") == "cy"
     expect events.text_at("items.0.reason") == "Belongs to 2 of the teams that needed someone."
     expect events.text_at("items.2.considered.1.ruled_out") == "declined"
@@ -388,7 +440,7 @@ test "a team's leads see what happened and why, and others don't" {
       == "Nobody could take it: 1 declined, 1 stayed silent."
 
     for outsider in [ann, cy, di] {
-      expect outsider.get(path).status() == 403
+      expect history_of(outsider, request).status() == 403
       expect outsider.get("/teams/compiler/history").status() == 403
     }
   })
@@ -432,7 +484,7 @@ fn set_shift(person: TestClient, days: Str = every_day, from: Str = "00:00", to:
 fn ask_about_wasm_after(days: Int) -> Reply {
   wait(24h * days, jumps: 1)
   request = ask(log_in("ann"), "@compiler", ["wasm"])
-  choice = log_in("root").get(request.replace("/requests", "/teams/compiler/history"))
+  choice = history_of(log_in("root"), request)
   holder = log_in(choice.text_at("items.0.person"))
   expect holder.post("{request}/answer", saying("Done.")).status() == 200
   choice
@@ -506,9 +558,8 @@ test "twelve like members all get a share of a quiet year" {
 
 // Returns what a team's first reason says held this person back, or "" if nothing did.
 fn held_back(admin: TestClient, team: Str, request: Str, person: Str) -> Text {
-  events = admin.get(request.replace("/requests", "/teams/{team}/history"))
-  lines = List.filled_by(events.int_at("items.0.considered.size"), at => "items.0.considered.{at}")
-  line = lines.first_where(path => events.text_at("{path}.name") == person) else panic("no line")
+  events = history_of(admin, request, team)
+  line = line_of(person, events, "items.0.considered")
   if events.json_at(line).contains("held_back") { events.text_at("{line}.held_back") } else { "" }
 }
 
@@ -596,9 +647,7 @@ fn ask_and_withdraw(asker: TestClient, times: Int) {
   }
 }
 
-fn is_over_daily_limit(reply: Reply) -> Bool {
-  reply.status() == 429 and reply.text_at("error") == "daily_limit"
-}
+fn is_over_daily_limit(reply: Reply) -> Bool { refusal(reply) == "429 daily_limit" }
 
 test "a person may make 200 requests in 24 hours, however they ended" {
   set_time_limit(120s)
@@ -701,15 +750,6 @@ test "whatever fails, an acknowledged decline is kept, and a repeated post asks 
   })
 }
 
-const weekdays: List<Text> = ["Mon", "Tue", "Wed", "Thu", "Fri", "Sat", "Sun"]
-
-// Writes a time in March to the minute, as in "Tue 2 13:00".
-fn in_march(time: Str) -> Text {
-  expect time.starts_with("2027-03-")
-  day = time[8..10].to_int() else panic("it isn't a time")
-  "{weekdays[(day - 1) % 7]} {day} {time[11..16]}"
-}
-
 // Each wait ends a second further into its minute, so that whatever is due then has happened.
 fn wait_until(time: Str) {
   now = Clock.now()
@@ -740,43 +780,19 @@ fn with_conversation(text: Str, scene: fn(Project, Conversation)) {
   })
 }
 
-// Describes each mention of the request that's at this path in a reply.
-fn mentions_in(reply: Reply, path: Str = "") -> Text {
-  expect reply.status() == 200
-  words = List.filled_by(reply.int_at("{path}mentions.size"), at => {
-    mention = json.parse(reply.json_at("{path}mentions.{at}"))
-    if mention.at("status").text() != "held" { return "{mention.at("status").text()}" }
-    var text = "{mention.at("holder").text()}"
-    if mention.at("accepted").bool() { text.add(" accepted") }
-    if mention.at("due").opt_text() is some(due) { text.add(" due {in_march(due)}") }
-    if mention.at("lapses").opt_text() is some(lapses) { text.add(" lapses {in_march(lapses)}") }
-    expect mention.at("waiting_for").text() == if text.contains("due") { "holder" } else { "asker" }
-    text
-  })
-
-  words.join(", ")
-}
-
 fn Conversation.mentions(self) -> Text { mentions_in(@project.ann.get(@request)) }
 
 fn Conversation.events(self, team: Str = "compiler") -> Reply {
-  @project.admin.get(@request.replace("/requests", "/teams/{team}/history"))
+  history_of(@project.admin, @request, team)
 }
 
-fn Conversation.history(self, team: Str = "compiler") -> Text {
-  events = @events(team)
-  List.filled_by(events.int_at("items.size"), at => events.text_at("items.{at}.kind")).join(" ")
-}
+fn Conversation.history(self, team: Str = "compiler") -> Text { kinds_in(@events(team)) }
 
 // Returns one number from a member's line in a team's shares.
 fn Conversation.share(self, name: Str, field: Str, team: Str = "compiler") -> Int {
   shares = @project.admin.get("/teams/{team}/shares")
-  lines = List.filled_by(shares.int_at("members.size"), at => "members.{at}")
-  line = lines.first_where(path => shares.text_at("{path}.name") == name) else panic("no line")
-  shares.int_at("{line}.{field}")
+  shares.int_at("{line_of(name, shares, "members")}.{field}")
 }
-
-fn refusal(reply: Reply) -> Text { "{reply.status()} {reply.text_at("error")}" }
 
 test "accepting adds two waits, once" {
   with_conversation("@compiler", (Project { bo, cy, .. }, talk) => {
