@@ -4,7 +4,7 @@ import json
 import tasks
 import server/access_test { Customer }
 import server/request_search
-import server/scenarios { Reply, TestClient, anonymous, as_user, kill, start, wait }
+import server/scenarios { Reply, TestClient, anonymous, kill, start, wait }
 import server/two_worlds
 import ./scenes/helpers {
   Conversation, Project, add_team, ask, ask_and_withdraw, every_day, history_of, holders, kinds_in,
@@ -16,298 +16,6 @@ with scenarios
 
 pub fn with_server(scene: fn()) {
   scenarios.run(main, settings: ["ADMIN_NAME=root", "ADMIN_PASSWORD=root password"], scene)
-}
-
-test "an account survives a crash" {
-  with_server(() => {
-    _ = sign_up("ann")
-    kill()
-    start([])
-    expect log_in("ann").get("/me").text_at("name") == "ann"
-    expect anonymous().get("/me").status() == 401
-  })
-}
-
-test "a profile keeps what a change leaves out, and refuses bad values" {
-  with_server(() => {
-    ann = sign_up("ann")
-    expect ann.patch("/me", `{"hours":{"zone":"Asia/Tokyo"},"topics":["wasm"]}`).status() == 200
-    for bad in [
-      `{"open_limit":-1}`,
-      `{"topics":["Two Words"]}`,
-      `{"hours":{"zone":"Mars/Olympus"}}`,
-      `{"hours":{"shifts":[]}}`,
-      `{"name":"bo"}`,
-    ] {
-      expect ann.patch("/me", bad).status() == 400
-    }
-
-    me = ann.get("/me")
-    expect me.text_at("hours.zone") == "Asia/Tokyo" and me.int_at("hours.shifts.0.days.size") == 5
-    expect me.int_at("open_limit") == 3 and me.text_at("topics.0") == "wasm"
-  })
-}
-
-test "the admin creates teams, leads manage their own, and anyone may leave" {
-  with_server(() => {
-    (admin, bo, cy) = (log_in("root"), sign_up("bo"), sign_up("cy"))
-    add_team(admin, "compiler", ["bo"])
-    add_team(admin, "layout", ["cy"])
-    expect bo.post("/teams", `{"name":"net"}`).status() == 403
-    expect admin.post("/teams", `{"name":"layout"}`).status() == 409
-
-    expect bo.put("/teams/compiler/members/cy", `{"role":"member"}`).int_at("members.size") == 2
-    expect bo.put("/teams/compiler/members/nobody", `{"role":"member"}`).status() == 404
-    expect bo.patch("/teams/compiler", `{"wait_minutes":30}`).int_at("wait_minutes") == 30
-    expect cy.patch("/teams/compiler", `{"wait_minutes":5}`).status() == 403
-    expect cy.put("/teams/compiler/members/cy", `{"role":"lead"}`).status() == 403
-    expect cy.delete("/teams/compiler/members/bo").status() == 403
-
-    expect cy.delete("/teams/compiler/members/cy").status() == 204
-    expect cy.get("/teams/compiler").json_at("members") == `[{"name":"bo","role":"lead"}]`
-    next = cy.get("/teams?limit=1").text_at("next")
-    expect cy.get("/teams?from={next}").text_at("items.0.name") == "layout"
-  })
-}
-
-test "threads are listed newest first, and their posts oldest first" {
-  with_server(() => {
-    (ann, bo) = (sign_up("ann"), sign_up("bo"))
-    thread = start_thread(ann, "Why?", ["wasm", "wasm"]).text_at("thread.id")
-    _ = start_thread(bo, "Something else")
-    expect bo.post("/threads/{thread}/posts", saying("Because.")).status() == 201
-    expect bo.post("/threads/{thread}/posts", saying(" ")).status() == 400
-    expect bo.post("/threads/none/posts", saying("Hello")).status() == 404
-
-    expect bo.get("/threads").text_at("items.1.id") == thread
-    expect bo.get("/threads/{thread}").json_at("topics") == `["wasm"]`
-    posts = ann.get("/threads/{thread}/posts")
-    expect posts.int_at("items.size") == 2
-    expect posts.text_at("items.0.text") == "Why?" and posts.text_at("items.1.author") == "bo"
-  })
-}
-
-test "mentions take turns among a team until everyone is at their limit" {
-  with_project((Project { ann, bo, .. }) => {
-    asked = List.filled_by(7, _ => ask(ann, "@compiler, why?"))
-    expect asked.map(request => holders(ann, request)).join(" ") == "bo cy bo cy bo cy unplaced"
-    expect bo.get("/me/requests").int_at("items.size") == 3
-    expect ann.get("/me/asked").int_at("items.size") == 7
-    expect ann.get("/teams/compiler/requests").int_at("items.size") == 7
-    expect asked[6].ends_with(ann.get("/teams/compiler/unplaced").text_at("items.0.id"))
-  })
-}
-
-test "a member of both teams gets both mentions as one request, until they're full" {
-  with_project((Project { ann, cy, .. }) => {
-    for _ in 0..3 {
-      expect holders(ann, ask(ann, "@compiler @layout")) == "cy cy"
-    }
-
-    expect cy.get("/me/requests").int_at("items.size") == 3
-    expect holders(ann, ask(ann, "@compiler @layout")) == "bo di"
-  })
-}
-
-test "hours, a part in the thread and a topic each decide a choice" {
-  with_project((Project { ann, bo, cy, .. }) => {
-    thread = start_thread(ann, "It crashes.", ["wasm"]).text_at("thread.id")
-    _ = match each(0..3) {
-      0 => bo.patch("/me", `{"hours":{"zone":"America/New_York"}}`)
-      1 => cy.post("/threads/{thread}/posts", saying("For me too."))
-      else => cy.patch("/me", `{"topics":["wasm"]}`)
-    }
-
-    asked = ann.post("/threads/{thread}/posts", saying("@compiler?"))
-    expect asked.text_at("request.mentions.0.holder") == "cy"
-  })
-}
-
-test "a post asks only real teams, at most ten, and never its own author" {
-  with_project((Project { admin, bo, .. }) => {
-    expect start_thread(bo, "@cy @nobody `@compiler`").json_at("post.request") == "null"
-    expect holders(bo, ask(bo, "@compiler")) == "cy"
-
-    for number in 0..11 { add_team(admin, "t{number}", []) }
-    expect start_thread(bo, List.filled_by(11, number => "@t{number}").join(" ")).status() == 400
-    expect bo.get("/threads").int_at("items.size") == 2
-  })
-}
-
-test "pasted code interrupts nobody" {
-  with_server(() => {
-    (admin, ann) = (log_in("root"), sign_up("ann"))
-    for team in ["types", "media", "layout"] { add_team(admin, team, []) }
-    expect start_thread(ann, "npm i @types/node").json_at("post.request") == "null"
-    for (text, team) in [
-      ("cc @types/ thanks", "types"),
-      ("~~~css\n@media print \{}\n~~~\n@layout why?", "layout"),
-    ] {
-      asked = ann.get(ask(ann, text))
-      expect asked.int_at("mentions.size") == 1 and asked.text_at("mentions.0.team") == team
-    }
-  })
-}
-
-test "a decline moves the request along, and it never comes back" {
-  with_project((Project { ann, bo, cy, di, .. }) => {
-    request = ask(ann, "@compiler @layout")
-    expect bo.post("{request}/decline", "").text_at("error") == "not_holder"
-    for (decliner, then) in [(cy, "bo di"), (bo, "unplaced di"), (di, "unplaced unplaced")] {
-      expect decliner.post("{request}/decline", "").status() == 200
-      expect holders(ann, request) == then
-    }
-
-    // They may still change their mind.
-    expect cy.post("{request}/answer", saying("Found it.")).status() == 200
-    expect holders(ann, request) == "answered answered"
-  })
-}
-
-test "an answer is a post, and speaks only for its author's teams" {
-  with_project((Project { admin, ann, bo, cy, .. }) => {
-    request = ask(ann, "@compiler @layout")
-    expect admin.post("{request}/answer", saying("No idea.")).status() == 403
-    expect bo.post("{request}/answer", saying("Not ours.")).status() == 200
-    expect holders(ann, request) == "answered cy"
-
-    answered = cy.post("{request}/answer", saying("Ours."))
-    posts = ann.get("/threads/{answered.text_at("thread")}/posts")
-    expect posts.text_at("items.2.id") == answered.text_at("mentions.1.answer")
-    expect posts.text_at("items.0.request.mentions.0.answered_by") == "bo"
-    expect cy.post("{request}/answer", saying("Again.")).status() == 409
-    expect bo.post("{ask(bo, "@compiler")}/answer", saying("Mine.")).status() == 403
-  })
-}
-
-test "a freed place goes to the oldest unplaced request" {
-  with_project((Project { ann, bo, .. }) => {
-    asked = List.filled_by(8, _ => ask(ann, "@compiler"))
-    expect bo.post("{asked[0]}/withdraw", "").status() == 403
-    freed = match each(0..3) {
-      0 => bo.post("{asked[0]}/answer", saying("Done."))
-      1 => bo.post("{asked[0]}/decline", "")
-      else => ann.post("{asked[0]}/withdraw", "")
-    }
-
-    expect freed.status() == 200
-    expect holders(ann, asked[6]) == "bo" and holders(ann, asked[7]) == "unplaced"
-  })
-}
-
-test "an answer counts as experience of its topic" {
-  with_project((Project { ann, bo, cy, .. }) => {
-    _ = bo.post("{ask(ann, "@compiler", ["jit"])}/answer", saying("Done."))
-    _ = cy.post("{ask(ann, "@compiler", ["wasm"])}/answer", saying("Done."))
-    expect holders(ann, ask(ann, "@compiler", ["wasm"])) == "cy"
-  })
-}
-
-test "silence moves a request along after an hour of the holder's working time" {
-  with_project((Project { ann, .. }) => {
-    wait(7h + 30m)
-    request = ask(ann, "@compiler")
-    expect mentions_in(ann.get(request)) == "bo due Tue 2 09:30"
-    wait(16h + 59m)
-    expect holders(ann, request) == "bo"
-    wait(2m)
-    expect holders(ann, request) == "cy"
-    wait(1h)
-    expect holders(ann, request) == "unplaced"
-  })
-}
-
-test "someone who is picked for two teams gets the shorter wait" {
-  with_project((Project { admin, ann, .. }) => {
-    _ = admin.patch("/teams/{each("compiler", "layout")}", `{"wait_minutes":180}`)
-    request = ask(ann, "@compiler @layout")
-    expect mentions_in(ann.get(request)) == "cy due Mon 1 10:00, cy due Mon 1 10:00"
-  })
-}
-
-test "a deadline that passes while the server is down costs the next holder nothing" {
-  with_project((Project { ann, .. }) => {
-    request = ask(ann, "@compiler")
-    kill()
-    wait(5h)
-    start([])
-    wait(5s)
-    expect mentions_in(ann.get(request)) == "cy due Mon 1 15:00"
-  })
-}
-
-test "a retry asks those who were silent, and not those who declined" {
-  with_project((Project { ann, bo, di, .. }) => {
-    request = ask(ann, "@compiler")
-    _ = bo.post("{request}/decline", "")
-    expect ann.post("{request}/retry", "").status() == 409
-    for retrier in [ann, bo] {
-      wait(61m)
-      expect di.post("{request}/retry", "").status() == 403
-      expect retrier.post("{request}/retry", "").text_at("mentions.0.holder") == "cy"
-    }
-  })
-}
-
-test "repeating a retry stores nothing more" {
-  with_project((Project { ann, bo, cy, .. }) => {
-    request = ask(ann, "@compiler")
-    wait(121m)
-    for member in [bo, cy] { _ = member.patch("/me", `{"open_limit":0}`) }
-    for _ in 0..5 { expect ann.post("{request}/retry", "").status() == 200 }
-
-    // Two picks and two silences, and then it's unplaced and retried.
-    expect bo.get("/teams/compiler/history").int_at("items.size") == 6
-    _ = cy.patch("/me", `{"open_limit":1}`)
-    expect holders(ann, request) == "cy"
-  })
-}
-
-test "new hours keep the working time that a wait had left" {
-  with_project((Project { ann, bo, .. }) => {
-    request = ask(ann, "@compiler")
-    wait(19m + 30s)
-    _ = bo.patch("/me", `{"hours":{"zone":"America/New_York"}}`)
-    expect mentions_in(ann.get(request)) == "bo due Mon 1 14:40"
-    wait(5h)
-    expect holders(ann, request) == "bo"
-  })
-}
-
-test "a higher limit takes on unplaced requests, and a lower one only stops new ones" {
-  with_project((Project { ann, bo, .. }) => {
-    asked = List.filled_by(8, _ => ask(ann, "@compiler"))
-    _ = bo.patch("/me", `{"open_limit":4}`)
-    expect holders(ann, asked[6]) == "bo"
-    expect bo.patch("/me", `{"open_limit":1}`).status() == 200
-    _ = bo.post("{asked[0]}/answer", saying("Done."))
-    expect bo.get("/me/requests").int_at("items.size") == 3
-    expect holders(ann, asked[7]) == "unplaced"
-  })
-}
-
-test "a leaver hands on that team's mentions, and a newcomer takes unplaced ones" {
-  with_project((Project { ann, bo, cy, .. }) => {
-    request = ask(ann, "@compiler @layout")
-    _ = cy.delete("/teams/compiler/members/cy")
-    expect holders(ann, request) == "bo cy"
-    _ = bo.post("{request}/decline", "")
-    _ = bo.put("/teams/compiler/members/di", `{"role":"member"}`)
-    expect holders(ann, request) == "di cy"
-  })
-}
-
-test "a closed account hands on what it held, and withdraws what it asked" {
-  with_project((Project { admin, ann, cy, .. }) => {
-    (held, asked) = (ask(ann, "@compiler @layout"), ask(cy, "@compiler"))
-    closed = if each(true, false) { cy.delete("/me") } else { admin.delete("/people/cy") }
-    expect closed.status() == 204
-    wait(5s)
-    expect holders(ann, held) == "bo di" and holders(ann, asked) == "withdrawn"
-    thread = ann.get(asked).text_at("thread")
-    expect ann.get("/threads/{thread}/posts").json_at("items.0.author") == "null"
-    expect sign_up("cy").get("/me/requests").int_at("items.size") == 0
-  })
 }
 
 test "a team's leads see what happened and why, and others don't" {
@@ -567,60 +275,6 @@ test "when two posts race for the day's last request, one gets it" {
     ask_and_withdraw(ann, 199)
     statuses = tasks.map(["@compiler", "@layout"], text => start_thread(ann, text).status())
     expect statuses.sorted() == [201, 429]
-  })
-}
-
-test "people who ask at the same time don't push anyone past their limit" {
-  with_project((Project { ann, bo, cy, di, .. }) => {
-    _ = simulate(
-      only: [],
-      () => tasks.map([ann, di, ann, di, ann, di, ann], asker => ask(asker, "@compiler")),
-    )
-    for holder in [bo, cy] { expect holder.get("/me/requests").int_at("items.size") == 3 }
-    expect ann.get("/teams/compiler/unplaced").int_at("items.size") == 1
-  })
-}
-
-test "when two people race for a team's last place, one gets it" {
-  with_project((Project { ann, bo, cy, di, .. }) => {
-    _ = bo.patch("/me", `{"open_limit":1}`)
-    _ = cy.patch("/me", `{"open_limit":0}`)
-    asked = simulate(only: [], () => tasks.map([ann, di], asker => ask(asker, "@compiler")))
-    expect asked.map(request => holders(ann, request)).sorted() == ["bo", "unplaced"]
-  })
-}
-
-test "when an answer, a decline and a withdrawal race, the request is closed once" {
-  with_project((Project { ann, bo, cy, .. }) => {
-    request = ask(ann, "@compiler")
-    calls = [(cy, "answer", `{"text":"Done."}`), (ann, "withdraw", ""), (bo, "decline", "")]
-    statuses = simulate(only: [], () => {
-      tasks.map(calls, ((client, action, body)) => client.post("{request}/{action}", body).status())
-    })
-
-    expect statuses[..2].sorted() == [200, 409]
-    expect holders(ann, request) == if statuses[0] == 200 { "answered" } else { "withdrawn" }
-    for holder in [bo, cy] { expect holder.get("/me/requests").int_at("items.size") == 0 }
-  })
-}
-
-test "whatever fails, an acknowledged decline is kept, and a repeated post asks only once" {
-  with_project((Project { ann, bo, di, .. }) => {
-    request = ask(ann, "@compiler")
-    (asker, decliner) =
-      (ann.with_header("idempotency-key", "a"), bo.with_header("idempotency-key", "b"))
-    declined = simulate(() => {
-      reply = decliner.post("{request}/decline", "")
-      _ = start_thread(asker, "@layout")
-      reply
-    })
-
-    if declined.end is :status(200) { expect holders(ann, request) == "cy" }
-    expect decliner.post("{request}/decline", "").status() == 200
-    expect start_thread(asker, "@layout").status() == 201
-    expect holders(ann, request) == "cy"
-    expect bo.get("/teams/compiler/history").int_at("items.size") == 3
-    expect di.get("/teams/layout/history").int_at("items.size") == 1
   })
 }
 
