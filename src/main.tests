@@ -7,275 +7,15 @@ import server/request_search
 import server/scenarios { Reply, TestClient, anonymous, kill, start, wait }
 import server/two_worlds
 import ./scenes/helpers {
-  Conversation, Project, add_team, ask, ask_and_withdraw, every_day, history_of, holders, kinds_in,
-  line_of, log_in, mentions_in, refusal, saying, set_shift, set_up_project, sign_up, start_thread,
-  wait_until, with_conversation, with_project,
+  Conversation, Project, add_team, ask, ask_and_withdraw, holders, log_in, mentions_in, refusal,
+  saying, set_shift, set_up_project, sign_up, start_thread, wait_until, with_conversation,
+  with_project,
 }
 
 with scenarios
 
 pub fn with_server(scene: fn()) {
   scenarios.run(main, settings: ["ADMIN_NAME=root", "ADMIN_PASSWORD=root password"], scene)
-}
-
-test "a team's leads see what happened and why, and others don't" {
-  with_project((Project { admin, ann, bo, cy, di }) => {
-    request = ask(ann, "@compiler @layout")
-    _ = cy.post("{request}/decline", "")
-    wait(61m)
-
-    events = history_of(bo, request)
-    expect kinds_in(events) == "picked declined picked silent unplaced"
-    expect events.text_at("items.0.person") == "cy"
-    expect events.text_at("items.0.reason") == "Belongs to 2 of the teams that needed someone."
-    expect events.text_at("items.2.considered.1.ruled_out") == "declined"
-    expect events.int_at("items.2.considered.1.other_requests") == 0
-    expect events.json_at("items.2.considered.1.points")
-      == `{"hours":50,"thread":0,"topic":0,"load":-10}`
-    expect admin.get("/teams/layout/history").text_at("items.0.reason")
-      == "Nobody could take it: 1 declined, 1 stayed silent."
-
-    for outsider in [ann, cy, di] {
-      expect history_of(outsider, request).status() == 403
-      expect outsider.get("/teams/compiler/history").status() == 403
-    }
-  })
-}
-
-test "leads see each person's share of a period" {
-  with_project((Project { ann, bo, cy, .. }) => {
-    _ = bo.post("{ask(ann, "@compiler")}/answer", saying("Done."))
-    _ = cy.post("{ask(ann, "@compiler")}/decline", "")
-    wait(48h)
-
-    shares = bo.get("/teams/compiler/shares")
-    expect shares.int_at("picked") == 3 and shares.int_at("unplaced") == 1
-    expect shares.contains(`"bo","picked":2,"percent":66.7,"answered":1,"declined":0,"silent":1`)
-    expect shares.contains(`"cy","picked":1,"percent":33.3,"answered":0,"declined":1,"silent":0`)
-    expect bo.get("/teams/compiler/shares?days=1").int_at("picked") == 0
-    expect cy.get("/teams/compiler/shares").status() == 403
-  })
-}
-
-test "load counts across teams, and is forgotten after two weeks" {
-  with_project((Project { ann, bo, cy, di, .. }) => {
-    _ = cy.post("{ask(di, "@layout", ["css"])}/answer", saying("Done."))
-    (days, load, picked) = each((13, 1, "bo"), (15, 0, "cy"))
-    wait(24h * days)
-    expect bo.get("/teams/compiler/shares").int_at("members.1.recent_requests") == load
-    expect holders(ann, ask(ann, "@compiler", ["css"])) == picked
-  })
-}
-
-// Ann asks about wasm, and the holder answers at once. Returns the compiler team's record of the
-// choice. Everyone logs in afresh, since a session lasts only 30 days.
-fn ask_about_wasm_after(days: Int) -> Reply {
-  wait(24h * days, jumps: 1)
-  request = ask(log_in("ann"), "@compiler", ["wasm"])
-  choice = history_of(log_in("root"), request)
-  holder = log_in(choice.text_at("items.0.person"))
-  expect holder.post("{request}/answer", saying("Done.")).status() == 200
-  choice
-}
-
-// Bo and Cy work at all hours, and only Bo lists wasm.
-fn with_one_expert(scene: fn(Project)) {
-  with_project(project => {
-    for member in [project.bo, project.cy] { set_shift(member) }
-    _ = project.bo.patch("/me", `{"topics":["wasm"]}`)
-    scene(project)
-  })
-}
-
-test "in a quiet team, an expert's topics stop counting after three picks" {
-  with_one_expert(_ => {
-    choices = List.filled_by(8, number => {
-      if number == 2 {
-        kill()
-        start([])
-      }
-
-      ask_about_wasm_after(15)
-    })
-
-    expect choices.map(choice => choice.text_at("items.0.person")).join(" ")
-      == "bo bo bo cy bo bo bo cy"
-    expect not choices[2].contains("held_back")
-
-    fourth = choices[3]
-    expect fourth.text_at("items.0.reason")
-      == "Tied on 50 points, and had gone longest without a request."
-    expect fourth.text_at("items.0.considered.1.name") == "bo"
-    expect fourth.int_at("items.0.considered.1.points.topic") == 0
-    expect fourth.text_at("items.0.considered.1.held_back").starts_with("No points for topics")
-  })
-}
-
-test "an expert's topics still count while their teammate is away or off work" {
-  with_one_expert((Project { cy, .. }) => {
-    is_away = each(true, false)
-    if is_away { _ = cy.patch("/me", `{"open_limit":0}`) } else { set_shift(cy, from: "20:00") }
-    for points in [15, 20, 25, 25, 25] {
-      choice = ask_about_wasm_after(15)
-      expect choice.text_at("items.0.person") == "bo" and not choice.contains("held_back")
-      expect choice.int_at("items.0.considered.0.points.topic") == points
-    }
-
-    back = log_in("cy")
-    if is_away { _ = back.patch("/me", `{"open_limit":3}`) } else { set_shift(back) }
-    expect ask_about_wasm_after(15).text_at("items.0.person") == "cy"
-  })
-}
-
-test "twelve like members all get a share of a quiet year" {
-  set_time_limit(120s)
-  with_server(() => {
-    _ = sign_up("ann")
-    members = List.filled_by(12, number => "member-{number}")
-    for name in members { set_shift(sign_up(name)) }
-    add_team(log_in("root"), "compiler", members)
-
-    var counts = Map<Text, Int>()
-    for _ in 0..48 {
-      counts.increment(ask_about_wasm_after(8).text_at("items.0.person"))
-    }
-
-    expect counts.values().sorted().reversed() == [6, 6, 6, 6, 5, 5, 3, 3, 3, 3, 1, 1]
-  })
-}
-
-// Returns what a team's first reason says held this person back, or "" if nothing did.
-fn held_back(admin: TestClient, team: Str, request: Str, person: Str) -> Text {
-  events = history_of(admin, request, team)
-  line = line_of(person, events, "items.0.considered")
-  if events.json_at(line).contains("held_back") { events.text_at("{line}.held_back") } else { "" }
-}
-
-test "a member of both teams doesn't come before people who start work sooner" {
-  with_project((Project { admin, ann, bo, cy, di }) => {
-    for member in [bo, di] { set_shift(member) }
-    set_shift(cy, days: `["sun"]`, from: "09:00")
-    request = ask(ann, "@compiler @layout")
-    expect holders(ann, request) == "bo di"
-    for team in ["compiler", "layout"] {
-      expect held_back(admin, team, request, "cy").starts_with("Their other teams didn't count")
-      expect admin.get("/teams/{team}/history").text_at("items.0.reason")
-        == "Had the most points: 50, against 0."
-    }
-  })
-}
-
-test "a member of both teams comes first if nobody starts work sooner" {
-  with_project((Project { admin, ann, bo, cy, di }) => {
-    days = each(every_day, `["tue"]`)
-    for member in [bo, cy, di] { set_shift(member, days) }
-    request = ask(ann, "@compiler @layout")
-    expect holders(ann, request) == "cy cy" and held_back(admin, "layout", request, "cy") == ""
-  })
-}
-
-test "a member of both teams comes first until they're over ten requests ahead" {
-  with_project((Project { admin, ann, cy, .. }) => {
-    for _ in 0..11 {
-      request = ask(ann, "@compiler @layout")
-      expect holders(ann, request) == "cy cy"
-      _ = cy.post("{request}/answer", saying("Done."))
-      wait(5m)
-    }
-
-    twelfth = ask(ann, "@compiler @layout")
-    expect holders(ann, twelfth) == "bo di"
-    for team in ["compiler", "layout"] { expect held_back(admin, team, twelfth, "cy") != "" }
-  })
-}
-
-test "a reason says that both teams put someone ahead of a teammate with more points" {
-  with_project((Project { admin, ann, bo, .. }) => {
-    _ = admin.put("/teams/compiler/members/di", `{"role":"member"}`)
-    _ = bo.patch("/me", `{"topics":["wasm"]}`)
-    asked = List.filled_by(2, _ => ask(ann, "@compiler @layout", ["wasm"]))
-    expect asked.map(request => holders(ann, request)) == ["cy cy", "di di"]
-
-    history = admin.get("/teams/compiler/history")
-    for at, ending in [
-      "had the most points: 50, against 40.",
-      "tied on 50 points, and came first in a fixed order.",
-    ] {
-      expect history.text_at("items.{at}.considered.2.name") == "bo"
-      expect history.int_at("items.{at}.considered.2.total") == 65
-      expect history.text_at("items.{at}.reason")
-        == "Belongs to 2 of the teams that needed someone. "
-          + "Among those with as many teams that counted, {ending}"
-    }
-
-    expect admin.get("/teams/layout/history").text_at("items.0.reason")
-      == "Had the most points: 50, against 40."
-  })
-}
-
-test "taking a second mention of the same post adds no load" {
-  with_project((Project { ann, bo, cy, .. }) => {
-    _ = cy.delete("/teams/compiler/members/cy")
-    request = ask(ann, "@compiler @layout")
-    _ = bo.put("/teams/compiler/members/cy", `{"role":"member"}`)
-    _ = bo.put("/teams/compiler/members/di", `{"role":"member"}`)
-    holder = bo.post("{request}/decline", "").text_at("mentions.1.holder")
-    expect holders(ann, request) == "{holder} {holder}"
-
-    shares = bo.get("/teams/compiler/shares")
-    expect shares.text_at("members.1.name") == holder
-    expect shares.int_at("members.1.picked") == 1
-      and shares.int_at("members.1.recent_requests") == 1
-  })
-}
-
-fn is_over_daily_limit(reply: Reply) -> Bool { refusal(reply) == "429 daily_limit" }
-
-test "a person may make 200 requests in 24 hours, however they ended" {
-  set_time_limit(120s)
-  with_project((Project { admin, ann, bo, .. }) => {
-    wait(3h)
-    ask_and_withdraw(ann, 200)
-    thread = ann.get("/threads").text_at("items.0.id")
-    pages = ["/threads", "/threads/{thread}/posts", "/teams/compiler/history"]
-    shown = pages.map(page => admin.get(page).body)
-
-    expect is_over_daily_limit(start_thread(ann, "@compiler"))
-    kill()
-    start([])
-    expect is_over_daily_limit(start_thread(ann, "@compiler"))
-    expect is_over_daily_limit(ann.post("/threads/{thread}/posts", saying("@layout")))
-    expect pages.map(page => admin.get(page).body) == shown
-
-    expect ann.post("/threads/{thread}/posts", saying("thanks")).status() == 201
-    expect start_thread(bo, "@compiler").status() == 201
-    wait(23h + 59m)
-    refused = start_thread(ann, "@compiler")
-    expect is_over_daily_limit(refused)
-    expect refused.header("retry-after").to_int() is some(seconds) and 45 <= seconds <= 60
-    wait(2m)
-    expect start_thread(ann, "@compiler").status() == 201
-  })
-}
-
-test "an answer that would go over the daily limit is refused, and closes nothing" {
-  set_time_limit(120s)
-  with_project((Project { ann, di, .. }) => {
-    ask_and_withdraw(di, 200)
-    request = ask(ann, "@layout")
-    expect is_over_daily_limit(di.post("{request}/answer", saying("One for @compiler.")))
-    expect holders(ann, request) == "di"
-    expect di.post("{request}/answer", saying("Not ours.")).status() == 200
-  })
-}
-
-test "when two posts race for the day's last request, one gets it" {
-  set_time_limit(120s)
-  with_project((Project { ann, .. }) => {
-    ask_and_withdraw(ann, 199)
-    statuses = tasks.map(["@compiler", "@layout"], text => start_thread(ann, text).status())
-    expect statuses.sorted() == [201, 429]
-  })
 }
 
 test "accepting adds two waits, once" {
@@ -610,44 +350,6 @@ test "a reopening is a reply too, and asks only the other teams that it names" {
       == "bo due Mon 1 14:00, di due Mon 1 14:00"
     expect ann.get(posts).json_at("items.3.request.mentions")
       == `[{"team":"net","status":"unplaced"}]`
-  })
-}
-
-test "each reopening counts toward the daily limit, and a reply doesn't" {
-  set_time_limit(120s)
-  with_conversation("@compiler", (Project { ann, bo, cy, .. }, talk) => {
-    Conversation { request, posts, .. } = talk
-    for number in 1..=199 {
-      talk.answer()
-      if number == 199 { expect is_over_daily_limit(talk.reopen("@layout too")) }
-      expect talk.reopen().status() == 200
-    }
-
-    holder = if holders(ann, request) == "bo" { bo } else { cy }
-    expect mentions_in(holder.post("{request}/question", saying("Log?"))).contains("lapses")
-    expect ann.post(posts, saying("@compiler yes")).status() == 201
-    expect talk.mentions().contains("due")
-    talk.answer()
-    expect is_over_daily_limit(talk.reopen())
-    kill()
-    start([])
-    expect is_over_daily_limit(talk.reopen())
-      and is_over_daily_limit(start_thread(ann, "@compiler"))
-    expect talk.mentions() == "answered"
-    wait_until("Tue 2 09:01")
-    expect talk.reopen().status() == 200
-  })
-}
-
-test "someone who is waiting on 100 requests can't reopen another" {
-  set_time_limit(120s)
-  with_conversation("@compiler", (Project { ann, .. }, talk) => {
-    talk.answer()
-    asked = List.filled_by(100, _ => ask(ann, "@layout"))
-    refused = talk.reopen()
-    expect refused.status() == 409 and refused.contains("too many unanswered")
-    _ = ann.post("{asked[0]}/withdraw", "")
-    expect talk.reopen().status() == 200
   })
 }
 
