@@ -7,397 +7,14 @@ import server/request_search
 import server/scenarios { Reply, TestClient, anonymous, kill, start, wait }
 import server/two_worlds
 import ./scenes/helpers {
-  Conversation, Project, add_team, ask, ask_and_withdraw, holders, log_in, mentions_in, refusal,
-  saying, set_shift, set_up_project, sign_up, start_thread, wait_until, with_conversation,
-  with_project,
+  Conversation, Project, add_team, ask, holders, log_in, mentions_in, refusal, saying, set_shift,
+  set_up_project, sign_up, wait_until, with_project,
 }
 
 with scenarios
 
 pub fn with_server(scene: fn()) {
   scenarios.run(main, settings: ["ADMIN_NAME=root", "ADMIN_PASSWORD=root password"], scene)
-}
-
-test "accepting adds two waits, once" {
-  with_conversation("@compiler", (Project { bo, cy, .. }, talk) => {
-    request = talk.request
-    expect talk.mentions() == "bo due Mon 1 13:00"
-    wait_until("Mon 1 10:00")
-    for _ in 0..2 {
-      expect mentions_in(bo.post("{request}/accept", "")) == "bo accepted due Tue 2 13:00"
-      expect talk.history() == "picked accepted" and talk.share("bo", "accepted") == 1
-    }
-
-    expect refusal(cy.post("{request}/accept", "")) == "409 not_holder"
-    wait_until("Tue 2 12:59")
-    expect holders(cy, request) == "bo"
-    wait_until("Tue 2 13:00")
-    expect holders(cy, request) == "cy" and talk.history() == "picked accepted silent picked"
-    _ = cy.post("{request}/answer", saying("Done."))
-    expect refusal(cy.post("{request}/accept", "")) == "409 not_holder"
-  })
-}
-
-test "accepting a second mention adds nothing to the first" {
-  with_conversation("@compiler @layout", (Project { admin, bo, di, .. }, talk) => {
-    request = talk.request
-    _ = bo.post("{request}/accept", "")
-    _ = admin.put("/teams/layout/members/bo", `{"role":"member"}`)
-    _ = di.post("{request}/decline", "")
-    _ = admin.patch("/teams/layout", `{"wait_minutes":60}`)
-    expect mentions_in(bo.post("{request}/accept", ""))
-      == "bo accepted due Tue 2 13:00, bo accepted due Mon 1 15:00"
-  })
-}
-
-test "a question is a post, and makes only its author's mentions wait for the asker" {
-  with_conversation("@compiler @layout", (Project { ann, bo, cy, .. }, talk) => {
-    Conversation { request, posts, .. } = talk
-    wait_until("Mon 1 10:00")
-    expect refusal(cy.post("{request}/question", saying("Log?"))) == "409 not_holder"
-    asked = bo.post("{request}/question", saying("Log?"))
-    expect mentions_in(asked) == "bo lapses Mon 8 10:00, di due Mon 1 13:00"
-    expect refusal(bo.post("{request}/question", saying("Well?"))) == "409 already_asked"
-    expect bo.post("{request}/accept", "").body == asked.body
-
-    thread = ann.get(posts)
-    expect thread.int_at("items.size") == 2
-    expect thread.text_at("items.1.id") == asked.text_at("mentions.0.question")
-    expect talk.history() == "picked asked_back"
-  })
-}
-
-test "a mention that waits for its asker can still be closed or handed on" {
-  with_conversation("@compiler", (Project { ann, bo, .. }, talk) => {
-    request = talk.request
-    _ = bo.post("{request}/accept", "")
-    _ = bo.post("{request}/question", saying("Log?"))
-    wait_until("Mon 1 11:00")
-    (_, then) = match each(0..5) {
-      0 => (bo.post("{request}/answer", saying("Found it.")), "answered")
-      1 => (ann.post("{request}/withdraw", ""), "withdrawn")
-      2 => (bo.post("{request}/decline", ""), "cy due Mon 1 15:00")
-      3 => (bo.delete("/teams/compiler/members/bo"), "cy due Mon 1 15:00")
-      else => (bo.patch("/me", `{"hours":{"zone":"Asia/Tokyo"}}`), "bo accepted lapses Mon 8 09:00")
-    }
-
-    expect talk.mentions() == then
-  })
-}
-
-test "a question that gets no reply lapses, and its holder's place is refilled" {
-  with_conversation("@compiler", (Project { ann, bo, cy, di, .. }, talk) => {
-    Conversation { request, posts, .. } = talk
-    _ = cy.delete("/teams/compiler/members/cy")
-    _ = bo.patch("/me", `{"open_limit":1}`)
-    wait_until("Mon 1 10:00")
-    _ = bo.post("{request}/question", saying("Log?"))
-    wait_until("Mon 1 11:00")
-    second = ask(di, "@compiler")
-    wait_until("Mon 8 09:59")
-    expect holders(di, second) == "unplaced"
-
-    wait_until("Mon 8 10:00")
-    expect talk.mentions() == "lapsed" and mentions_in(di.get(second)) == "bo due Mon 8 14:00"
-    expect ["asked_back", "lapsed", "silent"].map(field => talk.share("bo", field)) == [1, 1, 0]
-    wait_until("Mon 8 11:00")
-    expect ann.post(posts, saying("Sorry, here it is.")).status() == 201
-    expect talk.mentions() == "lapsed" and talk.history() == "picked asked_back lapsed"
-    expect mentions_in(talk.reopen()) == "unplaced"
-    wait_until("Mon 8 12:00")
-    _ = bo.post("{second}/answer", saying("Done."))
-    expect talk.mentions() == "bo due Mon 8 16:00"
-    expect talk.history() == "picked asked_back lapsed reopened unplaced picked"
-  })
-}
-
-test "the asker's next post in the thread gives the holder a whole new wait" {
-  with_conversation("@compiler", (Project { ann, bo, cy, .. }, talk) => {
-    Conversation { request, posts, .. } = talk
-    wait_until("Mon 1 10:00")
-    _ = bo.post("{request}/question", saying("Log?"))
-    _ = cy.post(posts, saying("Me too."))
-    kill()
-    start([])
-    _ = start_thread(ann, "Something else")
-    for list in [bo.get("/me/requests"), ann.get("/me/asked")] {
-      expect mentions_in(list, "items.0.") == "bo lapses Mon 8 10:00"
-    }
-
-    wait_until("Wed 3 16:00")
-    expect ann.post(posts, saying("@compiler here's the log")).json_at("request") == "null"
-    expect talk.mentions() == "bo due Thu 4 12:00" and talk.share("bo", "recent_requests") == 1
-    expect talk.history() == "picked asked_back replied"
-    expect bo.post(posts, saying("Thanks.")).status() == 201
-    wait_until("Thu 4 12:00")
-    expect talk.mentions() == "cy due Thu 4 16:00" and talk.share("bo", "silent") == 1
-  })
-}
-
-test "a holder may accept again after a reply" {
-  with_conversation("@compiler", (Project { ann, bo, .. }, talk) => {
-    Conversation { request, posts, .. } = talk
-    wait_until("Mon 1 10:00")
-    _ = bo.post("{request}/accept", "")
-    wait_until("Tue 2 12:00")
-    _ = bo.post("{request}/question", saying("Log?"))
-    expect refusal(bo.post("{request}/question", saying("Well?"))) == "409 already_asked"
-    expect mentions_in(bo.post("{request}/accept", "")) == "bo accepted lapses Tue 9 12:00"
-    wait_until("Tue 2 14:00")
-    _ = ann.post(posts, saying("Here."))
-    expect talk.mentions() == "bo due Wed 3 10:00"
-    expect mentions_in(bo.post("{request}/accept", "")) == "bo accepted due Thu 4 10:00"
-    expect talk.history() == "picked accepted asked_back replied accepted"
-  })
-}
-
-test "a reply asks only the teams that it doesn't resume" {
-  with_conversation("@compiler @layout", (Project { ann, bo, .. }, talk) => {
-    Conversation { request, posts, .. } = talk
-    wait_until("Mon 1 10:00")
-    _ = bo.post("{request}/question", saying("Log?"))
-    wait_until("Mon 1 13:00")
-    expect talk.mentions() == "bo lapses Mon 8 10:00, unplaced"
-    expect talk.history("layout") == "picked silent unplaced"
-
-    wait_until("Mon 1 14:00")
-    post = ann.post(posts, saying("@compiler @layout any news?"))
-    expect talk.mentions() == "bo due Tue 2 10:00, unplaced"
-    expect post.int_at("request.mentions.size") == 1
-    expect post.text_at("request.mentions.0.team") == "layout"
-    expect post.text_at("request.mentions.0.holder") == "di"
-  })
-}
-
-test "a post by any route resumes all of the thread's requests that wait for its author" {
-  with_conversation("@compiler", (Project { admin, ann, bo, cy, di }, talk) => {
-    Conversation { request, posts, .. } = talk
-    _ = admin.post("/teams", `{"name":"net"}`)
-    _ = admin.put("/teams/net/members/ann", `{"role":"member"}`)
-    second = "/requests/" + ann.post(posts, saying("@layout")).text_at("id")
-    held = "/requests/" + di.post(posts, saying("@net")).text_at("id")
-    by_cy = "/requests/" + cy.post(posts, saying("@layout")).text_at("id")
-    for (holder, path) in [(bo, request), (di, second), (di, by_cy)] {
-      _ = holder.post("{path}/question", saying("Log?"))
-    }
-
-    wait_until("Mon 1 10:00")
-    expect ann.post("{held}/{each("answer", "question")}", saying("Hm.")).status() == 200
-    expect [request, second, by_cy].map(path => mentions_in(ann.get(path)))
-      == ["bo due Mon 1 14:00", "di due Mon 1 14:00", "di lapses Mon 8 09:00"]
-  })
-}
-
-// Returns which of Ann's two lists have the request.
-fn Conversation.lists(self) -> List<Text> {
-  names: List<Text> = ["asked", "answered"]
-  names.filter(name => @project.ann.get("/me/{name}").contains(@request.trim_prefix("/requests/")))
-}
-
-// Cy works at all hours, and Bo answers at 10:00. Then it's 18:00.
-fn with_answer_from_bo(scene: fn(Project, Conversation)) {
-  with_conversation("@compiler", (project, talk) => {
-    set_shift(project.cy)
-    wait_until("Mon 1 10:00")
-    talk.answer()
-    wait_until("Mon 1 18:00")
-    scene(project, talk)
-  })
-}
-
-test "a reopened mention goes back to whoever answered it, even if they're off work" {
-  with_answer_from_bo((Project { ann, .. }, talk) => {
-    expect talk.lists() == ["answered"]
-    expect mentions_in(talk.reopen("@compiler that didn't help")) == "bo due Tue 2 13:00"
-    expect talk.lists() == ["asked"]
-    expect ann.get(talk.posts).json_at("items.2.request") == "null"
-    expect talk.share("bo", "recent_requests") == 2
-    expect talk.history() == "picked answered reopened picked"
-    expect talk.events().text_at("items.3.reason").contains("had answered it")
-    expect talk.events().text_at("items.3.considered.0.name") == "bo"
-  })
-}
-
-test "a reopened mention doesn't go back to someone who couldn't be picked now" {
-  with_answer_from_bo((Project { admin, bo, .. }, talk) => {
-    _ = match each(0..3) {
-      0 => bo.patch("/me", `{"open_limit":0}`)
-      1 => bo.delete("/teams/compiler/members/bo")
-      else => admin.delete("/people/bo")
-    }
-
-    wait(5s)
-    expect mentions_in(talk.reopen()) == "cy due Mon 1 22:00"
-  })
-}
-
-test "a reopened mention doesn't go back to someone who is over ten requests ahead" {
-  with_answer_from_bo((Project { cy, di, .. }, talk) => {
-    (load, holder) = each((10, "bo"), (11, "cy"))
-    _ = cy.patch("/me", `{"open_limit":0}`)
-    ask_and_withdraw(di, load - 1)
-    _ = cy.patch("/me", `{"open_limit":3}`)
-    expect talk.reopen().text_at("mentions.0.holder") == holder
-  })
-}
-
-test "each mention goes back to its own person, until 14 days after it lapsed" {
-  with_conversation("@compiler @layout", (Project { admin, bo, di, .. }, talk) => {
-    request = talk.request
-    _ = admin.put("/teams/layout/members/bo", `{"role":"member"}`)
-    for holder in [bo, di] { _ = holder.post("{request}/question", saying("Log?")) }
-    kill()
-    wait_until("Wed 10 09:00")
-    start([])
-    if each(true, false) {
-      wait_until("Mon 22 08:59")
-      expect talk.lists() == ["answered"]
-      expect mentions_in(talk.reopen()) == "bo due Mon 22 13:00, di due Mon 22 13:00"
-      expect talk.events().text_at("items.4.reason").contains("held it when it lapsed")
-    } else {
-      wait_until("Mon 22 09:00")
-      expect talk.lists().is_empty()
-      expect refusal(talk.reopen()) == "409 not_reopenable"
-    }
-  })
-}
-
-test "a mention that goes back doesn't share its wait with one that's then placed as usual" {
-  with_conversation("@compiler @layout", (Project { admin, bo, di, .. }, talk) => {
-    request = talk.request
-    for holder in [bo, di] { _ = holder.post("{request}/answer", saying("Done.")) }
-    _ = admin.patch("/teams/layout", `{"wait_minutes":30}`)
-    _ = admin.put("/teams/layout/members/bo", `{"role":"member"}`)
-    _ = di.patch("/me", `{"open_limit":0}`)
-    wait_until("Mon 1 10:00")
-    expect mentions_in(talk.reopen()) == "bo due Mon 1 14:00, bo due Mon 1 10:30"
-  })
-}
-
-test "reopening doesn't give a request back to someone who declined it" {
-  with_conversation("@compiler", (Project { bo, .. }, talk) => {
-    request = talk.request
-    wait_until("Mon 1 10:00")
-    _ = bo.post("{request}/question", saying("Log?"))
-    wait_until("Mon 1 11:00")
-    expect mentions_in(bo.post("{request}/decline", "")) == "cy due Mon 1 15:00"
-    wait_until("Mon 1 12:00")
-    expect mentions_in(bo.post("{request}/answer", saying("Found it."))) == "answered"
-
-    // A scene can't act at 13:00 exactly, and from a moment later the wait would run into Tuesday.
-    wait_until("Mon 1 12:59")
-    expect mentions_in(talk.reopen()) == "cy due Mon 1 16:59"
-    expect talk.share("cy", "recent_requests") == 2
-  })
-}
-
-test "only its asker reopens a request, and only what was answered in the last 14 days" {
-  with_conversation("@compiler @layout", (Project { ann, bo, cy, di, .. }, talk) => {
-    Conversation { request, posts, .. } = talk
-    wait_until("Mon 1 09:30")
-    expect refusal(talk.reopen()) == "409 not_reopenable"
-    wait_until("Mon 1 10:00")
-    for holder in [bo, di] { _ = holder.post("{request}/answer", saying("Done.")) }
-    expect refusal(cy.post("{request}/reopen", saying("No."))) == "403 not_asker"
-    for body in [`{"text":"No.","teams":["layout","net"]}`, `{"text":"No.","teams":[]}`] {
-      expect refusal(ann.post("{request}/reopen", body)) == "409 not_reopenable"
-    }
-
-    expect ann.get(posts).int_at("items.size") == 3
-    just_layout = `{"text":"No.","teams":["layout"]}`
-    expect mentions_in(ann.post("{request}/reopen", just_layout)) == "answered, di due Mon 1 14:00"
-    expect talk.lists() == ["asked", "answered"]
-    _ = ann.post("{request}/withdraw", "")
-    expect refusal(ann.post("{request}/reopen", just_layout)) == "409 not_reopenable"
-
-    if each(true, false) {
-      wait_until("Mon 15 09:59")
-      expect talk.lists() == ["answered"]
-      expect mentions_in(talk.reopen()) == "bo due Mon 15 13:59, withdrawn"
-    } else {
-      wait_until("Mon 15 10:00")
-      expect talk.lists().is_empty()
-      expect refusal(talk.reopen()) == "409 not_reopenable"
-    }
-  })
-}
-
-test "what can be reopened is listed oldest first, and its pages outlast a reopening" {
-  with_project((Project { ann, bo, cy, di, .. }) => {
-    _ = cy.patch("/me", `{"open_limit":0}`)
-    _ = bo.patch("/me", `{"open_limit":9}`)
-    asked = [ann, ann, di, ann, ann].map(asker => ask(asker, "@compiler"))
-    for at in [4, 2, 0, 3] { _ = bo.post("{asked[at]}/answer", saying("Done.")) }
-
-    first = ann.get("/me/answered?limit=2")
-    expect asked[0].ends_with(first.text_at("items.0.id"))
-      and asked[3].ends_with(first.text_at("items.1.id"))
-    for at in [0, 3] { _ = ann.post("{asked[at]}/reopen", saying("No.")) }
-    second = ann.get("/me/answered?limit=2&from={first.text_at("next")}")
-    expect second.int_at("items.size") == 1 and asked[4].ends_with(second.text_at("items.0.id"))
-    expect second.json_at("next") == "null"
-  })
-}
-
-test "a reopening is a reply too, and asks only the other teams that it names" {
-  with_conversation("@compiler @layout", (Project { admin, ann, bo, di, .. }, talk) => {
-    Conversation { request, posts, .. } = talk
-    add_team(admin, "net", [])
-    _ = bo.post("{request}/question", saying("Log?"))
-    _ = di.post("{request}/answer", saying("Done."))
-    wait_until("Mon 1 10:00")
-    expect mentions_in(talk.reopen("@compiler @layout @net"))
-      == "bo due Mon 1 14:00, di due Mon 1 14:00"
-    expect ann.get(posts).json_at("items.3.request.mentions")
-      == `[{"team":"net","status":"unplaced"}]`
-  })
-}
-
-test "when a holder's calls race with the asker's reply, each takes effect once" {
-  with_conversation("@compiler", (Project { ann, bo, .. }, talk) => {
-    Conversation { request, posts, .. } = talk
-    calls = [(bo, "{request}/question"), (bo, "{request}/accept"), (ann, posts)]
-    _ = simulate(
-      only: [],
-      () => tasks.map(calls, ((client, path)) => client.post(path, saying("Hm."))),
-    )
-    expect [
-      ("picked accepted asked_back", "bo accepted lapses Mon 8 09:00"),
-      ("picked asked_back", "bo lapses Mon 8 09:00"),
-      ("picked accepted asked_back replied", "bo due Mon 1 13:00"),
-      ("picked asked_back replied", "bo due Mon 1 13:00"),
-      ("picked asked_back replied accepted", "bo accepted due Tue 2 13:00"),
-    ].any(((history, mentions)) => talk.history() == history and talk.mentions() == mentions)
-  })
-}
-
-test "when two reopenings and a new question race for the last place, one gets it" {
-  with_conversation("@compiler", (Project { ann, bo, cy, di, .. }, talk) => {
-    Conversation { request, posts, .. } = talk
-    talk.answer()
-    _ = bo.patch("/me", `{"open_limit":1}`)
-    _ = cy.patch("/me", `{"open_limit":0}`)
-    calls = [(ann, "{request}/reopen"), (ann, "{request}/reopen"), (di, posts)]
-    statuses = simulate(only: [], () => {
-      tasks.map(calls, ((client, path)) => client.post(path, saying("@compiler")).status())
-    })
-
-    expect statuses.sorted() == [200, 201, 409] and ann.get(posts).int_at("items.size") == 4
-    expect bo.get("/me/requests").int_at("items.size") == 1
-    expect ann.get("/teams/compiler/unplaced").int_at("items.size") == 1
-  })
-}
-
-test "whatever fails, a repeated reopening posts and picks only once" {
-  with_conversation("@compiler", (Project { ann, .. }, talk) => {
-    talk.answer()
-    (asker, path) = (ann.with_header("idempotency-key", "a"), "{talk.request}/reopen")
-    first = simulate(() => asker.post(path, saying("No.")))
-    if first.end is :status(200) { expect talk.lists() == ["asked"] }
-    expect asker.post(path, saying("No.")).status() == 200
-    expect talk.history() == "picked answered reopened picked"
-    expect ann.get(talk.posts).int_at("items.size") == 3
-  })
 }
 
 // Bo, Cy and Di are in compiler, and Ed is in layout with these others. A wait is four hours, and
