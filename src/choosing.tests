@@ -1,6 +1,7 @@
 import ./requests { Hold }
 
-fn member(person: Str) -> Candidate {
+// A member of compiler who is at work and has room.
+pub fn member(person: Str) -> Candidate {
   Candidate { person, teams: ["compiler"], other_requests: 0, open_limit: 3 }
 }
 

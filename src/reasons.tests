@@ -1,8 +1,5 @@
+import ./choosing { member }
 import ./requests { Answer, Hold }
-
-fn member(person: Str) -> Candidate {
-  Candidate { person, teams: ["compiler"], other_requests: 0, open_limit: 3 }
-}
 
 // Ann asks three teams, and Di holds the last mention.
 fn reason_among(candidates: [Candidate]) -> Reason {
