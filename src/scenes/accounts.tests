@@ -1,7 +1,7 @@
 // Accounts, profiles and teams.
 import server/scenarios { anonymous, kill, start, wait }
 import /src/main { with_server }
-import ./helpers { Project, add_team, ask, holders, log_in, sign_up, with_project }
+import ./helpers { Project, add_team, ask, holders, log_in, refusal, sign_up, with_project }
 
 with scenarios
 
@@ -12,6 +12,14 @@ test "an account survives a crash" {
     start([])
     expect log_in("ann").get("/me").text_at("name") == "ann"
     expect anonymous().get("/me").status() == 401
+  })
+}
+
+test "logging out ends only that session" {
+  with_server(() => {
+    (first, second) = (sign_up("ann"), log_in("ann"))
+    expect first.post("/logout", "").status() == 204
+    expect first.get("/me").status() == 401 and second.get("/me").status() == 200
   })
 }
 
@@ -67,5 +75,19 @@ test "a closed account hands on what it held, and withdraws what it asked" {
     thread = ann.get(asked).text_at("thread")
     expect ann.get("/threads/{thread}/posts").json_at("items.0.author") == "null"
     expect sign_up("cy").get("/me/requests").int_at("items.size") == 0
+  })
+}
+
+test "a second admin can't remove the first, who can retire" {
+  with_server(() => {
+    root = log_in("root")
+    start(["ADMIN_NAME=boss", "ADMIN_PASSWORD=boss password"])
+    boss = log_in("boss")
+    expect refusal(boss.delete("/people/root")) == "403 outranked"
+    add_team(root, "compiler", [])
+
+    expect root.call("DELETE", "/me", `{"password":"root password"}`).status() == 204
+    expect root.get("/me").status() == 401
+    add_team(boss, "layout", [])
   })
 }

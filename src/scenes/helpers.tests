@@ -41,6 +41,8 @@ pub type Teams = List<(Text, List<Text>)>
 // Ann is in no team. Bo leads compiler, Di leads layout, and Cy is in both.
 const usual_teams: Teams = [("compiler", ["bo", "cy"]), ("layout", ["di", "cy"])]
 
+pub const teams_of_one: Teams = [("compiler", ["bo"]), ("layout", ["cy"]), ("media", ["di"])]
+
 pub fn set_up_project(teams: Teams = usual_teams, wait_minutes: Int = 60) -> Project {
   (ann, bo, cy, di) = (sign_up("ann"), sign_up("bo"), sign_up("cy"), sign_up("di"))
   admin = log_in("root")

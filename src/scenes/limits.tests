@@ -1,9 +1,10 @@
-// The limits on how much one person may ask.
+// The limits on how much one person may ask, and on the size of a call.
+import json
 import tasks
 import server/scenarios { Reply, kill, start, wait }
 import ./helpers {
   Conversation, Project, ask, ask_and_withdraw, holders, mentions_in, refusal, saying, start_thread,
-  wait_until, with_conversation, with_project,
+  teams_of_one, wait_until, with_conversation, with_project,
 }
 
 with scenarios
@@ -92,5 +93,24 @@ test "someone who is waiting on 100 requests can't reopen another" {
     expect refused.status() == 409 and refused.contains("too many unanswered")
     _ = ann.post("{asked[0]}/withdraw", "")
     expect talk.reopen().status() == 200
+  })
+}
+
+test "a title's and a post's sizes are in bytes" {
+  with_project(teams_of_one, (Project { ann, .. }) => {
+    for (in_title, in_text, status) in [("", "", 201), ("a", "", 400), ("", "a", 400)] {
+      (title, text) = ("é".repeat(250) + in_title, "é".repeat(20_000) + in_text)
+      body = json.object().put("title", title).put("text", text).finish()
+      expect ann.post("/threads", body).status() == status
+    }
+  })
+}
+
+test "a page has 1 to 200 items, and shares are of 1 to 3,650 days" {
+  with_project(teams_of_one, (Project { ann, bo, .. }) => {
+    expect [0, 1, 200, 201].map(limit => ann.get("/threads?limit={limit}").status())
+      == [400, 200, 200, 400]
+    expect [0, 1, 3650, 3651].map(days => bo.get("/teams/compiler/shares?days={days}").status())
+      == [400, 200, 200, 400]
   })
 }

@@ -2,7 +2,8 @@
 import server/scenarios
 import /src/main { with_server }
 import ./helpers {
-  Project, add_team, ask, holders, log_in, saying, sign_up, start_thread, with_project,
+  Project, add_team, ask, holders, log_in, saying, sign_up, start_thread, teams_of_one,
+  with_project,
 }
 
 with scenarios
@@ -46,6 +47,34 @@ test "pasted code interrupts nobody" {
     ] {
       asked = ann.get(ask(ann, text))
       expect asked.int_at("mentions.size") == 1 and asked.text_at("mentions.0.team") == team
+    }
+  })
+}
+
+test "a mention in a title asks nobody" {
+  with_project(teams_of_one, (Project { ann, .. }) => {
+    started = ann.post("/threads", `{"title":"@compiler why?","text":"See the title."}`)
+    expect started.status() == 201 and started.json_at("post.request") == "null"
+  })
+}
+
+test "some text asks a team without meaning to, and a few names before a slash stop it" {
+  with_project(teams_of_one, (Project { ann, .. }) => {
+    for (text, team) in [
+      ("@_compiler", "compiler"),
+      ("@compiler.bsky.social", "compiler"),
+      ("@compiler@mastodon.social", "compiler"),
+      ("\\@compiler", "compiler"),
+      ("<code>@compiler</code>", "compiler"),
+      ("https://x.example/?q=@compiler", "compiler"),
+      ("```\n@media print\n\na \{}```", "media"),
+    ] {
+      asked = ann.get(ask(ann, text))
+      expect asked.int_at("mentions.size") == 1 and asked.text_at("mentions.0.team") == team
+    }
+
+    for text in ["@ann.b/@compiler", "@josé/@compiler"] {
+      expect start_thread(ann, text).json_at("post.request") == "null"
     }
   })
 }

@@ -1,6 +1,8 @@
 // What a team's leads see: its history, reasons and shares.
 import server/scenarios { wait }
-import ./helpers { Project, ask, history_of, holders, kinds_in, saying, with_project }
+import ./helpers {
+  Project, ask, history_of, holders, kinds_in, refusal, saying, teams_of_one, with_project,
+}
 
 with scenarios
 
@@ -64,5 +66,15 @@ test "leads see each person's share of a period" {
     expect shares.contains(`"cy","picked":1,"percent":33.3,"answered":0,"declined":1,"silent":0`)
     expect bo.get("/teams/compiler/shares?days=1").int_at("picked") == 0
     expect cy.get("/teams/compiler/shares").status() == 403
+  })
+}
+
+test "a lead who steps down can no longer read the history or shares" {
+  with_project(teams_of_one, (Project { bo, .. }) => {
+    expect bo.get("/teams/compiler/history").status() == 200
+    expect bo.put("/teams/compiler/members/bo", `{"role":"member"}`).status() == 200
+    for page in ["history", "shares"] {
+      expect refusal(bo.get("/teams/compiler/{page}")) == "403 not_lead"
+    }
   })
 }

@@ -2,8 +2,8 @@
 import tasks
 import server/scenarios { kill, start }
 import ./helpers {
-  Conversation, Project, ask, holders, mentions_in, refusal, saying, start_thread, wait_until,
-  with_conversation,
+  Conversation, Project, add_team, ask, holders, mentions_in, refusal, saying, start_thread,
+  teams_of_one, wait_until, with_conversation, with_project,
 }
 
 with scenarios
@@ -57,6 +57,21 @@ test "a question is a post, and makes only its author's mentions wait for the as
   })
 }
 
+test "a question that mentions a team makes a request of its own" {
+  with_project(teams_of_one, project => {
+    Project { ann, bo, cy, .. } = project
+    talk = Conversation(project, "@compiler")
+    asked = bo.post("{talk.request}/question", saying("@layout is this yours?"))
+    expect mentions_in(asked) == "bo lapses Mon 8 09:00"
+    posts = ann.get(talk.posts)
+    second = "/requests/" + posts.text_at("items.1.request.id")
+    expect posts.text_at("items.1.request.asker") == "bo" and holders(ann, second) == "cy"
+
+    expect mentions_in(cy.post("{second}/answer", saying("No."))) == "answered"
+    expect ann.get(talk.request).json_at("mentions") == asked.json_at("mentions")
+  })
+}
+
 test "a mention that waits for its asker can still be closed or handed on" {
   with_conversation("@compiler", (Project { ann, bo, .. }, talk) => {
     request = talk.request
@@ -98,6 +113,23 @@ test "a question that gets no reply lapses, and its holder's place is refilled" 
     _ = bo.post("{second}/answer", saying("Done."))
     expect talk.mentions() == "bo due Mon 8 16:00"
     expect talk.history() == "picked asked_back lapsed reopened unplaced picked"
+  })
+}
+
+test "a holder's second mention can run out while their first waits for the asker" {
+  with_project(teams_of_one, project => {
+    Project { admin, ann, bo, cy, .. } = project
+    _ = admin.patch("/teams/layout", `{"wait_minutes":1}`)
+    talk = Conversation(project, "@compiler @layout")
+    asked = bo.post("{talk.request}/question", saying("Log?"))
+    _ = admin.put("/teams/layout/members/bo", `{"role":"member"}`)
+    declined = cy.post("{talk.request}/decline", "")
+    expect mentions_in(declined) == "bo lapses Mon 8 09:00, bo due Mon 1 09:01"
+
+    wait_until("Mon 1 09:01")
+    expect talk.mentions() == "bo lapses Mon 8 09:00, unplaced"
+    expect talk.history("layout") == "picked declined picked silent unplaced"
+    expect ann.get(talk.request).json_at("mentions.0") == asked.json_at("mentions.0")
   })
 }
 
@@ -156,6 +188,22 @@ test "a reply asks only the teams that it doesn't resume" {
     expect post.int_at("request.mentions.size") == 1
     expect post.text_at("request.mentions.0.team") == "layout"
     expect post.text_at("request.mentions.0.holder") == "di"
+  })
+}
+
+test "a reply's ten teams include the one that it resumes" {
+  with_project(teams_of_one, project => {
+    Project { admin, ann, bo, .. } = project
+    for number in 0..10 { add_team(admin, "t{number}", []) }
+    others = List.filled_by(10, number => " @t{number}")
+    talk = Conversation(project, "@compiler")
+    _ = bo.post("{talk.request}/question", saying("Log?"))
+
+    refused = ann.post(talk.posts, saying("@compiler" + others.join("")))
+    expect refusal(refused) == "400 too_many_teams" and talk.mentions() == "bo lapses Mon 8 09:00"
+    post = ann.post(talk.posts, saying("@compiler" + others[..9].join("")))
+    expect post.status() == 201 and post.int_at("request.mentions.size") == 9
+    expect talk.mentions() == "bo due Mon 1 10:00"
   })
 }
 
