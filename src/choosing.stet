@@ -227,19 +227,18 @@ fn Candidate.is_far_ahead(self, request: Request, candidates: [Candidate], team:
 }
 
 // Fills in `far_ahead_in` for those who'd be interrupted before the usual choice is made.
-// `first_teams` returns the teams whose mentions someone gets in that way.
 pub fn with_far_ahead(
   request: Request,
   candidates: [Candidate],
-  first_teams: pure fn(Candidate) -> List<Text>,
+  preference: Preference,
 ) -> List<Candidate> {
   claim result.size == candidates.size and every at, candidate in result {
     candidate == Candidate { ..candidates[at], far_ahead_in: candidate.far_ahead_in }
   }
 
   candidates.map(candidate => {
-    is_interrupted =
-      not request.is_held_by(candidate.person) and not first_teams(candidate).is_empty()
+    is_interrupted = not request.is_held_by(candidate.person)
+      and not candidate.teams_preferred(preference, request, candidates).is_empty()
     far_ahead_in = candidate.teams.filter(
       team => is_interrupted and candidate.is_far_ahead(request, candidates, team)
     )
@@ -247,9 +246,29 @@ pub fn with_far_ahead(
   })
 }
 
-// Returns the teams whose reopened mentions go back to the candidate. `closed` is the mentions as
-// they were before the reopening.
-pub fn Candidate.teams_going_back(
+// A holder has declined these teams' mentions, and said who should have them.
+pub data Suggestion { by: Text, to: Text, teams: List<Text> }
+
+// Why some mentions may go to particular people, before the rest are placed by the usual choice.
+pub type Preference =
+  | going_back(closed: List<Mention>)  // the mentions as they were before a reopening
+  | suggested(Suggestion)
+
+// Returns the teams whose mentions the candidate gets by the preference.
+pub fn Candidate.teams_preferred(
+  self,
+  preference: Preference,
+  request: Request,
+  candidates: [Candidate],
+) -> List<Text> {
+  match preference {
+    :going_back(closed) => @teams_going_back(closed, request, candidates)
+    :suggested(suggestion) => @teams_suggested(suggestion, request, candidates)
+  }
+}
+
+// Returns the teams whose reopened mentions go back to the candidate.
+fn Candidate.teams_going_back(
   self,
   closed: [Mention],
   request: Request,
@@ -286,12 +305,9 @@ pub fn Candidate.teams_going_back(
   })
 }
 
-// A holder has declined these teams' mentions, and said who should have them.
-pub data Suggestion { by: Text, to: Text, teams: List<Text> }
-
 // Returns the teams whose mentions the candidate gets by the suggestion. It overrides points and
 // hours, but nothing that rules someone out, and not the bound on how uneven loads may get.
-pub fn Candidate.teams_suggested(
+fn Candidate.teams_suggested(
   self,
   suggestion: Suggestion,
   request: Request,

@@ -1,12 +1,14 @@
-// Every change to who holds a request. Each public function here ends by placing whatever it has
-// made possible to place, so that no mention waits while someone could take it.
+// Every change to a request, a seat or a profile. One that leaves a mention without a holder, or
+// that may let someone take one, ends by placing what it can, so that no mention waits while
+// someone could take it. Accepting, asking back and resuming only change a holder's time, and place
+// nothing.
 import server/private_rows { Private }
 import server/saved_state { Tx }
 import ./candidates { has_true_room, Survey }
-import ./choosing { Candidate, Suggestion }
+import ./choosing { Candidate, Preference, Suggestion }
 import ./promises { follows, held, holds, is_settled, keeps_history, may_save, saves_no_request }
-import ./reasons { Reason }
-import ./requests { Answer, Hold, Mention, Request }
+import ./reasons { PickKind, Reason }
+import ./requests { Answer, Hold, Request }
 import ./schedule { Schedule }
 import ./state { Event, EventKind, Person, Profile, Role, State }
 import ./turns { Turns }
@@ -31,64 +33,12 @@ pub fn decline(edit state: State, edit tx: Tx, id: Str, person: Str, to: Str?) {
   request.decline(person)
   if to is some(teammate) {
     suggestion = Suggestion { by: person, to: teammate, teams }
-    place_suggested(edit state, edit tx, id, request, suggestion)
+    place_preferring(edit state, edit tx, id, request, :suggested(suggestion))
   } else {
     place(edit state, edit tx, id, request)
   }
 
   offer_unplaced(edit state, edit tx, [person])
-}
-
-// The suggested teammate takes the mentions that they can, and the rest are then placed as usual.
-fn place_suggested(
-  edit state: State,
-  edit tx: Tx,
-  id: Str,
-  take request: Request,
-  suggestion: Suggestion,
-) {
-  proved require may_save(state, id, request)
-  claim follows(state, old state)
-  claim state.requests.row(id) is some(saved) and saved.continues(old request)
-
-  var survey = Survey(tx.now)
-  found = survey.candidates_for(state, id, request)
-  members = choosing.with_far_ahead(request, found, member => {
-    member.teams_suggested(suggestion, request, found)
-  })
-
-  give_suggested(edit state, edit tx, members, id, suggestion, edit request)
-  place_among(edit state, edit tx, members, id, request)
-}
-
-fn give_suggested(
-  edit state: State,
-  edit tx: Tx,
-  members: [Candidate],
-  id: Str,
-  suggestion: Suggestion,
-  edit request: Request,
-) {
-  claim saves_no_request(state, old state) and request.continues(old request)
-
-  // It only gives the request to the person who was named, and only if they have room for it.
-  claim every person: Text {
-    if request.is_held_by(person) and not (old request).is_held_by(person) {
-      person == suggestion.to and any member in members {
-        member.person == person and member.other_requests < member.open_limit
-      }
-    }
-  }
-
-  member = members.first_where(member => member.person == suggestion.to) else return
-  teams = member.teams_suggested(suggestion, request, members)
-  if teams.is_empty() { return }
-  for team in teams {
-    reason = Reason(request, members, team, suggestion: suggestion)
-    record(edit state, edit tx, id, [team], :picked, member.person, reason)
-  }
-
-  give(edit state, edit tx, id, edit request, member.person, teams)
 }
 
 // Adds two waits to the holder's time. If there's nothing left to accept, this saves nothing.
@@ -178,46 +128,7 @@ pub fn reopen(edit state: State, edit tx: Tx, id: Str, teams: [Text], post: Str)
   record(edit state, edit tx, id, teams, :reopened, request.asker)
   closed = copy request.mentions
   request.reopen(teams)
-
-  var survey = Survey(tx.now)
-  found = survey.candidates_for(state, id, request)
-  members = choosing.with_far_ahead(request, found, member => {
-    member.teams_going_back(closed, request, found)
-  })
-
-  send_back(edit state, edit tx, members, id, closed, edit request)
-  place_among(edit state, edit tx, members, id, request)
-}
-
-fn send_back(
-  edit state: State,
-  edit tx: Tx,
-  members: [Candidate],
-  id: Str,
-  closed: [Mention],
-  edit request: Request,
-) {
-  claim saves_no_request(state, old state) and request.continues(old request)
-
-  // It only gives the request to those who have room for it.
-  claim every person: Text {
-    if request.is_held_by(person) and not (old request).is_held_by(person) {
-      any member in members {
-        member.person == person and member.other_requests < member.open_limit
-      }
-    }
-  }
-
-  for member in members {
-    teams = member.teams_going_back(closed, request, members)
-    if teams.is_empty() { continue }
-    for was in closed.filter(mention => teams.has(mention.team)) {
-      reason = Reason(request, members, was.team, going_back: was)
-      record(edit state, edit tx, id, [was.team], :picked, member.person, reason)
-    }
-
-    give(edit state, edit tx, id, edit request, member.person, teams)
-  }
+  place_preferring(edit state, edit tx, id, request, :going_back(closed))
 }
 
 // Moves a request on from each holder whose time is up, and closes the mentions whose asker didn't
@@ -375,6 +286,54 @@ fn place(edit state: State, edit tx: Tx, id: Str, take request: Request) {
   place_among(edit state, edit tx, survey.candidates_for(state, id, request), id, request)
 }
 
+// Those whom the preference names take the mentions that they can, and the rest are then placed as
+// usual.
+fn place_preferring(
+  edit state: State,
+  edit tx: Tx,
+  id: Str,
+  take request: Request,
+  preference: Preference,
+) {
+  proved require may_save(state, id, request)
+  claim follows(state, old state)
+  claim state.requests.row(id) is some(saved) and saved.continues(old request)
+
+  var survey = Survey(tx.now)
+  members = choosing.with_far_ahead(request, survey.candidates_for(state, id, request), preference)
+  pick_preferred(edit state, edit tx, members, id, edit request, preference)
+  place_among(edit state, edit tx, members, id, request)
+}
+
+fn pick_preferred(
+  edit state: State,
+  edit tx: Tx,
+  members: [Candidate],
+  id: Str,
+  edit request: Request,
+  preference: Preference,
+) {
+  claim saves_no_request(state, old state) and request.continues(old request)
+
+  // It only gives the request to those who have room for it, and by a suggestion only to the person
+  // who was named.
+  claim every person: Text {
+    if request.is_held_by(person) and not (old request).is_held_by(person) {
+      (if preference is :suggested(suggestion) { person == suggestion.to })
+        and any member in members {
+          member.person == person and member.other_requests < member.open_limit
+        }
+    }
+  }
+
+  kind = PickKind.preferred(preference)
+  for member in members {
+    teams = member.teams_preferred(preference, request, members)
+    if teams.is_empty() { continue }
+    pick(edit state, edit tx, members, id, edit request, member.person, teams, kind)
+  }
+}
+
 fn place_among(
   edit state: State,
   edit tx: Tx,
@@ -401,7 +360,7 @@ fn place_among(
     }
   }
 
-  lost_teams = choosing.those_losing_teams(request, members)
+  usual = PickKind.usual(choosing.those_losing_teams(request, members))
   while choosing.choose(request, members) is some(chosen) {
     // The prover can find this itself, but only by its longest search.
     invariant saves_no_request(state, old state)
@@ -410,38 +369,40 @@ fn place_among(
     }
 
     teams = chosen.teams.filter(team => request.is_unplaced(team))
-    for team in teams {
-      reason = Reason(request, members, team, lost_teams)
-      record(edit state, edit tx, id, [team], :picked, chosen.person, reason)
-    }
-
-    give(edit state, edit tx, id, edit request, chosen.person, teams)
+    pick(edit state, edit tx, members, id, edit request, chosen.person, teams, usual)
   }
 
   already_unplaced = state.requests.read(id, saved => saved.unplaced_teams()) else []
   for team in request.unplaced_teams() {
     if already_unplaced.has(team) { continue }
-    record(edit state, edit tx, id, [team], :unplaced, none, Reason(request, members, team))
+    record(edit state, edit tx, id, [team], :unplaced, none, Reason(request, members, team, usual))
   }
 
   save(edit state, id, request)
 }
 
-// Makes the person the holder of these unplaced mentions, which counts as their turn and as load.
-fn give(
+// Makes the person the holder of these unplaced mentions, and records each team's reason. That
+// counts as their turn and as load.
+fn pick(
   edit state: State,
   edit tx: Tx,
+  members: [Candidate],
   id: Str,
   edit request: Request,
   person: Str,
   teams: [Text],
+  kind: PickKind,
 ) {
   claim saves_no_request(state, old state) and request.continues(old request)
   claim every other: Text {
     if other != person { request.is_held_by(other) == (old request).is_held_by(other) }
   }
 
-  for team in teams { count_turn(edit state, team, person, Turns.pick) }
+  for team in teams {
+    record(edit state, edit tx, id, [team], :picked, person, Reason(request, members, team, kind))
+    count_turn(edit state, team, person, Turns.pick)
+  }
+
   if not request.is_held_by(person) {
     state.interruptions.insert((person, tx.now, tx.new_id()), id)
   }

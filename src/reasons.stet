@@ -1,6 +1,6 @@
 // The reason for a choice, as it's saved for one team's leads.
-import ./choosing { Candidate, Obstacle, Points, Rivals, Suggestion }
-import ./requests { Mention, Request }
+import ./choosing { Candidate, Obstacle, Points, Preference, Rivals }
+import ./requests { Request }
 
 const max_standings = 20
 
@@ -24,22 +24,37 @@ pub data Reason {
   suggested_by: Text? = none,        // the holder who named the chosen person as they declined
 }
 
-// Call this before the request is given to the chosen person. `lost_earlier` is those whose teams
-// didn't count when its other mentions were placed just now. They may have only this team left, but
-// its leads should still see why they didn't take them all. `going_back` is the mention as it was
-// before it was reopened, if it's going back to the person who had it. `suggestion` is given
-// only if that's how the person is picked.
-pub fn Reason.new(
+// How the chosen person was found. `lost_earlier` is those whose teams didn't count when the
+// request's other mentions were placed just now. They may have only this team left, but its leads
+// should still see why they didn't take them all.
+pub type PickKind = usual(lost_earlier: Set<Text>) | preferred(Preference)
+
+// Call this before the request is given to the chosen person.
+pub fn Reason.new(request: Request, candidates: [Candidate], team: Str, kind: PickKind) -> Reason {
+  match kind {
+    :usual(lost_earlier) => compare(request, candidates, team, none, lost_earlier)
+    :preferred(:going_back(closed)) => {
+      was = closed.first_where(mention => mention.team == team) else panic("it wasn't reopened")
+      went_back: Ending = if was.status is :lapsed(_) { :lapsed } else { :answered }
+      Reason { ..compare(request, candidates, team, was.closed_with(), Set()), went_back }
+    }
+    :preferred(:suggested(suggestion)) => Reason {
+      ..compare(request, candidates, team, suggestion.to, Set()),
+      suggested_by: suggestion.by,
+    }
+  }
+}
+
+// Lists a team's members in the order of the usual choice, apart from anyone who is `put_first`.
+fn compare(
   request: Request,
   candidates: [Candidate],
   team: Str,
-  lost_earlier: Set<Text> = Set(),
-  going_back: Mention? = none,
-  suggestion: Suggestion? = none,
+  put_first: Str?,
+  lost_earlier: Set<Text>,
 ) -> Reason {
   rivals = Rivals(request, candidates)
   var members = candidates.filter(candidate => candidate.teams.has(team))
-  put_first = going_back?.closed_with() else suggestion?.to
   members.sort_by(member => {
     (put_first != member.person, member.obstacle(request) is not none, member.rank(request, rivals))
   })
@@ -57,16 +72,7 @@ pub fn Reason.new(
 
   obstacles = members.filter_map(member => member.obstacle(request))
   counts = Obstacle.all.map(kind => (kind, obstacles.count(obstacle => obstacle == kind)))
-  Reason {
-    standings,
-    ruled_out: counts.filter(((_, count)) => count > 0),
-    went_back: going_back.map(was => if was.status is :lapsed(_) {
-      Ending.lapsed
-    } else {
-      Ending.answered
-    }),
-    suggested_by: suggestion?.by,
-  }
+  Reason { standings, ruled_out: counts.filter(((_, count)) => count > 0) }
 }
 
 // Says which rules about sharing held this person back, if any did. It names nobody, since the

@@ -1,11 +1,11 @@
-import ./choosing { member }
-import ./requests { Answer, Hold }
+import ./choosing { member, Suggestion }
+import ./requests { Answer, Hold, Mention }
 
 // Ann asks three teams, and Di holds the last mention.
 fn reason_among(candidates: [Candidate]) -> Reason {
   var request = Request("thread", "ann", ["compiler", "layout", "net"])
   request.assign(["net"], Hold { person: "di", since: Moment.epoch(), due: Moment.epoch() })
-  Reason(request, candidates, "compiler")
+  Reason(request, candidates, "compiler", :usual(Set()))
 }
 
 // A person's name is their id, and Ed has closed his account.
@@ -93,7 +93,7 @@ fn reason_for(entrants: [Entrant]) -> Reason? {
   }
 
   chosen = try choosing.choose(request, candidates)
-  reason = Reason(request, candidates, "compiler")
+  reason = Reason(request, candidates, "compiler", :usual(Set()))
   expect reason.standings[0].candidate == chosen
   reason
 }
@@ -139,8 +139,8 @@ test "someone whose mention goes back is listed first, however many suit it bett
   better = List.filled_by(30, number => member("{number}"))
   bo = Candidate { ..member("bo"), minutes_until_work: 600 }
   was = Mention { team: "compiler", status: :answered(Answer { person: "bo", post: "1" }) }
-  reason =
-    Reason(Request("thread", "ann", ["compiler"]), better + [bo], "compiler", going_back: was)
+  request = Request("thread", "ann", ["compiler"])
+  reason = Reason(request, better + [bo], "compiler", :preferred(:going_back([was])))
   expect reason.standings[0].candidate == bo and reason.text().contains("had answered it")
 }
 
@@ -149,12 +149,8 @@ test "someone who was suggested is listed first, and the summary says by whom" {
   better = List.filled_by(30, number => member("{number}"))
   bo = Candidate { ..member("bo"), minutes_until_work: 600 }
   suggestion = Suggestion { by, to: "bo", teams: ["compiler"] }
-  reason = Reason(
-    Request("thread", "ann", ["compiler"]),
-    better + [bo],
-    "compiler",
-    suggestion: suggestion,
-  )
+  request = Request("thread", "ann", ["compiler"])
+  reason = Reason(request, better + [bo], "compiler", :preferred(:suggested(suggestion)))
   expect reason.standings[0].candidate == bo
   expect reason.text() == "{shown} suggested bo when declining it."
 }
