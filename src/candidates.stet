@@ -1,5 +1,5 @@
 // Looks up the facts that a choice is based on.
-import ./choosing { Candidate }
+import ./choosing { Candidate, Preference }
 import ./promises { has_room, held, limit }
 import ./requests { Request }
 import ./schedule { Schedule }
@@ -73,19 +73,55 @@ pub fn Survey.candidates_for(
   with_turns(state, request, members)
 }
 
-// Fills in each member's `ahead_in`, which depends on which of the others could take the request.
+// The same, for a request whose mentions go first to those whom a preference names.
+pub fn Survey.candidates_preferring(
+  edit self,
+  state: State,
+  id: Str,
+  request: Request,
+  preference: Preference,
+) -> List<Candidate> {
+  proved require @is_current(state)
+  claim every member in result { has_true_room(member, state, id) }
+
+  with_overloads(request, @candidates_for(state, id, request), preference)
+}
+
+// Fills in each member's `overloaded_in`, which depends on the loads of those who could take the
+// request.
+fn with_overloads(
+  request: Request,
+  members: [Candidate],
+  preference: Preference,
+) -> List<Candidate> {
+  claim result.size == members.size and every at, member in result {
+    member == Candidate { ..members[at], overloaded_in: member.overloaded_in }
+  }
+
+  members.map(member => {
+    Candidate { ..member, overloaded_in: member.teams_overloaded(preference, request, members) }
+  })
+}
+
+// Fills in each member's `out_of_turns_in`, which depends on which of the others could take the
+// request.
 fn with_turns(state: State, request: Request, take members: List<Candidate>) -> List<Candidate> {
   for team in request.unplaced_teams() {
-    ahead = Set.of(ahead_in_team(state, request, members, team))
+    people = Set.of(out_of_turns_in_team(state, request, members, team))
     for edit member in members {
-      if ahead.has(member.person) { member.ahead_in.push(team) }
+      if people.has(member.person) { member.out_of_turns_in.push(team) }
     }
   }
 
   members
 }
 
-fn ahead_in_team(state: State, request: Request, members: [Candidate], team: Str) -> List<Text> {
+fn out_of_turns_in_team(
+  state: State,
+  request: Request,
+  members: [Candidate],
+  team: Str,
+) -> List<Text> {
   claim every person: Text {
     result.has(person) == any member in members {
       member.person == person and is_able_in(member, request, team) and any other in members {
@@ -97,7 +133,7 @@ fn ahead_in_team(state: State, request: Request, members: [Candidate], team: Str
     }
   }
 
-  turns.those_ahead(members.filter_map(member => {
+  turns.those_out_of_turns(members.filter_map(member => {
     if not member.teams.has(team) or member.obstacle(request) is not none { return none }
     Candidate { person, minutes_until_work, .. } = member
     some(Teammate { person, minutes_until_work, turns: state.turns_in(team, person) })

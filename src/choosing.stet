@@ -1,8 +1,21 @@
-// Who is picked for a request.
+// Who is picked for a request. Beside the points for load, three rules keep shares fair:
+// - Turns. Someone who is out of turns in a team gets no points for topics (`loses_topics`).
+// - Several teams. Those count as one for someone who starts later than a rival, or who is
+//   overloaded beside one (`loses_teams`).
+// - Preferences. Neither a reopening nor a suggestion interrupts someone who is overloaded beside a
+//   teammate (`teams_preferred`), or lets one mention win them another (`counts_as_holder`).
 import json { Json }
+import server/store
 import ./requests { Mention, Request }
 
-// What's known about a member of a mentioned team at the time of a choice.
+// Someone is overloaded beside anyone who has had over this many fewer recent requests.
+const max_load_gap = 10
+
+// What each recent request takes off a person's points.
+const points_per_request = 10
+
+// What's known about a member of a mentioned team at the time of a choice. candidates.stet fills
+// all of it in.
 pub data Candidate {
   person: Text,
   teams: List<Text>,     // those of the mentioned teams that they belong to
@@ -14,10 +27,16 @@ pub data Candidate {
   topic_answers: Size = 0,
   recent_requests: Size = 0,
   last_picked: Moment? = none,
-  ahead_in: List<Text> = [],  // the teams in which a teammate is waiting for a turn
-  // If a reopening or a suggestion has only just interrupted them, the teams in which they're over
-  // ten requests ahead.
-  far_ahead_in: List<Text> = [],
+  // The teams in which they've been picked three times while a teammate waited (turns.stet).
+  out_of_turns_in: List<Text> = [],
+  // The teams in which they're overloaded, if it's a Preference that's interrupting them.
+  overloaded_in: List<Text> = [],
+}
+
+// Reasons save their candidates, so these two keep the names that they were first stored under.
+pub Candidate is store.Row {
+  out_of_turns_in as "ahead_in"
+  overloaded_in as "far_ahead_in"
 }
 
 pub data Points is Json { hours: Int, thread: Int, topic: Int, load: Int }
@@ -31,7 +50,7 @@ pub fn Candidate.points(self, request: Request) -> Points {
     hours: if @minutes_until_work == 0 { 50 } else { max(24 - @minutes_until_work / 60, 0) },
     thread: if @is_in_thread { 25 } else { 0 },
     topic: if @loses_topics(request) { 0 } else { @topic_points() },
-    load: -10 * @recent_requests,
+    load: -points_per_request * @recent_requests,
   }
 }
 
@@ -41,7 +60,7 @@ fn Candidate.topic_points(self) -> Int {
 
 // Whether they have points for topics that don't count, as it's a teammate's turn.
 pub fn Candidate.loses_topics(self, request: Request) -> Bool {
-  @topic_points() > 0 and @ahead_in.any(team => request.is_unplaced(team))
+  @topic_points() > 0 and @out_of_turns_in.any(team => request.is_unplaced(team))
 }
 
 pub type Obstacle = asker | declined | silent | at_limit
@@ -98,27 +117,43 @@ pub fn Rivals.new(request: Request, candidates: [Candidate]) -> Rivals {
   rivals
 }
 
+fn Candidate.is_overloaded_beside(self, other_load: Size) -> Bool {
+  @recent_requests - max_load_gap > other_load
+}
+
 // Whether they could take it for several teams, but are compared as if they were in one.
 pub fn Candidate.loses_teams(self, request: Request, rivals: Rivals) -> Bool {
-  (@minutes_until_work > rivals.soonest_start or @recent_requests - 10 > rivals.lightest_load)
+  (@minutes_until_work > rivals.soonest_start or @is_overloaded_beside(rivals.lightest_load))
     and @reach(request) > 1
     and @obstacle(request) is none
 }
 
-// Getting one mention back, or by a suggestion, mustn't win someone another that they're too busy
-// to be picked for.
+// Returns the people whose other teams wouldn't count in the next choice.
+pub fn those_losing_teams(request: Request, candidates: [Candidate]) -> Set<Text> {
+  rivals = Rivals(request, candidates)
+  losers = candidates.filter(candidate => candidate.loses_teams(request, rivals))
+  Set.of(losers.map(candidate => candidate.person))
+}
+
+// How many teams count for someone in the first step of a choice.
+pub fn teams_that_count(reach: Size, loses_teams: Bool) -> Size {
+  if loses_teams { 1 } else { reach }
+}
+
+// Getting one mention by a Preference mustn't win someone another in a team where they're
+// overloaded.
 pub fn Candidate.counts_as_holder(self, request: Request) -> Bool {
   claim result
     == (request.is_held_by(@person)
-      and every team in @far_ahead_in { not request.is_unplaced(team) })
+      and every team in @overloaded_in { not request.is_unplaced(team) })
 
-  request.is_held_by(@person) and not @far_ahead_in.any(team => request.is_unplaced(team))
+  request.is_held_by(@person) and not @overloaded_in.any(team => request.is_unplaced(team))
 }
 
 // The lowest rank wins. The first two parts keep down the number of people who are interrupted.
 pub fn Candidate.rank(self, request: Request, rivals: Rivals) -> (Int, Bool, Int, Moment) {
   (
-    if @loses_teams(request, rivals) { -1 } else { -@reach(request) },
+    -teams_that_count(@reach(request), @loses_teams(request, rivals)),
     not @counts_as_holder(request),
     -@points(request).total(),
     @last_picked else Moment.epoch(),
@@ -133,7 +168,8 @@ pub spec fn Candidate.could_take(self, request: Request) -> Bool {
     and any team in @teams { request.is_unplaced(team) }
 }
 
-// How many teams count for someone in the first of README.md's steps.
+// The first of README.md's steps. Like the other spec functions here, it spells out its own
+// numbers, so that a slip in the code can't change the claims too.
 spec fn Candidate.teams_counted(self, request: Request, candidates: [Candidate]) -> Int {
   is_held_back = any other in candidates {
     other.could_take(request)
@@ -166,7 +202,7 @@ spec fn Candidate.score(self, request: Request) -> Int {
 }
 
 spec fn Candidate.topic_score(self, request: Request) -> Int {
-  if (any team in @ahead_in { request.is_unplaced(team) }) { return 0 }
+  if (any team in @out_of_turns_in { request.is_unplaced(team) }) { return 0 }
   min(15 * Int(@knows_topic) + 5 * @topic_answers, 25)
 }
 
@@ -217,32 +253,12 @@ pub fn choose(request: Request, candidates: [Candidate]) -> Candidate? {
     .min_by(candidate => candidate.rank(request, rivals))
 }
 
-// Whether someone who could take this team's mention has had over ten fewer requests.
-fn Candidate.is_far_ahead(self, request: Request, candidates: [Candidate], team: Str) -> Bool {
+// Whether they're overloaded beside someone who could take this team's mention.
+fn Candidate.is_overloaded_in(self, team: Str, request: Request, candidates: [Candidate]) -> Bool {
   candidates.any(other => {
-    @recent_requests - 10 > other.recent_requests
+    @is_overloaded_beside(other.recent_requests)
       and other.teams.has(team)
       and other.obstacle(request) is none
-  })
-}
-
-// Fills in `far_ahead_in` for those who'd be interrupted before the usual choice is made.
-pub fn with_far_ahead(
-  request: Request,
-  candidates: [Candidate],
-  preference: Preference,
-) -> List<Candidate> {
-  claim result.size == candidates.size and every at, candidate in result {
-    candidate == Candidate { ..candidates[at], far_ahead_in: candidate.far_ahead_in }
-  }
-
-  candidates.map(candidate => {
-    is_interrupted = not request.is_held_by(candidate.person)
-      and not candidate.teams_preferred(preference, request, candidates).is_empty()
-    far_ahead_in = candidate.teams.filter(
-      team => is_interrupted and candidate.is_far_ahead(request, candidates, team)
-    )
-    Candidate { ..candidate, far_ahead_in }
   })
 }
 
@@ -301,7 +317,7 @@ fn Candidate.teams_going_back(
     closed.any(mention => mention.team == team and mention.closed_with() == @person)
       and request.is_unplaced(team)
       and @obstacle(request) is none
-      and not @is_far_ahead(request, candidates, team)
+      and not @is_overloaded_in(team, request, candidates)
   })
 }
 
@@ -337,13 +353,21 @@ fn Candidate.teams_suggested(
   @teams.filter(team => {
     suggestion.teams.has(team)
       and request.is_unplaced(team)
-      and (request.is_held_by(@person) or not @is_far_ahead(request, candidates, team))
+      and (request.is_held_by(@person) or not @is_overloaded_in(team, request, candidates))
   })
 }
 
-// Returns the people whose other teams wouldn't count in the next choice.
-pub fn those_losing_teams(request: Request, candidates: [Candidate]) -> Set<Text> {
-  rivals = Rivals(request, candidates)
-  losers = candidates.filter(candidate => candidate.loses_teams(request, rivals))
-  Set.of(losers.map(candidate => candidate.person))
+// Returns the candidate's `overloaded_in`, which is empty unless the preference newly interrupts
+// them.
+pub fn Candidate.teams_overloaded(
+  self,
+  preference: Preference,
+  request: Request,
+  candidates: [Candidate],
+) -> List<Text> {
+  if request.is_held_by(@person) or @teams_preferred(preference, request, candidates).is_empty() {
+    return []
+  }
+
+  @teams.filter(team => @is_overloaded_in(team, request, candidates))
 }

@@ -300,7 +300,7 @@ fn place_preferring(
   claim state.requests.row(id) is some(saved) and saved.continues(old request)
 
   var survey = Survey(tx.now)
-  members = choosing.with_far_ahead(request, survey.candidates_for(state, id, request), preference)
+  members = survey.candidates_preferring(state, id, request, preference)
   pick_preferred(edit state, edit tx, members, id, edit request, preference)
   place_among(edit state, edit tx, members, id, request)
 }

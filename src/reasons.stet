@@ -96,9 +96,7 @@ pub fn Standing.held_back(self) -> Text? {
   if notes.is_empty() { none } else { notes.join(" ") }
 }
 
-fn Standing.teams_counted(self) -> Size {
-  if @lost_teams { 1 } else { @reach }
-}
+fn Standing.teams_counted(self) -> Size { choosing.teams_that_count(@reach, @lost_teams) }
 
 // Says what set the chosen person apart from the others, or why nobody was chosen. Names
 // aren't saved, since they go when an account is closed.

@@ -40,7 +40,7 @@ test "a summary doesn't credit teams that didn't count" {
     minutes_until_work: 120,
     is_in_thread: true,
     knows_topic: true,
-    ahead_in: ["layout"],
+    out_of_turns_in: ["layout"],
   }
 
   reason = reason_among([bo, cy])

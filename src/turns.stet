@@ -27,7 +27,7 @@ pub spec fn Turns.has_three_since(self, teammate: Turns) -> Bool {
 pub data Teammate { person: Text, minutes_until_work: Size, turns: Turns }
 
 // Returns those who have had all their turns while a teammate who starts as soon has been waiting.
-pub fn those_ahead(teammates: [Teammate]) -> List<Text> {
+pub fn those_out_of_turns(teammates: [Teammate]) -> List<Text> {
   claim every person: Text {
     result.has(person) == any member in teammates {
       member.person == person and any other in teammates {
@@ -37,7 +37,7 @@ pub fn those_ahead(teammates: [Teammate]) -> List<Text> {
     }
   }
 
-  ahead = teammates.filter(member => {
+  found = teammates.filter(member => {
     picks = member.turns.latest_picks
     if picks.size < turns_each { return false }
     teammates.any(other => {
@@ -46,5 +46,5 @@ pub fn those_ahead(teammates: [Teammate]) -> List<Text> {
     })
   })
 
-  ahead.map(member => member.person)
+  found.map(member => member.person)
 }
