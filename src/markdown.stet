@@ -37,6 +37,13 @@ type Content = blank | empty_item | rule | heading | fence | indented | text
 // `depth` counts the containers around it, and `paragraphs` those that came before it.
 data Fence { marks: Text, depth: Size, paragraphs: Size }
 
+// What the line above left open, for a line to go on with. A `nested_paragraph` is inside a
+// container that this line isn't indented or marked for.
+type Above = nothing | paragraph | nested_paragraph | indented_code
+
+// The containers that a line opens, and what it holds inside them.
+data Opening { containers: List<Container>, content: Content, text: Str }
+
 // The lines that a code span may run over. A heading is one too, and so is indented code.
 data Paragraph { lines: List<Line>, starts_with_fence: Bool }
 data Line { text: Text, is_quoted: Bool }
@@ -51,6 +58,7 @@ type Reader {
   paragraphs: List<Paragraph> = [],
 }
 
+// A line is blank, closes a fence, goes on with the last paragraph or starts another.
 fn Reader.read(edit self, line: Str) {
   margins = @margins_of(line)
   depth = margins.size - 1
@@ -62,31 +70,40 @@ fn Reader.read(edit self, line: Str) {
     return @close_fence(at)
   }
 
-  is_in_paragraph = @previous is :text | :fence
-  continues_all = depth == @containers.size
-  (opened, inner) = new_containers(rest, is_in_paragraph and continues_all)
-  content = content_of(inner, is_in_paragraph and continues_all and opened.is_empty())
-
-  // A paragraph's later lines may have any indentation, and still keep its containers open.
-  goes_on = if is_in_paragraph {
-    content is :text | :indented
+  above = left_open(@previous, is_in_same_containers: depth == @containers.size)
+  opening = Opening(rest, above)
+  if opening.containers.is_empty() and goes_on(above, opening.content) {
+    @paragraphs[@paragraphs.size - 1].lines.push(Line(line))
   } else {
-    content is :indented and @previous is :indented and continues_all
+    @end_containers_beyond(depth)
+    @start_paragraph(line, opening)
   }
+}
 
-  if goes_on and opened.is_empty() {
-    return @paragraphs[@paragraphs.size - 1].lines.push(Line(line))
-  }
+table left_open(previous: Content, is_in_same_containers: Bool) -> Above {
+  :text or :fence | true  => :paragraph
+  :text or :fence | false => :nested_paragraph
+  :indented       | true  => :indented_code
+  _               | _     => :nothing
+}
 
-  @end_containers_beyond(depth)
-  for container in opened {
+// A paragraph's later lines may have any indentation, and still keep its containers open.
+table goes_on(above: Above, content: Content) -> Bool {
+  :paragraph or :nested_paragraph | :text or :indented => true
+  :indented_code                  | :indented          => true
+  _                               | _                  => false
+}
+
+fn Reader.start_paragraph(edit self, line: Str, opening: Opening) {
+  Opening { containers, content, text } = opening
+  for container in containers {
     if container is :quote { @quotes.push(@containers.size) }
     @containers.push(container)
   }
 
-  if content is :fence { @open_fence(first_run(inner.trim_start())) }
+  if content is :fence { @open_fence(first_run(text.trim_start())) }
   @paragraphs.push(Paragraph { lines: [Line(line)], starts_with_fence: content is :fence })
-  is_empty_item = content is :blank and opened.last() is some(:item(_))
+  is_empty_item = content is :blank and containers.last() is some(:item(_))
   @previous = if is_empty_item { :empty_item } else { content }
 }
 
@@ -147,23 +164,24 @@ fn Fence.is_closed_by(self, text: Str) -> Bool {
   unindented(text) is some(marks) and marks.starts_with(@marks) and first_run(marks) == marks
 }
 
-// Returns the containers that the text opens, and what's left of it inside them. `is_under_text`
-// says that the line above is in a paragraph, and in the same containers.
-fn new_containers(text: Str, is_under_text: Bool) -> (List<Container>, Str) {
+// `text` is what's left of a line inside the containers that it continues.
+fn Opening.new(text: Str, above: Above) -> Opening {
   rule_size = final_rule(text).size
-  var opened = List<Container>(), rest = text
+  var containers = List<Container>(), rest = text, is_under_text = above is :paragraph
   while rest.size > rule_size {
     if quote_width(rest) is some(width) {
-      opened.push(:quote)
+      containers.push(:quote)
       rest = rest[width..]
     } else {
-      width = item_width(rest, is_under_text and opened.is_empty()) else break
-      opened.push(:item(width))
+      width = item_width(rest, is_under_text) else break
+      containers.push(:item(width))
       rest = rest.slice(width, rest.size) else ""
     }
+
+    is_under_text = false  // A new container has nothing in it yet.
   }
 
-  (opened, rest)
+  Opening { containers, content: content_of(rest, is_under_text), text: rest }
 }
 
 // If the text starts with a `>`, returns how much of it that takes, along with one space after it.
