@@ -1,6 +1,9 @@
 // Tells a post's own words from its code and quotes. Code begins and ends where CommonMark puts it,
 // with the exceptions that NOTES.md gives.
 //
+// A Reader splits the lines into paragraphs, and drops those that are in a fenced block. Then each
+// paragraph loses its code spans, and its lines that start with `>`.
+//
 // Other writers wait while a post is read, so nothing here may search the rest of a post again for
 // each line, marker or backtick.
 
@@ -11,14 +14,17 @@ const code_indent = 4
 
 // Returns the text without its quotes, and with white space in place of its code.
 pub fn prose_of(text: Str) -> Text {
-  lines = text.replace("\r\n", "\n").replace("\r", "\n").lines().map(line => with_spaces(line))
+  lines = text
+    .replace("\r\n", "\n")
+    .replace("\r", "\n")
+    .lines()
+    .map(line => expand_tabs_and_trim_end(line))
   var reader = Reader {}
   for line in lines { reader.read(line) }
   reader.paragraphs.map(paragraph => paragraph.prose()).join("")
 }
 
-// Expands a line's tabs, and drops the white space at its end.
-fn with_spaces(line: Str) -> Text {
+fn expand_tabs_and_trim_end(line: Str) -> Text {
   var expanded = ""
   for piece in line.split('\t') {
     expanded.add(piece)
@@ -28,8 +34,9 @@ fn with_spaces(line: Str) -> Text {
   expanded.trim_end_chars(" ")
 }
 
-// An item's lines are indented by its width.
-type Container = quote | item(width: Size)
+// These are CommonMark's, and only decide where blocks end. An item's lines are indented by its
+// width.
+type Container = block_quote | item(width: Size)
 
 // What a line holds inside its containers.
 type Content = blank | empty_item | rule | heading | fence | indented | text
@@ -45,14 +52,17 @@ type Above = nothing | paragraph | nested_paragraph | indented_code
 data Opening { containers: List<Container>, content: Content, text: Str }
 
 // The lines that a code span may run over. A heading is one too, and so is indented code.
-data Paragraph { lines: List<Line>, starts_with_fence: Bool }
-data Line { text: Text, is_quoted: Bool }
+data Paragraph { lines: List<Line> }
+
+// A line is hidden if it starts with a `>`, after any indentation and list markers. That's our own
+// rule, so a line may be in a block quote and still not be hidden.
+data Line { text: Text, is_hidden: Bool }
 
 // A fence hides nothing unless it's closed. So the lines after one are read like any others, and
 // their paragraphs are dropped when it closes.
 type Reader {
   containers: List<Container> = [],  // those that are open, outermost first
-  quotes: List<Size> = [],           // where the quotes are in `containers`
+  block_quotes: List<Size> = [],     // where those are in `containers`
   fences: List<Fence> = [],          // those that may yet be closed, outermost first
   previous: Content = :blank,
   paragraphs: List<Paragraph> = [],
@@ -97,12 +107,12 @@ table goes_on(above: Above, content: Content) -> Bool {
 fn Reader.start_paragraph(edit self, line: Str, opening: Opening) {
   Opening { containers, content, text } = opening
   for container in containers {
-    if container is :quote { @quotes.push(@containers.size) }
+    if container is :block_quote { @block_quotes.push(@containers.size) }
     @containers.push(container)
   }
 
   if content is :fence { @open_fence(first_run(text.trim_start())) }
-  @paragraphs.push(Paragraph { lines: [Line(line)], starts_with_fence: content is :fence })
+  @paragraphs.push(Paragraph { lines: [Line(line)] })
   is_empty_item = content is :blank and containers.last() is some(:item(_))
   @previous = if is_empty_item { :empty_item } else { content }
 }
@@ -112,7 +122,7 @@ fn Reader.margins_of(self, line: Str) -> List<Size> {
   var margins: List<Size> = [0], at = 0
   for container in @containers {
     at += match container {
-      :quote => quote_width(line[at..]) else break
+      :block_quote => quote_width(line[at..]) else break
       :item(width) => if is_indented(line[at..], width) { width } else { break }
     }
 
@@ -122,10 +132,11 @@ fn Reader.margins_of(self, line: Str) -> List<Size> {
   margins
 }
 
-// A blank line ends the quotes that it has no `>` for, and an item that has nothing in it yet.
-fn Reader.read_blank(edit self, quotes: Size) {
+// A blank line ends the block quotes that it has no `>` for, and an item that has nothing in it
+// yet.
+fn Reader.read_blank(edit self, quote_marks: Size) {
   @end_containers_beyond(
-    @quotes.get(quotes) else (@containers.size - Int(@previous is :empty_item))
+    @block_quotes.get(quote_marks) else (@containers.size - Int(@previous is :empty_item))
   )
   @previous = :blank
 }
@@ -133,7 +144,7 @@ fn Reader.read_blank(edit self, quotes: Size) {
 fn Reader.end_containers_beyond(edit self, depth: Size) {
   @end_fences_beyond(depth)
   @containers.truncate(depth)
-  @quotes.truncate(@quotes.partition_point(at => at < depth))
+  @block_quotes.truncate(@block_quotes.partition_point(at => at < depth))
 }
 
 // A block that was never closed ends with its container, and no paragraph runs on from it.
@@ -170,7 +181,7 @@ fn Opening.new(text: Str, above: Above) -> Opening {
   var containers = List<Container>(), rest = text, is_under_text = above is :paragraph
   while rest.size > rule_size {
     if quote_width(rest) is some(width) {
-      containers.push(:quote)
+      containers.push(:block_quote)
       rest = rest[width..]
     } else {
       width = item_width(rest, is_under_text) else break
@@ -245,25 +256,25 @@ fn unindented(text: Str) -> Str? {
   if is_indented(text, code_indent) { none } else { text.trim_start_chars(" ") }
 }
 
-// A line is quoted if it starts with a `>`, after any indentation and list markers.
 fn Line.new(text: Str) -> Line {
   var rest = text.trim_start()
   while after_list_marker(rest) is some(after) { rest = after.trim_start() }
-  Line { text, is_quoted: rest.starts_with(">") }
+  Line { text, is_hidden: rest.starts_with(">") }
 }
 
 fn text_of(lines: [Line]) -> Text { lines.map(line => "{line.text}\n").join("") }
 
-// Markdown runs a quote's paragraph on into lines that have no `>`, while for us those are outside
-// the quote. Backticks may pair differently in the two readings, so only what's code in both is
-// hidden.
+// Markdown runs a block quote's paragraph on into lines that have no `>`, which we don't hide.
+// Backticks may pair differently with and without the hidden lines, so only what's code in both
+// readings is left out.
 fn Paragraph.prose(self) -> Text {
-  whole = without_code_spans(text_of(@lines), @starts_with_fence)
+  whole = without_code_spans(text_of(@lines))
+  if not @lines.any(line => line.is_hidden) { return whole }
   var prose = List<u8>(), start = 0
-  for lines in @lines.chunks_by(line => line.is_quoted) {
+  for lines in @lines.chunks_by(line => line.is_hidden) {
     text = text_of(lines)
-    if not lines[0].is_quoted {
-      alone = without_code_spans(text, @starts_with_fence and start == 0)
+    if not lines[0].is_hidden {
+      alone = without_code_spans(text)
       for at, c in alone.bytes {
         prose.push(if c == ' ' { whole[start + at] } else { c })
       }
@@ -277,15 +288,14 @@ fn Paragraph.prose(self) -> Text {
 
 // Puts a space in place of each byte of a span, which runs from some backticks to exactly as many
 // again. A backslash escapes a backtick only outside a span.
-fn without_code_spans(text: Str, starts_with_fence: Bool) -> Text {
+fn without_code_spans(text: Str) -> Text {
   runs = backtick_runs(text)
-  var shown = "", at = 0
+  var shown = "", at = after_unpaired_fence(text, runs)
   while at < text.size {
     ticks = text.skip(at, "`") - at
     if ticks == 0 {
       at += if text[at] == '\\' { 2 } else { 1 }
-    } else if next_run(runs, ticks, at) is some(last)
-        and (at > 0 or not starts_with_fence or ends_line_of_text(text, last, ticks)) {
+    } else if next_run(runs, ticks, at) is some(last) {
       shown.add(text[shown.size..at])
       shown.add(" ".repeat(last + ticks - at))
       at = last + ticks
@@ -295,6 +305,23 @@ fn without_code_spans(text: Str, starts_with_fence: Bool) -> Text {
   }
 
   shown + text[shown.size..]
+}
+
+// A paragraph can only begin with a fence if Markdown never closed it. But people close a block at
+// the end of its last line, so such a fence starts a span if the next backticks to match it end a
+// line of text. Otherwise it's plain text, and this returns its size. Only a fence at the left
+// margin is looked for.
+fn after_unpaired_fence(text: Str, runs: Map<Int, List<Int>>) -> Size {
+  is_fence =
+    text.starts_with("```") and content_of(text.cut('\n').0, is_under_text: false) is :fence
+  if not is_fence { return 0 }
+  ticks = text.skip(0, "`")
+  is_paired = next_run(runs, ticks, 0) is some(last) and ends_line_of_text(text, last, ticks)
+  if is_paired { 0 } else { ticks }
+}
+
+fn ends_line_of_text(text: Str, start: Int, ticks: Int) -> Bool {
+  text[start + ticks] == '\n' and not text[..start].trim_end_chars(" ").ends_with("\n")
 }
 
 // Returns where each run of backticks starts, by its size.
@@ -312,10 +339,4 @@ fn backtick_runs(text: Str) -> Map<Int, List<Int>> {
 fn next_run(runs: Map<Int, List<Int>>, ticks: Int, after: Int) -> Int? {
   starts = try runs.get(ticks)
   starts.get(starts.partition_point(start => start <= after))
-}
-
-// People close a block at the end of its last line. Markdown doesn't, but those are the only
-// backticks that an unclosed fence's may pair with.
-fn ends_line_of_text(text: Str, start: Int, ticks: Int) -> Bool {
-  text[start + ticks] == '\n' and not text[..start].trim_end_chars(" ").ends_with("\n")
 }

@@ -104,6 +104,11 @@ test "the backticks of a fence that's never closed don't hide its text as inline
   expect found_in("```\n@compiler why {each("does ``` fail?", "not?\n    ```")}") == "compiler"
 }
 
+test "backticks at the end of a block's last line are read as inline code" {
+  expect found_in("{each("", " ", "- ")}```css\n  @media print \{}```\n@layout") == "layout"
+  expect found_in("```\n@media print\n\na \{}```") == "media"
+}
+
 type SpanTicks = Int where 1 <= it <= 2
 type FenceSize = Int where 3 <= it <= 5
 
