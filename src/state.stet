@@ -3,6 +3,7 @@ import json { Json }
 import server/private_rows { Private }
 import server/saved_state { Tx }
 import server/store
+import ./daily_limit
 import ./mentions { Slug }
 import ./promises { keeps_limits, keeps_requests }
 import ./reasons { Reason }
@@ -55,9 +56,6 @@ pub PostIndexes is store.Indexes<(Text, Text), Post> {
     @author.add_amount(post.author, post.text.size + post_overhead_bytes)
   }
 }
-
-// How many requests a person may make or reopen in any 24 hours.
-pub const daily_limit = 200
 
 const time_to_reopen = 24h * 14
 
@@ -182,21 +180,8 @@ pub fn State.request(self, id: Str) -> Request {
   @requests.get(id) else panic("requests are never removed")
 }
 
-fn State.posted_at(self, thread: Str, post: Str) -> Moment {
+pub fn State.posted_at(self, thread: Str, post: Str) -> Moment {
   @posts.read((thread, post), found => found.at) else panic("posts are never removed")
-}
-
-// If the person has made or reopened this many requests in the last 24 hours, however they ended,
-// returns how long it will be until that's fewer.
-pub fn State.time_until_under(self, person: Str, times: Size, now: Moment) -> Duration? {
-  asked = @requests.all_with_key(it => it.asker, person).reversed().limit(times).keys()
-  reopened = @reopenings.all().under(person).reversed().limit(times).map(row => row.key().1)
-
-  // These are the ids of posts, which sort by time. A post that did both is listed twice.
-  oldest_first = (asked + reopened).sorted()
-  id = try oldest_first.get(oldest_first.size - times)
-  at = @reopenings.get((person, id)) else @posted_at(@request(id).thread, id)
-  if now - at < 24h { at + 24h - now } else { none }
 }
 
 pub fn State.can_reopen(self, thread: Str, mention: Mention, now: Moment) -> Bool {
@@ -364,7 +349,7 @@ fn guard_requests(before: State, after: State, edit tx: Tx) {
       }
     }
 
-    after.time_until_under(request.asker, daily_limit + 1, tx.now) is none
+    not daily_limit.is_exceeded(after, request.asker, tx.now)
   })
 
   tx.guard_rule("a person makes at most 200 requests in 24 hours", nobody_floods)

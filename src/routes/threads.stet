@@ -4,10 +4,11 @@ import json { Json }
 import server/http { Response, SignedIn }
 import server/saved_state { Tx }
 import server/verbs { Verbs }
+import /src/daily_limit
 import /src/dispatch
 import /src/mentions
 import /src/promises { follows }
-import /src/state { daily_limit, database, Post, PostText, State, Thread, Title, Topics }
+import /src/state { database, Post, PostText, State, Thread, Title, Topics }
 import ./paging { Listing, Wanted }
 import ./request_view { RequestView }
 
@@ -128,7 +129,7 @@ pub fn add_post(
 
 fn check_daily_limit(state: State, post: Post, new_requests: Size) {
   if new_requests == 0 { return }
-  wait = state.time_until_under(post.author, daily_limit + 1 - new_requests, post.at) else return
-  refusal = error.new(429, "You may make {daily_limit} requests in 24 hours.", code: "daily_limit")
-  fail error.with_retry_after(refusal, wait)
+  wait = daily_limit.wait_for_room(state, post.author, new_requests, post.at) else return
+  message: error.Sentence = "You may make {daily_limit.max_requests} requests in 24 hours."
+  fail error.with_retry_after(error.new(429, message, code: "daily_limit"), wait)
 }
