@@ -14,6 +14,7 @@ import ./state { Event, EventKind, Person, Profile, Role, State }
 import ./turns { Turns }
 
 // Makes the request for a new post, which shares its id.
+// allow(slow-guard): the only loop in its `require` is the table's search for one key.
 pub fn ask(edit state: State, edit tx: Tx, thread: Str, id: Str, asker: Str, teams: [Text]) {
   require not state.requests.has(id)
   claim follows(state, old state)
@@ -66,7 +67,7 @@ pub fn ask_back(edit state: State, edit tx: Tx, id: Str, person: Str, post: Str)
 
 // Call this for every post. It resumes the thread's mentions that were waiting for the post's
 // author, and returns their teams.
-pub fn reply(edit state: State, edit tx: Tx, thread: Str, author: Str) -> Set<Text> {
+pub fn resume_for_asker(edit state: State, edit tx: Tx, thread: Str, author: Str) -> Set<Text> {
   claim follows(state, old state)
 
   var resumed = Set<Text>()
@@ -74,14 +75,14 @@ pub fn reply(edit state: State, edit tx: Tx, thread: Str, author: Str) -> Set<Te
     invariant follows(state, old state)
 
     for person in state.request(id).holders() {
-      resumed.extend(resume(edit state, edit tx, id, person))
+      resumed.extend(resume_holder(edit state, edit tx, id, person))
     }
   }
 
   resumed
 }
 
-fn resume(edit state: State, edit tx: Tx, id: Str, person: Str) -> List<Text> {
+fn resume_holder(edit state: State, edit tx: Tx, id: Str, person: Str) -> List<Text> {
   claim follows(state, old state)
 
   var request = state.request(id)

@@ -202,7 +202,10 @@ fn World.add_post(edit self, author: Str, thread: Str) -> Text {
   id = @state.posts.size().zero_pad(6)
   @state.posts.insert((thread, id), Post { author, at: @tx.now, text: "Hello" })
   resumed = @model.post(thread, author)
-  @change(author, (state, tx) => { expect reply(edit state, edit tx, thread, author) == resumed })
+  @change(author, (state, tx) => {
+    expect resume_for_asker(edit state, edit tx, thread, author) == resumed
+  })
+
   id
 }
 

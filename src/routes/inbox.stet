@@ -8,10 +8,11 @@ import server/verbs { Verbs }
 import /src/access
 import /src/dispatch
 import /src/mentions { Slug }
+import /src/posts
 import /src/state { database, PostText, RequestIndexes, State }
 import ./paging { Listing, Wanted }
 import ./request_view { RequestView }
-import ./threads { NewPost, Reopening }
+import ./threads { NewPost }
 
 pub fn add_routes(edit router: http.Router<Text>) {
   router.read("GET /me/requests", list_held)
@@ -128,8 +129,8 @@ fn accept(caller: SignedIn<Text>, call: http.Request, id: Str) -> Response {
 fn ask_back(caller: SignedIn<Text>, call: http.Request, id: Str, new: NewPost) -> Response {
   database.write(call, caller, (state, tx) => {
     access.permit_question(state, caller, id, tx.now)
-    post = threads.add_post(edit state, edit tx, state.request(id).thread, new.text)
-    dispatch.ask_back(edit state, edit tx, id, caller.id, post.id)
+    post = posts.add(edit state, edit tx, state.request(id).thread, new.text)
+    dispatch.ask_back(edit state, edit tx, id, caller.id, post)
     respond_with(state, id)
   })
 }
@@ -137,8 +138,8 @@ fn ask_back(caller: SignedIn<Text>, call: http.Request, id: Str, new: NewPost) -
 fn answer(caller: SignedIn<Text>, call: http.Request, id: Str, new: NewPost) -> Response {
   database.write(call, caller, (state, tx) => {
     teams = access.teams_to_answer(state, caller, id)
-    post = threads.add_post(edit state, edit tx, state.request(id).thread, new.text)
-    dispatch.answer(edit state, edit tx, id, teams, caller.id, post.id)
+    post = posts.add(edit state, edit tx, state.request(id).thread, new.text)
+    dispatch.answer(edit state, edit tx, id, teams, caller.id, post)
     respond_with(state, id)
   })
 }
@@ -178,12 +179,8 @@ data NewReopening is Json { text: PostText, teams: List<Text>? }
 
 fn reopen(caller: SignedIn<Text>, call: http.Request, id: Str, new: NewReopening) -> Response {
   database.write(call, caller, (state, tx) => {
-    reopening = Reopening {
-      request: id,
-      teams: access.teams_to_reopen(state, caller, id, new.teams, tx.now),
-    }
-
-    _ = threads.add_post(edit state, edit tx, state.request(id).thread, new.text, reopening)
+    teams = access.teams_to_reopen(state, caller, id, new.teams, tx.now)
+    posts.add_reopening(edit state, edit tx, id, teams, new.text)
     respond_with(state, id)
   })
 }

@@ -2,24 +2,18 @@
 import error
 import json { Json }
 import server/http { Response, SignedIn }
-import server/saved_state { Tx }
 import server/verbs { Verbs }
-import /src/daily_limit
-import /src/dispatch
-import /src/mentions
-import /src/promises { follows }
+import /src/posts
 import /src/state { database, Post, PostText, State, Thread, Title, Topics }
 import ./paging { Listing, Wanted }
 import ./request_view { RequestView }
-
-const max_teams_in_post = 10
 
 pub fn add_routes(edit router: http.Router<Text>) {
   router.read("GET /threads", list)
   router.write("POST /threads", create)
   router.read("GET /threads/:id", show)
   router.read("GET /threads/:id/posts", list_posts)
-  router.write("POST /threads/:id/posts", reply)
+  router.write("POST /threads/:id/posts", create_post)
 }
 
 pub data ThreadView is Json { id: Text, title: Text, topics: List<Text> }
@@ -57,8 +51,8 @@ fn list_posts(_: SignedIn<Text>, call: http.Request, id: Str, wanted: Wanted) ->
 
 pub fn posts_page(state: State, id: Str, wanted: Wanted) -> Listing<PostView> {
   if not state.threads.has(id) { fail error.not_found() }
-  posts = state.posts.all().under(id)
-  page = posts.page(wanted.from, wanted.limit, (key, post) => post_view(state, key.1, post))
+  rows = state.posts.all().under(id)
+  page = rows.page(wanted.from, wanted.limit, (key, post) => post_view(state, key.1, post))
   paging.listing(page)
 }
 
@@ -70,66 +64,23 @@ fn create(caller: SignedIn<Text>, call: http.Request, new: NewThread) -> Respons
     id = tx.new_id()
     thread = Thread { title: new.title, topics: Set.of(new.topics).keys() }
     state.threads.insert(id, thread)
-    post = add_post(edit state, edit tx, id, new.text)
+    post_id = posts.add(edit state, edit tx, id, new.text)
+    post = new_post_view(state, id, post_id)
     http.json_of(201, StartedThread { thread: thread_view(id, thread), post })
   })
 }
 
 pub data NewPost is Json { text: PostText }
 
-fn reply(caller: SignedIn<Text>, call: http.Request, id: Str, new: NewPost) -> Response {
+fn create_post(caller: SignedIn<Text>, call: http.Request, id: Str, new: NewPost) -> Response {
   database.write(call, caller, (state, tx) => {
     if not state.threads.has(id) { fail error.not_found() }
-    http.json_of(201, add_post(edit state, edit tx, id, new.text))
+    post_id = posts.add(edit state, edit tx, id, new.text)
+    http.json_of(201, new_post_view(state, id, post_id))
   })
 }
 
-pub data Reopening { request: Text, teams: List<Text> }
-
-// Saves the caller's post, and resumes the mentions that were waiting for it. It makes a request if
-// it mentions any teams apart from those that it resumes or reopens.
-pub fn add_post(
-  edit state: State,
-  edit tx: Tx,
-  thread: Str,
-  text: PostText,
-  reopening: Reopening? = none,
-) -> PostView {
-  claim follows(state, old state)
-
-  id = tx.new_id()
-  post = Post { author: tx.user_id, at: tx.now, text }
-  state.posts.insert((thread, id), post)
-
-  named = mentions.names_in(text).filter(name => state.teams.has(name))
-  error.check(
-    named.size <= max_teams_in_post,
-    "A post may mention {max_teams_in_post} teams.",
-    code: "too_many_teams",
-  )
-
-  resumed = dispatch.reply(edit state, edit tx, thread, post.author)
-  reopened = reopening?.teams else []
-  teams = named.filter(team => not resumed.has(team) and not reopened.has(team))
-  check_daily_limit(state, post, Int(reopening is not none) + Int(not teams.is_empty()))
-  prove follows(state, old state)
-
-  if reopening is some(wanted) {
-    spec before = state
-    dispatch.reopen(edit state, edit tx, wanted.request, wanted.teams, id)
-    proof promises.steps_join(old state, before, state)
-  }
-
-  if not teams.is_empty() {
-    dispatch.ask(edit state, edit tx, thread, id, post.author, teams)
-  }
-
-  post_view(state, id, post)
-}
-
-fn check_daily_limit(state: State, post: Post, new_requests: Size) {
-  if new_requests == 0 { return }
-  wait = daily_limit.wait_for_room(state, post.author, new_requests, post.at) else return
-  message: error.Sentence = "You may make {daily_limit.max_requests} requests in 24 hours."
-  fail error.with_retry_after(error.new(429, message, code: "daily_limit"), wait)
+// Shows a post that this change has just saved.
+fn new_post_view(state: State, thread: Str, id: Str) -> PostView {
+  state.posts.read((thread, id), post => post_view(state, id, post)) else panic("it wasn't saved")
 }
