@@ -238,22 +238,23 @@ pub State is saved_state.Stored {
   keeps_members = true
 
   fn rules(before: State, after: State, edit tx: Tx) {
-    // A new table won't compile until it's listed here.
+    // A new table won't compile until it's listed here, so decide then which rules it needs.
     State {
-      people,
-      teams,
-      seats,
-      threads,
-      posts,
+      people: _,
+      teams: _,
+      seats: _,
+      threads: _,
+      posts: _,
       requests: _,
       reopenings: _,
       interruptions: _,
       answer_counts: _,
       turns: _,
       last_turn: _,
-      history,
+      history: _,
     } = after
 
+    // These three are proved too.
     kept_declines =
       tx.keeps_rule("a request keeps its mentions and its declines", none_is_lost(before, after))
     proved require kept_declines
@@ -261,38 +262,58 @@ pub State is saved_state.Stored {
     kept_limits = tx.keeps_rule("nobody is picked beyond their limit", within_limits(before, after))
     proved require kept_limits
 
-    guard_requests(before, after, edit tx)
-
-    only_own_profile = people.all_changes(before.people, (id, _, _) => id == tx.user_id)
-    tx.guard_rule("only its owner changes a profile", only_own_profile)
-
-    seats_are_real = seats.all_changes(before.seats, ((team, person), _, role) => {
-      role is none or (teams.has(team) and people.has(person))
-    })
-
-    tx.guard_rule("a seat has a team and a person", seats_are_real)
-
-    // Every member is weighed for each choice, while other writers wait.
-    teams_fit = seats.all_changes(before.seats, ((team, _), _, _) => seats.count_under(team) <= 200)
-    tx.guard_rule("a team has at most 200 members", teams_fit, message: "The team is full.")
-
-    posts_are_signed = posts.all_changes(before.posts, ((thread, _), was, post) => {
-      was is none and threads.has(thread) and post?.author == tx.user_id
-    })
-
-    tx.guard_rule("a post is added to a thread by its author, and never changes", posts_are_signed)
-
-    history_is_fixed = history.all_old_rows(before.history, _ => false)
-    kept_history = tx.keeps_rule("history never changes", history_is_fixed)
+    kept_history = tx.keeps_rule("history never changes", history_is_fixed(before, after))
     proved require kept_history
 
-    within_quota = posts.sum_by(it => it.author, tx.user_id) <= 100_000_000
-    tx.guard_rule(
-      "a person's posts take at most 100 MB",
-      within_quota,
-      message: "You've used up your space for posts.",
-    )
+    guard_holders(before, after, edit tx)
+    guard_askers(before, after, edit tx)
+    guard_profiles(before, after, edit tx)
+    guard_seats(before, after, edit tx)
+    guard_posts(before, after, edit tx)
   }
+}
+
+fn guard_profiles(before: State, after: State, edit tx: Tx) {
+  only_own_profile = after.people.all_changes(before.people, (id, _, _) => id == tx.user_id)
+  tx.guard_rule("only its owner changes a profile", only_own_profile)
+}
+
+// Every member is weighed for each choice, while other writers wait.
+const max_team_size = 200
+
+fn guard_seats(before: State, after: State, edit tx: Tx) {
+  seats_are_real = after.seats.all_changes(before.seats, ((team, person), _, role) => {
+    role is none or (after.teams.has(team) and after.people.has(person))
+  })
+
+  tx.guard_rule("a seat has a team and a person", seats_are_real)
+
+  teams_fit = after.seats.all_changes(before.seats, ((team, _), _, _) => {
+    after.seats.count_under(team) <= max_team_size
+  })
+
+  tx.guard_rule("a team has at most 200 members", teams_fit, message: "The team is full.")
+}
+
+// How much of the store one person's posts may take.
+const post_quota_bytes = 100_000_000
+
+fn guard_posts(before: State, after: State, edit tx: Tx) {
+  posts_are_signed = after.posts.all_changes(before.posts, ((thread, _), was, post) => {
+    was is none and after.threads.has(thread) and post?.author == tx.user_id
+  })
+
+  tx.guard_rule("a post is added to a thread by its author, and never changes", posts_are_signed)
+
+  tx.guard_rule(
+    "a person's posts take at most 100 MB",
+    after.posts.sum_by(it => it.author, tx.user_id) <= post_quota_bytes,
+    message: "You've used up your space for posts.",
+  )
+}
+
+fn history_is_fixed(before: State, after: State) -> Bool {
+  after.history.all_old_rows(before.history, _ => false)
 }
 
 fn none_is_lost(before: State, after: State) -> Bool {
@@ -320,7 +341,7 @@ fn within_limits(before: State, after: State) -> Bool {
   })
 }
 
-fn guard_requests(before: State, after: State, edit tx: Tx) {
+fn guard_holders(before: State, after: State, edit tx: Tx) {
   holders_are_members = after.requests.all_changes(before.requests, (_, _, new_row) => {
     request = new_row else return true
     request.mentions.all(mention => {
@@ -336,7 +357,12 @@ fn guard_requests(before: State, after: State, edit tx: Tx) {
   })
 
   tx.guard_rule("a holder is in the mentioned team", holders_are_members and leavers_hold_nothing)
+}
 
+// How many unanswered requests one person may be waiting on.
+const max_open_asks = 100
+
+fn guard_askers(before: State, after: State, edit tx: Tx) {
   nobody_floods = after.requests.all_changes(before.requests, (_, old_row, new_row) => {
     request = new_row else return true
     if old_row is some(was) {
@@ -356,7 +382,7 @@ fn guard_requests(before: State, after: State, edit tx: Tx) {
 
   tx.guard_rule(
     "an asker has at most 100 open requests",
-    after.requests.count_by(it => it.waiting_asker, tx.user_id) <= 100,
+    after.requests.count_by(it => it.waiting_asker, tx.user_id) <= max_open_asks,
     message: "You have too many unanswered requests.",
   )
 }
