@@ -399,6 +399,8 @@ fn pick(
     if other != person { request.is_held_by(other) == (old request).is_held_by(other) }
   }
 
+  claim if (old request).is_held_by(person) { request.is_held_by(person) }
+
   for team in teams {
     record(edit state, edit tx, id, [team], :picked, person, Reason(request, members, team, kind))
     count_turn(edit state, team, person, Turns.pick)
