@@ -109,6 +109,11 @@ test "backticks at the end of a block's last line are read as inline code" {
   expect found_in("```\n@media print\n\na \{}```") == "media"
 }
 
+// README.md gives this as a limit.
+test "an unclosed fence that isn't at the left margin pairs with backticks in the middle of a line" {
+  expect found_in("{each(" ", "- ")}```\n  @compiler why does ``` fail? @layout") == "layout"
+}
+
 type SpanTicks = Int where 1 <= it <= 2
 type FenceSize = Int where 3 <= it <= 5
 
